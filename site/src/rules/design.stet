@@ -99,7 +99,9 @@ const again: u8 = 0
 fn folds(factor_count: FactorCount, budget: Budget) -> List<u8> {
   require budget.is_enough_for(factor_count)
   claim result.size <= 6 and 1 << result.size == budget.runs
-  claim every factor in 0..factor_count { any factors in result { has_factor(factors, factor) } }
+  claim every factor in 0..factor_count {
+    any factors in result { has_factor(factors, factor) }
+  }
 
   match (factor_count, budget) {
     (2, :four) => [a, b]

@@ -1,0 +1,73 @@
+// Reads numbers as people type them, and writes them as people read them.
+import unicode
+
+// Within these sizes, a sum of squares can neither overflow nor round down to nothing.
+const largest = 1e100
+const smallest = 1e-100
+
+// Takes a point or a comma as the decimal mark. A blank isn't a number, and so is never zero.
+pub fn read(typed: Str) -> F64? {
+  claim if typed.is_blank() { result is none }
+
+  if typed.is_blank() { return none }
+  text = unicode.trim(typed).replace("−", "-")
+  if may_have_thousands(text) { return none }
+  number = try text.replace(",", ".").to_float()
+  if number == 0.0 or smallest <= number.abs() <= largest { number } else { none }
+}
+
+// "1,250" is 1250 to some people and 1.25 to others, and a wrong guess would go unnoticed.
+fn may_have_thousands(text: Str) -> Bool {
+  (before, some(after)) = text.cut(',') else return false
+  whole = (before.to_int() else 0).abs()
+  1 <= whole <= 999 and after.size == 3
+}
+
+// Says what's wrong with text that `read` turned down.
+pub fn problem_with(typed: Str) -> Text {
+  text = unicode.trim(typed).replace("−", "-")
+  if may_have_thousands(text) {
+    "Write {text.replace(",", "")} or {text.replace(",", ".")}"
+  } else if text.replace(",", ".").to_float() is not none {
+    "Out of range"
+  } else {
+    "Not a number"
+  }
+}
+
+// Writes a set of related numbers to the same decimal place.
+pub data Precision { places: Int }
+
+// Keeps three significant digits of a number that's as large as `size`.
+pub fn precision_for(size: F64) -> Precision {
+  if size == 0.0 { return Precision { places: 2 } }
+  Precision { places: 2 - size.abs().log10().floor().to_int_clamped(-200, 200) }
+}
+
+pub fn Precision.plain(self, number: F64) -> Text {
+  digits = @digits(number.abs())
+  if number < 0.0 and not is_zero(digits) { "−{digits}" } else { digits }
+}
+
+pub fn Precision.signed(self, number: F64) -> Text {
+  text = @plain(number)
+  if number > 0.0 and not is_zero(text) { "+{text}" } else { text }
+}
+
+fn Precision.digits(self, size: F64) -> Text {
+  if -9 <= @places <= 9 { return size.to_fixed(max(@places, 0)) }
+  "{(size * 10.0.powi(@places - 2)).to_fixed(2)}e{2 - @places}"
+}
+
+fn is_zero(digits: Str) -> Bool { digits.to_float() == 0.0 }
+
+// Leaves off the zeros that end a fraction.
+pub fn Precision.short(self, number: F64) -> Text {
+  var text = @plain(number)
+  if text.has('e') { return text }
+  while text.has('.') and (text.ends_with("0") or text.ends_with(".")) {
+    text.truncate(text.size - 1)
+  }
+
+  text
+}

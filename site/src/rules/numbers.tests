@@ -1,0 +1,27 @@
+expect read(" 7.25 ") == 7.25
+expect read("7,25") == 7.25
+expect read("0,125") == 0.125
+expect read("−3") == -3.0
+expect read("1.5e3") == 1500.0
+expect read("0") == 0.0
+
+test "text that isn't surely one number is turned down" {
+  expect read(each("", " ", "-", ".", "7 m/s", "nan", "inf", "1e200")) is none
+  expect read(each("1,250", "-1,250", "1,250.5")) is none
+}
+
+expect problem_with("1,250") == "Write 1250 or 1.250"
+expect problem_with("1e200") == "Out of range"
+expect problem_with("fast") == "Not a number"
+
+expect precision_for(4.2).signed(1.234) == "+1.23"
+expect precision_for(4.2).signed(-1.236) == "−1.24"
+expect precision_for(4.2).signed(-0.001) == "0.00"
+expect precision_for(4.2).signed(0.001) == "0.00"
+expect precision_for(4200.0).plain(123.4) == "123"
+expect precision_for(0.0042).plain(0.00123) == "0.00123"
+expect precision_for(4.2e-12).plain(1.5e-12) == "1.50e-12"
+expect precision_for(4.2e20).plain(-3e19) == "−0.30e20"
+expect precision_for(4.0).short(10.0) == "10"
+expect precision_for(400.0).short(100.0) == "100"
+expect precision_for(4.0).short(2.5) == "2.5"

@@ -1,0 +1,124 @@
+// The run sheet. A result is stored inside its run, and the runs never change places, so sorting
+// is only ever a way of looking at the sheet.
+import json { Json }
+import ./combination { Combination, Factor, FactorCount }
+import ./design { Budget, is_balanced, is_even_on }
+import ./numbers
+
+// `entry` is the result as it was typed. The first round is the design, and each later one is a
+// set of follow-up runs.
+pub data Run {
+  number: Int,
+  round: Int,
+  combination: Combination,
+  entry: Text = "",
+  is_left_out: Bool = false,
+}
+
+pub type Status = waiting | unreadable | left_out | measured(F64)
+
+pub fn Run.status(self) -> Status {
+  if @is_left_out { return :left_out }
+  if @entry.is_blank() { return :waiting }
+  :measured(numbers.read(@entry) else return :unreadable)
+}
+
+// A completed run. The analysis is given only these, so it has no missing result to misread.
+pub data Observation { combination: Combination, value: F64 }
+
+pub fn Run.observation(self) -> Observation? {
+  claim (result is none) == (@is_left_out or numbers.read(@entry) is none)
+  claim if @entry.is_blank() { result is none }
+  claim if result is some(seen) {
+    seen.combination == @combination and identical(numbers.read(@entry), some(seen.value))
+  }
+
+  :measured(value) = @status() else return none
+  Observation { combination: @combination, value }
+}
+
+pub type Sheet { pub readonly factor_count: FactorCount, pub readonly runs: List<Run> }
+  // Every factor is high as often as it's low, however many follow-up runs have been added.
+  claim every factor in 0..@factor_count { 2 * highs(@runs, factor) == @runs.size }
+  claim every index, run in @runs { run.number == index + 1 }
+
+pub Sheet is Json
+
+fn highs(runs: [Run], factor: Factor) -> Int { runs.count(run => run.combination.is_high(factor)) }
+
+pub fn Sheet.new(factor_count: FactorCount, budget: Budget, seed: Int) -> Sheet {
+  require budget.is_enough_for(factor_count)
+  claim result.factor_count == factor_count and result.runs.size == budget.runs
+  claim every run in result.runs { run.entry.is_empty() }
+
+  Sheet { factor_count, runs: blank_runs(design.lay_out(factor_count, budget, seed), 0, 1) }
+}
+
+fn blank_runs(combinations: [Combination], runs_before: Size, round: Int) -> List<Run> {
+  claim result.map(run => run.combination) == combinations
+  claim every index, run in result {
+    run.number == runs_before + index + 1 and run.entry.is_empty()
+  }
+
+  List.filled_by(combinations.size, index => {
+    Run { number: runs_before + index + 1, round, combination: combinations[index] }
+  })
+}
+
+pub fn Sheet.observations(self) -> List<Observation> {
+  claim identical(result, @runs.filter_map(run => run.observation()))
+
+  @runs.filter_map(run => run.observation())
+}
+
+pub fn Sheet.has_run(self, number: Int) -> Bool { 1 <= number <= @runs.size }
+
+pub fn Sheet.enter(edit self, number: Int, entry: Str) {
+  require @has_run(number)
+  claim @factor_count == old @factor_count and @runs.size == old @runs.size
+  claim every index, run in old @runs {
+    @runs[index] == if run.number == number { Run { ..run, entry } } else { run }
+  }
+
+  @runs[number - 1].entry = entry
+}
+
+pub fn Sheet.set_left_out(edit self, number: Int, is_left_out: Bool) {
+  require @has_run(number)
+  claim @factor_count == old @factor_count and @runs.size == old @runs.size
+  claim every index, run in old @runs {
+    @runs[index] == if run.number == number { Run { ..run, is_left_out } } else { run }
+  }
+
+  @runs[number - 1].is_left_out = is_left_out
+}
+
+pub fn Sheet.last_round(self) -> Int { @runs.last()?.round else 0 }
+
+// Returns false, and adds nothing, if the runs would spoil the balance.
+pub fn Sheet.add_round(edit self, combinations: [Combination]) -> Bool {
+  claim result == is_balanced(combinations, old @factor_count)
+  claim @runs.size == old @runs.size + if result { combinations.size } else { 0 }
+  claim every index, run in old @runs { @runs[index] == run }
+
+  if not is_balanced(combinations, @factor_count) { return false }
+  @runs.append(blank_runs(combinations, @runs.size, @last_round() + 1))
+  true
+}
+
+// Follow-up runs can be taken back until something is typed in one of them.
+pub fn Sheet.can_remove_round(self) -> Bool {
+  @last_round() > 1 and @runs[@last_round_start()..].all(run => run.entry.is_blank())
+}
+
+fn Sheet.last_round_start(self) -> Size {
+  @runs.find_where(run => run.round == @last_round()) else @runs.size
+}
+
+pub fn Sheet.remove_round(edit self) {
+  claim every index, run in old @runs { run.entry.is_blank() or @runs.get(index) == run }
+
+  if not @can_remove_round() { return }
+  kept = @runs[..@last_round_start()].list()
+  if is_balanced(kept.map(run => run.combination), @factor_count) { @runs = kept }
+}
