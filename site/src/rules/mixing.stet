@@ -1,0 +1,137 @@
+// Works out what a set of runs can measure. Where they can't tell some effects apart, all that they
+// measure is a blend of those effects, such as AB + CD.
+//
+// Runs that are missing mix effects in ways that the design didn't, so this starts from the runs
+// themselves, and never from the design's table of aliases.
+import ./combination { Combination, FactorCount, max_factors }
+import ./elimination { Reduced, total, total_of_first }
+import ./term { Term, all_terms }
+
+part proofs/mixing
+
+pub data Part { term: Term, weight: F64 }
+
+// `lead` is the simplest of the parts. It has a weight of 1, and is in no other blend.
+pub data Blend { lead: Term, parts: List<Part> }
+
+pub fn Blend.has(self, term: Term) -> Bool { @parts.any(part => part.term == term) }
+
+pub fn Blend.is_mixed(self) -> Bool { @parts.size > 1 }
+
+// Whether two effects rise and fall together in every run, or always go opposite ways.
+pub fn are_twins(a: Term, b: Term, runs: [Combination]) -> Bool {
+  runs.all(run => a.sign_in(run) == b.sign_in(run))
+    or runs.all(run => a.sign_in(run) != b.sign_in(run))
+}
+
+pub fn blends(factor_count: FactorCount, runs: [Combination]) -> List<Blend> {
+  blends_of(all_terms(factor_count), runs)
+}
+
+pub fn blends_of(terms: [Term], runs: [Combination]) -> List<Blend> {
+  // Twins are never reported apart.
+  claim every blend in result {
+    every a in terms {
+      every b in terms {
+        if are_twins(a, b, runs) { blend.has(a) == blend.has(b) }
+      }
+    }
+  }
+
+  // No effect goes unreported.
+  claim runs.is_empty() or every term in terms {
+    any blend in result { blend.has(term) }
+  }
+
+  rows = measured_sums(terms, runs)
+  prove every row in rows {
+    every a in 0..terms.size {
+      every b in 0..terms.size {
+        if are_twins(terms[a], terms[b], runs) { (row.weights[a] == 0) == (row.weights[b] == 0) }
+      }
+    }
+  } by {
+    twins_stay_together(terms, runs, rows)
+  }
+
+  prove runs.is_empty() or every at in 0..terms.size {
+    any row in rows { row.weights[at] != 0 }
+  } by {
+    none_is_lost(terms, runs, rows)
+  }
+
+  rows.map(row => blend_from(terms, row))
+}
+
+spec fn say_the_same(terms: [Term], runs: [Combination], rows: [Reduced]) -> Bool {
+  every changes: List<Int> {
+    elimination.all_vanish(rows, changes)
+      == every run in runs { total(signs(terms, run), changes) == 0 }
+  }
+}
+
+// If the true effects could change in some way that no run would notice, then none of these sums
+// would change either. So each is something that the runs do measure, however they're mixed.
+fn measured_sums(terms: [Term], runs: [Combination]) -> List<Reduced> {
+  claim elimination.have_width(result, terms.size) and say_the_same(terms, runs, result)
+
+  elimination.reduce(runs.map(run => signs(terms, run)), terms.size).sorted_by(row => row.lead)
+}
+
+fn signs(terms: [Term], run: Combination) -> List<i128> {
+  claim result.size == terms.size
+  claim every at, term in terms { result[at] == term.sign_in(run) }
+
+  terms.map(term => i128(term.sign_in(run)))
+}
+
+fn blend_from(terms: [Term], row: Reduced) -> Blend {
+  proved require row.weights.size == terms.size
+  claim every at, term in terms {
+    if row.weights[at] != 0 { result.has(term) }
+  }
+
+  claim every part in result.parts {
+    any at, term in terms { term == part.term and row.weights[at] != 0 }
+  }
+
+  var parts = List<Part>()
+  for at, weight in row.weights {
+    invariant every done in 0..at {
+      if row.weights[done] != 0 { parts.any(part => part.term == terms[done]) }
+    }
+
+    invariant every part in parts {
+      any done, term in terms { term == part.term and row.weights[done] != 0 }
+    }
+
+    if weight == 0 { continue }
+    parts.push(Part { term: terms[at], weight: F64(weight) / F64(row.weights[row.lead]) })
+  }
+
+  Blend { lead: terms[row.lead], parts }
+}
+
+// The effects that the blends give on their own.
+pub fn separate_terms(blends: [Blend]) -> List<Term> {
+  blends.filter(blend => not blend.is_mixed()).map(blend => blend.lead)
+}
+
+// Groups the effects that are mixed with each other, whether directly or by way of a third.
+pub fn tangles(blends: [Blend]) -> List<List<Term>> {
+  var groups = List<List<Term>>()
+  for blend in blends {
+    if not blend.is_mixed() { continue }
+    var joined = Set.of(blend.parts.map(part => part.term))
+    for group in groups {
+      if group.any(term => blend.has(term)) {
+        for term in group { joined.add(term) }
+      }
+    }
+
+    groups.retain(group => not group.any(term => blend.has(term)))
+    groups.push(all_terms(max_factors).filter(term => joined.has(term)))
+  }
+
+  groups
+}

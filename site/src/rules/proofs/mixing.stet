@@ -1,0 +1,70 @@
+part of mixing
+
+// A change of 1 to the effect at `a`, and of `amount` to the one at `b`.
+spec fn nudge(width: Size, a: Int, b: Int, amount: Int) -> [Int] {
+  range_list(0, width).map(at => Int(at == a) + if at == b { amount } else { 0 })
+}
+
+proof fn total_of_nudge(weights: [i128], a: Int, b: Int, amount: Int, count: Int) {
+  require 0 <= a < weights.size, 0 <= b < weights.size, 0 <= count <= weights.size
+  require -1 <= amount <= 1
+  claim total_of_first(weights, nudge(weights.size, a, b, amount), count)
+    == (if a < count { weights[a] } else { 0 }) + (if b < count { amount * weights[b] } else { 0 })
+  decreases count
+
+  if count > 0 { total_of_nudge(weights, a, b, amount, count - 1) }
+}
+
+// No run notices a nudge just when no row does.
+proof fn nudge_goes_unnoticed(
+  terms: [Term],
+  runs: [Combination],
+  rows: [Reduced],
+  a: Int,
+  b: Int,
+  amount: Int,
+) {
+  require elimination.have_width(rows, terms.size), say_the_same(terms, runs, rows)
+  require 0 <= a < terms.size, 0 <= b < terms.size, -1 <= amount <= 1
+  claim (every row in rows { row.weights[a] + amount * row.weights[b] == 0 })
+    == every run in runs { terms[a].sign_in(run) + amount * terms[b].sign_in(run) == 0 }
+
+  spec changes = nudge(terms.size, a, b, amount)
+  prove every row in rows {
+    total(row.weights, changes) == row.weights[a] + amount * row.weights[b]
+  } by {
+    total_of_nudge(row.weights, a, b, amount, terms.size)
+  }
+
+  prove every run in runs {
+    total(signs(terms, run), changes) == terms[a].sign_in(run) + amount * terms[b].sign_in(run)
+  } by {
+    total_of_nudge(signs(terms, run), a, b, amount, terms.size)
+  }
+
+  prove elimination.all_vanish(rows, changes)
+    == every run in runs { total(signs(terms, run), changes) == 0 }
+}
+
+proof fn twins_stay_together(terms: [Term], runs: [Combination], rows: [Reduced]) {
+  require elimination.have_width(rows, terms.size), say_the_same(terms, runs, rows)
+  claim every a in 0..terms.size {
+    every b in 0..terms.size {
+      if are_twins(terms[a], terms[b], runs) {
+        every row in rows { (row.weights[a] == 0) == (row.weights[b] == 0) }
+      }
+    }
+  } by {
+    nudge_goes_unnoticed(terms, runs, rows, a, b, 1)
+    nudge_goes_unnoticed(terms, runs, rows, a, b, -1)
+  }
+}
+
+proof fn none_is_lost(terms: [Term], runs: [Combination], rows: [Reduced]) {
+  require elimination.have_width(rows, terms.size), say_the_same(terms, runs, rows)
+  claim every at in 0..terms.size {
+    runs.is_empty() or any row in rows { row.weights[at] != 0 }
+  } by {
+    nudge_goes_unnoticed(terms, runs, rows, at, at, 0)
+  }
+}
