@@ -1,0 +1,66 @@
+// Turns the completed runs into effects, and says which of them stand out from noise.
+import ./combination { FactorCount }
+import ./fit { Fit }
+import ./mixing { Blend }
+import ./noise { NoiseEstimate }
+import ./numbers { Precision }
+import ./sheet { Observation }
+
+// `size` is the change in the result as the blend goes from low to high, and `margin` is the most
+// that noise alone would be likely to make it.
+pub data Effect { blend: Blend, size: F64, margin: F64? }
+
+pub type Verdict = stands_out | within_noise | unjudged
+
+pub fn Effect.verdict(self) -> Verdict {
+  margin = @margin else return :unjudged
+  if @size.abs() > margin { :stands_out } else { :within_noise }
+}
+
+// The effects are in order of size, with the largest first.
+pub data Analysis {
+  observations: List<Observation>,
+  fit: Fit,
+  noise: NoiseEstimate,
+  effects: List<Effect>,
+  lowest: F64,
+  highest: F64,
+}
+
+// Returns none until there's a result.
+pub fn analyze(factor_count: FactorCount, observations: [Observation]) -> Analysis? {
+  fitted = try fit.fit(factor_count, observations)
+  estimate = noise.estimate(fitted)
+  values = observations.map(seen => seen.value)
+  Analysis {
+    observations,
+    fit: fitted,
+    noise: estimate,
+    effects: effects_of(fitted, estimate),
+    lowest: try values.min(),
+    highest: try values.max(),
+  }
+}
+
+// Low is -1 and high is 1, so an effect is twice its coefficient.
+fn effects_of(fitted: Fit, estimate: NoiseEstimate) -> List<Effect> {
+  var effects = List<Effect>()
+  for at in 1..fitted.blends.size {
+    effects.push(Effect {
+      blend: fitted.blends[at],
+      size: 2.0 * fitted.coefficients[at],
+      margin: estimate.margin(2.0 * fitted.unit_error(at)),
+    })
+  }
+
+  effects.sorted_by(effect => -effect.size.abs())
+}
+
+pub fn Analysis.standing_out(self) -> List<Effect> {
+  @effects.filter(effect => effect.verdict() is :stands_out)
+}
+
+// Every figure is written to suit the spread of the results.
+pub fn Analysis.precision(self) -> Precision {
+  numbers.precision_for(if @highest > @lowest { @highest - @lowest } else { @highest })
+}

@@ -1,0 +1,96 @@
+import random
+import ./matrix
+import ./combination { Combination }
+import ./helpers { analyzed, filtration, half_of_filtration, in_standard_order }
+import ./term { all_terms }
+
+fn Effect.letters(self) -> Text { @blend.parts.map(part => part.term.letters()).join("+") }
+
+fn Analysis.written(self) -> List<Text> {
+  @effects.map(effect => "{effect.letters()} {effect.size.round_to(3)}")
+}
+
+fn Analysis.margin(self) -> Text { (@effects[0].margin else -1.0).to_fixed(2) }
+
+expect analyze(3, []) is none
+
+test "a full design gives the textbook's effects, and takes its noise from the spare runs" {
+  found = analyzed(4, filtration())
+  expect found.written()[..5] == ["A 21.625", "AC -18.125", "AD 16.625", "D 14.625", "C 9.875"]
+  expect found.written()[5..] == ["B 3.125", "BC 2.375", "CD -1.125", "BD -0.375", "AB 0.125"]
+
+  // The five higher effects have a sum of squares of 127.81, so this is 2.571 * sqrt(127.81 / 20).
+  expect found.margin() == "6.50"
+  expect found.standing_out().map(effect => effect.letters()) == ["A", "AC", "AD", "D", "C"]
+}
+
+test "half a design gives the textbook's mixed effects" {
+  expect analyzed(4, half_of_filtration()).written().sorted()
+    == ["A 19", "AB+CD -1", "AC+BD -18.5", "AD+BC 19", "B 1.5", "C 14", "D 16.5"]
+}
+
+test "with no spare runs, noise comes from the small effects" {
+  // The effects are 20, 10, 1, 2, 3, 4 and 5. The median is 4, which trims off the 20, and the
+  // median of the rest is 3.5. So the margin is 3.764 * 1.5 * 3.5.
+  sizes = [0.0, 20.0, 10.0, 1.0, 2.0, 3.0, 4.0, 5.0, 0.0, 0.0, 0.0]
+  found = analyzed(4, made_up(4, half_of_filtration().map(seen => seen.combination), sizes))
+  expect found.noise is :known(noise.Noise { source: :small_effects, .. })
+  expect found.margin() == "19.76"
+  expect found.standing_out().map(effect => effect.letters()) == ["A"]
+}
+
+test "a single spare run counts as one more small effect" {
+  // The effects are -10.25, 3.25, -0.75 and 0.25 four times over, counting ABC.
+  found = analyzed(3, in_standard_order([13.0, 3.0, 17.0, 6.0, 13.0, 3.0, 16.0, 6.0]))
+  expect found.margin() == "1.41"
+}
+
+test "nothing is judged while noise is unknown" {
+  few = analyzed(2, in_standard_order([1.0, 5.0, 2.0, 9.0]))
+  expect few.noise is :too_few_runs and few.effects.all(effect => effect.verdict() is :unjudged)
+  exact = analyzed(3, in_standard_order([0.1, 0.2, 0.3, 0.4, 0.5, 0.6, 0.7, 0.8]))
+  expect exact.noise is :exact_fit and exact.standing_out().is_empty()
+}
+
+test "a missing run leaves a wider margin, and doesn't drag the effects toward a zero" {
+  raised = filtration().map(seen => Observation { ..seen, value: seen.value + 1e9 })
+  expect analyzed(4, raised[1..]).written() == analyzed(4, filtration()[1..]).written()
+
+  // These come from solving the normal equations of the other 15 runs in exact fractions.
+  found = analyzed(4, filtration()[1..])
+  expect found.written()[..3] == ["A 21.55", "AC -18.05", "AD 16.7"]
+  expect found.margin() == "8.59"
+}
+
+// Results without noise, for effects of these sizes in the order of `all_terms`.
+fn made_up(factor_count: FactorCount, runs: [Combination], sizes: [F64]) -> List<Observation> {
+  runs.map(run => {
+    signs = all_terms(factor_count).map(term => F64(term.sign_in(run)))
+    Observation { combination: run, value: matrix.dot(signs, sizes) / 2.0 }
+  })
+}
+
+test "whichever runs are done, each figure is the true sum of the effects that it names" (
+  factor_count: FactorCount,
+  highs: List<u8>,
+  truth: [i8; 37],
+) {
+  if highs.is_empty() { return }
+  terms = all_terms(factor_count)
+  sizes = truth.map(size => F64(size))
+  runs = highs.map(bits => Combination { highs: bits })
+  for effect in analyzed(factor_count, made_up(factor_count, runs, sizes)).effects {
+    named = effect.blend.parts.sum(part => part.weight * sizes[terms.find(part.term) else 0])
+    expect effect.size.is_near(named, 1e-4)
+  }
+}
+
+test "noise alone stands out about one time in twenty" {
+  var rng = random.new(1), alarms = 0
+  for _ in 0..200 {
+    results = in_standard_order(List.filled_by(16, _ => rng.normal()))
+    alarms += analyzed(4, results[2..]).standing_out().size
+  }
+
+  expect 70 <= alarms <= 130
+}

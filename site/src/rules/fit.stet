@@ -1,0 +1,61 @@
+// Fits the completed runs by least squares, with one coefficient for each blend that they measure.
+import ./combination { FactorCount }
+import ./matrix { Matrix, dot }
+import ./mixing { Blend }
+import ./sheet { Observation }
+
+// The first blend is the average's. `covariance` is that of the coefficients, if a run's noise has
+// a variance of 1. `spare_runs` are those beyond the one that each coefficient uses up, and
+// `scatter` is the standard deviation of the results around the fit, if there are any.
+pub data Fit {
+  blends: List<Blend>,
+  coefficients: List<F64>,
+  covariance: Matrix,
+  spare_runs: Int,
+  scatter: F64,
+}
+
+pub fn fit(factor_count: FactorCount, observations: [Observation]) -> Fit? {
+  // Measuring from the first result keeps the digits of small changes in a large number.
+  origin = (try observations.first()).value
+  values = observations.map(seen => seen.value - origin)
+  rounding = rounding_error(origin, values)
+
+  blends = mixing.blends(factor_count, observations.map(seen => seen.combination))
+  columns = blends.map(blend => observations.map(seen => F64(blend.lead.sign_in(seen.combination))))
+  covariance = matrix.inverse(columns.map(column => matrix.times(columns, column)))
+  var coefficients = matrix.times(covariance, matrix.times(columns, values))
+
+  spare_runs = observations.size - blends.size
+  scatter = scatter_around(columns, coefficients, values, spare_runs)
+  coefficients[0] += origin
+  Fit {
+    blends,
+    coefficients: coefficients.map(size => if size.abs() <= rounding { 0.0 } else { size }),
+    covariance,
+    spare_runs,
+    scatter: if scatter <= rounding { 0.0 } else { scatter },
+  }
+}
+
+// Anything smaller than this comes from the arithmetic, and mustn't pass for an effect or for
+// noise.
+fn rounding_error(origin: F64, values: [F64]) -> F64 {
+  1e-14 * origin.abs() + 1e-10 * (values.map(value => value.abs()).max() else 0.0)
+}
+
+fn scatter_around(
+  columns: [List<F64>],
+  coefficients: [F64],
+  values: [F64],
+  spare_runs: Int,
+) -> F64 {
+  if spare_runs == 0 { return 0.0 }
+  var residuals = values.list()
+  for at, column in columns { matrix.subtract(edit residuals, coefficients[at], column) }
+
+  (dot(residuals, residuals) / F64(spare_runs)).sqrt()
+}
+
+// A coefficient's standard error, if a run's noise has a standard deviation of 1.
+pub fn Fit.unit_error(self, at: Size) -> F64 { @covariance[at][at].sqrt() }

@@ -1,0 +1,25 @@
+import ./analysis { Analysis }
+import ./combination { Combination, FactorCount }
+import ./sheet { Observation }
+
+// Pairs results with the runs of a full design in the textbooks' order: (1), a, b, ab, c and so on.
+pub fn in_standard_order(values: [F64]) -> List<Observation> {
+  List.filled_by(values.size, at => {
+    Observation { combination: Combination { highs: u8(at) }, value: values[at] }
+  })
+}
+
+// The filtration rates in example 6.2 of Montgomery's Design and Analysis of Experiments.
+pub fn filtration() -> List<Observation> {
+  rates = [45, 71, 48, 65, 68, 60, 80, 65, 43, 100, 45, 104, 75, 86, 70, 96]
+  in_standard_order(rates.map(rate => F64(rate)))
+}
+
+// The half of those runs with D = ABC, which is the book's example 8.1.
+pub fn half_of_filtration() -> List<Observation> {
+  filtration().filter(seen => seen.combination.highs.count_ones() % 2 == 0)
+}
+
+pub fn analyzed(factor_count: FactorCount, observations: [Observation]) -> Analysis {
+  analysis.analyze(factor_count, observations) else panic("there are no results")
+}
