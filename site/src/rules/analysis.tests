@@ -1,7 +1,6 @@
 import random
-import ./matrix
 import ./combination { Combination }
-import ./helpers { analyzed, filtration, half_of_filtration, in_standard_order }
+import ./helpers { analyzed, filtration, half_of_filtration, in_standard_order, made_up }
 import ./term { all_terms }
 
 fn Effect.letters(self) -> Text { @blend.parts.map(part => part.term.letters()).join("+") }
@@ -60,14 +59,6 @@ test "a missing run leaves a wider margin, and doesn't drag the effects toward a
   found = analyzed(4, filtration()[1..])
   expect found.written()[..3] == ["A 21.55", "AC -18.05", "AD 16.7"]
   expect found.margin() == "8.59"
-}
-
-// Results without noise, for effects of these sizes in the order of `all_terms`.
-fn made_up(factor_count: FactorCount, runs: [Combination], sizes: [F64]) -> List<Observation> {
-  runs.map(run => {
-    signs = all_terms(factor_count).map(term => F64(term.sign_in(run)))
-    Observation { combination: run, value: matrix.dot(signs, sizes) / 2.0 }
-  })
 }
 
 test "whichever runs are done, each figure is the true sum of the effects that it names" (

@@ -1,6 +1,8 @@
 import ./analysis { Analysis }
 import ./combination { Combination, FactorCount }
+import ./matrix
 import ./sheet { Observation }
+import ./term { all_terms }
 
 // Pairs results with the runs of a full design in the textbooks' order: (1), a, b, ab, c and so on.
 pub fn in_standard_order(values: [F64]) -> List<Observation> {
@@ -22,4 +24,12 @@ pub fn half_of_filtration() -> List<Observation> {
 
 pub fn analyzed(factor_count: FactorCount, observations: [Observation]) -> Analysis {
   analysis.analyze(factor_count, observations) else panic("there are no results")
+}
+
+// Results without noise, for effects of these sizes in the order of `all_terms`.
+pub fn made_up(factor_count: FactorCount, runs: [Combination], sizes: [F64]) -> List<Observation> {
+  runs.map(run => {
+    signs = all_terms(factor_count).map(term => F64(term.sign_in(run)))
+    Observation { combination: run, value: matrix.dot(signs, sizes) / 2.0 }
+  })
 }

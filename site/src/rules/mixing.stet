@@ -16,6 +16,10 @@ pub data Blend { lead: Term, parts: List<Part> }
 
 pub fn Blend.has(self, term: Term) -> Bool { @parts.any(part => part.term == term) }
 
+pub fn Blend.weight_of(self, term: Term) -> F64 {
+  @parts.first_where(part => part.term == term)?.weight else 0.0
+}
+
 pub fn Blend.is_mixed(self) -> Bool { @parts.size > 1 }
 
 // Whether two effects rise and fall together in every run, or always go opposite ways.
