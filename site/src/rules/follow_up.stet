@@ -1,0 +1,80 @@
+// Proposes more runs for the effects that will still be mixed once the whole sheet has been done.
+import ./combination { Combination, Factor, all_combinations, all_high }
+import ./mixing
+import ./search
+import ./sheet { Sheet }
+import ./term { Term, all_terms }
+
+// A fold-over repeats the first round with one factor flipped, or with all of them.
+pub type Approach = standouts | everything | fold_one(Factor) | fold_all
+
+// `freed` are the effects that the runs would separate, and `still_mixed` are the rest.
+pub data Proposal {
+  approach: Approach,
+  runs: List<Combination>,
+  freed: List<Term>,
+  still_mixed: List<Term>,
+}
+
+// The runs that have a result, or are still expected to get one.
+pub fn planned_runs(sheet: Sheet) -> List<Combination> {
+  sheet.runs.filter(run => not run.is_left_out).map(run => run.combination)
+}
+
+// The effects that would be mixed after the sheet's runs and `extra`.
+pub fn mixed_after(sheet: Sheet, extra: [Combination]) -> List<Term> {
+  separate = mixing.separate_terms(mixing.blends(sheet.factor_count, planned_runs(sheet) + extra))
+  all_terms(sheet.factor_count)[1..].filter(term => not separate.has(term))
+}
+
+// `standouts` are the effects that seem to matter. The proposals with the fewest runs come first.
+pub fn proposals(sheet: Sheet, standouts: [Term]) -> List<Proposal> {
+  mixed = mixed_after(sheet, [])
+  if mixed.is_empty() { return [] }
+
+  var found = List<Proposal>()
+  if separating(sheet, mixed, mixed, :everything) is some(all) { found.push(all) }
+
+  // A narrower aim is only worth offering if it saves runs.
+  urgent = mixed.filter(term => standouts.has(term))
+  if 0 < urgent.size < mixed.size and separating(sheet, mixed, urgent, :standouts) is some(few) {
+    if found.all(all => few.runs.size < all.runs.size) { found.push(few) }
+  }
+
+  if best_fold_over(sheet, mixed, urgent) is some(fold) { found.push(fold) }
+  found.sorted_by(proposal => proposal.runs.size)
+}
+
+fn separating(sheet: Sheet, mixed: [Term], wanted: [Term], approach: Approach) -> Proposal? {
+  allowed = all_combinations(sheet.factor_count).filter(run => is_allowed(sheet, run))
+  runs = try search.separating_runs(sheet.factor_count, planned_runs(sheet), allowed, wanted)
+  assess(sheet, mixed, approach, runs)
+}
+
+// A run that was left out may be one that can't be done, so it isn't proposed again.
+fn is_allowed(sheet: Sheet, combination: Combination) -> Bool {
+  not sheet.runs.any(run => run.is_left_out and run.combination == combination)
+}
+
+fn assess(sheet: Sheet, mixed: [Term], approach: Approach, runs: [Combination]) -> Proposal {
+  still_mixed = mixed_after(sheet, runs)
+  Proposal { approach, runs, freed: mixed.filter(term => not still_mixed.has(term)), still_mixed }
+}
+
+// The best frees the most effects that seem to matter, and then the most single factors.
+fn best_fold_over(sheet: Sheet, mixed: [Term], urgent: [Term]) -> Proposal? {
+  first_round = sheet.runs.filter(run => run.round == 1).map(run => run.combination)
+  var flips: List<(Approach, u8)> = [(:fold_all, all_high(sheet.factor_count).highs)]
+  for factor in 0..sheet.factor_count { flips.push((:fold_one(factor), u8(1) << factor)) }
+
+  folds = flips
+    .map(((approach, factors)) => {
+      assess(sheet, mixed, approach, first_round.map(run => run.flipped(factors)))
+    })
+    .filter(fold => not fold.freed.is_empty() and fold.runs.all(run => is_allowed(sheet, run)))
+
+  folds.max_by(fold => {
+    singles = fold.freed.count(term => term is :single(_))
+    (fold.freed.count(term => urgent.has(term)), singles, fold.freed.size)
+  })
+}

@@ -1,0 +1,48 @@
+import ./combination { FactorCount }
+import ./design { Budget }
+
+fn written(terms: [Term]) -> Text { terms.map(term => term.letters()).join(" ") }
+
+fn summary(sheet: Sheet, standouts: [Term]) -> List<Text> {
+  proposals(sheet, standouts).map(offer => "{offer.runs.size}: {written(offer.freed)}")
+}
+
+expect proposals(Sheet(4, :sixteen, 1), []).is_empty()
+
+test "a pair that stands out can be separated in fewer runs than a fold-over takes" {
+  expect summary(Sheet(4, :eight, 1), [:pair(0, 1), :pair(2, 3)])
+    == ["4: AB CD", "6: AB AC AD BC BD CD", "8: AB AC AD BC BD CD"]
+}
+
+test "folding all seven factors of eight runs frees each from the pairs" {
+  fold = proposals(Sheet(7, :eight, 1), []).first_where(offer => offer.approach is :fold_all)
+  expect fold.map(offer => written(offer.freed)) == "A B C D E F G"
+}
+
+test "every proposal can be added, avoids what was left out, and frees what it promises" (
+  factor_count: FactorCount,
+  budget: Budget,
+  left_out: List<u8>,
+  standout: u8,
+) {
+  if not budget.is_enough_for(factor_count) { return }
+  var sheet = Sheet(factor_count, budget, 1)
+  for at in left_out.first_items(6) { sheet.set_left_out(Int(at) % budget.runs + 1, true) }
+
+  terms = all_terms(factor_count)
+  for offer in proposals(sheet, [terms[Int(standout) % terms.size]]) {
+    var longer = copy sheet
+    expect longer.add_round(offer.runs)
+    expect sheet.runs.all(run => not (run.is_left_out and offer.runs.has(run.combination)))
+    expect not offer.freed.is_empty() and mixed_after(longer, []) == offer.still_mixed
+    if offer.approach is :everything { expect offer.still_mixed.is_empty() }
+  }
+}
+
+test "every design that mixes effects has a way to separate them all" {
+  (factor_count, budget) = (each(2..=8), each(Budget.all))
+  if not budget.is_enough_for(factor_count) { return }
+  sheet = Sheet(factor_count, budget, 1)
+  expect proposals(sheet, []).any(offer => offer.approach is :everything)
+    == not mixed_after(sheet, []).is_empty()
+}
