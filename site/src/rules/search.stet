@@ -26,7 +26,7 @@ pub fn separating_runs(
 ) -> List<Combination>? {
   start = begin(all_terms(factor_count), planned, allowed, wanted)
   for size in 2..=most_runs by 2 {
-    runs = choose(start, factor_count, size) else continue
+    runs = choose(copy start, factor_count, size) else continue
     separate = mixing.separate_terms(mixing.blends(factor_count, planned + runs))
     if wanted.all(term => separate.has(term)) { return runs }
   }

@@ -1,0 +1,71 @@
+// An experiment is a plan and the run sheet that was laid out for it.
+import json { Json }
+import ./combination { FactorCount }
+import ./examples { Example }
+import ./plan { Plan }
+import ./sheet { Sheet }
+
+// `example` is the simulated process that the experiment came with, if any.
+pub type Experiment {
+  pub readonly plan: Plan,
+  pub readonly sheet: Sheet,
+  pub readonly example: Example? = none,
+}
+  claim @plan.settings.size == @sheet.factor_count
+
+pub Experiment is Json
+
+// Returns none if the plan has problems.
+pub fn lay_out(draft: Plan, seed: Int, example: Example? = none) -> Experiment? {
+  plan = draft.tidied()
+  factor_count = try FactorCount.of(plan.settings.size)
+  if not plan.budget.is_enough_for(factor_count) or not plan.problems().is_empty() { return none }
+  Experiment { plan, sheet: Sheet(factor_count, plan.budget, seed), example }
+}
+
+pub fn from_example(example: Example) -> Experiment {
+  var experiment = lay_out(example.plan(), example.seed, example: example)
+    else panic("the example's plan has a problem")
+  for _ in 0..example.runs_done { experiment.simulate_next() }
+
+  experiment
+}
+
+pub fn Experiment.title(self) -> Str {
+  if @plan.title.is_empty() { @plan.response } else { @plan.title }
+}
+
+pub fn Experiment.retitle(edit self, title: Str) { @plan.title = title }
+
+// The runs still mean something under a plan with the same settings, in the same order.
+pub fn Experiment.fits(self, draft: Plan) -> Bool {
+  ids = draft.tidied().settings.map(setting => setting.id)
+  draft.budget == @plan.budget and ids == @plan.settings.map(setting => setting.id)
+}
+
+// Changes the plan's words and values, and returns false if it can't keep the runs.
+pub fn Experiment.reword(edit self, draft: Plan) -> Bool {
+  claim identical(@sheet, old @sheet)
+
+  plan = draft.tidied()
+  if plan.settings.size != @sheet.factor_count { return false }
+  if not @fits(draft) or not plan.problems().is_empty() { return false }
+  @plan = plan
+  true
+}
+
+// Another tab may have removed the run, so these two pass over one that isn't there.
+pub fn Experiment.enter(edit self, number: Int, entry: Str) {
+  if @sheet.has_run(number) { @sheet.enter(number, entry) }
+}
+
+pub fn Experiment.set_left_out(edit self, number: Int, is_left_out: Bool) {
+  if @sheet.has_run(number) { @sheet.set_left_out(number, is_left_out) }
+}
+
+// Types a made-up measurement into the first run that's waiting for one.
+pub fn Experiment.simulate_next(edit self) {
+  example = @example else return
+  run = @sheet.runs.first_where(run => run.status() is :waiting) else return
+  @enter(run.number, example.measure(run.combination, run.number))
+}

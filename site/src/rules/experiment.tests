@@ -1,0 +1,51 @@
+import ./analysis
+import ./plan { Problem, Setting }
+
+fn two_settings(second: Setting) -> Plan {
+  Plan {
+    response: "Yield",
+    settings: [Setting { id: 0, name: "Heat", low: "1", high: "2" }, second],
+  }
+}
+
+fn complaints(name: Str, low: Str, high: Str) -> List<Text> {
+  plan = two_settings(Setting { id: 1, name, low, high })
+  plan.tidied().problems().map(problem => problem.message)
+}
+
+expect complaints("Finish", "matte", "glossy").is_empty()
+expect complaints("Time", "9", "10").is_empty()
+expect complaints(" ", "1", "2") == ["Give this setting a name."]
+expect complaints("heat ", "1", "2") == ["Another setting has this name."]
+expect complaints("Time", "1", " ") == ["Give both a low and a high value."]
+expect complaints("Time", "5", "5.0") == ["The low value has to be below the high one."]
+expect complaints("Time", "10", "9") == ["The low value has to be below the high one."]
+expect complaints("Finish", "Matte", "matte") == ["The two values have to differ."]
+expect complaints("", "", "") == ["Fill in from two to eight settings."]
+
+test "a budget has to have more runs than there are settings" {
+  plan = Plan { ..Example.inkjet.plan(), budget: :four }
+  expect plan.problems()
+    == [Problem { place: :budget, message: "4 settings need more runs than that." }]
+  expect lay_out(plan, 1) is none
+}
+
+test "a plan can be reworded, but a setting can't be swapped for another under the same results" {
+  var experiment = from_example(:inkjet), draft = Example.inkjet.plan()
+  draft.settings[0].name = "Pulse width"
+  expect experiment.reword(draft) and experiment.plan.settings[0].name == "Pulse width"
+  draft.settings[0].id = 9
+  expect not experiment.reword(draft)
+}
+
+fn standouts(example: Example) -> List<Text> {
+  sheet = from_example(example).sheet
+  found = analysis.analyze(sheet.factor_count, sheet.observations()) else return []
+  found.standing_out().map(effect => effect.blend.parts.map(part => part.term.letters()).join("+"))
+}
+
+test "each example opens on a mixed effect that stands out" {
+  expect standouts(:inkjet) == ["B", "A", "AB+CD"]
+  expect standouts(:helicopter) == ["C", "E", "AB+CE", "F"]
+  expect standouts(:cookies) == ["A+BD+CE+FG", "B+AD+CF+EG", "D+AB+CG+EF"]
+}

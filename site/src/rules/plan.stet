@@ -1,0 +1,118 @@
+// What the team typed about their experiment: what they measure, and the settings that they vary.
+import json { Json }
+import unicode
+import ./combination { Factor, FactorCount }
+import ./design { Budget }
+import ./numbers
+import ./term { Term }
+
+// The levels are text, since they may be "matte" and "glossy". `id` outlasts a change of name.
+pub data Setting { key id: Int, name: Text = "", low: Text = "", high: Text = "", unit: Text = "" }
+
+pub table Goal | label: Str {
+  highest      | "Higher is better"
+  lowest       | "Lower is better"
+}
+
+pub data Plan {
+  title: Text = "",
+  response: Text = "",
+  unit: Text = "",
+  goal: Goal = :highest,
+  settings: List<Setting>,
+  budget: Budget = :sixteen,
+}
+
+pub Plan is Json
+
+pub fn Plan.blank() -> Plan { Plan { settings: List.filled_by(4, id => Setting { id }) } }
+
+pub fn with_unit(amount: Str, unit: Str) -> Text {
+  if unit.is_empty() { amount } else { "{amount} {unit}" }
+}
+
+pub fn heading(name: Str, unit: Str) -> Text {
+  if unit.is_empty() { name } else { "{name} ({unit})" }
+}
+
+pub fn Setting.level(self, is_high: Bool) -> Str {
+  if is_high { @high } else { @low }
+}
+
+pub fn Setting.level_with_unit(self, is_high: Bool) -> Text { with_unit(@level(is_high), @unit) }
+
+// Only a setting whose levels are numbers has values between them.
+pub fn Setting.range(self) -> (F64, F64)? { (try numbers.read(@low), try numbers.read(@high)) }
+
+pub fn Plan.name_of(self, term: Term) -> Text {
+  if term is :average { return "The average" }
+  term.factors().map(factor => @settings[factor].name).join(" × ")
+}
+
+pub fn Plan.add_setting(edit self) {
+  @settings.push(Setting { id: (@settings.map(setting => setting.id).max() else 0) + 1 })
+}
+
+// Drops stray spaces and the rows that were left empty.
+pub fn Plan.tidied(self) -> Plan {
+  Plan {
+    ..self,
+    title: unicode.trim(@title),
+    response: unicode.trim(@response),
+    unit: unicode.trim(@unit),
+    settings: @settings.map(setting => setting.tidied()).filter(setting => not setting.is_empty()),
+  }
+}
+
+fn Setting.tidied(self) -> Setting {
+  Setting {
+    id: @id,
+    name: unicode.trim(@name),
+    low: unicode.trim(@low),
+    high: unicode.trim(@high),
+    unit: unicode.trim(@unit),
+  }
+}
+
+fn Setting.is_empty(self) -> Bool { "{@name}{@low}{@high}{@unit}".is_empty() }
+
+// Where on the form a problem is. A setting is known by its id.
+pub type Place = response | setting(Int) | settings | budget
+pub data Problem { place: Place, message: Text }
+
+// Says what stops a tidied plan from being laid out.
+pub fn Plan.problems(self) -> List<Problem> {
+  var problems = List<Problem>()
+  if @response.is_empty() {
+    problems.push(Problem { place: :response, message: "Say what you'll measure." })
+  }
+
+  for index, setting in @settings {
+    message = setting.problem(@settings[..index]) else continue
+    problems.push(Problem { place: :setting(setting.id), message })
+  }
+
+  count = FactorCount.of(@settings.size)
+    else return problems
+      + [Problem { place: :settings, message: "Fill in from two to eight settings." }]
+
+  if not @budget.is_enough_for(count) {
+    problems.push(Problem { place: :budget, message: "{count} settings need more runs than that." })
+  }
+
+  problems
+}
+
+fn Setting.problem(self, earlier: [Setting]) -> Str? {
+  if @name.is_empty() { return "Give this setting a name." }
+  if earlier.any(other => unicode.name_key(other.name) == unicode.name_key(@name)) {
+    return "Another setting has this name."
+  }
+
+  if @low.is_empty() or @high.is_empty() { return "Give both a low and a high value." }
+  if @range() is some((low, high)) {
+    return if low < high { none } else { "The low value has to be below the high one." }
+  }
+
+  if unicode.lower(@low) == unicode.lower(@high) { "The two values have to differ." } else { none }
+}
