@@ -5,10 +5,10 @@ import ./combination { Combination }
 import ./plan { Plan, Setting }
 import ./term { Term }
 
-pub table Example | label: Str            | lesson: Str | runs_done: Int                                      | seed: Int | noise: F64 {
-  inkjet          | "Inkjet droplets"     | "Four settings in sixteen runs, with half of the results in." | 8 | 1         | 0.12
-  helicopter      | "Paper helicopter"    | "Six settings in sixteen runs. A pair matters, but which?" | 16   | 4         | 0.05
-  cookies         | "Cookies that spread" | "Seven settings in eight runs. One is taking the blame for a pair." | 8 | 3   | 0.7
+pub table Example | label: Str            | runs_done: Int | seed: Int | noise: F64 {
+  inkjet          | "Inkjet droplets"     | 8              | 1         | 0.12
+  helicopter      | "Paper helicopter"    | 16             | 4         | 0.05
+  cookies         | "Cookies that spread" | 8              | 3         | 0.7
 }
 
 pub Example is Json

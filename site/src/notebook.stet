@@ -1,0 +1,78 @@
+// The experiments that are saved in this browser, and which of them is open.
+import json { Json }
+import storage
+import extra/undo
+import ./rules/experiment { Experiment }
+
+pub data Entry { key id: Int, experiment: Experiment }
+
+data Notebook { entries: List<Entry>, next_id: Int }
+Notebook is Json
+
+// Undo would erase another tab's work, so that clears the history.
+live store = storage.slot("notebook", first_notebook(), on.outside_change: forget_history())
+live last_opened = storage.slot("last-opened", 1)
+
+// Each tab keeps its own, so that no other can swap the sheet while someone is typing in it.
+var open_id = @last_opened.value
+
+var history = undo.History<Experiment>.new(max_steps: 200)
+
+// The run that was last typed in. Its keystrokes are undone together.
+var typed_run: Int? = none
+
+pub live entries = @store.value.entries
+pub live opened = @entries.first_where(entry => entry.id == @open_id)
+pub live is_unreadable = @store.is_unreadable
+pub live can_undo = @history.can_undo()
+pub live can_redo = @history.can_redo()
+
+fn first_notebook() -> Notebook {
+  Notebook { entries: [Entry { id: 1, experiment: experiment.from_example(:inkjet) }], next_id: 2 }
+}
+
+fn forget_history() {
+  @history.clear()
+  @typed_run = none
+}
+
+fn save(take experiment: Experiment) {
+  id = @open_id
+  @store.change(notebook => {
+    if edit notebook.entries.first_where(entry => entry.id == id) is some(entry) {
+      entry.experiment = experiment
+    }
+  })
+}
+
+// Changes the open experiment, as one step for Undo.
+pub fn change(make_change: fn(edit Experiment)) {
+  @store.read_again()
+  var experiment = @opened?.experiment else return
+  @history.change(edit experiment, make_change)
+  @typed_run = none
+  save(experiment)
+}
+
+pub fn type_result(number: Int, entry: Str) {
+  @store.read_again()
+  var experiment = @opened?.experiment else return
+  if @typed_run != number { @history.record(experiment) }
+  @typed_run = number
+  experiment.enter(number, entry)
+  save(experiment)
+}
+
+pub fn finish_typing() { @typed_run = none }
+
+pub fn undo() {
+  var experiment = @opened?.experiment else return
+  @typed_run = none
+  if @history.undo(edit experiment) { save(experiment) }
+}
+
+pub fn redo() {
+  var experiment = @opened?.experiment else return
+  @typed_run = none
+  if @history.redo(edit experiment) { save(experiment) }
+}

@@ -1,0 +1,48 @@
+import json
+import test_tabs { BrowserTab, css, open_blank_tab }
+import ../rules/design { Budget }
+import ../rules/experiment { Experiment }
+import ../rules/plan { Plan, Setting }
+
+// The filtration rates of Montgomery's example 6.2, by combination. rules/analysis.tests has the
+// book's answers.
+pub const rates = [45, 71, 48, 65, 68, 60, 80, 65, 43, 100, 45, 104, 75, 86, 70, 96]
+
+pub fn blank_filtration(budget: Budget) -> Experiment {
+  settings: List<Setting> = [
+    Setting { id: 0, name: "Heat", low: "24", high: "36", unit: "°C" },
+    Setting { id: 1, name: "Pressure", low: "10", high: "15" },
+    Setting { id: 2, name: "Dose", low: "2", high: "4", unit: "%" },
+    Setting { id: 3, name: "Stirring", low: "slow", high: "fast" },
+  ]
+
+  plan = Plan { title: "Filtration", response: "Rate", unit: "L/h", settings, budget }
+  experiment.lay_out(plan, 1) else panic("the plan has a problem")
+}
+
+pub fn filtration(budget: Budget) -> Experiment {
+  var filled = blank_filtration(budget)
+  for run in copy filled.sheet.runs { filled.enter(run.number, "{rates[run.combination.highs]}") }
+
+  filled
+}
+
+pub fn open_with(saved: Experiment) -> BrowserTab {
+  tab = open_blank_tab()
+  entry = json.encode(saved)
+  tab.store(:local, "notebook", "\{\"entries\":[\{\"id\":1,\"experiment\":{entry}}],\"next_id\":2}")
+  tab.visit("/")
+  tab
+}
+
+pub fn run_order(tab: BrowserTab) -> List<Text> { tab.texts(css(".run-number")) }
+
+// Each row of the sheet from the top, as in "3: 24 10 2 slow = 45".
+pub fn sheet_rows(tab: BrowserTab) -> List<Text> {
+  run_numbers = run_order(tab)
+  List.filled_by(run_numbers.size, at => {
+    row = ".run-sheet tbody tr:nth-child({at + 1})"
+    levels = tab.texts(css("{row} .level")).join(" ")
+    "{run_numbers[at]}: {levels} = {tab.value(css("{row} input"))}"
+  })
+}

@@ -1,0 +1,171 @@
+// The run sheet, where results are typed.
+import fields
+import icons { Icon }
+import extra/data_table
+import extra/data_table/clipboard_text
+import widgets/toasts
+import ../notebook
+import ../rules/experiment { Experiment }
+import ../rules/numbers
+import ../rules/plan { heading }
+import ../rules/sheet { Run }
+import ./levels { Level, Levels, factor_of, level_columns }
+
+// What the table sorts by. Each cell looks its run up by `number`.
+data SortKeys { number: Int, levels: Levels, result: F64? }
+SortKeys is fields.Fields
+
+// While a result is being typed, its row is sorted by what it was before, so it stays put.
+data Held { number: Int, result: F64? }
+
+fn result_of(run: Run) -> F64? { run.observation()?.value }
+
+fn sort_keys(experiment: Experiment, held: Held?) -> List<SortKeys> {
+  experiment.sheet.runs.map(run => {
+    SortKeys {
+      number: run.number,
+      levels: Levels.of(run.combination),
+      result: if held is some(row) and row.number == run.number {
+        row.result
+      } else {
+        result_of(run)
+      },
+    }
+  })
+}
+
+fn columns_for(experiment: Experiment) -> List<data_table.Column> {
+  plan = experiment.plan
+  var columns: List<data_table.Column> = [data_table.column("number", "Run")]
+  columns.append(level_columns(plan.settings))
+  columns.push(data_table.column("result", heading(plan.response, plan.unit), cell_class: "result"))
+  columns
+}
+
+pub view RunSheet(experiment: Experiment) {
+  var held: Held? = none
+  var query = levels.one_page
+
+  live table = data_table.table(
+    sort_keys(experiment, @held),
+    keys => "{keys.number}",
+    columns_for(experiment),
+    @query,
+    default_sort: "number",
+    on.query: @query = value,
+  )
+
+  // The runs from this one down, as the table is sorted.
+  fn numbers_from(number: Int) -> List<Int> {
+    shown = @table.matching_rows().map(keys => keys.number)
+    shown[shown.find(number) else shown.size..].list()
+  }
+
+  fn move(number: Int, rows: Int) {
+    shown = @table.matching_rows().map(keys => keys.number)
+    next = shown.get((shown.find(number) else return) + rows) else return
+    Window.focus("result-{next}")
+  }
+
+  <data_table.Table table={@table} label="Run sheet" cards={false} class="runs run-sheet pin-first">
+    view header(index, column) {
+      <data_table.Header
+        table={@table}
+        index={index}
+        column={column}
+        data-letter={levels.letter_of(column.field)}
+      />
+    }
+
+    view cell(keys, field) {
+      run = experiment.sheet.runs.get(keys.number - 1) else return
+      if factor_of(field) is some(factor) {
+        <Level
+          setting={experiment.plan.settings[factor]}
+          is_high={run.combination.is_high(factor)}
+        />
+      } else if field == "number" {
+        <span class="run-number" class.follow-up={run.round > 1}>"{run.number}"</span>
+      } else {
+        <ResultField
+          run={run}
+          on.begin={@held = Held { number: run.number, result: result_of(run) }}
+          on.end={@held = none}
+          on.move={move(run.number, value)}
+          on.fill={fill_down(numbers_from(run.number), value)}
+        />
+      }
+    }
+  </data_table.Table>
+}
+
+// Pastes a spreadsheet's column. If it doesn't fit, none of it goes in.
+fn fill_down(run_numbers: [Int], rows: [List<Text>]) {
+  if rows.any(cells => cells.size > 1) {
+    return toasts.show("Paste just the column of results.", kind: :warning)
+  }
+
+  if rows.size > run_numbers.size {
+    room = run_numbers.size.with_noun("run", "runs")
+    return toasts.show(
+      "That's {rows.size} results, for only {room} from here down.",
+      kind: :warning,
+    )
+  }
+
+  notebook.change(experiment => {
+    for at, cells in rows { experiment.enter(run_numbers[at], cells.join("")) }
+  })
+
+  toasts.show("Pasted into {rows.size} runs, in the order that they were shown.")
+}
+
+view ResultField(run: Run, on.begin, on.end, on.move: Int, on.fill: List<List<Text>>) {
+  live status = run.status()
+  live toggle = if run.is_left_out {
+    "Put run {run.number} back"
+  } else {
+    "Leave out run {run.number}"
+  }
+
+  fn paste(event: TextEvent) {
+    rows = clipboard_text.read(event.text)
+    if rows.sum(cells => cells.size) <= 1 { return }
+    event.prevent_default()
+    on.fill(rows)
+  }
+
+  <div class="result-field" class.left-out={run.is_left_out}>
+    <input
+      id="result-{run.number}"
+      aria-label="Result of run {run.number}"
+      aria-invalid={@status is :unreadable}
+      autocomplete="off"
+      enterkeyhint="next"
+      placeholder={if run.is_left_out { "left out" } else { "" }}
+      readonly={run.is_left_out}
+      value={run.entry}
+      on.input={notebook.type_result(run.number, value)}
+      on.focus={on.begin()}
+      on.blur={
+        notebook.finish_typing()
+        on.end()
+      }
+      on.keydown.enter.prevent={on.move(1)}
+      on.keydown.down.prevent={on.move(1)}
+      on.keydown.up.prevent={on.move(-1)}
+      on.paste={paste(event)}
+    />
+    <button
+      class="ghost icon small"
+      aria-label={@toggle}
+      data-tip={@toggle}
+      on.click={notebook.change(it => it.set_left_out(run.number, not run.is_left_out))}
+    >
+      <Icon name={if run.is_left_out { icons.rotate_ccw } else { icons.ban }}/>
+    </button>
+    if @status is :unreadable {
+      <small class="danger">{numbers.problem_with(run.entry)}</small>
+    }
+  </div>
+}

@@ -1,0 +1,126 @@
+import test_tabs { css, open_tab }
+import ./helpers { blank_filtration, filtration, open_with, run_order, sheet_rows }
+
+with test_tabs
+
+test "each run shows its own levels beside its own result" {
+  tab = open_with(filtration(:eight))
+  expect sheet_rows(tab).map(row => "{row[3..]}").sorted() == [
+    "24 10 2 slow = 45",
+    "24 10 4 fast = 75",
+    "24 15 2 fast = 45",
+    "24 15 4 slow = 80",
+    "36 10 2 fast = 100",
+    "36 10 4 slow = 60",
+    "36 15 2 slow = 65",
+    "36 15 4 fast = 96",
+  ]
+  expect tab.texts(css(".level.high")).all(level => level is "36" | "15" | "4" | "fast")
+}
+
+test "sorting by any column, either way, keeps each result with its run" {
+  tab = open_with(filtration(:sixteen))
+  before = sheet_rows(tab)
+  for column in ["Heat (°C)", "Stirring", "Rate (L/h)", "Rate (L/h)"] {
+    tab.click(css("th button", text: column))
+    expect sheet_rows(tab) != before and sheet_rows(tab).sorted() == before.sorted()
+  }
+
+  expect sheet_rows(tab)[0].ends_with("36 15 2 fast = 104")
+}
+
+test "a setting's column sorts its lows before its highs" {
+  tab = open_with(filtration(:eight))
+  tab.click(css("th button", text: "Stirring"))
+  expect sheet_rows(tab).map(row => row.contains("fast"))
+    == List.filled(4, false) + List.filled(4, true)
+}
+
+test "a result typed into a sorted sheet goes to that run, whose row waits to move" {
+  tab = open_with(filtration(:eight))
+  tab.click(css("th button", text: "Rate (L/h)"))
+  order = run_order(tab)
+  tab.type("Result of run {order[0]}", "999")
+  expect run_order(tab) == order
+  tab.press("enter")
+  expect run_order(tab) == order[1..] + order[..1] and tab.is_focused("Result of run {order[1]}")
+  tab.reload()
+  expect tab.value("Result of run {order[0]}") == "999"
+}
+
+test "a blank result sorts after negative and positive ones, and not as a zero" {
+  tab = open_with(blank_filtration(:eight))
+  tab.type("Result of run 5", "3")
+  tab.type("Result of run 7", "-3")
+  tab.click(css("th button", text: "Rate (L/h)"))
+  expect run_order(tab)[..3] == ["7", "5", "1"]
+}
+
+test "the keys move up and down the results, and stop at the ends" {
+  tab = open_with(blank_filtration(:eight))
+  tab.press_in("Result of run 7", "down")
+  tab.press("enter")
+  expect tab.is_focused("Result of run 8")
+  tab.press("up")
+  expect tab.is_focused("Result of run 7")
+}
+
+test "text that isn't a number stays in its field, is flagged and isn't counted" {
+  tab = open_with(filtration(:eight))
+  tab.type("Result of run 2", "6o")
+  tab.reload()
+  expect tab.value("Result of run 2") == "6o" and tab.is_visible("Not a number")
+  expect tab.texts(css(".progress")) == ["7 of 8 results in, 1 unreadable"]
+}
+
+test "a run can be left out and put back, with its result" {
+  tab = open_with(filtration(:eight))
+  before = sheet_rows(tab)
+  tab.click("Leave out run 3")
+  expect tab.texts(css(".progress")) == ["7 of 8 results in, 1 left out"]
+  tab.click("Put run 3 back")
+  expect tab.texts(css(".progress")) == ["8 of 8 results in"] and sheet_rows(tab) == before
+}
+
+test "a pasted column goes in as the rows are shown, and its gaps stay missing" {
+  tab = open_with(blank_filtration(:eight))
+  tab.click(css("th button", text: "Run"))
+  tab.paste("Result of run 8", "1.5\r\n\r\n2.5\r\n")
+  expect [8, 7, 6, 5].map(run => tab.value("Result of run {run}")) == ["1.5", "", "2.5", ""]
+  tab.click("Undo")
+  expect tab.texts(css(".progress")) == ["0 of 8 results in"]
+}
+
+test "a paste that doesn't fit changes nothing" {
+  tab = open_with(blank_filtration(:eight))
+  tab.paste("Result of run 7", "1\n2\n3\n")
+  expect tab.is_visible("That's 3 results, for only 2 runs from here down.")
+  tab.paste("Result of run 1", "1\t45\n2\t71\n")
+  expect tab.is_visible("Paste just the column of results.")
+  expect tab.texts(css(".progress")) == ["0 of 8 results in"]
+}
+
+test "Undo takes back a whole result, and Redo brings it again" {
+  tab = open_with(blank_filtration(:eight))
+  tab.type("Result of run 1", "5")
+  tab.type("Result of run 2", "7")
+  tab.press("2")
+  tab.click("Undo")
+  expect tab.value("Result of run 1") == "5" and tab.value("Result of run 2") == ""
+  tab.click("Redo")
+  expect tab.value("Result of run 2") == "72" and tab.is_disabled("Redo")
+}
+
+test "two tabs can type into one sheet, and Undo in one can't erase the other's work" {
+  first = open_with(blank_filtration(:eight))
+  second = open_tab("/")
+  first.type("Result of run 1", "5")
+  second.type("Result of run 2", "6")
+  expect first.is_disabled("Undo")
+  first.type("Result of run 3", "7")
+  expect [1, 2, 3].map(run => second.value("Result of run {run}")) == ["5", "6", "7"]
+}
+
+test "a sheet of 64 runs draws them all" {
+  expect run_order(open_with(blank_filtration(:sixty_four))).size == 64
+}

@@ -1,0 +1,74 @@
+// The screen for one experiment: its run sheet, and beside that what the results say.
+import icons { Icon }
+import ../notebook
+import ../rules/experiment { Experiment }
+import ./run_sheet { RunSheet }
+
+pub view Worksheet(experiment: Experiment) {
+  <main class="worksheet">
+    <header>
+      <hgroup>
+        <h1>{experiment.title()}</h1>
+        <p>
+          "How {experiment.plan.settings.size} settings affect " <b>{experiment.plan.response}</b>
+        </p>
+      </hgroup>
+      <div class="row tools">
+        <UndoButtons/>
+      </div>
+    </header>
+    <section class="sheet panel" aria-labelledby="sheet-heading">
+      <Progress experiment={experiment}/>
+      <RunSheet experiment={experiment}/>
+    </section>
+  </main>
+}
+
+view UndoButtons() {
+  <button
+    class="ghost icon"
+    aria-label="Undo"
+    data-tip="Undo"
+    disabled={not notebook.can_undo}
+    on.click={notebook.undo()}
+  >
+    <Icon name={icons.undo_2}/>
+  </button>
+  <button
+    class="ghost icon"
+    aria-label="Redo"
+    data-tip="Redo"
+    disabled={not notebook.can_redo}
+    on.click={notebook.redo()}
+  >
+    <Icon name={icons.redo_2}/>
+  </button>
+}
+
+view Progress(experiment: Experiment) {
+  live statuses = experiment.sheet.runs.map(run => run.status())
+  live measured = @statuses.count(status => status is :measured(_))
+  live left_out = @statuses.count(status => status is :left_out)
+  live unreadable = @statuses.count(status => status is :unreadable)
+
+  <header>
+    <div>
+      <h2 id="sheet-heading">"Run sheet"</h2>
+      <p class="progress muted">
+        "{@measured} of {@statuses.size} results in"
+        if @left_out > 0 { ", {@left_out} left out" }
+        if @unreadable > 0 { <span class="danger">", {@unreadable} unreadable"</span> }
+      </p>
+    </div>
+    if experiment.example is not none {
+      <button
+        class="simulate"
+        data-tip="This is an example, so a made-up process can stand in for the lab."
+        disabled={not @statuses.has(:waiting)}
+        on.click={notebook.change(it => it.simulate_next())}
+      >
+        <Icon name={icons.flask_conical}/>"Simulate next run"
+      </button>
+    }
+  </header>
+}
