@@ -29,7 +29,7 @@ h1, h2, h3, p { margin: 0 }
 .app > .alert { margin-bottom: 1rem }
 .app > main { margin-inline: auto; padding: 0 }
 
-.bar {
+.top {
   display: flex;
   align-items: center;
   gap: 0.5rem;
@@ -38,7 +38,7 @@ h1, h2, h3, p { margin: 0 }
   border-bottom: 1px solid var(--border);
 }
 
-.bar .brand { display: flex; align-items: center; gap: 0.6rem; margin-inline-end: auto; font-weight: 600 }
+.top .brand { display: flex; align-items: center; gap: 0.6rem; margin-inline-end: auto; font-weight: 600 }
 
 .logo { flex: none; width: 1.5rem; fill: var(--low) }
 .logo .high { fill: light-dark(#e08a1e, #f3b56b) }
@@ -67,7 +67,7 @@ h1, h2, h3, p { margin: 0 }
 .runs :is(th, td) { height: auto; padding: 0.17rem 0.45rem }
 .runs :is(th, td):first-child { width: 1%; min-width: 0; padding-inline: 0.6rem }
 .runs th { padding-block: 0.3rem; vertical-align: top; font-size: 0.8rem; line-height: 1.2 }
-.runs th, .runs th * { height: auto; white-space: normal; text-align: start }
+.runs th, .runs th * { height: auto; overflow: visible; white-space: normal; text-align: start }
 .runs th button { gap: 0.2rem }
 
 .runs th [data-letter] { display: grid; grid-template-columns: auto 1fr; justify-items: start; width: min-content; min-width: 100% }
@@ -84,3 +84,7 @@ h1, h2, h3, p { margin: 0 }
 }
 
 .runs [data-letter]::before { content: attr(data-letter) / "" }
+
+.lead { display: grid; gap: 0.2rem }
+.lead p { font-size: 0.9rem }
+.footnote { color: var(--muted-foreground); font-size: 0.82rem }

@@ -7,7 +7,7 @@ import ./views/worksheet { Worksheet }
 
 view Page() {
   <div class="app">
-    <header class="bar">
+    <header class="top">
       <span class="brand"><Logo/>"Factor Experiment Worksheet"</span>
     </header>
     if notebook.is_unreadable {

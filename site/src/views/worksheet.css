@@ -18,7 +18,7 @@ hgroup p { color: var(--muted-foreground) }
 hgroup b { color: var(--foreground); font-weight: 500 }
 .tools { --gap: 0.25rem }
 
-.sheet { position: sticky; top: 0.75rem; min-width: min(32rem, 100%); overflow: hidden }
+.sheet { position: sticky; top: 0.75rem; min-width: 34rem; overflow: hidden }
 
 .sheet > header {
   display: flex;
@@ -32,5 +32,5 @@ hgroup b { color: var(--foreground); font-weight: 500 }
 
 @media (max-width: 60rem) {
   .worksheet { grid-template-columns: minmax(0, 1fr) }
-  .sheet { position: static }
+  .sheet { position: static; min-width: 0 }
 }

@@ -2,6 +2,7 @@
 import icons { Icon }
 import ../notebook
 import ../rules/experiment { Experiment }
+import ./findings { Findings }
 import ./run_sheet { RunSheet }
 
 pub view Worksheet(experiment: Experiment) {
@@ -21,6 +22,7 @@ pub view Worksheet(experiment: Experiment) {
       <Progress experiment={experiment}/>
       <RunSheet experiment={experiment}/>
     </section>
+    <Findings experiment={experiment}/>
   </main>
 }
 

@@ -1,0 +1,119 @@
+// The effects, from the largest down, each drawn against the reach of noise.
+import ../rules/analysis { Analysis, Effect }
+import ../rules/numbers { Precision }
+import ../rules/plan { Plan, heading, with_unit }
+import ./terms { BlendName }
+
+pub view Effects(analysis: Analysis, plan: Plan) {
+  live average = analysis.fit.blends[0]
+  live full_scale =
+    analysis.effects.map(effect => max(effect.size.abs(), effect.margin else 0.0)).max() else 0.0
+
+  <div class="lead">
+    <h2>{headline(analysis)}</h2>
+    <p class="noise muted">{noise_sentence(analysis, plan)}</p>
+  </div>
+  <ol class="effects">
+    for effect in analysis.effects key effect.blend.lead.letters() {
+      <li data-verdict={effect.verdict()} class.mixed={effect.blend.is_mixed()}>
+        <div class="effect">
+          <BlendName blend={effect.blend} plan={plan}/>
+          <Bar effect={effect} full_scale={@full_scale}/>
+          <Size effect={effect} precision={analysis.precision()}/>
+        </div>
+      </li>
+    }
+  </ol>
+  if @average.is_mixed() {
+    <div class="average">
+      <p class="muted">"So far, these can't be told from the overall level of the results:"</p>
+      <BlendName blend={@average} plan={plan}/>
+    </div>
+  }
+  if not analysis.effects.is_empty() { <Legend plan={plan}/> }
+}
+
+fn headline(analysis: Analysis) -> Text {
+  if analysis.effects.is_empty() { return "It takes two different runs to see an effect" }
+  if analysis.noise is not :known(_) { return "These effects can't be compared with noise yet" }
+  standouts = analysis.standing_out()
+  mixed = standouts.count(effect => effect.blend.is_mixed())
+  match (standouts.size, mixed) {
+    (0, _) => "Nothing stands out from the noise"
+    (1, 0) => "1 effect stands out from the noise"
+    (1, _) => "1 effect stands out, but it's mixed"
+    (count, 0) => "{count} effects stand out from the noise"
+    (count, 1) => "{count} effects stand out, and 1 of them is mixed"
+    (count, _) => "{count} effects stand out, and {mixed} of them are mixed"
+  }
+}
+
+fn noise_sentence(analysis: Analysis, plan: Plan) -> Text {
+  match analysis.noise {
+    :too_few_runs => "Noise can be judged once there are eight results, or a run to spare."
+    :exact_fit => "The results fit too exactly to show any noise. More digits would help."
+    :known(noise) => {
+      size = with_unit(analysis.precision().plain(noise.deviation), plan.unit)
+      source = match noise.source {
+        :spare_runs(count) => count.with_noun("spare run", "spare runs")
+        :small_effects => "the smaller effects, which overstates it if most effects are real"
+      }
+
+      "Noise is about {size} a run. That's judged from {source}."
+    }
+  }
+}
+
+// Zero is in the middle, and `full_scale` reaches either end.
+view Bar(effect: Effect, full_scale: F64) {
+  fn percent(size: F64) -> F64 {
+    if full_scale == 0.0 { 0.0 } else { 50.0 * size / full_scale }
+  }
+
+  <svg class="bar" aria-hidden="true">
+    if effect.margin is some(margin) {
+      <rect
+        class="band"
+        x="{50.0 - percent(margin)}%"
+        width="{percent(2.0 * margin)}%"
+        height="100%"
+      />
+    }
+    <rect
+      class="size"
+      x="{50.0 + percent(min(effect.size, 0.0))}%"
+      width="{percent(effect.size.abs())}%"
+      y="22%"
+      height="56%"
+      rx="2"
+    />
+    <line x1="50%" x2="50%" y2="100%"/>
+  </svg>
+}
+
+view Size(effect: Effect, precision: Precision) {
+  <span class="figure">
+    <b>{precision.signed(effect.size)}</b>
+    if effect.margin is some(margin) {
+      " " <small>"±{precision.plain(margin)}"</small>
+      <span class="sr-only">
+        if effect.verdict() is :stands_out { " stands out" } else { " within noise" }
+      </span>
+    }
+  </span>
+}
+
+view Legend(plan: Plan) {
+  <ul class="legend">
+    <li><i class="key clear"></i>"Stands out"</li>
+    <li>
+      <i class="key mixed"></i>
+      "Stands out, but is a sum of effects that these runs can't tell apart"
+    </li>
+    <li><i class="key band"></i>"Where noise alone lands, 19 times in 20"</li>
+  </ul>
+  <p class="footnote">
+    "An effect is the change in {heading(plan.response, plan.unit)} from a setting's low to its high. "
+    "A pair's is what the two do together beyond that. Effects of three or more settings at once are taken to be zero."
+  </p>
+}

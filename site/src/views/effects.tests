@@ -1,0 +1,67 @@
+import test_tabs { BrowserTab, css }
+import ./helpers { blank_filtration, filtration, open_with }
+
+with test_tabs
+
+fn effect_rows(tab: BrowserTab) -> List<Text> {
+  (names, figures) = (tab.texts(css(".effect .blend")), tab.texts(css(".effect .figure")))
+  List.filled_by(names.size, at => "{names[at]}: {figures[at]}")
+}
+
+fn percent(tab: BrowserTab, row: Int, shape: Str, attribute: Str) -> Text {
+  text = tab.attribute(css(".effects > li:nth-child({row}) .{shape}"), attribute) else ""
+  (text.replace("%", "").to_float() else -1.0).to_fixed(1)
+}
+
+test "a full design shows the textbook's effects, each on its own" {
+  tab = open_with(filtration(:sixteen))
+  expect tab.is_visible("5 effects stand out from the noise")
+  expect tab.is_visible("Noise is about 5.1 L/h a run. That's judged from 5 spare runs.")
+  expect effect_rows(tab)[..6] == [
+    "A Heat: +21.6 ±6.5 stands out",
+    "AC Heat × Dose: −18.1 ±6.5 stands out",
+    "AD Heat × Stirring: +16.6 ±6.5 stands out",
+    "D Stirring: +14.6 ±6.5 stands out",
+    "C Dose: +9.9 ±6.5 stands out",
+    "B Pressure: +3.1 ±6.5 within noise",
+  ]
+  expect effect_rows(tab).size == 10
+}
+
+test "a bar runs from zero toward its sign, against a band as wide as the margin" {
+  tab = open_with(filtration(:sixteen))
+  expect (percent(tab, 1, "size", "x"), percent(tab, 1, "size", "width")) == ("50.0", "50.0")
+  expect (percent(tab, 2, "size", "x"), percent(tab, 2, "size", "width")) == ("8.1", "41.9")
+  expect (percent(tab, 2, "band", "x"), percent(tab, 2, "band", "width")) == ("35.0", "30.1")
+}
+
+test "half a design shows each mixed pair in one row" {
+  // The median effect is 16.5, so the margin is 3.764 * 1.5 * 16.5.
+  tab = open_with(filtration(:eight))
+  expect tab.is_visible("Nothing stands out from the noise")
+  expect effect_rows(tab).filter(row => row.contains("×")) == [
+    "AD Heat × Stirring + BC Pressure × Dose: +19.0 ±93.2 within noise",
+    "AC Heat × Dose + BD Pressure × Stirring: −18.5 ±93.2 within noise",
+    "AB Heat × Pressure + CD Dose × Stirring: −1.0 ±93.2 within noise",
+  ]
+}
+
+test "mixing follows the runs that are complete, and a blank, a typo or a run left out isn't one" {
+  tab = open_with(filtration(:sixteen))
+  for run in 9..=14 { tab.type("Result of run {run}", "") }
+  tab.type("Result of run 15", "oops")
+  tab.click("Leave out run 16")
+  expect effect_rows(tab).sorted() == effect_rows(open_with(filtration(:eight))).sorted()
+}
+
+test "the first results name every effect, and judge none" {
+  tab = open_with(blank_filtration(:eight))
+  expect tab.is_visible("No results yet")
+  tab.type("Result of run 1", "10")
+  expect tab.is_visible("It takes two different runs to see an effect")
+  expect tab.count(css(".average .letters")) == 10
+  tab.type("Result of run 2", "14")
+  expect tab.is_visible("These effects can't be compared with noise yet")
+  expect tab.texts(css(".effect .figure")).map(size => size.replace("−", "+")) == ["+4.00"]
+  expect Set.of(tab.texts(css(".findings .letters"))).size == 10
+}

@@ -1,0 +1,49 @@
+// The ways that an effect, or a blend of them, is named on the page.
+import ../rules/mixing { Blend }
+import ../rules/numbers
+import ../rules/plan { Plan }
+import ../rules/term { Term }
+
+// A blend with more parts than this gives only the letters of the others.
+const most_named_parts = 4
+
+pub view TermName(term: Term, plan: Plan) {
+  <span class="term">
+    if term is not :average { <span class="letters">{term.letters()}</span> " " }
+    <span>{plan.name_of(term)}</span>
+  </span>
+}
+
+pub view TermLetters(term: Term, plan: Plan) {
+  <span class="letters" data-tip={plan.name_of(term)}>{term.letters()}</span>
+}
+
+// Every part is always drawn, so an effect never appears without those that it's mixed with.
+pub view BlendName(blend: Blend, plan: Plan) {
+  live is_brief = blend.parts.size > most_named_parts
+
+  <span class="blend" class.mixed={blend.is_mixed()}>
+    for at, part in blend.parts key at {
+      <span class="part" class.brief={@is_brief and at > 0}>
+        if at > 0 {
+          " " <span class="weight">{weight_text(part.weight)}</span> " "
+        }
+        if @is_brief and at > 0 {
+          <TermLetters term={part.term} plan={plan}/>
+        } else {
+          <TermName term={part.term} plan={plan}/>
+        }
+      </span>
+    }
+  </span>
+}
+
+fn weight_text(weight: F64) -> Text {
+  sign = if weight < 0.0 { "−" } else { "+" }
+  if weight.abs() == 1.0 { return sign }
+  "{sign}{numbers.precision_for(10.0 * weight).short(weight.abs())}"
+}
+
+expect weight_text(-1.0) == "−"
+  and weight_text(0.5) == "+0.5"
+  and weight_text(-1.0 / 3.0) == "−0.33"
