@@ -11,6 +11,7 @@
   --low: light-dark(#2563a8, #8ab8ee);
   --low-soft: light-dark(#e6eff9, #1c2c40);
   --high: light-dark(#9a4a06, #f3b56b);
+  --high-mark: light-dark(#d97d10, #f3b56b);
   --high-soft: light-dark(#fdebd2, #402c14);
   --mixed: light-dark(#7236c4, #c4a3f7);
   --mixed-soft: light-dark(#f3ecfd, #2c2340);
@@ -41,7 +42,7 @@ h1, h2, h3, p { margin: 0 }
 .top .brand { display: flex; align-items: center; gap: 0.6rem; margin-inline-end: auto; font-weight: 600 }
 
 .logo { flex: none; width: 1.5rem; fill: var(--low) }
-.logo .high { fill: light-dark(#e08a1e, #f3b56b) }
+.logo .high { fill: var(--high-mark) }
 .logo rect { fill: none; stroke: var(--input); stroke-width: 1.5 }
 
 .panel { min-width: 0; background: var(--card); border: 1px solid var(--border); border-radius: 12px }

@@ -6,13 +6,19 @@
 
 .effect {
   display: grid;
-  grid-template-columns: minmax(0, 1.2fr) minmax(0, 1fr) 6.4rem;
+  grid-template-columns: minmax(0, 1.2fr) minmax(0, 1fr) 6.4rem 1rem;
   align-items: center;
   gap: 0.6rem;
   width: 100%;
   padding: 0.4rem 0.5rem;
+  color: inherit;
   font-size: 0.93rem;
+  text-align: start;
 }
+
+.effect:hover, .open { background: var(--paper); border-radius: 8px }
+.effect > :global(svg:last-child) { color: var(--muted-foreground) }
+.open .effect > :global(svg:last-child) { rotate: 180deg }
 
 .bar { width: 100%; height: 1.5rem }
 .bar .band { fill: var(--accent) }
@@ -32,6 +38,6 @@
 .key.band { background: var(--accent) }
 
 @container (max-width: 27rem) {
-  .effect { grid-template-columns: minmax(0, 1fr) 6.4rem; row-gap: 0.2rem }
+  .effect { grid-template-columns: minmax(0, 1fr) 6.4rem 1rem; row-gap: 0.2rem }
   .effect > :global(.blend) { grid-column: 1 / -1 }
 }

@@ -1,10 +1,15 @@
 // The effects, from the largest down, each drawn against the reach of noise.
+import icons { Icon }
 import ../rules/analysis { Analysis, Effect }
 import ../rules/numbers { Precision }
 import ../rules/plan { Plan, heading, with_unit }
+import ../rules/term { Term }
+import ./effect_detail { EffectDetail }
 import ./terms { BlendName }
 
 pub view Effects(analysis: Analysis, plan: Plan) {
+  var opened = first_puzzle(analysis)
+
   live average = analysis.fit.blends[0]
   live full_scale =
     analysis.effects.map(effect => max(effect.size.abs(), effect.margin else 0.0)).max() else 0.0
@@ -15,12 +20,25 @@ pub view Effects(analysis: Analysis, plan: Plan) {
   </div>
   <ol class="effects">
     for effect in analysis.effects key effect.blend.lead.letters() {
-      <li data-verdict={effect.verdict()} class.mixed={effect.blend.is_mixed()}>
-        <div class="effect">
+      is_open = @opened == effect.blend.lead
+      <li
+        data-verdict={effect.verdict()}
+        class.mixed={effect.blend.is_mixed()}
+        class.open={is_open}
+      >
+        <button
+          class="effect plain"
+          aria-expanded={is_open}
+          on.click={@opened = if is_open { none } else { effect.blend.lead }}
+        >
           <BlendName blend={effect.blend} plan={plan}/>
           <Bar effect={effect} full_scale={@full_scale}/>
           <Size effect={effect} precision={analysis.precision()}/>
-        </div>
+          <Icon name={icons.chevron_down}/>
+        </button>
+        if is_open {
+          <EffectDetail effect={effect} analysis={analysis} plan={plan}/>
+        }
       </li>
     }
   </ol>
@@ -31,6 +49,11 @@ pub view Effects(analysis: Analysis, plan: Plan) {
     </div>
   }
   if not analysis.effects.is_empty() { <Legend plan={plan}/> }
+}
+
+// A mixed effect that stands out is what most needs explaining, so it starts open.
+fn first_puzzle(analysis: Analysis) -> Term? {
+  analysis.standing_out().first_where(effect => effect.blend.is_mixed())?.blend.lead
 }
 
 fn headline(analysis: Analysis) -> Text {

@@ -1,0 +1,57 @@
+import test_tabs { BrowserTab, css }
+import ../rules/averages
+import ./helpers { filtration, open_with }
+
+with test_tabs
+
+fn open_effect(tab: BrowserTab, row: Int) {
+  tab.click(css(".effects > li:nth-child({row}) .effect"))
+}
+
+// The results at a line's two ends, given that the scale runs from 43 at 110 to 104 at 10.
+fn ends(tab: BrowserTab, series: Str) -> List<Text> {
+  ["y1", "y2"].map(end => {
+    y = (tab.attribute(css("{series} line"), end) else "").to_float() else 0.0
+    (43.0 + (110.0 - y) * 0.61).to_fixed(0)
+  })
+}
+
+test "a setting is explained in its own units, and plotted from low to high" {
+  tab = open_with(filtration(:sixteen))
+  open_effect(tab, 1)
+  expect tab.is_visible("Changing Heat from 24 to 36 °C raises Rate by 21.6 L/h, on average.")
+  expect ends(tab, ".series") == ["59", "81"] and tab.count(css(".plot circle")) == 16
+  expect tab.texts(css(".plot text")) == ["104.0", "43.0", "24 °C", "36 °C"]
+  open_effect(tab, 1)
+  expect tab.count(css(".plot")) == 0
+}
+
+test "a pair has a line for each level of its second setting" {
+  // At the low dose Heat takes the average from 45.25 to 85, and at the high one from 73.25 to
+  // 76.75.
+  tab = open_with(filtration(:sixteen))
+  open_effect(tab, 2)
+  expect tab.texts(css(".meaning"))[0].starts_with("The effect of Heat is 36.")
+  expect tab.texts(css(".meaning"))[0].ends_with(" L/h lower when Dose is 4 % than when it's 2 %.")
+  expect ends(tab, ".series.low") == ["45", "85"] and ends(tab, ".series.high") == ["73", "77"]
+}
+
+test "a mixed effect is credited to neither twin, and both are plotted" {
+  tab = open_with(filtration(:eight))
+  open_effect(tab, 3)
+  expect tab.texts(css(".meaning"))[0]
+    .starts_with("These add up to −18.5 L/h. The completed runs can't say")
+  expect tab.texts(css("figcaption")) == ["AC Heat × Dose", "BD Pressure × Stirring"]
+}
+
+test "a level with no results leaves a gap, and no line to zero" {
+  var saved = filtration(:sixteen)
+  for run in copy saved.sheet.runs {
+    if run.combination.is_high(0) and run.combination.is_high(2) { saved.enter(run.number, "") }
+  }
+
+  // The three corners that are left can't tell AC from A and C, so it has no row of its own.
+  tab = open_with(saved)
+  expect not tab.texts(css(".effect .blend")).any(name => name.starts_with("AC"))
+  expect averages.cell(saved.sheet.observations(), [(0, true), (2, true)]).average is none
+}
