@@ -1,20 +1,47 @@
 // What the results say, beside the run sheet.
+import widgets/tabs
 import ../rules/analysis
 import ../rules/experiment { Experiment }
+import ./dials { Step }
 import ./effects { Effects }
+import ./predict { Predict }
+
+table Tab | label: Str {
+  effects | "Effects"
+  predict | "Predict"
+}
 
 pub view Findings(experiment: Experiment) {
+  var tab = Tab.effects
+  var dial_steps: List<Step>? = none
+
+  live plan = experiment.plan
+  live factor_count = experiment.sheet.factor_count
   live observations = experiment.sheet.observations()
-  live analysis = analysis.analyze(experiment.sheet.factor_count, @observations)
+  live analysis = analysis.analyze(@factor_count, @observations)
 
   <section class="findings panel" aria-label="Findings">
-    <div class="finding">
-      if @analysis is some(found) {
-        <Effects analysis={found} plan={experiment.plan}/>
-      } else {
-        <NoResults/>
+    <tabs.Tabs
+      id="findings"
+      aria-label="Findings"
+      items={Tab.all}
+      selected={@tab}
+      on.select={@tab = value}
+    >
+      view label(item) { {item.label} }
+    </tabs.Tabs>
+    <tabs.Panel id="findings" class="finding">
+      match (@tab, @analysis) {
+        (_, none) => <NoResults/>
+        (:effects, some(found)) => <Effects analysis={found} plan={@plan}/>
+        (:predict, some(found)) => <Predict
+          analysis={found}
+          plan={@plan}
+          factor_count={@factor_count}
+          chosen={edit @dial_steps}
+        />
       }
-    </div>
+    </tabs.Panel>
   </section>
 }
 

@@ -1,0 +1,89 @@
+import test_tabs { BrowserTab, css }
+import ../rules/design { Budget }
+import ../rules/plan { Plan }
+import ./helpers { blank_filtration, filtration, open_with }
+
+with test_tabs
+
+fn predicting(budget: Budget) -> BrowserTab {
+  tab = open_with(filtration(budget))
+  tab.click("Predict")
+  tab
+}
+
+fn set_dials(tab: BrowserTab, heat: Int, pressure: Int, dose: Int, stirring: Str) {
+  for (name, step) in [("Heat", heat), ("Pressure", pressure), ("Dose", dose)] {
+    tab.type(css("input[aria-label={name}]"), "{step}")
+  }
+
+  tab.click(css(".dial button", text: stirring))
+}
+
+fn gauge_at(tab: BrowserTab, shape: Str, attribute: Str) -> Text {
+  text = tab.attribute(css(".gauge {shape}"), attribute) else ""
+  (text.replace("%", "").to_float() else -1.0).to_fixed(0)
+}
+
+test "a point between the levels is predicted from the effects" {
+  // With Heat halfway up from its middle and fast Stirring, that's
+  // 70.0625 + (21.625 / 2 + 14.625 + 16.625 / 2) / 2.
+  tab = predicting(:sixteen)
+  set_dials(tab, 15, 10, 10, "fast")
+  expect tab.texts(css(".dial b")) == ["33 °C", "12.5", "3 %"]
+  expect tab.texts(css("output")) == ["86.9 L/h"] and tab.is_visible("Untried")
+  expect tab.count(css(".doubts")) == 0
+
+  // The margin is 2.571 * 5.056 * sqrt(1 + 2.5 / 16), and the gauge runs from 43 to 104.
+  expect tab.is_visible("±14.0 for noise, in a single new run")
+  expect [
+    gauge_at(tab, "circle", "cx"),
+    gauge_at(tab, ".noise", "x1"),
+    gauge_at(tab, ".noise", "x2"),
+  ] == ["72", "49", "95"]
+}
+
+test "an untried combination shows what each twin would make it" {
+  tab = predicting(:eight)
+  set_dials(tab, 20, 0, 0, "slow")
+  expect tab.is_visible("45.0 to 83.5 for mixed effects")
+  expect tab.texts(css(".doubts li"))[2..4]
+    == ["73.5 if it's all AC Heat × Dose", "55.0 if it's all BD Pressure × Stirring"]
+
+  set_dials(tab, 20, 0, 0, "fast")
+  expect tab.texts(css("output")) == ["100.0 L/h"] and tab.is_visible("Tried")
+  expect tab.count(css(".doubts")) == 0
+}
+
+test "the combinations are ranked best first, and one can be put on the dials" {
+  tab = predicting(:eight)
+  expect tab.texts(css(".predicted"))[..2] == ["100.0 tried", "96.0 tried"]
+  expect tab.texts(css(".ranking tbody tr:nth-child(2) .level")) == ["36", "15", "4", "fast"]
+
+  // The dials start at the best that's untried, with 70.75 + (19 - 1.5 + 14 + 16.5) / 2.
+  expect tab.texts(css(".predicted"))[2].ends_with(" untried, mixed")
+  expect tab.texts(css(".dial b")) == ["36 °C", "10", "4 %"]
+
+  tab.click(css(".predicted button", text: "96.0"))
+  tab.click("Effects")
+  tab.click("Predict")
+  expect tab.texts(css("output")) == ["96.0 L/h"]
+}
+
+test "if lower is better, the lowest comes first" {
+  var saved = filtration(:eight)
+  expect saved.reword(Plan { ..saved.plan, goal: :lowest })
+  tab = open_with(saved)
+  tab.click("Predict")
+  expect tab.is_visible("Every combination, lowest first")
+  expect tab.texts(css(".predicted"))[0] == "45.0 tried"
+}
+
+test "a single result predicts itself everywhere, and owns up to it" {
+  tab = open_with(blank_filtration(:eight))
+  tab.click("Predict")
+  expect tab.is_visible("No results yet")
+  tab.type("Result of run 1", "12")
+  expect tab.texts(css("output")) == ["12.0 L/h"]
+  expect tab.has_text(css(".doubts"), "It assumes that these have no effect:")
+  expect tab.is_visible("Noise isn't known yet, and could move this.")
+}
