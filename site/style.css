@@ -89,3 +89,24 @@ h1, h2, h3, p { margin: 0 }
 .lead { display: grid; gap: 0.2rem }
 .lead p { font-size: 0.9rem }
 .footnote { color: var(--muted-foreground); font-size: 0.82rem }
+
+/* Radio buttons that are drawn as cards. */
+.choices { display: grid; grid-template-columns: repeat(auto-fit, minmax(var(--choice-width, 10rem), 1fr)); gap: 0.5rem }
+
+.choices .choice {
+  display: grid;
+  grid-template-columns: auto minmax(0, 1fr);
+  align-content: start;
+  align-items: center;
+  gap: 0.15rem 0.5rem;
+  margin: 0;
+  padding: 0.6rem 0.75rem;
+  border: 1px solid var(--border);
+  border-radius: 10px;
+  cursor: pointer;
+}
+
+.choice input { margin: 0 }
+.choices .choice small { grid-column: 1 / -1; margin: 0; line-height: 1.3 }
+.choices .choice:has(:checked) { border-color: var(--chart-1); background: var(--selected) }
+.choices .choice:has(:disabled) { opacity: 0.55; cursor: not-allowed }

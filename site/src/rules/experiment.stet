@@ -1,6 +1,7 @@
 // An experiment is a plan and the run sheet that was laid out for it.
 import json { Json }
-import ./combination { FactorCount }
+import ./combination { Combination, FactorCount }
+import ./design
 import ./examples { Example }
 import ./plan { Plan }
 import ./sheet { Sheet }
@@ -62,6 +63,14 @@ pub fn Experiment.enter(edit self, number: Int, entry: Str) {
 pub fn Experiment.set_left_out(edit self, number: Int, is_left_out: Bool) {
   if @sheet.has_run(number) { @sheet.set_left_out(number, is_left_out) }
 }
+
+pub fn Experiment.add_round(edit self, runs: [Combination], seed: Int) {
+  if not @sheet.add_round(design.shuffled(runs, seed)) {
+    panic("the follow-up runs aren't balanced")
+  }
+}
+
+pub fn Experiment.remove_round(edit self) { @sheet.remove_round() }
 
 // Types a made-up measurement into the first run that's waiting for one.
 pub fn Experiment.simulate_next(edit self) {

@@ -4,11 +4,13 @@ import ../rules/analysis
 import ../rules/experiment { Experiment }
 import ./dials { Step }
 import ./effects { Effects }
+import ./follow_up { FollowUp }
 import ./predict { Predict }
 
-table Tab | label: Str {
-  effects | "Effects"
-  predict | "Predict"
+table Tab   | label: Str {
+  effects   | "Effects"
+  predict   | "Predict"
+  follow_up | "Follow up"
 }
 
 pub view Findings(experiment: Experiment) {
@@ -32,6 +34,7 @@ pub view Findings(experiment: Experiment) {
     </tabs.Tabs>
     <tabs.Panel id="findings" class="finding">
       match (@tab, @analysis) {
+        (:follow_up, _) => <FollowUp experiment={experiment} analysis={@analysis}/>
         (_, none) => <NoResults/>
         (:effects, some(found)) => <Effects analysis={found} plan={@plan}/>
         (:predict, some(found)) => <Predict

@@ -1,0 +1,67 @@
+import test_tabs { BrowserTab, css, open_tab, wait }
+import ../rules/experiment
+import ./helpers { filtration, open_with, run_order, sheet_rows }
+
+with test_tabs
+
+// The mixed squares of a map, as in "AB1" for AB in group 1.
+fn mixed_in(tab: BrowserTab, map: Int) -> Text {
+  cells = tab.texts(css(".map:nth-child({map}) .cell.mixed"))
+  cells.map(cell => cell.replace("in group", "").replace(" ", "")).join(" ")
+}
+
+fn finish_sheet(tab: BrowserTab) {
+  while tab.is_enabled("Simulate next run") { tab.click("Simulate next run") }
+}
+
+test "nothing is proposed for what the waiting runs will separate" {
+  tab = open_tab("/")
+  tab.click("Follow up")
+  expect tab.is_visible("Finishing the sheet will leave nothing mixed")
+  expect mixed_in(tab, 1) == "AB1 AC2 BC3 AD3 BD2 CD1" and mixed_in(tab, 2) == ""
+  expect tab.count(css(".choice")) == 0
+  finish_sheet(tab)
+  expect tab.is_visible("Every effect is measured on its own") and mixed_in(tab, 1) == ""
+}
+
+test "the runs that are added are those that were shown, and the results stay put" {
+  tab = open_with(filtration(:eight))
+  before = sheet_rows(tab)
+  tab.click("Follow up")
+  expect tab.is_visible("The sheet leaves 6 effects mixed")
+  expect tab.texts(css(".choice b")) == ["6 more runs", "8 more runs"]
+  tab.click(css(".choice", text: "8 more runs The first sheet again, with Heat reversed"))
+  shown = tab.texts(css(".proposed .level")).chunks(4).list().map(row => "{row.join(" ")} = ")
+  tab.click("Add 8 runs to the sheet")
+  expect sheet_rows(tab)[..8] == before
+  expect sheet_rows(tab)[8..].map(row => "{row.cut_text(": ").1 else ""}").sorted()
+    == shown.sorted()
+  expect tab.count(css(".run-sheet .level.high")) == 32
+  tab.click("Remove the last follow-up runs")
+  expect sheet_rows(tab) == before
+}
+
+test "a follow-up finds which pair matters to the helicopter" {
+  tab = open_with(experiment.from_example(:helicopter))
+  tab.click("Follow up")
+  expect tab.texts(css(".choice small"))[0] == "Separates the effects that stand out"
+  expect tab.texts(css(".freed .letters")).has("AB") and tab.texts(css(".freed .letters")).has("CE")
+  tab.double_click(css(".offer button"))
+  wait(1s)
+  expect run_order(tab).size == 22
+  finish_sheet(tab)
+  expect not tab.is_visible("Remove the last follow-up runs")
+  tab.click("Effects")
+  standouts = tab.texts(css("[data-verdict=stands_out] > .effect .blend"))
+  expect standouts.has("CE Wing length × Paper") and not standouts.any(name => name.contains("AB"))
+}
+
+test "when only runs that were left out would help, it says so" {
+  var saved = filtration(:sixteen)
+  for run in 9..=16 { saved.set_left_out(run, true) }
+
+  tab = open_with(saved)
+  tab.click("Follow up")
+  expect tab.is_visible("The sheet leaves 6 effects mixed") and tab.count(css(".choice")) == 0
+  expect tab.has_text(css(".findings"), "No balanced set of runs was found")
+}
