@@ -66,7 +66,7 @@ h1, h2, h3, p { margin: 0 }
 /* A table of runs has many narrow columns, so its headings wrap. */
 .runs { --row-background: var(--card); background: var(--card) }
 .runs :is(th, td) { height: auto; padding: 0.17rem 0.45rem }
-.runs :is(th, td):first-child { width: 1%; min-width: 0; padding-inline: 0.6rem }
+.runs :is(th, td):first-child { min-width: 0; padding-inline: 0.6rem }
 .runs th { padding-block: 0.3rem; vertical-align: top; font-size: 0.8rem; line-height: 1.2 }
 .runs th, .runs th * { height: auto; overflow: visible; white-space: normal; text-align: start }
 .runs th button { gap: 0.2rem }
@@ -107,6 +107,7 @@ h1, h2, h3, p { margin: 0 }
 }
 
 .choice input { margin: 0 }
+.choices .choice b { grid-area: 1 / 2 }
 .choices .choice small { grid-column: 1 / -1; margin: 0; line-height: 1.3 }
 .choices .choice:has(:checked) { border-color: var(--chart-1); background: var(--selected) }
 .choices .choice:has(:disabled) { opacity: 0.55; cursor: not-allowed }

@@ -1,21 +1,29 @@
 // A run sheet for two-level factorial experiments. The rules are in rules/, what's saved is in
 // notebook.stet, and the screens are in views/.
+import icons { Icon }
 import widgets/toasts
 import widgets/tooltips
 import ./notebook
+import ./screen
+import ./views/planner { Planner }
 import ./views/worksheet { Worksheet }
 
 view Page() {
   <div class="app">
     <header class="top">
       <span class="brand"><Logo/>"Factor Experiment Worksheet"</span>
+      if screen.draft is none {
+        <button on.click={screen.plan_new()}><Icon name={icons.plus}/>"New experiment"</button>
+      }
     </header>
     if notebook.is_unreadable {
       <p class="alert warning" role="alert">
         "The experiments saved in this browser couldn't be read, so this is a fresh notebook."
       </p>
     }
-    if notebook.opened is some(entry) {
+    if screen.draft is some(draft) {
+      <Planner draft={draft}/>
+    } else if notebook.opened is some(entry) {
       <Worksheet key={entry.id} experiment={entry.experiment}/>
     }
     <toasts.ToastList/>

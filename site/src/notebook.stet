@@ -76,3 +76,32 @@ pub fn redo() {
   @typed_run = none
   if @history.redo(edit experiment) { save(experiment) }
 }
+
+pub fn open(id: Int) {
+  if id != @open_id { forget_history() }
+  @open_id = id
+  @last_opened.set(id)
+}
+
+// Opens it too. If its title is taken, it gets a number.
+pub fn add(experiment: Experiment) {
+  id = @store.change(notebook => {
+    var added = experiment
+    added.retitle(unused_title(experiment.title(), notebook.entries))
+    notebook.entries.push(Entry { id: notebook.next_id, experiment: added })
+    notebook.next_id += 1
+    notebook.next_id - 1
+  })
+
+  open(id)
+}
+
+fn unused_title(title: Str, entries: [Entry]) -> Text {
+  var candidate: Text = title, number = 1
+  while entries.any(entry => entry.experiment.title() == candidate) {
+    number += 1
+    candidate = "{title} ({number})"
+  }
+
+  candidate
+}

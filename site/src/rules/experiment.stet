@@ -38,10 +38,18 @@ pub fn Experiment.title(self) -> Str {
 
 pub fn Experiment.retitle(edit self, title: Str) { @plan.title = title }
 
+fn Experiment.has_settings_of(self, draft: Plan) -> Bool {
+  draft.tidied().settings.map(setting => setting.id) == @plan.settings.map(setting => setting.id)
+}
+
 // The runs still mean something under a plan with the same settings, in the same order.
 pub fn Experiment.fits(self, draft: Plan) -> Bool {
-  ids = draft.tidied().settings.map(setting => setting.id)
-  draft.budget == @plan.budget and ids == @plan.settings.map(setting => setting.id)
+  draft.budget == @plan.budget and @has_settings_of(draft)
+}
+
+// An example's process can go on being simulated under another budget.
+pub fn Experiment.example_for(self, draft: Plan) -> Example? {
+  if @has_settings_of(draft) { @example } else { none }
 }
 
 // Changes the plan's words and values, and returns false if it can't keep the runs.

@@ -1,7 +1,7 @@
 // What the team typed about their experiment: what they measure, and the settings that they vary.
 import json { Json }
 import unicode
-import ./combination { Factor, FactorCount }
+import ./combination { FactorCount, max_factors }
 import ./design { Budget }
 import ./numbers
 import ./term { Term }
@@ -21,6 +21,7 @@ pub data Plan {
   goal: Goal = :highest,
   settings: List<Setting>,
   budget: Budget = :sixteen,
+  next_setting_id: Int = max_factors,
 }
 
 pub Plan is Json
@@ -49,8 +50,10 @@ pub fn Plan.name_of(self, term: Term) -> Text {
   term.factors().map(factor => @settings[factor].name).join(" × ")
 }
 
+// An id is never used again, or a new setting could inherit a removed one's results.
 pub fn Plan.add_setting(edit self) {
-  @settings.push(Setting { id: (@settings.map(setting => setting.id).max() else 0) + 1 })
+  @settings.push(Setting { id: @next_setting_id })
+  @next_setting_id += 1
 }
 
 // Drops stray spaces and the rows that were left empty.

@@ -1,4 +1,5 @@
 .run-sheet { border-width: 1px 0 0; border-radius: 0 }
+.run-sheet :global(th:first-child) { width: 1% }
 
 @media screen {
   .run-sheet { max-height: calc(100dvh - 6.5rem) }

@@ -2,6 +2,7 @@
 import icons { Icon }
 import ../notebook
 import ../rules/experiment { Experiment }
+import ../screen
 import ./findings { Findings }
 import ./run_sheet { RunSheet }
 
@@ -16,6 +17,9 @@ pub view Worksheet(experiment: Experiment) {
       </hgroup>
       <div class="row tools">
         <UndoButtons/>
+        <button class="ghost" on.click={screen.edit_plan()}>
+          <Icon name={icons.pencil}/>"Edit plan"
+        </button>
       </div>
     </header>
     <section class="sheet panel" aria-labelledby="sheet-heading">

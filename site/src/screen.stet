@@ -1,0 +1,33 @@
+// Which screen is showing, and the plan that's being typed.
+import json { Json }
+import storage
+import ./notebook
+import ./rules/experiment { Experiment }
+import ./rules/plan { Plan }
+
+// `source` is the experiment whose plan is being edited, if it isn't a new one.
+pub data Draft { plan: Plan, source: Int? = none }
+
+data Unfinished { draft: Draft? = none }
+Unfinished is Json
+
+// A half-filled plan outlasts a reload, and belongs to this tab alone.
+live unfinished = storage.slot("draft", Unfinished {}, area: :tab)
+
+pub live draft = @unfinished.value.draft
+
+pub fn plan_new() { keep_draft(Draft { plan: Plan.blank() }) }
+
+pub fn edit_plan() {
+  entry = notebook.opened else return
+  keep_draft(Draft { plan: entry.experiment.plan, source: entry.id })
+}
+
+pub fn keep_draft(draft: Draft) { @unfinished.set(Unfinished { draft }) }
+
+pub fn drop_draft() { @unfinished.set(Unfinished {}) }
+
+pub fn start(experiment: Experiment) {
+  notebook.add(experiment)
+  drop_draft()
+}

@@ -1,0 +1,109 @@
+import test_tabs { BrowserTab, css, open_tab }
+import ./helpers { filtration, open_with, run_order, sheet_rows }
+
+with test_tabs
+
+fn fill_setting(tab: BrowserTab, name_letter: Str, name: Str, low: Str, high: Str) {
+  tab.type("Name of setting {name_letter}", name)
+  tab.type("Low value of setting {name_letter}", low)
+  tab.type("High value of setting {name_letter}", high)
+}
+
+fn planning_bread() -> BrowserTab {
+  tab = open_tab("/")
+  tab.click("New experiment")
+  tab.type("Result", "Height")
+  fill_setting(tab, "A", "Water", "65", "75")
+  fill_setting(tab, "B", "Flour", "white", "rye")
+  fill_setting(tab, "D", "Proof", "2", "12")
+  tab
+}
+
+test "a plan becomes a blank, balanced sheet, without the row that was left empty" {
+  tab = planning_bread()
+  tab.click("4 runs")
+  tab.click("Lay out the run sheet")
+  expect tab.texts(css("h1")) == ["Height"] and tab.is_visible("No results yet")
+  expect sheet_rows(tab).map(row => "{row[3..]}").sorted()
+    == ["65 rye 2 = ", "65 white 12 = ", "75 rye 12 = ", "75 white 2 = "]
+}
+
+test "each budget says what it would mix, as settings are added" {
+  tab = open_tab("/")
+  tab.click("New experiment")
+  tab.click("Add a setting")
+  expect tab.texts(css(".choice small")) == [
+    "Too few for 5 settings",
+    "Settings are mixed with pairs",
+    "Nothing is mixed",
+    "Every combination once",
+    "Every combination twice",
+  ]
+  tab.click("Add a setting")
+  expect tab.texts(css(".choice small"))[2] == "Settings are clear, but some pairs are mixed"
+  expect tab.count(css(".cell")) == 21 and tab.count(css(".cell.mixed")) == 15
+  tab.click("Add a setting")
+  tab.click("Add a setting")
+  expect tab.is_disabled("Add a setting") and tab.is_disabled("8 runs")
+}
+
+test "mistakes are pointed out on submitting, and go as they're mended" {
+  tab = planning_bread()
+  fill_setting(tab, "C", "Salt", "2", "2.0")
+  tab.click("Remove setting A")
+  expect tab.count(css(".complaint")) == 0
+  tab.click("Lay out the run sheet")
+  expect tab.texts(css(".complaint")) == ["The low value has to be below the high one."]
+  expect tab.is_focused("Name of setting B")
+  tab.type("High value of setting B", "3")
+  expect tab.count(css(".complaint")) == 0
+}
+
+test "a budget that has become too small is refused" {
+  tab = planning_bread()
+  tab.click("4 runs")
+  fill_setting(tab, "C", "Salt", "2", "3")
+  tab.click("Lay out the run sheet")
+  expect tab.texts(css(".complaint")) == ["4 settings need more runs than that."]
+}
+
+test "a half-filled plan outlasts a reload, and Cancel drops it" {
+  tab = planning_bread()
+  tab.reload()
+  expect tab.value("High value of setting D") == "12"
+  tab.click("Cancel")
+  tab.reload()
+  expect tab.texts(css("h1")) == ["Inkjet droplets"]
+}
+
+test "rewording a plan keeps every result, and can be undone" {
+  tab = open_with(filtration(:eight))
+  before = sheet_rows(tab)
+  tab.click("Edit plan")
+  tab.type("High value of setting D", "brisk")
+  tab.press("enter")
+  expect sheet_rows(tab) == before.map(row => row.replace("fast", "brisk"))
+  tab.click("Undo")
+  expect sheet_rows(tab) == before
+}
+
+test "swapping a setting for another makes a new experiment, with none of the old results" {
+  tab = open_with(filtration(:eight))
+  tab.click("Edit plan")
+  tab.click("Remove setting D")
+  tab.click("Add a setting")
+  fill_setting(tab, "D", "Mesh", "1", "2")
+  expect not tab.is_visible("Save, keeping the runs")
+  tab.click("Lay out the run sheet")
+  expect tab.texts(css("h1")) == ["Filtration (2)"]
+  expect tab.texts(css(".progress")) == ["0 of 8 results in"] and run_order(tab).size == 8
+}
+
+test "an example can be tried on another budget, and is still simulated" {
+  tab = open_tab("/")
+  tab.click("Edit plan")
+  tab.click("8 runs")
+  tab.click("Lay out the run sheet")
+  tab.click("Simulate next run")
+  expect tab.texts(css(".progress")) == ["1 of 8 results in"]
+}
