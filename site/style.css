@@ -18,7 +18,7 @@
   --paper: light-dark(#f6f4ef, #141312);
 }
 
-body { background: var(--paper) }
+html, body { background: var(--paper) }
 
 h1, h2 { font-family: var(--font-heading); letter-spacing: 0 }
 h1 { font-size: 2rem; line-height: 1.15; overflow-wrap: anywhere }

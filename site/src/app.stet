@@ -1,18 +1,23 @@
 // A run sheet for two-level factorial experiments. The rules are in rules/, what's saved is in
 // notebook.stet, and the screens are in views/.
 import icons { Icon }
+import widgets/dialog
 import widgets/toasts
 import widgets/tooltips
 import ./notebook
 import ./screen
+import ./views/library { Library }
 import ./views/planner { Planner }
 import ./views/worksheet { Worksheet }
 
 view Page() {
   <div class="app">
     <header class="top">
-      <span class="brand"><Logo/>"Factor Experiment Worksheet"</span>
+      <span class="brand"><Logo/><span>"Factor Experiment Worksheet"</span></span>
       if screen.draft is none {
+        <button class="ghost" on.click={screen.browse()}>
+          <Icon name={icons.library}/>"Experiments"
+        </button>
         <button on.click={screen.plan_new()}><Icon name={icons.plus}/>"New experiment"</button>
       }
     </header>
@@ -23,9 +28,12 @@ view Page() {
     }
     if screen.draft is some(draft) {
       <Planner draft={draft}/>
-    } else if notebook.opened is some(entry) {
+    } else if notebook.opened is some(entry) and not screen.is_browsing {
       <Worksheet key={entry.id} experiment={entry.experiment}/>
+    } else {
+      <Library/>
     }
+    <dialog.ConfirmDialog/>
     <toasts.ToastList/>
     <tooltips.Tooltips/>
   </div>

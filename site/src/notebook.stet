@@ -96,6 +96,10 @@ pub fn add(experiment: Experiment) {
   open(id)
 }
 
+pub fn remove(id: Int) {
+  @store.change(notebook => notebook.entries.retain(entry => entry.id != id))
+}
+
 fn unused_title(title: Str, entries: [Entry]) -> Text {
   var candidate: Text = title, number = 1
   while entries.any(entry => entry.experiment.title() == candidate) {

@@ -14,7 +14,16 @@ Unfinished is Json
 // A half-filled plan outlasts a reload, and belongs to this tab alone.
 live unfinished = storage.slot("draft", Unfinished {}, area: :tab)
 
+pub var is_browsing = false
+
 pub live draft = @unfinished.value.draft
+
+pub fn browse() { @is_browsing = true }
+
+pub fn open(id: Int) {
+  notebook.open(id)
+  @is_browsing = false
+}
 
 pub fn plan_new() { keep_draft(Draft { plan: Plan.blank() }) }
 
@@ -30,4 +39,5 @@ pub fn drop_draft() { @unfinished.set(Unfinished {}) }
 pub fn start(experiment: Experiment) {
   notebook.add(experiment)
   drop_draft()
+  @is_browsing = false
 }

@@ -36,6 +36,19 @@ pub fn Experiment.title(self) -> Str {
   if @plan.title.is_empty() { @plan.response } else { @plan.title }
 }
 
+// Whether one from a file is like those that the page makes, beyond what its type's claims say.
+pub fn Experiment.is_usable(self) -> Bool {
+  ids = Set.of(@plan.settings.map(setting => setting.id))
+  has_fresh_ids = ids.size == @plan.settings.size
+    and @plan.settings.all(setting => setting.id < @plan.next_setting_id)
+  unused_factors = ~combination.all_high(@sheet.factor_count).highs
+  @plan.problems().is_empty()
+    and has_fresh_ids
+    and @sheet.runs.size >= @plan.budget.runs
+    and @sheet.runs.all(run => (run.combination.highs & unused_factors) == 0)
+    and (@example is none or @example?.plan().settings.size == ids.size)
+}
+
 pub fn Experiment.retitle(edit self, title: Str) { @plan.title = title }
 
 fn Experiment.has_settings_of(self, draft: Plan) -> Bool {

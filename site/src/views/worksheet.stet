@@ -1,7 +1,10 @@
 // The screen for one experiment: its run sheet, and beside that what the results say.
+import browser
 import icons { Icon }
+import widgets/menus
 import ../notebook
 import ../rules/experiment { Experiment }
+import ../rules/export
 import ../screen
 import ./findings { Findings }
 import ./run_sheet { RunSheet }
@@ -20,6 +23,7 @@ pub view Worksheet(experiment: Experiment) {
         <button class="ghost" on.click={screen.edit_plan()}>
           <Icon name={icons.pencil}/>"Edit plan"
         </button>
+        <ExportMenu experiment={experiment}/>
       </div>
     </header>
     <section class="sheet panel" aria-labelledby="sheet-heading">
@@ -49,6 +53,24 @@ view UndoButtons() {
   >
     <Icon name={icons.redo_2}/>
   </button>
+}
+
+view ExportMenu(experiment: Experiment) {
+  fn download(text: Str, extension: Str) {
+    Files.download(File([text], "{experiment.title()}.{extension}"))
+  }
+
+  <menus.Menu class="ghost">
+    view label() { <Icon name={icons.download}/>"Export" }
+    <menus.MenuItem on.click={Window.print()}>"Print the run sheet"</menus.MenuItem>
+    // The byte order mark makes Excel read units such as µm as UTF-8.
+    <menus.MenuItem on.click={download("\u{feff}{export.to_csv(experiment)}", "csv")}>
+      "Download for a spreadsheet"
+    </menus.MenuItem>
+    <menus.MenuItem on.click={download(export.to_file(experiment), "json")}>
+      "Download to open again"
+    </menus.MenuItem>
+  </menus.Menu>
 }
 
 view Progress(experiment: Experiment) {

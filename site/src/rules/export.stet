@@ -1,0 +1,40 @@
+// The files that an experiment can be saved in.
+import csv
+import json
+import ./experiment { Experiment }
+import ./plan { heading }
+import ./sheet { Run }
+
+// The runs are in the order of their numbers. A missing result is an empty cell.
+pub fn to_csv(experiment: Experiment) -> Text {
+  plan = experiment.plan
+  var out = csv.Writer.for_people(',')
+  names = plan.settings.map(setting => heading(setting.name, setting.unit))
+  out.write_row(["Run"] + names + [heading(plan.response, plan.unit), "Note"])
+  for run in experiment.sheet.runs {
+    levels = List.filled_by(
+      names.size,
+      factor => "{plan.settings[factor].level(run.combination.is_high(factor))}",
+    )
+    out.write_row(["{run.number}"] + levels + result_cells(run))
+  }
+
+  out.take_text()
+}
+
+fn result_cells(run: Run) -> List<Text> {
+  match run.status() {
+    :measured(value) => ["{value}", ""]
+    :waiting => ["", ""]
+    :unreadable => ["", "Unreadable: {run.entry}"]
+    :left_out => ["", if run.entry.is_blank() { "Left out" } else { "Left out: {run.entry}" }]
+  }
+}
+
+pub fn to_file(experiment: Experiment) -> Text { json.encode(experiment) }
+
+// Reading tests the sheet's claims, so a file that has been edited out of balance is refused.
+pub fn from_file(text: Str) -> Experiment? {
+  experiment = try json.try_decode<Experiment>(text)
+  if experiment.is_usable() { experiment } else { none }
+}

@@ -1,0 +1,92 @@
+import csv
+import test_tabs { css, open_tab }
+import ../rules/export
+import ./helpers { filtration, open_with, sheet_rows }
+
+with test_tabs
+
+test "each experiment keeps its own results, and Undo doesn't cross between them" {
+  tab = open_with(filtration(:eight))
+  tab.type("Result of run 1", "")
+  before = sheet_rows(tab)
+  tab.click("Experiments")
+  tab.click("Try Paper helicopter")
+  expect tab.is_disabled("Undo")
+  tab.reload()
+  expect tab.texts(css("h1")) == ["Paper helicopter"]
+  tab.click("Experiments")
+  expect tab.texts(css(".saved small"))
+    == ["6 settings, 16 of 16 results in", "4 settings, 7 of 8 results in"]
+  tab.click("Open Filtration")
+  expect sheet_rows(tab) == before
+}
+
+test "deleting asks first, and the last one leaves a helpful list" {
+  tab = open_tab("/")
+  tab.click("Experiments")
+  tab.click("Delete Inkjet droplets")
+  tab.click("Cancel")
+  expect tab.is_visible("Open Inkjet droplets")
+  tab.click("Delete Inkjet droplets")
+  tab.click(css("dialog button", text: "Delete"))
+  tab.reload()
+  expect tab.is_visible("There are none yet. Plan a new experiment, or try an example.")
+}
+
+test "opening an experiment in one tab doesn't swap another's sheet" {
+  (first, second) = (open_tab("/"), open_tab("/"))
+  second.click("Experiments")
+  second.click("Try Cookies that spread")
+  first.type("Result of run 9", "6.1")
+  expect first.texts(css("h1")) == ["Inkjet droplets"]
+  expect second.texts(css(".progress")) == ["8 of 8 results in"]
+}
+
+test "a downloaded experiment opens in another browser" {
+  tab = open_with(filtration(:eight))
+  tab.click("Export")
+  tab.click("Download to open again")
+  file = tab.downloads()[0]
+  other = open_tab("/", browser: "colleague")
+  other.click("Experiments")
+  other.add_file(file.name, "application/json", file.body)
+  other.type(css("input[type=file]"), "Filtration.json")
+  expect other.texts(css("h1")) == ["Filtration"] and sheet_rows(other) == sheet_rows(tab)
+}
+
+test "a damaged file is refused" {
+  (from, to) = each(
+    (`"highs":0`, `"highs":1`),
+    (`"highs":0`, `"highs":16`),
+    (`"id":1`, `"id":0`),
+    ("plan", "x"),
+  )
+  tab = open_tab("/")
+  tab.click("Experiments")
+  tab.add_file(
+    "bad.json",
+    "application/json",
+    export.to_file(filtration(:eight)).replace(from, to).bytes,
+  )
+  tab.type(css("input[type=file]"), "bad.json")
+  expect tab.is_visible("That file isn't an experiment from this page, or it has been damaged.")
+}
+
+test "the spreadsheet has a row for each run, and no number where a result is missing" {
+  tab = open_with(filtration(:eight))
+  tab.type("Result of run 2", "")
+  tab.type("Result of run 3", "6o")
+  tab.click("Leave out run 4")
+  tab.type("Result of run 5", "−1,5")
+  tab.click(css("th button", text: "Rate (L/h)"))
+  tab.click("Export")
+  tab.click("Download for a spreadsheet")
+  expect csv.rows(tab.downloads()[0].text(), ',')[..6].map(cells => cells.join("|")) == [
+    "Run|Heat (°C)|Pressure|Dose (%)|Stirring|Rate (L/h)|Note",
+    "1|36|15|2|slow|65|",
+    "2|24|10|2|slow||",
+    "3|36|15|4|fast||Unreadable: 6o",
+    "4|36|10|4|slow||Left out: 60",
+    "5|24|15|4|slow|-1.5|",
+  ]
+}
