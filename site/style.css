@@ -72,7 +72,7 @@ h1, h2, h3, p { margin: 0 }
 .runs th button { gap: 0.2rem }
 
 .runs th [data-letter] { display: grid; grid-template-columns: auto 1fr; justify-items: start; width: min-content; min-width: 100% }
-.runs th [data-letter] > :not(svg) { grid-area: 2 / 1 / 3 / 3 }
+.runs th [data-letter] > :not(svg) { grid-area: 2 / 1 / 3 / 3; min-width: min-content }
 
 .letters, .runs [data-letter]::before {
   flex: none;
@@ -111,3 +111,17 @@ h1, h2, h3, p { margin: 0 }
 .choices .choice small { grid-column: 1 / -1; margin: 0; line-height: 1.3 }
 .choices .choice:has(:checked) { border-color: var(--chart-1); background: var(--selected) }
 .choices .choice:has(:disabled) { opacity: 0.55; cursor: not-allowed }
+
+@media (max-width: 40rem) {
+  h1 { font-size: 1.6rem }
+  .top .brand span { display: none }
+  .runs :is(th, td), .runs :is(th, td):first-child { padding-inline: 0.2rem }
+  .runs th { font-size: 0.68rem }
+  .level { min-width: 0; gap: 0.2em; padding-inline: 0.3em; font-size: 0.9rem }
+}
+
+/* A printout is the run sheet alone, to take to the bench. */
+@media print {
+  html, body { background: none }
+  .top { display: none }
+}

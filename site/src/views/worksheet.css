@@ -34,3 +34,9 @@ hgroup b { color: var(--foreground); font-weight: 500 }
   .worksheet { grid-template-columns: minmax(0, 1fr) }
   .sheet { position: static; min-width: 0 }
 }
+
+@media print {
+  .worksheet { display: block }
+  .sheet { position: static; min-width: 0; overflow: visible; margin-top: 1rem; border: 0 }
+  .sheet > header, .tools, .worksheet > :global(.findings) { display: none }
+}
