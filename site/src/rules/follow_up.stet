@@ -6,7 +6,7 @@ import ./sheet { Sheet }
 import ./term { Term, all_terms }
 
 // A fold-over repeats the first round with one factor flipped, or with all of them.
-pub type Approach = standouts | everything | fold_one(Factor) | fold_all
+pub type Approach = standouts | everything | fold_one(Factor) | fold_all | repeat
 
 // `freed` are the effects that the runs would separate, and `still_mixed` are the rest.
 pub data Proposal {
@@ -30,7 +30,7 @@ pub fn mixed_after(sheet: Sheet, extra: [Combination]) -> List<Term> {
 // `standouts` are the effects that seem to matter. The proposals with the fewest runs come first.
 pub fn proposals(sheet: Sheet, standouts: [Term]) -> List<Proposal> {
   mixed = mixed_after(sheet, [])
-  if mixed.is_empty() { return [] }
+  if mixed.is_empty() { return repeat_for_noise(sheet) }
 
   var found = List<Proposal>()
   if separating(sheet, mixed, mixed, :everything) is some(all) { found.push(all) }
@@ -43,6 +43,18 @@ pub fn proposals(sheet: Sheet, standouts: [Term]) -> List<Proposal> {
 
   if best_fold_over(sheet, mixed, urgent) is some(fold) { found.push(fold) }
   found.sorted_by(proposal => proposal.runs.size)
+}
+
+// If every run goes to measuring an effect, repeating some is the way to see noise directly.
+fn repeat_for_noise(sheet: Sheet) -> List<Proposal> {
+  runs = first_round(sheet)
+  has_spare = planned_runs(sheet).size > all_terms(sheet.factor_count).size
+  if has_spare or not runs.all(run => is_allowed(sheet, run)) { return [] }
+  [Proposal { approach: :repeat, runs, freed: [], still_mixed: [] }]
+}
+
+fn first_round(sheet: Sheet) -> List<Combination> {
+  sheet.runs.filter(run => run.round == 1).map(run => run.combination)
 }
 
 fn separating(sheet: Sheet, mixed: [Term], wanted: [Term], approach: Approach) -> Proposal? {
@@ -63,13 +75,12 @@ fn assess(sheet: Sheet, mixed: [Term], approach: Approach, runs: [Combination]) 
 
 // The best frees the most effects that seem to matter, and then the most single factors.
 fn best_fold_over(sheet: Sheet, mixed: [Term], urgent: [Term]) -> Proposal? {
-  first_round = sheet.runs.filter(run => run.round == 1).map(run => run.combination)
   var flips: List<(Approach, u8)> = [(:fold_all, all_high(sheet.factor_count).highs)]
   for factor in 0..sheet.factor_count { flips.push((:fold_one(factor), u8(1) << factor)) }
 
   folds = flips
     .map(((approach, factors)) => {
-      assess(sheet, mixed, approach, first_round.map(run => run.flipped(factors)))
+      assess(sheet, mixed, approach, first_round(sheet).map(run => run.flipped(factors)))
     })
     .filter(fold => not fold.freed.is_empty() and fold.runs.all(run => is_allowed(sheet, run)))
 

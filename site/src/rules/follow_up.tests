@@ -34,7 +34,8 @@ test "every proposal can be added, avoids what was left out, and frees what it p
     var longer = copy sheet
     expect longer.add_round(offer.runs)
     expect sheet.runs.all(run => not (run.is_left_out and offer.runs.has(run.combination)))
-    expect not offer.freed.is_empty() and mixed_after(longer, []) == offer.still_mixed
+    expect offer.freed.is_empty() == (offer.approach is :repeat)
+    expect mixed_after(longer, []) == offer.still_mixed
     if offer.approach is :everything { expect offer.still_mixed.is_empty() }
   }
 }

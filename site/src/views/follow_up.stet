@@ -84,6 +84,10 @@ fn headline(mixed: Int, to_do: Int) -> Text {
 }
 
 fn advice(mixed: [Term], proposals: [Proposal], to_do: Int) -> Text {
+  if mixed.is_empty() and not proposals.is_empty() {
+    return "No run is spare, though, so more would be needed to measure noise directly."
+  }
+
   if mixed.is_empty() and to_do == 0 { return "No follow-up runs are needed." }
   if mixed.is_empty() {
     return "There's no need to add to the {to_do.with_noun("run", "runs")} still to do."
@@ -102,6 +106,7 @@ fn description(approach: Approach, plan: Plan) -> Text {
     :everything => "Separates every effect"
     :fold_one(factor) => "The first sheet again, with {plan.settings[factor].name} reversed"
     :fold_all => "The first sheet again, with every setting reversed"
+    :repeat => "The first sheet again, unchanged"
   }
 }
 
@@ -132,7 +137,7 @@ view Offer(offer: Proposal, plan: Plan) {
 
   <div class="offer">
     <p class="freed">
-      "Separates"
+      if offer.freed.is_empty() { "Measures noise" } else { "Separates" }
       for term in offer.freed key term.letters() { " " <TermLetters term={term} plan={plan}/> }
     </p>
     <button class="primary" on.click={add_runs(offer.runs)}>

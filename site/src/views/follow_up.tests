@@ -1,6 +1,7 @@
 import test_tabs { BrowserTab, css, open_tab, wait }
 import ../rules/experiment
-import ./helpers { filtration, open_with, run_order, sheet_rows }
+import ../rules/plan { Plan }
+import ./helpers { blank_filtration, filtration, open_with, run_order, sheet_rows }
 
 with test_tabs
 
@@ -64,4 +65,19 @@ test "when only runs that were left out would help, it says so" {
   tab.click("Follow up")
   expect tab.is_visible("The sheet leaves 6 effects mixed") and tab.count(css(".choice")) == 0
   expect tab.has_text(css(".findings"), "No balanced set of runs was found")
+}
+
+test "a sheet with no run to spare can be repeated, which shows its noise" {
+  plan = blank_filtration(:eight).plan
+  two_settings = Plan { ..plan, settings: plan.settings[..2].list(), budget: :four }
+  tab = open_with(experiment.lay_out(two_settings, 1) else panic("the plan has a problem"))
+  tab.paste("Result of run 1", "10\n10\n10\n10")
+  tab.click("Follow up")
+  tab.click("Add 4 runs to the sheet")
+  expect tab.count(css(".choice")) == 0
+
+  // Each combination then has a 10 and a 12, whose standard deviation is the square root of 2.
+  tab.paste("Result of run 5", "12\n12\n12\n12")
+  tab.click("Effects")
+  expect tab.is_visible("Noise is about 1.41 L/h a run. That's judged from 4 spare runs.")
 }
