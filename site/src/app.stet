@@ -2,6 +2,7 @@
 // notebook.stet, and the screens are in views/.
 import icons { Icon }
 import widgets/dialog
+import widgets/shortcuts
 import widgets/toasts
 import widgets/tooltips
 import ./notebook
@@ -10,11 +11,38 @@ import ./views/library { Library }
 import ./views/planner { Planner }
 import ./views/worksheet { Worksheet }
 
+type Command = undo | redo
+
+const sheet_commands: List<shortcuts.Command<Command>> = [
+  shortcuts.Command { id: :undo, label: "Undo", keys: "mod+z" },
+  shortcuts.Command { id: :redo, label: "Redo", keys: "mod+shift+z" },
+]
+
 view Page() {
-  <div class="app">
-    <header class="top">
+  var listener = shortcuts.Listener()
+
+  live is_on_worksheet = screen.showing is :worksheet(_)
+  live is_on_library = screen.showing is :library
+
+  task start_each_screen_at_the_top {
+    restart on @is_on_worksheet, @is_on_library
+
+    Window.scroll_to("top")
+  }
+
+  fn press(key: KeyEvent) {
+    if not @is_on_worksheet { return }
+    command = @listener.press(key, sheet_commands) else return
+    match command {
+      :undo => notebook.undo()
+      :redo => notebook.redo()
+    }
+  }
+
+  <div class="app" on.keydown={press(event)}>
+    <header id="top" class="top">
       <span class="brand"><Logo/><span>"Factor Experiment Worksheet"</span></span>
-      if screen.draft is none {
+      if screen.showing is not :planner(_) {
         <button class="ghost" on.click={screen.browse()}>
           <Icon name={icons.library}/>"Experiments"
         </button>
@@ -26,12 +54,10 @@ view Page() {
         "The experiments saved in this browser couldn't be read, so this is a fresh notebook."
       </p>
     }
-    if screen.draft is some(draft) {
-      <Planner draft={draft}/>
-    } else if notebook.opened is some(entry) and not screen.is_browsing {
-      <Worksheet key={entry.id} experiment={entry.experiment}/>
-    } else {
-      <Library/>
+    match screen.showing {
+      :planner(draft) => <Planner draft={draft}/>
+      :worksheet(entry) => <Worksheet key={entry.id} experiment={entry.experiment}/>
+      :library => <Library/>
     }
     <dialog.ConfirmDialog/>
     <toasts.ToastList/>

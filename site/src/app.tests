@@ -1,4 +1,4 @@
-import test_tabs { css, open_tab }
+import test_tabs { css, open_tab, role }
 
 with test_tabs
 
@@ -27,4 +27,53 @@ test "a printout has the run sheet, without the findings" {
   expect tab.is_visible("Predict")
   tab.set_printing(true)
   expect tab.is_visible("Result of run 16") and not tab.is_visible("Predict")
+}
+
+test "a mixed effect leads to the runs that would separate it" {
+  tab = open_tab("/")
+  tab.click("What would separate them?")
+  expect tab.is_visible("There's no need to add to the 8 runs still to do.")
+}
+
+test "the keys undo and redo on the worksheet, and nowhere else" {
+  tab = open_tab("/")
+  tab.click("Simulate next run")
+  tab.press("control+z")
+  expect tab.texts(css(".progress")) == ["8 of 16 results in"]
+  tab.press("control+shift+z")
+  tab.click("Experiments")
+  tab.press("control+z")
+  expect tab.texts(css(".saved small")) == ["4 settings, 9 of 16 results in"]
+}
+
+test "a new sheet starts at the top of the window" {
+  tab = open_tab("/")
+  tab.resize(1280, 500)
+  tab.click("Edit plan")
+  tab.click("Lay out a new sheet")
+  expect tab.bounding_box(css("h1")).y > 0.0
+}
+
+test "a damaged notebook is reported, and kept aside" {
+  tab = open_tab("/")
+  tab.store(:unsent, "notebook", "\{broken")
+  expect tab.has_text(role(:alert), "couldn't be read")
+  tab.type("Result of run 9", "6")
+  expect tab.stored(:unsent, "notebook.unread") == "\{broken"
+}
+
+test "when the browser's storage is full, typing goes on and the page says that it isn't saved" {
+  tab = open_tab("/")
+  tab.set_storage_full(true)
+  tab.type("Result of run 9", "6")
+  tab.type("Result of run 10", "7")
+  expect tab.texts(css(".progress")) == ["10 of 16 results in"]
+  expect tab.screen().contains("saved")
+}
+
+test "no series of clicks and typing breaks the page" {
+  set_time_limit(2m)
+  tab = open_tab("/")
+  tab.click(each("Predict", "Follow up", "Edit plan"))
+  expect tab.run_random_steps(30) succeeds
 }

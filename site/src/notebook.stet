@@ -9,8 +9,11 @@ pub data Entry { key id: Int, experiment: Experiment }
 data Notebook { entries: List<Entry>, next_id: Int }
 Notebook is Json
 
-// Undo would erase another tab's work, so that clears the history.
-live store = storage.slot("notebook", first_notebook(), on.outside_change: forget_history())
+// Results are costly to get again, so they're kept in the area that outlasts a crash. Undo would
+// erase another tab's work, so a change from one clears the history.
+live store =
+  storage.slot("notebook", first_notebook(), area: :unsent, on.outside_change: forget_history())
+
 live last_opened = storage.slot("last-opened", 1)
 
 // Each tab keeps its own, so that no other can swap the sheet while someone is typing in it.

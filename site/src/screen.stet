@@ -8,15 +8,23 @@ import ./rules/plan { Plan }
 // `source` is the experiment whose plan is being edited, if it isn't a new one.
 pub data Draft { plan: Plan, source: Int? = none }
 
+pub type Screen = planner(Draft) | worksheet(notebook.Entry) | library
+
 data Unfinished { draft: Draft? = none }
 Unfinished is Json
 
 // A half-filled plan outlasts a reload, and belongs to this tab alone.
 live unfinished = storage.slot("draft", Unfinished {}, area: :tab)
 
-pub var is_browsing = false
+var is_browsing = false
 
-pub live draft = @unfinished.value.draft
+pub live showing: Screen = if @unfinished.value.draft is some(draft) {
+  :planner(draft)
+} else if notebook.opened is some(entry) and not @is_browsing {
+  :worksheet(entry)
+} else {
+  :library
+}
 
 pub fn browse() { @is_browsing = true }
 

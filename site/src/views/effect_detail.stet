@@ -4,7 +4,7 @@ import ../rules/mixing { are_twins }
 import ../rules/plan { Plan, with_unit }
 import ./plot { Plot }
 
-pub view EffectDetail(effect: Effect, analysis: Analysis, plan: Plan) {
+pub view EffectDetail(effect: Effect, analysis: Analysis, plan: Plan, on.separate) {
   live runs = analysis.observations.map(seen => seen.combination)
   live twins = effect.blend.parts.filter(part => are_twins(effect.blend.lead, part.term, @runs))
 
@@ -12,6 +12,9 @@ pub view EffectDetail(effect: Effect, analysis: Analysis, plan: Plan) {
     <p class="meaning">
       {meaning(effect, analysis, plan)}
       if effect.verdict() is :within_noise { " Noise alone could have done that." }
+      if effect.blend.is_mixed() {
+        " " <button class="link" on.click={on.separate()}>"What would separate them?"</button>
+      }
     </p>
     <div class="plots">
       for part in @twins key part.term.letters() {

@@ -37,7 +37,7 @@
 .key.mixed { background: var(--mixed) }
 .key.band { background: var(--accent) }
 
-@container (max-width: 27rem) {
+@container (max-width: 31rem) {
   .effect { grid-template-columns: minmax(0, 1fr) 6.4rem 1rem; row-gap: 0.2rem }
   .effect > :global(.blend) { grid-column: 1 / -1 }
 }

@@ -7,7 +7,7 @@ import ../rules/term { Term }
 import ./effect_detail { EffectDetail }
 import ./terms { BlendName }
 
-pub view Effects(analysis: Analysis, plan: Plan) {
+pub view Effects(analysis: Analysis, plan: Plan, on.separate) {
   var opened = first_puzzle(analysis)
 
   live average = analysis.fit.blends[0]
@@ -37,7 +37,12 @@ pub view Effects(analysis: Analysis, plan: Plan) {
           <Icon name={icons.chevron_down}/>
         </button>
         if is_open {
-          <EffectDetail effect={effect} analysis={analysis} plan={plan}/>
+          <EffectDetail
+            effect={effect}
+            analysis={analysis}
+            plan={plan}
+            on.separate={on.separate()}
+          />
         }
       </li>
     }
@@ -67,6 +72,7 @@ fn headline(analysis: Analysis) -> Text {
     (1, _) => "1 effect stands out, but it's mixed"
     (count, 0) => "{count} effects stand out from the noise"
     (count, 1) => "{count} effects stand out, and 1 of them is mixed"
+    (count, _) if mixed == count => "{count} effects stand out, but each is mixed"
     (count, _) => "{count} effects stand out, and {mixed} of them are mixed"
   }
 }

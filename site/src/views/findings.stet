@@ -36,7 +36,11 @@ pub view Findings(experiment: Experiment) {
       match (@tab, @analysis) {
         (:follow_up, _) => <FollowUp experiment={experiment} analysis={@analysis}/>
         (_, none) => <NoResults/>
-        (:effects, some(found)) => <Effects analysis={found} plan={@plan}/>
+        (:effects, some(found)) => <Effects
+          analysis={found}
+          plan={@plan}
+          on.separate={@tab = :follow_up}
+        />
         (:predict, some(found)) => <Predict
           analysis={found}
           plan={@plan}

@@ -1,5 +1,5 @@
 import json
-import test_tabs { BrowserTab, css, open_blank_tab }
+import test_tabs { BrowserTab, css, open_tab }
 import ../rules/design { Budget }
 import ../rules/experiment { Experiment }
 import ../rules/plan { Plan, Setting }
@@ -28,10 +28,14 @@ pub fn filtration(budget: Budget) -> Experiment {
 }
 
 pub fn open_with(saved: Experiment) -> BrowserTab {
-  tab = open_blank_tab()
+  tab = open_tab("/")
   entry = json.encode(saved)
-  tab.store(:local, "notebook", "\{\"entries\":[\{\"id\":1,\"experiment\":{entry}}],\"next_id\":2}")
-  tab.visit("/")
+  tab.store(
+    :unsent,
+    "notebook",
+    "\{\"entries\":[\{\"id\":1,\"experiment\":{entry}}],\"next_id\":2}",
+  )
+  tab.reload()
   tab
 }
 

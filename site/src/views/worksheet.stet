@@ -16,6 +16,9 @@ pub view Worksheet(experiment: Experiment) {
         <h1>{experiment.title()}</h1>
         <p>
           "How {experiment.plan.settings.size} settings affect " <b>{experiment.plan.response}</b>
+          if experiment.example is not none {
+            ". This is an example, so type in results or simulate them."
+          }
         </p>
       </hgroup>
       <div class="row tools">
@@ -91,7 +94,7 @@ view Progress(experiment: Experiment) {
     if experiment.example is not none {
       <button
         class="simulate"
-        data-tip="This is an example, so a made-up process can stand in for the lab."
+        data-tip="A made-up process stands in for the lab"
         disabled={not @statuses.has(:waiting)}
         on.click={notebook.change(it => it.simulate_next())}
       >
