@@ -7,7 +7,7 @@
   --font-size: 15px;
   --font-heading: Charter, "Iowan Old Style", Georgia, "Liberation Serif", serif;
 
-  /* Low and high have these colors everywhere, and violet always means "mixed". */
+  /* Low and high have these colors everywhere, and violet means "mixed". */
   --low: light-dark(#2563a8, #8ab8ee);
   --low-soft: light-dark(#e6eff9, #1c2c40);
   --high: light-dark(#9a4a06, #f3b56b);
@@ -16,6 +16,9 @@
   --mixed: light-dark(#7236c4, #c4a3f7);
   --mixed-soft: light-dark(#f3ecfd, #2c2340);
   --paper: light-dark(#f6f4ef, #141312);
+
+  /* This is 1 where a table of runs is short of room. */
+  --tight: 0;
 }
 
 html, body { background: var(--paper) }
@@ -49,9 +52,10 @@ h1, h2, h3, p { margin: 0 }
 
 .level {
   display: inline-flex;
-  gap: 0.4em;
-  min-width: 3.4em;
-  padding: 0.05em 0.5em;
+  gap: calc(0.4em - 0.2em * var(--tight));
+  min-width: calc(3.4em - 1em * var(--tight));
+  padding: 0.05em calc(0.5em - 0.2em * var(--tight));
+  font-size: calc(1em - 0.1em * var(--tight));
   border-radius: 5px;
   color: var(--low);
   background: var(--low-soft);
@@ -65,9 +69,9 @@ h1, h2, h3, p { margin: 0 }
 
 /* A table of runs has many narrow columns, so its headings wrap. */
 .runs { --row-background: var(--card); background: var(--card) }
-.runs :is(th, td) { height: auto; padding: 0.17rem 0.45rem }
-.runs :is(th, td):first-child { min-width: 0; padding-inline: 0.6rem }
-.runs th { padding-block: 0.3rem; vertical-align: top; font-size: 0.8rem; line-height: 1.2 }
+.runs :is(th, td) { height: auto; padding: 0.17rem calc(0.45rem - 0.25rem * var(--tight)) }
+.runs :is(th, td):first-child { min-width: 0; padding-inline: calc(0.6rem - 0.3rem * var(--tight)) }
+.runs th { padding-block: 0.3rem; vertical-align: top; font-size: calc(0.8rem - 0.1rem * var(--tight)); line-height: 1.2 }
 .runs th, .runs th * { height: auto; overflow: visible; white-space: normal; text-align: start }
 .runs th button { gap: 0.2rem }
 
@@ -115,9 +119,7 @@ h1, h2, h3, p { margin: 0 }
 @media (max-width: 40rem) {
   h1 { font-size: 1.6rem }
   .top .brand span { display: none }
-  .runs :is(th, td), .runs :is(th, td):first-child { padding-inline: 0.2rem }
-  .runs th { font-size: 0.68rem }
-  .level { min-width: 0; gap: 0.2em; padding-inline: 0.3em; font-size: 0.9rem }
+  .runs { --tight: 1 }
 }
 
 /* A printout is the run sheet alone, to take to the bench. */

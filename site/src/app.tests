@@ -77,3 +77,14 @@ test "no series of clicks and typing breaks the page" {
   tab.click(each("Predict", "Follow up", "Edit plan"))
   expect tab.run_random_steps(30) succeeds
 }
+
+test "seven settings fit on a laptop's screen, in every table" {
+  tab = open_tab("/")
+  tab.click("Experiments")
+  tab.click("Try Cookies that spread")
+  expect not tab.overflows_horizontally(css(".run-sheet"))
+  tab.click("Predict")
+  expect not tab.overflows_horizontally(css(".ranking"))
+  tab.click("Follow up")
+  expect not tab.overflows_horizontally(css(".proposed"))
+}

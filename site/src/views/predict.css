@@ -24,5 +24,7 @@ li { display: flex; align-items: baseline; gap: 0.4rem; margin: 0 }
 .doubts { display: grid; gap: 0.45rem; padding: 0.75rem 1rem; background: var(--mixed-soft); border-radius: 10px; font-size: 0.88rem }
 .doubts h3 { color: var(--mixed); font-size: 0.93rem }
 .doubts ul { padding-inline-start: 0.6rem; border-inline-start: 2px solid var(--mixed) }
+.doubts details { margin: 0; padding: 0; border: 0 }
+.doubts details ul { margin-top: 0.45rem }
 .doubts li > :is(b, .muted) { flex: none; font-variant-numeric: tabular-nums }
 .doubts :global(.letters) { color: var(--mixed); background: var(--card) }

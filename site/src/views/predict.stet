@@ -2,7 +2,7 @@
 import ../rules/analysis { Analysis }
 import ../rules/combination { FactorCount }
 import ../rules/plan { Plan, with_unit }
-import ../rules/prediction { Prediction, Predictor }
+import ../rules/prediction { Doubt, Prediction, Predictor }
 import ./dials { Dial, Step }
 import ./ranking { Ranking }
 import ./terms { TermLetters, TermName }
@@ -108,18 +108,21 @@ view Ranges(forecast: Prediction, analysis: Analysis) {
 }
 
 view Doubts(forecast: Prediction, analysis: Analysis, plan: Plan) {
+  largest = forecast.doubts.first_items(3)
+  smaller = forecast.doubts[largest.size..]
+
   <div class="doubts">
     <h3>"This depends on effects that the completed runs can't tell apart"</h3>
-    for at, doubt in forecast.doubts key at {
-      <ul>
-        for reading in doubt.readings key reading.term.letters() {
-          <li>
-            <b>{analysis.precision().plain(reading.value)}</b>
-            " " <span class="muted">"if it's all"</span> " "
-            <TermName term={reading.term} plan={plan}/>
-          </li>
+    for at, doubt in largest key at {
+      <Readings doubt={doubt} analysis={analysis} plan={plan}/>
+    }
+    if not smaller.is_empty() {
+      <details>
+        <summary>"{smaller.size} more with less at stake"</summary>
+        for at, doubt in smaller key at {
+          <Readings doubt={doubt} analysis={analysis} plan={plan}/>
         }
-      </ul>
+      </details>
     }
     if not forecast.assumed_absent.is_empty() {
       <p class="assumed">
@@ -130,4 +133,16 @@ view Doubts(forecast: Prediction, analysis: Analysis, plan: Plan) {
       </p>
     }
   </div>
+}
+
+view Readings(doubt: Doubt, analysis: Analysis, plan: Plan) {
+  <ul>
+    for reading in doubt.readings key reading.term.letters() {
+      <li>
+        <b>{analysis.precision().plain(reading.value)}</b>
+        " " <span class="muted">"if it's all"</span> " "
+        <TermName term={reading.term} plan={plan}/>
+      </li>
+    }
+  </ul>
 }

@@ -60,7 +60,7 @@ test "the combinations are ranked best first, and one can be put on the dials" {
   expect tab.texts(css(".ranking tbody tr:nth-child(2) .level")) == ["36", "15", "4", "fast"]
 
   // The dials start at the best that's untried, with 70.75 + (19 - 1.5 + 14 + 16.5) / 2.
-  expect tab.texts(css(".predicted"))[2].ends_with(" untried, mixed")
+  expect tab.texts(css(".predicted"))[2].ends_with(" unsure")
   expect tab.texts(css(".dial b")) == ["36 °C", "10", "4 %"]
 
   tab.click(css(".predicted button", text: "96.0"))

@@ -1,3 +1,3 @@
-.predicted { display: flex; align-items: baseline; gap: 0.5rem; min-width: 8.5rem }
+.predicted { display: flex; align-items: baseline; gap: 0.4rem }
 .predicted button { font-weight: 600; font-variant-numeric: tabular-nums }
 .unsettled { color: var(--mixed) }

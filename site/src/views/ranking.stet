@@ -45,7 +45,9 @@ pub view Ranking(candidates: [Candidate], plan: Plan, precision: Precision, on.p
           } else if candidate.prediction.is_settled() {
             <small>"untried"</small>
           } else {
-            <small class="unsettled">"untried, mixed"</small>
+            <small class="unsettled" data-tip="It's untried, and depends on mixed effects">
+              "unsure"
+            </small>
           }
         </span>
       }

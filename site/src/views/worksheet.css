@@ -5,6 +5,8 @@
   gap: 1rem 1.25rem;
 }
 
+.many-settings { --tight: 1 }
+
 .worksheet > header {
   grid-column: 1 / -1;
   display: flex;

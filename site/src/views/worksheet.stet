@@ -10,7 +10,7 @@ import ./findings { Findings }
 import ./run_sheet { RunSheet }
 
 pub view Worksheet(experiment: Experiment) {
-  <main class="worksheet">
+  <main class="worksheet" class.many-settings={experiment.sheet.factor_count > 5}>
     <header>
       <hgroup>
         <h1>{experiment.title()}</h1>
