@@ -1,13 +1,11 @@
 // Says in words what one effect means, and plots the results behind it.
 import ../rules/analysis { Analysis, Effect }
-import ../rules/mixing { are_twins }
+import ../rules/mixing { Blend, Part, are_twins }
 import ../rules/plan { Plan, with_unit }
 import ./plot { Plot }
+import ./terms { most_named_parts }
 
 pub view EffectDetail(effect: Effect, analysis: Analysis, plan: Plan, on.separate) {
-  live runs = analysis.observations.map(seen => seen.combination)
-  live twins = effect.blend.parts.filter(part => are_twins(effect.blend.lead, part.term, @runs))
-
   <div class="detail">
     <p class="meaning">
       {meaning(effect, analysis, plan)}
@@ -17,12 +15,19 @@ pub view EffectDetail(effect: Effect, analysis: Analysis, plan: Plan, on.separat
       }
     </p>
     <div class="plots">
-      for part in @twins key part.term.letters() {
+      for part in plotted_parts(effect.blend, analysis) key part.term.letters() {
         <Plot term={part.term} analysis={analysis} plan={plan}/>
       }
     </div>
     <p class="footnote">"Each dot is a result, and each line joins their plain averages."</p>
   </div>
+}
+
+// A long blend would take dozens of plots, so it gets only those of its lead's twins.
+fn plotted_parts(blend: Blend, analysis: Analysis) -> List<Part> {
+  if blend.parts.size <= most_named_parts { return blend.parts }
+  runs = analysis.observations.map(seen => seen.combination)
+  blend.parts.filter(part => are_twins(blend.lead, part.term, runs))
 }
 
 fn meaning(effect: Effect, analysis: Analysis, plan: Plan) -> Text {

@@ -1,5 +1,4 @@
 import test_tabs { BrowserTab, css }
-import ../rules/averages
 import ./helpers { filtration, open_with }
 
 with test_tabs
@@ -50,8 +49,9 @@ test "a level with no results leaves a gap, and no line to zero" {
     if run.combination.is_high(0) and run.combination.is_high(2) { saved.enter(run.number, "") }
   }
 
-  // The three corners that are left can't tell AC from A and C, so it has no row of its own.
+  // The three corners that are left mix AC with A, and that row starts open.
   tab = open_with(saved)
-  expect not tab.texts(css(".effect .blend")).any(name => name.starts_with("AC"))
-  expect averages.cell(saved.sheet.observations(), [(0, true), (2, true)]).average is none
+  expect tab.texts(css("figcaption")) == ["A Heat", "AC Heat × Dose"]
+  expect tab.count(css(".series.high circle")) == 4 and tab.count(css(".series.high line")) == 0
+  expect ends(tab, ".series.low") == ["45", "85"]
 }

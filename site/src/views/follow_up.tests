@@ -81,3 +81,13 @@ test "a sheet with no run to spare can be repeated, which shows its noise" {
   tab.click("Effects")
   expect tab.is_visible("Noise is about 1.41 L/h a run. That's judged from 4 spare runs.")
 }
+
+test "a fold-over clears the sugar's name, as the cookies' card promises" {
+  tab = open_with(experiment.from_example(:cookies))
+  expect tab.is_visible("3 effects stand out, but each is mixed")
+  tab.click("Follow up")
+  tab.click("Add 8 runs to the sheet")
+  finish_sheet(tab)
+  tab.click("Effects")
+  expect tab.texts(css("[data-verdict=within_noise] > .effect .blend")).has("D Sugar")
+}

@@ -5,7 +5,7 @@ import ../rules/plan { Plan }
 import ../rules/term { Term }
 
 // A blend with more parts than this gives only the letters of the others.
-const most_named_parts = 4
+pub const most_named_parts = 4
 
 pub view TermName(term: Term, plan: Plan) {
   <span class="term">
