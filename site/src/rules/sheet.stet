@@ -68,6 +68,15 @@ fn blank_runs(combinations: [Combination], runs_before: Size, round: Int) -> Lis
 pub fn Sheet.observations(self) -> List<Observation> {
   claim identical(result, @runs.filter_map(run => run.observation()))
 
+  // No number reaches the analysis unless somebody typed it for that combination.
+  claim every seen in result {
+    any run in @runs {
+      not run.entry.is_blank()
+        and run.combination == seen.combination
+        and identical(numbers.read(run.entry), some(seen.value))
+    }
+  }
+
   @runs.filter_map(run => run.observation())
 }
 
