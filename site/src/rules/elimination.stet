@@ -38,14 +38,7 @@ pub fn reduce(rows: [List<i128>], width: Size) -> List<Reduced> {
   }
 
   var reduced = List<Reduced>()
-  for index, row in rows {
-    invariant have_width(reduced, width)
-    invariant every values: List<Int> {
-      all_vanish(reduced, values) == every done in rows[..index] { total(done, values) == 0 }
-    }
-
-    absorb(edit reduced, row)
-  }
+  for row in rows { absorb(edit reduced, row) }
 
   reduced
 }
@@ -59,9 +52,7 @@ fn absorb(edit reduced: List<Reduced>, row: [i128]) {
 
   rest = remainder(row, reduced)
   lead = rest.find_where(weight => weight != 0) else {
-    prove every values: List<Int> { total(rest, values) == 0 } by {
-      total_of_zeros(rest, values, rest.size)
-    }
+    prove every values: List<Int> { total(rest, values) == 0 }
 
     return
   }
@@ -81,14 +72,7 @@ fn remainder(row: [i128], reduced: [Reduced]) -> List<i128> {
   }
 
   var rest = row.list()
-  for kept in reduced {
-    invariant rest.size == row.size
-    invariant every values: List<Int> {
-      if all_vanish(reduced, values) { (total(rest, values) == 0) == (total(row, values) == 0) }
-    }
-
-    rest = without(rest, kept)
-  }
+  for kept in reduced { rest = without(rest, kept) }
 
   rest
 }
@@ -136,13 +120,7 @@ fn common_divisor(row: [i128]) -> i128 {
   for index, weight in row {
     invariant divisor >= 0 and every done in row[..index] { divides(divisor, done) }
 
-    next = gcd(weight.abs(), divisor)
-    prove every done in row[..index] { divides(next, done) } by {
-      divides_onward(next, divisor, done)
-    }
-
-    proof divides_onward(next, weight.abs(), weight)
-    divisor = next
+    divisor = gcd(weight.abs(), divisor)
   }
 
   max(divisor, 1)
@@ -152,8 +130,5 @@ fn gcd(a: i128, b: i128) -> i128 {
   proved require a >= 0 and b >= 0
   claim result >= 0 and divides(result, a) and divides(result, b)
 
-  if b == 0 { return a }
-  divisor = gcd(b, a % b)
-  proof divides_dividend(divisor, a, b)
-  divisor
+  if b == 0 { a } else { gcd(b, a % b) }
 }

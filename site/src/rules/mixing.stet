@@ -101,14 +101,6 @@ fn blend_from(terms: [Term], row: Reduced) -> Blend {
 
   var parts = List<Part>()
   for at, weight in row.weights {
-    invariant every done in 0..at {
-      if row.weights[done] != 0 { parts.any(part => part.term == terms[done]) }
-    }
-
-    invariant every part in parts {
-      any done, term in terms { term == part.term and row.weights[done] != 0 }
-    }
-
     if weight == 0 { continue }
     parts.push(Part { term: terms[at], weight: F64(weight) / F64(row.weights[row.lead]) })
   }

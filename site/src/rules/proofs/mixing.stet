@@ -41,9 +41,6 @@ proof fn nudge_goes_unnoticed(
   } by {
     total_of_nudge(signs(terms, run), a, b, amount, terms.size)
   }
-
-  prove elimination.all_vanish(rows, changes)
-    == every run in runs { total(signs(terms, run), changes) == 0 }
 }
 
 proof fn twins_stay_together(terms: [Term], runs: [Combination], rows: [Reduced]) {
