@@ -49,3 +49,11 @@ test "each example opens on a mixed effect that stands out" {
   expect standouts(:helicopter) == ["C", "E", "AB+CE", "F"]
   expect standouts(:cookies) == ["A+BD+CE+FG", "B+AD+CF+EG", "D+AB+CG+EF"]
 }
+
+test "follow-up runs are shuffled too" {
+  runs = combination.all_combinations(4)
+  var first = from_example(:inkjet), second = from_example(:inkjet)
+  first.add_round(runs, 1)
+  second.add_round(runs, 2)
+  expect first.sheet.runs[16..] != second.sheet.runs[16..]
+}

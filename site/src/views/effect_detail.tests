@@ -7,12 +7,14 @@ fn open_effect(tab: BrowserTab, row: Int) {
   tab.click(css(".effects > li:nth-child({row}) .effect"))
 }
 
-// The results at a line's two ends, given that the scale runs from 43 at 110 to 104 at 10.
+// The result that a height stands for, given that the scale runs from 43 at 110 to 104 at 10.
+fn result_at(tab: BrowserTab, shape: Str, attribute: Str) -> Text {
+  y = (tab.attribute(css(shape), attribute) else "").to_float() else 0.0
+  (43.0 + (110.0 - y) * 0.61).to_fixed(0)
+}
+
 fn ends(tab: BrowserTab, series: Str) -> List<Text> {
-  ["y1", "y2"].map(end => {
-    y = (tab.attribute(css("{series} line"), end) else "").to_float() else 0.0
-    (43.0 + (110.0 - y) * 0.61).to_fixed(0)
-  })
+  ["y1", "y2"].map(end => result_at(tab, "{series} line", end))
 }
 
 test "a setting is explained in its own units, and plotted from low to high" {
@@ -33,6 +35,10 @@ test "a pair has a line for each level of its second setting" {
   expect tab.texts(css(".meaning"))[0].starts_with("The effect of Heat is 36.")
   expect tab.texts(css(".meaning"))[0].ends_with(" L/h lower when Dose is 4 % than when it's 2 %.")
   expect ends(tab, ".series.low") == ["45", "85"] and ends(tab, ".series.high") == ["73", "77"]
+  expect tab.texts(css(".keys .low")) == ["2 %"] and tab.texts(css(".keys .high")) == ["4 %"]
+  dots = List.filled_by(8, at => result_at(tab, ".series.low circle:nth-of-type({at + 1})", "cy"))
+  expect dots[..4].sorted() == ["43", "45", "45", "48"]
+  expect dots[4..].sorted() == ["100", "104", "65", "71"]
 }
 
 test "a mixed effect is credited to neither twin, and both are plotted" {
@@ -54,4 +60,13 @@ test "a level with no results leaves a gap, and no line to zero" {
   expect tab.texts(css("figcaption")) == ["A Heat", "AC Heat × Dose"]
   expect tab.count(css(".series.high circle")) == 4 and tab.count(css(".series.high line")) == 0
   expect ends(tab, ".series.low") == ["45", "85"]
+}
+
+test "a setting that brings the result down says so" {
+  var saved = filtration(:sixteen)
+  for run in copy saved.sheet.runs { saved.enter(run.number, "-{run.entry}") }
+
+  tab = open_with(saved)
+  open_effect(tab, 1)
+  expect tab.is_visible("Changing Heat from 24 to 36 °C lowers Rate by 21.6 L/h, on average.")
 }

@@ -31,6 +31,8 @@ test "the runs that are added are those that were shown, and the results stay pu
   tab.click("Follow up")
   expect tab.is_visible("The sheet leaves 6 effects mixed")
   expect tab.texts(css(".choice b")) == ["6 more runs", "8 more runs"]
+  expect mixed_in(tab, 1) == "AB1 AC2 BC3 AD3 BD2 CD1" and mixed_in(tab, 2) == ""
+  expect tab.texts(css(".map figcaption")) == ["Now", "With 6 more runs"]
   tab.click(css(".choice", text: "8 more runs The first sheet again, with Heat reversed"))
   shown = tab.texts(css(".proposed .level")).chunks(4).list().map(row => "{row.join(" ")} = ")
   tab.click("Add 8 runs to the sheet")

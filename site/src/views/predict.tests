@@ -46,6 +46,10 @@ test "an untried combination shows what each twin would make it" {
   tab = predicting(:eight)
   set_dials(tab, 20, 0, 0, "slow")
   expect tab.is_visible("45.0 to 83.5 for mixed effects")
+
+  // A margin of 168 on each side takes the gauge from -123 to 251.5. The third result is 96.
+  expect [gauge_at(tab, ".doubt", "x1"), gauge_at(tab, ".doubt", "x2")] == ["45", "55"]
+  expect gauge_at(tab, ".seen:nth-of-type(4)", "x1") == "58"
   expect tab.texts(css(".doubts li"))[2..4]
     == ["73.5 if it's all AC Heat × Dose", "55.0 if it's all BD Pressure × Stirring"]
 
