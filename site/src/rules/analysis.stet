@@ -60,7 +60,10 @@ pub fn Analysis.standing_out(self) -> List<Effect> {
   @effects.filter(effect => effect.verdict() is :stands_out)
 }
 
-// Every figure is written to suit the spread of the results.
+// Every figure is written to suit the spread of the results, with more places if that's what it
+// takes to show two digits of the noise.
 pub fn Analysis.precision(self) -> Precision {
-  numbers.precision_for(if @highest > @lowest { @highest - @lowest } else { @highest })
+  spread = if @highest > @lowest { @highest - @lowest } else { @highest }
+  :known(found) = @noise else return numbers.precision_for(spread)
+  numbers.precision_for(min(spread, 10.0 * found.deviation))
 }

@@ -85,3 +85,9 @@ test "noise alone stands out about one time in twenty" {
 
   expect 70 <= alarms <= 130
 }
+
+test "noise that's tiny beside the effects isn't written as zero" {
+  sizes = [100.0, 300.1, 100.2, 300.0, 100.1, 300.3, 100.0, 300.2]
+  found = analyzed(3, in_standard_order(sizes))
+  expect found.precision().plain(200.0) == "200.00"
+}
