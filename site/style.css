@@ -42,13 +42,24 @@ h1, h2, h3, p { margin: 0 }
   border-bottom: 1px solid var(--border);
 }
 
-.top .brand { display: flex; align-items: center; gap: 0.6rem; margin-inline-end: auto; font-weight: 600 }
+.top .brand {
+  display: flex;
+  align-items: center;
+  gap: 0.6rem;
+  margin-inline-end: auto;
+  font-weight: 600;
+}
 
 .logo { flex: none; width: 1.5rem; fill: var(--low) }
 .logo .high { fill: var(--high-mark) }
 .logo rect { fill: none; stroke: var(--input); stroke-width: 1.5 }
 
-.panel { min-width: 0; background: var(--card); border: 1px solid var(--border); border-radius: 12px }
+.panel {
+  min-width: 0;
+  background: var(--card);
+  border: 1px solid var(--border);
+  border-radius: 12px;
+}
 
 .level {
   display: inline-flex;
@@ -71,11 +82,25 @@ h1, h2, h3, p { margin: 0 }
 .runs { --row-background: var(--card); background: var(--card) }
 .runs :is(th, td) { height: auto; padding: 0.17rem calc(0.45rem - 0.25rem * var(--tight)) }
 .runs :is(th, td):first-child { min-width: 0; padding-inline: calc(0.6rem - 0.3rem * var(--tight)) }
-.runs th { padding-block: 0.3rem; vertical-align: top; font-size: calc(0.8rem - 0.1rem * var(--tight)); line-height: 1.2 }
+
+.runs th {
+  padding-block: 0.3rem;
+  vertical-align: top;
+  font-size: calc(0.8rem - 0.1rem * var(--tight));
+  line-height: 1.2;
+}
+
 .runs th, .runs th * { height: auto; overflow: visible; white-space: normal; text-align: start }
 .runs th button { gap: 0.2rem }
 
-.runs th [data-letter] { display: grid; grid-template-columns: auto 1fr; justify-items: start; width: min-content; min-width: 100% }
+.runs th [data-letter] {
+  display: grid;
+  grid-template-columns: auto 1fr;
+  justify-items: start;
+  width: min-content;
+  min-width: 100%;
+}
+
 .runs th [data-letter] > :not(svg) { grid-area: 2 / 1 / 3 / 3; min-width: min-content }
 
 .letters, .runs [data-letter]::before {
@@ -95,7 +120,11 @@ h1, h2, h3, p { margin: 0 }
 .footnote { color: var(--muted-foreground); font-size: 0.82rem }
 
 /* Radio buttons that are drawn as cards. */
-.choices { display: grid; grid-template-columns: repeat(auto-fit, minmax(var(--choice-width, 10rem), 1fr)); gap: 0.5rem }
+.choices {
+  display: grid;
+  grid-template-columns: repeat(auto-fit, minmax(var(--choice-width, 10rem), 1fr));
+  gap: 0.5rem;
+}
 
 .choices .choice {
   display: grid;

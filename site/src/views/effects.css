@@ -31,7 +31,16 @@
 
 .average { display: grid; gap: 0.4rem; font-size: 0.93rem }
 
-.legend { display: flex; flex-wrap: wrap; gap: 0.2rem 1rem; margin: 0; padding: 0; list-style: none; font-size: 0.82rem }
+.legend {
+  display: flex;
+  flex-wrap: wrap;
+  gap: 0.2rem 1rem;
+  margin: 0;
+  padding: 0;
+  list-style: none;
+  font-size: 0.82rem;
+}
+
 .legend li { display: flex; align-items: center; gap: 0.4rem; margin: 0 }
 .key { flex: none; width: 0.9rem; height: 0.7rem; border-radius: 2px; background: var(--chart-1) }
 .key.mixed { background: var(--mixed) }

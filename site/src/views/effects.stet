@@ -142,7 +142,9 @@ view Legend(plan: Plan) {
     <li><i class="key band"></i>"Where noise alone lands, 19 times in 20"</li>
   </ul>
   <p class="footnote">
-    "An effect is the change in {heading(plan.response, plan.unit)} from a setting's low to its high. "
-    "A pair's is what the two do together beyond that. Effects of three or more settings at once are taken to be zero."
+    "An effect is the change in {heading(plan.response, plan.unit)} from a setting's low to its "
+    "high. "
+    "A pair's is what the two do together beyond that. Effects of three or more settings at once "
+    "are taken to be zero."
   </p>
 }

@@ -151,6 +151,7 @@ view Offer(offer: Proposal, plan: Plan) {
     }
   </data_table.Table>
   <p class="footnote">
-    "Follow-up runs are pooled with the rest, so do them under the same conditions. A shift between the rounds would pass for an effect."
+    "Follow-up runs are pooled with the rest, so do them under the same conditions. A shift "
+    "between the rounds would pass for an effect."
   </p>
 }

@@ -18,7 +18,12 @@ figcaption { margin: 0 0 0.2rem; color: var(--foreground); font-size: 0.85rem; f
   transition: background 0.25s;
 }
 
-.cell.single { border-color: var(--input); color: var(--foreground); font-size: 0.9rem; font-weight: 700 }
+.cell.single {
+  border-color: var(--input);
+  color: var(--foreground);
+  font-size: 0.9rem;
+  font-weight: 700;
+}
 
 .cell.mixed {
   border-color: transparent;
@@ -26,4 +31,10 @@ figcaption { margin: 0 0 0.2rem; color: var(--foreground); font-size: 0.85rem; f
   background: light-dark(oklch(0.87 0.09 var(--hue)), oklch(0.42 0.11 var(--hue)));
 }
 
-sub { position: absolute; inset: auto 2px 1px auto; font-size: 0.56rem; font-weight: 400; line-height: 1 }
+sub {
+  position: absolute;
+  inset: auto 2px 1px auto;
+  font-size: 0.56rem;
+  font-weight: 400;
+  line-height: 1;
+}

@@ -51,6 +51,7 @@ view Cell(term: Term, groups: [List<Term>], plan: Plan) {
 
 pub view MapKey() {
   <p class="footnote">
-    "Each square is a setting or a pair. Those with the same color and number can't be told apart, and a plain one is measured on its own."
+    "Each square is a setting or a pair. Those with the same color and number can't be told "
+    "apart, and a plain one is measured on its own."
   </p>
 }

@@ -3,7 +3,7 @@ import icons { Icon }
 import ../notebook
 import ../rules/combination { letter, max_factors }
 import ../rules/experiment
-import ../rules/plan { Goal, Place, Problem, Setting }
+import ../rules/plan { Goal, Place, Plan, Problem, Setting }
 import ../screen { Draft }
 import ./budgets { Budgets }
 
@@ -50,53 +50,8 @@ pub view Planner(draft: Draft) {
       if @source is none { "Plan an experiment" } else { "Edit the plan" }
     </h1>
     <form class="panel" on.submit={if @keeps_runs { reword() } else { lay_out() }}>
-      <section>
-        <h2>"What will you measure?"</h2>
-        <div class="response">
-          <label>
-            "Result"
-            <input id="response" placeholder="Droplet speed" autofocus value={edit @plan.response}/>
-          </label>
-          <label>"Unit" <input placeholder="m/s" value={edit @plan.unit}/></label>
-          <label>
-            "Aim"
-            <select value={edit @plan.goal}>
-              for goal in Goal.all { <option value={goal.name}>{goal.label}</option> }
-            </select>
-          </label>
-          <label>"Title" <input placeholder="Optional" value={edit @plan.title}/></label>
-        </div>
-        <Complaint place={:response} problems={@shown_problems}/>
-      </section>
-      <section>
-        <h2>"Which settings will you vary?"</h2>
-        <p class="muted">
-          "Give each a low and a high value, as far apart as is safe. Words work too, such as matte and glossy."
-        </p>
-        <div class="settings" tabindex="-1">
-          <div class="setting captions" aria-hidden="true">
-            <span></span><span>"Name"</span><span>"Low"</span><span>"High"</span><span>"Unit"</span>
-          </div>
-          for factor, setting in @plan.settings key setting.id {
-            <SettingFields
-              factor={factor}
-              setting={edit @plan.settings[factor]}
-              can_remove={@plan.settings.size > 2}
-              on.remove={@plan.settings.retain(other => other.id != setting.id)}
-            />
-            <Complaint place={:setting(setting.id)} problems={@shown_problems}/>
-          }
-        </div>
-        <Complaint place={:settings} problems={@shown_problems}/>
-        <button
-          type="button"
-          class="ghost add"
-          disabled={@plan.settings.size >= max_factors}
-          on.click={@plan.add_setting()}
-        >
-          <Icon name={icons.plus}/>"Add a setting"
-        </button>
-      </section>
+      <ResponseSection plan={edit @plan} problems={@shown_problems}/>
+      <SettingsSection plan={edit @plan} problems={@shown_problems}/>
       <section>
         <h2>"How many runs can you afford?"</h2>
         <Budgets plan={@plan} on.choose={@plan.budget = value}/>
@@ -122,6 +77,60 @@ fn consequence(keeps_runs: Bool) -> Str {
   } else {
     "These settings or this budget need other runs, so this makes a new experiment and keeps the old one."
   }
+}
+
+view ResponseSection(edit plan: Plan, problems: [Problem]) {
+  <section>
+    <h2>"What will you measure?"</h2>
+    <div class="response">
+      <label>
+        "Result"
+        <input id="response" placeholder="Droplet speed" autofocus value={edit @plan.response}/>
+      </label>
+      <label>"Unit" <input placeholder="m/s" value={edit @plan.unit}/></label>
+      <label>
+        "Aim"
+        <select value={edit @plan.goal}>
+          for goal in Goal.all { <option value={goal.name}>{goal.label}</option> }
+        </select>
+      </label>
+      <label>"Title" <input placeholder="Optional" value={edit @plan.title}/></label>
+    </div>
+    <Complaint place={:response} problems={problems}/>
+  </section>
+}
+
+view SettingsSection(edit plan: Plan, problems: [Problem]) {
+  <section>
+    <h2>"Which settings will you vary?"</h2>
+    <p class="muted">
+      "Give each a low and a high value, as far apart as is safe. Words work too, such as matte "
+      "and glossy."
+    </p>
+    <div class="settings" tabindex="-1">
+      <div class="setting captions" aria-hidden="true">
+        <span></span><span>"Name"</span><span>"Low"</span><span>"High"</span><span>"Unit"</span>
+      </div>
+      for factor, setting in @plan.settings key setting.id {
+        <SettingFields
+          factor={factor}
+          setting={edit @plan.settings[factor]}
+          can_remove={@plan.settings.size > 2}
+          on.remove={@plan.settings.retain(other => other.id != setting.id)}
+        />
+        <Complaint place={:setting(setting.id)} problems={problems}/>
+      }
+    </div>
+    <Complaint place={:settings} problems={problems}/>
+    <button
+      type="button"
+      class="ghost add"
+      disabled={@plan.settings.size >= max_factors}
+      on.click={@plan.add_setting()}
+    >
+      <Icon name={icons.plus}/>"Add a setting"
+    </button>
+  </section>
 }
 
 view SettingFields(factor: Size, edit setting: Setting, can_remove: Bool, on.remove) {

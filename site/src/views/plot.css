@@ -1,4 +1,13 @@
-.plot { display: grid; align-content: start; gap: 0.2rem; margin: 0; padding: 0.6rem; background: var(--card); border-radius: 8px }
+.plot {
+  display: grid;
+  align-content: start;
+  gap: 0.2rem;
+  margin: 0;
+  padding: 0.6rem;
+  background: var(--card);
+  border-radius: 8px;
+}
+
 figcaption { margin: 0; color: var(--foreground); font-size: 0.85rem }
 svg { width: 100%; max-width: 18rem; margin-inline: auto; overflow: visible }
 text { fill: var(--muted-foreground); font-size: 11px }
@@ -18,6 +27,15 @@ text { fill: var(--muted-foreground); font-size: 11px }
 .keys { color: var(--muted-foreground); font-size: 0.8rem; text-align: center }
 .keys span { margin-inline-start: 0.3rem; white-space: nowrap }
 .keys .high { color: var(--high) }
-.keys span::before { content: ""; display: inline-block; width: 1.1rem; margin-inline-end: 0.25rem; border-top: 2.5px solid; vertical-align: middle }
+
+.keys span::before {
+  content: "";
+  display: inline-block;
+  width: 1.1rem;
+  margin-inline-end: 0.25rem;
+  border-top: 2.5px solid;
+  vertical-align: middle;
+}
+
 .keys .low::before { border-top-style: dashed }
 .keys .high::before { border-color: var(--high-mark) }

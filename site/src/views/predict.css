@@ -1,8 +1,28 @@
-.predict { display: grid; grid-template-columns: repeat(auto-fit, minmax(min(15rem, 100%), 1fr)); align-items: start; gap: 1rem 1.5rem }
+.predict {
+  display: grid;
+  grid-template-columns: repeat(auto-fit, minmax(min(15rem, 100%), 1fr));
+  align-items: start;
+  gap: 1rem 1.5rem;
+}
+
 .dials { display: grid; gap: 0.6rem }
 
-.forecast { display: grid; gap: 0.3rem; padding: 0.9rem 1.1rem; background: var(--paper); border-radius: 10px }
-.forecast > p { display: flex; align-items: center; justify-content: space-between; gap: 0.5rem; font-size: 0.9rem }
+.forecast {
+  display: grid;
+  gap: 0.3rem;
+  padding: 0.9rem 1.1rem;
+  background: var(--paper);
+  border-radius: 10px;
+}
+
+.forecast > p {
+  display: flex;
+  align-items: center;
+  justify-content: space-between;
+  gap: 0.5rem;
+  font-size: 0.9rem;
+}
+
 output { font: 700 2.4rem/1.1 var(--font-heading); overflow-wrap: anywhere }
 
 .gauge { width: 100%; height: 38px; overflow: visible }
@@ -21,7 +41,15 @@ li { display: flex; align-items: baseline; gap: 0.4rem; margin: 0 }
 .ranges .noise { background: color-mix(in srgb, var(--input) 45%, transparent) }
 .ranges .seen { border-inline: 1.5px solid var(--muted-foreground); scale: 0.5 1 }
 
-.doubts { display: grid; gap: 0.45rem; padding: 0.75rem 1rem; background: var(--mixed-soft); border-radius: 10px; font-size: 0.88rem }
+.doubts {
+  display: grid;
+  gap: 0.45rem;
+  padding: 0.75rem 1rem;
+  background: var(--mixed-soft);
+  border-radius: 10px;
+  font-size: 0.88rem;
+}
+
 .doubts h3 { color: var(--mixed); font-size: 0.93rem }
 .doubts ul { padding-inline-start: 0.6rem; border-inline-start: 2px solid var(--mixed) }
 .doubts details { margin: 0; padding: 0; border: 0 }

@@ -57,7 +57,8 @@ pub view Predict(
     on.pick={@chosen = dials.steps_for(value, factor_count)}
   />
   <p class="footnote">
-    "Between a setting's low and high, the prediction follows a straight line. Two levels can't show a curve."
+    "Between a setting's low and high, the prediction follows a straight line. Two levels can't "
+    "show a curve."
   </p>
 }
 

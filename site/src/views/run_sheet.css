@@ -7,7 +7,13 @@
 
 @media screen {
   /* The results stay in view while a wide sheet scrolls sideways. */
-  .run-sheet :global(:is(th, td):last-child) { position: sticky; inset-inline-end: 0; width: 1%; background: var(--row-background) }
+  .run-sheet :global(:is(th, td):last-child) {
+    position: sticky;
+    inset-inline-end: 0;
+    width: 1%;
+    background: var(--row-background);
+  }
+
   .run-sheet :global(th:last-child) { z-index: 3 }
   .run-sheet { max-height: calc(100dvh - 6.5rem) }
 }
@@ -15,7 +21,13 @@
 .run-number { color: var(--muted-foreground); font-variant-numeric: tabular-nums }
 .run-number.follow-up { color: var(--mixed); font-weight: 600 }
 
-.result-field { display: grid; grid-template-columns: var(--field-width, 5.5rem) auto; align-items: center; justify-content: start; gap: 0 0.15rem }
+.result-field {
+  display: grid;
+  grid-template-columns: var(--field-width, 5.5rem) auto;
+  align-items: center;
+  justify-content: start;
+  gap: 0 0.15rem;
+}
 
 .result-field input {
   min-height: 0;
@@ -27,7 +39,15 @@
 
 .result-field input:placeholder-shown { border-style: dashed }
 .result-field button { min-height: 0; height: 1.8rem; color: var(--muted-foreground) }
-.result-field small { grid-column: 1 / -1; width: 0; min-width: 100%; text-align: start; white-space: normal }
+
+.result-field small {
+  grid-column: 1 / -1;
+  width: 0;
+  min-width: 100%;
+  text-align: start;
+  white-space: normal;
+}
+
 .left-out input { color: var(--muted-foreground); background: var(--secondary) }
 .left-out input:not(:placeholder-shown) { text-decoration: line-through }
 
