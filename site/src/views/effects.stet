@@ -143,8 +143,7 @@ view Legend(plan: Plan) {
   </ul>
   <p class="footnote">
     "An effect is the change in {heading(plan.response, plan.unit)} from a setting's low to its "
-    "high. "
-    "A pair's is what the two do together beyond that. Effects of three or more settings at once "
-    "are taken to be zero."
+    "high. A pair's is what the two do together beyond that. Effects of three or more settings at "
+    "once are taken to be zero."
   </p>
 }

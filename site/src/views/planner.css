@@ -9,6 +9,7 @@ section {
 }
 
 input, select { width: 100%; min-width: 0 }
+input::placeholder { font-style: italic; opacity: 0.7 }
 
 .response { display: grid; grid-template-columns: 2fr 1fr 1.7fr 2fr; gap: 0.5rem }
 
