@@ -6,7 +6,7 @@ and keeps your experiments there.
 
 It's written in Stet, whose pages are experimental. It has only been tried in Chromium.
 
-    stet run --watch    # serves it at http://127.0.0.1:8080
+    stet run --watch    # serves it on port 8080 of your own computer
     stet release        # writes the site to site/dist
 
 ## Using it
@@ -30,7 +30,7 @@ is only tested, by page tests that read it back.
 | Rule | Proved | Only tested |
 |-|-|-|
 | Every setting is high and low equally often. | Every design is balanced and has the number of runs asked for. No sheet can lose that balance, even with follow-up runs. Those, and saved sheets, are checked as they come in. | That proposals pass the check, that the order is shuffled, and that the fractions are the textbook ones. |
-| Effects that the completed runs can't distinguish are reported together. | The effects are sorted into sums that say exactly what the runs say. Two effects that move together, or oppositely, in every run are in all the same sums, and none is dropped. | The list of effects and each one's sign in a run, which the claims share with the code. Also the printed weights, the figure for each sum, and that the page passes in just the completed runs. |
+| Effects that the completed runs can't distinguish are reported together. | Two effects that move together, or oppositely, in every run are in all the same rows, and every effect is in some row. The exact sums behind the rows say just what the runs say, no more and no less. | The list of effects and each one's sign in a run, which the claims share with the code. Also that each sum becomes a row with the right weights and figure, and that the page passes in just the completed runs. |
 | A missing result is never a zero. | The runs that count are exactly those that have a readable number and aren't left out, each with its own combination and that number. A blank is never readable. | Reading the digits, and that the effects, plots, sorting and spreadsheet use only those runs. |
 | Sorting never detaches a result from its run. | A run's number is always its place on the sheet. Entering a result changes that run and no other, and adding or removing follow-up runs moves no result. | That each row of the sorted table shows, and writes to, its own run. |
 
