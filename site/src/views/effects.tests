@@ -1,12 +1,7 @@
 import test_tabs { BrowserTab, css }
-import ./helpers { blank_filtration, filtration, open_with }
+import ./helpers { blank_filtration, effect_rows, filtration, open_with }
 
 with test_tabs
-
-fn effect_rows(tab: BrowserTab) -> List<Text> {
-  (names, figures) = (tab.texts(css(".effect .blend")), tab.texts(css(".effect .figure")))
-  List.filled_by(names.size, at => "{names[at]}: {figures[at]}")
-}
 
 fn percent(tab: BrowserTab, row: Int, shape: Str, attribute: Str) -> Text {
   text = tab.attribute(css(".effects > li:nth-child({row}) .{shape}"), attribute) else ""

@@ -1,5 +1,6 @@
 import json
 import test_tabs { BrowserTab, css, open_tab }
+import ../rules/combination { FactorCount }
 import ../rules/design { Budget }
 import ../rules/experiment { Experiment }
 import ../rules/plan { Plan, Setting }
@@ -27,6 +28,30 @@ pub fn filtration(budget: Budget) -> Experiment {
   filled
 }
 
+pub const setting_names: List<Text> =
+  ["Speed", "Feed", "Depth", "Angle", "Flow", "Grit", "Load", "Time"]
+
+// No two settings share a level. The first goes from 10 to 15, the second from 20 to 25, and so on.
+pub fn blank_grinding(factor_count: FactorCount, budget: Budget) -> Experiment {
+  settings = List.filled_by(factor_count, id => {
+    Setting { id, name: setting_names[id], low: "{id + 1}0", high: "{id + 1}5" }
+  })
+
+  experiment.lay_out(Plan { response: "Wear", settings, budget }, 1)
+    else panic("the plan has a problem")
+}
+
+// Each combination has a result that no other has. They're multiples of 4, so that the effects of
+// sixteen runs aren't on the edge of being rounded up.
+pub fn grinding(factor_count: FactorCount, budget: Budget) -> Experiment {
+  var filled = blank_grinding(factor_count, budget)
+  for run in copy filled.sheet.runs {
+    filled.enter(run.number, "{Int(run.combination.highs).pow(3) % 257 * 4}")
+  }
+
+  filled
+}
+
 pub fn open_with(saved: Experiment) -> BrowserTab {
   tab = open_tab("/")
   entry = json.encode(saved)
@@ -49,4 +74,10 @@ pub fn sheet_rows(tab: BrowserTab) -> List<Text> {
     levels = tab.texts(css("{row} .level")).join(" ")
     "{run_numbers[at]}: {levels} = {tab.value(css("{row} input"))}"
   })
+}
+
+// Each effect from the top, as in "A Heat: +21.6 ±6.5 stands out".
+pub fn effect_rows(tab: BrowserTab) -> List<Text> {
+  (names, figures) = (tab.texts(css(".effect .blend")), tab.texts(css(".effect .figure")))
+  List.filled_by(names.size, at => "{names[at]}: {figures[at]}")
 }
