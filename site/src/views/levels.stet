@@ -9,6 +9,11 @@ pub data Levels { a: Bool, b: Bool, c: Bool, d: Bool, e: Bool, f: Bool, g: Bool,
 pub Levels is fields.Fields
 
 pub fn Levels.of(run: Combination) -> Levels {
+  claim every factor, is_high in
+    [result.a, result.b, result.c, result.d, result.e, result.f, result.g, result.h] {
+    is_high == run.is_high(factor)
+  }
+
   Levels {
     a: run.is_high(0),
     b: run.is_high(1),

@@ -1,5 +1,7 @@
 import test_tabs { css, open_tab }
-import ./helpers { blank_filtration, filtration, open_with, run_order, sheet_rows }
+import ./helpers {
+  blank_filtration, filtration, grinding, open_with, run_order, setting_names, sheet_rows,
+}
 
 with test_tabs
 
@@ -34,6 +36,46 @@ test "a setting's column sorts its lows before its highs" {
   tab.click(css("th button", text: "Stirring"))
   expect sheet_rows(tab).map(row => row.contains("fast"))
     == List.filled(4, false) + List.filled(4, true)
+}
+
+// What a run's row should say, with the levels that `grinding` gives its eight settings.
+fn row_for(run: Run) -> Text {
+  levels = List.filled_by(8, at => 10 * (at + 1) + 5 * Int((run.combination.highs >> at) & 1))
+  "{run.number}: {levels.map(level => "{level}").join(" ")} = {run.entry}"
+}
+
+test "each of eight settings sorts by its own level, either way, under its own letter" {
+  set_time_limit(2m)
+  saved = grinding(8, :sixteen)
+  tab = open_with(saved)
+  for factor, name in setting_names {
+    lows = saved.sheet.runs.filter(run => not run.combination.is_high(factor)).map(row_for)
+    highs = saved.sheet.runs.filter(run => run.combination.is_high(factor)).map(row_for)
+    tab.click(css("th button[data-letter={"ABCDEFGH"[factor..factor + 1]}]", text: name))
+    expect sheet_rows(tab) == lows + highs
+    tab.click(css("th button", text: name))
+    expect sheet_rows(tab) == highs + lows
+  }
+}
+
+test "typing, pasting and leaving out reach the rows that they're aimed at in a sorted sheet" {
+  saved = grinding(8, :sixteen)
+  tab = open_with(saved)
+  tab.click(css("th button", text: "Grit"))
+  expect run_order(tab)[..5] == ["2", "5", "7", "8", "9"]
+  tab.type(css(".run-sheet tbody tr:nth-child(1) input"), "0.1")
+  tab.paste(css(".run-sheet tbody tr:nth-child(2) input"), "0.2\n0.3\n0.4\n")
+  tab.click(css(".run-sheet tbody tr:nth-child(5) button"))
+
+  // A reload takes the sheet back to the order of its numbers.
+  tab.reload()
+  var runs = saved.sheet.runs
+  for (number, entry) in [(2, "0.1"), (5, "0.2"), (7, "0.3"), (8, "0.4")] {
+    runs[number - 1].entry = entry
+  }
+
+  expect sheet_rows(tab) == runs.map(row_for)
+  expect tab.is_visible("Put run 9 back") and tab.count(css(".left-out")) == 1
 }
 
 test "a result typed into a sorted sheet goes to that run, whose row waits to move" {
