@@ -4,7 +4,7 @@ import ./combination { Combination, FactorCount }
 import ./design
 import ./examples { Example }
 import ./plan { Plan }
-import ./sheet { Sheet }
+import ./sheet { Run, Sheet }
 
 // `example` is the simulated process that the experiment came with, if any.
 pub type Experiment {
@@ -13,11 +13,29 @@ pub type Experiment {
   pub readonly example: Example? = none,
 }
   claim @plan.settings.size == @sheet.factor_count
+  // No change gives a run another combination, or a column of the sheet another setting.
+  claim every method {
+    every index, run in old @sheet.runs {
+      if @sheet.runs.get(index) is some(now) { now.combination == run.combination }
+    }
+  }
+  claim every method { @plan.setting_ids() == (old @plan).setting_ids() }
+  // Only typing can alter a result that has been typed, or take it off the sheet.
+  claim every method except [enter] {
+    every index, run in old @sheet.runs {
+      run.entry.is_blank() or @sheet.runs.get(index)?.entry == run.entry
+    }
+  }
 
 pub Experiment is Json
 
 // Returns none if the plan has problems.
 pub fn lay_out(draft: Plan, seed: Int, example: Example? = none) -> Experiment? {
+  claim if result is some(made) {
+    made.sheet.runs.size == draft.budget.runs
+      and every run in made.sheet.runs { run.is_untouched() }
+  }
+
   plan = draft.tidied()
   factor_count = try FactorCount.of(plan.settings.size)
   if not plan.budget.is_enough_for(factor_count) or not plan.problems().is_empty() { return none }
@@ -38,7 +56,7 @@ pub fn Experiment.title(self) -> Str {
 
 // Whether one from a file is like those that the page makes, beyond what its type's claims say.
 pub fn Experiment.is_usable(self) -> Bool {
-  ids = Set.of(@plan.settings.map(setting => setting.id))
+  ids = Set.of(@plan.setting_ids())
   has_fresh_ids = ids.size == @plan.settings.size
     and @plan.settings.all(setting => setting.id < @plan.next_setting_id)
   unused_factors = ~combination.all_high(@sheet.factor_count).highs
@@ -52,7 +70,7 @@ pub fn Experiment.is_usable(self) -> Bool {
 pub fn Experiment.retitle(edit self, title: Str) { @plan.title = title }
 
 fn Experiment.has_settings_of(self, draft: Plan) -> Bool {
-  draft.tidied().settings.map(setting => setting.id) == @plan.settings.map(setting => setting.id)
+  draft.tidied().setting_ids() == @plan.setting_ids()
 }
 
 // The runs still mean something under a plan with the same settings, in the same order.
@@ -78,20 +96,41 @@ pub fn Experiment.reword(edit self, draft: Plan) -> Bool {
 
 // Another tab may have removed the run, so these two pass over one that isn't there.
 pub fn Experiment.enter(edit self, number: Int, entry: Str) {
+  claim @sheet.runs.size == old @sheet.runs.size
+  claim every index, run in old @sheet.runs {
+    @sheet.runs[index] == if run.number == number { Run { ..run, entry } } else { run }
+  }
+
   if @sheet.has_run(number) { @sheet.enter(number, entry) }
 }
 
 pub fn Experiment.set_left_out(edit self, number: Int, is_left_out: Bool) {
+  claim @sheet.runs.size == old @sheet.runs.size
+  claim every index, run in old @sheet.runs {
+    @sheet.runs[index] == if run.number == number { Run { ..run, is_left_out } } else { run }
+  }
+
   if @sheet.has_run(number) { @sheet.set_left_out(number, is_left_out) }
 }
 
 pub fn Experiment.add_round(edit self, runs: [Combination], seed: Int) {
+  spec before = old @sheet.runs
+  claim @sheet.runs.size == before.size + runs.size and @sheet.runs[..before.size] == before
+  claim is_permutation(@sheet.runs[before.size..].map(run => run.combination), runs)
+  claim every run in @sheet.runs[before.size..] { run.is_untouched() }
+
   if not @sheet.add_round(design.shuffled(runs, seed)) {
     panic("the follow-up runs aren't balanced")
   }
 }
 
-pub fn Experiment.remove_round(edit self) { @sheet.remove_round() }
+pub fn Experiment.remove_round(edit self) {
+  spec before = old @sheet.runs
+  claim @sheet.runs.size <= before.size and @sheet.runs == before[..@sheet.runs.size]
+  claim every run in before[@sheet.runs.size..] { run.entry.is_blank() }
+
+  @sheet.remove_round()
+}
 
 // Types a made-up measurement into the first run that's waiting for one.
 pub fn Experiment.simulate_next(edit self) {

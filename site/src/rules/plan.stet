@@ -28,6 +28,8 @@ pub Plan is Json
 
 pub fn Plan.blank() -> Plan { Plan { settings: List.filled_by(4, id => Setting { id }) } }
 
+pub fn Plan.setting_ids(self) -> List<Int> { @settings.map(setting => setting.id) }
+
 pub fn with_unit(amount: Str, unit: Str) -> Text {
   if unit.is_empty() { amount } else { "{amount} {unit}" }
 }

@@ -15,6 +15,8 @@ pub data Run {
   is_left_out: Bool = false,
 }
 
+pub spec fn Run.is_untouched(self) -> Bool { @entry.is_empty() and not @is_left_out }
+
 pub type Status = waiting | unreadable | left_out | measured(F64)
 
 pub fn Run.status(self) -> Status {
@@ -49,16 +51,14 @@ fn highs(runs: [Run], factor: Factor) -> Int { runs.count(run => run.combination
 pub fn Sheet.new(factor_count: FactorCount, budget: Budget, seed: Int) -> Sheet {
   require budget.is_enough_for(factor_count)
   claim result.factor_count == factor_count and result.runs.size == budget.runs
-  claim every run in result.runs { run.entry.is_empty() }
+  claim every run in result.runs { run.is_untouched() }
 
   Sheet { factor_count, runs: blank_runs(design.lay_out(factor_count, budget, seed), 0, 1) }
 }
 
 fn blank_runs(combinations: [Combination], runs_before: Size, round: Int) -> List<Run> {
   claim result.map(run => run.combination) == combinations
-  claim every index, run in result {
-    run.number == runs_before + index + 1 and run.entry.is_empty()
-  }
+  claim every index, run in result { run.number == runs_before + index + 1 and run.is_untouched() }
 
   List.filled_by(combinations.size, index => {
     Run { number: runs_before + index + 1, round, combination: combinations[index] }
@@ -109,6 +109,11 @@ pub fn Sheet.add_round(edit self, combinations: [Combination]) -> Bool {
   claim result == is_balanced(combinations, old @factor_count)
   claim @runs.size == old @runs.size + if result { combinations.size } else { 0 }
   claim every index, run in old @runs { @runs[index] == run }
+  claim if result {
+    @runs[old @runs.size..].map(run => run.combination) == combinations
+  }
+
+  claim every run in @runs[old @runs.size..] { run.is_untouched() }
 
   if not is_balanced(combinations, @factor_count) { return false }
   @runs.append(blank_runs(combinations, @runs.size, @last_round() + 1))
@@ -126,6 +131,7 @@ fn Sheet.last_round_start(self) -> Size {
 
 pub fn Sheet.remove_round(edit self) {
   claim every index, run in old @runs { run.entry.is_blank() or @runs.get(index) == run }
+  claim @runs.size <= old @runs.size and @runs == (old @runs)[..@runs.size]
 
   if not @can_remove_round() { return }
   kept = @runs[..@last_round_start()].list()

@@ -28,8 +28,9 @@ pub fn filtration(budget: Budget) -> Experiment {
   filled
 }
 
-pub const setting_names: List<Text> =
-  ["Speed", "Feed", "Depth", "Angle", "Flow", "Grit", "Load", "Time"]
+pub const setting_names: List<Text> = [
+  "Speed", "Feed", "Depth", "Angle", "Flow", "Grit", "Load", "Time",
+]
 
 // No two settings share a level. The first goes from 10 to 15, the second from 20 to 25, and so on.
 pub fn blank_grinding(factor_count: FactorCount, budget: Budget) -> Experiment {

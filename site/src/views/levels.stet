@@ -8,11 +8,10 @@ import ../rules/plan { Setting, heading }
 pub data Levels { a: Bool, b: Bool, c: Bool, d: Bool, e: Bool, f: Bool, g: Bool, h: Bool }
 pub Levels is fields.Fields
 
+pub spec fn Levels.in_order(self) -> [Bool] { [@a, @b, @c, @d, @e, @f, @g, @h] }
+
 pub fn Levels.of(run: Combination) -> Levels {
-  claim every factor, is_high in
-    [result.a, result.b, result.c, result.d, result.e, result.f, result.g, result.h] {
-    is_high == run.is_high(factor)
-  }
+  claim every factor, is_high in result.in_order() { is_high == run.is_high(factor) }
 
   Levels {
     a: run.is_high(0),
