@@ -4,8 +4,20 @@ import ./combination { Combination, Factor, FactorCount, letter }
 
 pub type Term = average | single(Factor) | pair(Factor, Factor)
 
+// A pair is always written with its earlier factor first.
+pub spec fn Term.is_among(self, factor_count: FactorCount) -> Bool {
+  match self {
+    :average => true
+    :single(factor) => factor < factor_count
+    :pair(first, second) => first < second < factor_count
+  }
+}
+
 // The simplest come first.
 pub fn all_terms(factor_count: FactorCount) -> List<Term> {
+  claim every term: Term { result.has(term) == term.is_among(factor_count) }
+  claim result.all_distinct(term => term) and result.first() == Term.average
+
   var terms: List<Term> = [:average]
   for factor in 0..factor_count { terms.push(:single(factor)) }
   for first in 0..factor_count {
@@ -23,9 +35,19 @@ pub fn Term.factors(self) -> List<Factor> {
   }
 }
 
+// A factor's level in a run, as the textbooks write it.
+pub spec fn coded(run: Combination, factor: Factor) -> Int {
+  if run.is_high(factor) { 1 } else { -1 }
+}
+
 // Whether the term adds to a run's result or takes from it. A pair adds if its factors are alike.
 pub fn Term.sign_in(self, run: Combination) -> Int {
   claim result == 1 or result == -1
+  claim result == match self {
+    :average => 1
+    :single(factor) => coded(run, factor)
+    :pair(first, second) => coded(run, first) * coded(run, second)
+  }
 
   adds = match self {
     :average => true
