@@ -4,7 +4,7 @@
 // Runs that are missing mix effects in ways that the design didn't, so this starts from the runs
 // themselves, and never from the design's table of aliases.
 import ./combination { Combination, FactorCount, max_factors }
-import ./elimination { Reduced, total, total_of_first }
+import ./elimination { Reduced, Values, total, total_of_first }
 import ./term { Term, all_terms }
 
 part proofs/mixing
@@ -28,11 +28,31 @@ pub fn are_twins(a: Term, b: Term, runs: [Combination]) -> Bool {
     or runs.all(run => a.sign_in(run) != b.sign_in(run))
 }
 
+// Whether the true effects could change by these amounts, one for each of `terms`, and leave every
+// run's result as it was. If so, the runs can't tell apart the effects that change.
+pub spec fn goes_unnoticed(changes: Values, terms: [Term], runs: [Combination]) -> Bool {
+  every run in runs { total(signs(terms, run), changes) == 0 }
+}
+
+// An effect that others could make up for, even in part, is only ever shown beside one of them.
+pub spec fn Blend.hides_no_mixing(self, terms: [Term], runs: [Combination]) -> Bool {
+  every changes: Values {
+    every a, term in terms {
+      if goes_unnoticed(changes, terms, runs) and @has(term) and changes.at(a) != 0 {
+        any b, other in terms { other != term and @has(other) and changes.at(b) != 0 }
+      }
+    }
+  }
+}
+
 pub fn blends(factor_count: FactorCount, runs: [Combination]) -> List<Blend> {
   blends_of(all_terms(factor_count), runs)
 }
 
 pub fn blends_of(terms: [Term], runs: [Combination]) -> List<Blend> {
+  proved require terms.all_distinct(term => term)
+  claim every blend in result { blend.hides_no_mixing(terms, runs) }
+
   // Twins are never reported apart.
   claim every blend in result {
     every a in terms {
@@ -64,13 +84,17 @@ pub fn blends_of(terms: [Term], runs: [Combination]) -> List<Blend> {
     none_is_lost(terms, runs, rows)
   }
 
-  rows.map(row => blend_from(terms, row))
+  found = rows.map(row => blend_from(terms, row))
+  prove every at, blend in found { blend.hides_no_mixing(terms, runs) } by {
+    no_change_is_alone(terms, runs, rows[at], blend)
+  }
+
+  found
 }
 
 spec fn say_the_same(terms: [Term], runs: [Combination], rows: [Reduced]) -> Bool {
-  every changes: List<Int> {
-    elimination.all_vanish(rows, changes)
-      == every run in runs { total(signs(terms, run), changes) == 0 }
+  every changes: Values {
+    elimination.all_vanish(rows, changes) == goes_unnoticed(changes, terms, runs)
   }
 }
 

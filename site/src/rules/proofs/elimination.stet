@@ -6,7 +6,7 @@ proof fn total_is_linear(
   a: [i128],
   q: i128,
   b: [i128],
-  values: [Int],
+  values: Values,
   count: Int,
 ) {
   require 0 <= count <= row.size, a.size == row.size, b.size == row.size

@@ -1,8 +1,8 @@
 part of mixing
 
 // A change of 1 to the effect at `a`, and of `amount` to the one at `b`.
-spec fn nudge(width: Size, a: Int, b: Int, amount: Int) -> [Int] {
-  range_list(0, width).map(at => Int(at == a) + if at == b { amount } else { 0 })
+spec fn nudge(width: Size, a: Int, b: Int, amount: Int) -> Values {
+  Values { list: range_list(0, width).map(at => Int(at == a) + if at == b { amount } else { 0 }) }
 }
 
 proof fn total_of_nudge(weights: [i128], a: Int, b: Int, amount: Int, count: Int) {
@@ -63,5 +63,45 @@ proof fn none_is_lost(terms: [Term], runs: [Combination], rows: [Reduced]) {
     runs.is_empty() or any row in rows { row.weights[at] != 0 }
   } by {
     nudge_goes_unnoticed(terms, runs, rows, at, at, 0)
+  }
+}
+
+proof fn total_of_one(weights: [i128], values: Values, a: Int, count: Int) {
+  require 0 <= a < weights.size, 0 <= count <= weights.size
+  require every at, weight in weights { at == a or weight == 0 or values.at(at) == 0 }
+  claim total_of_first(weights, values, count)
+    == if a < count { weights[a] * values.at(a) } else { 0 }
+  decreases count
+
+  if count > 0 { total_of_one(weights, values, a, count - 1) }
+}
+
+// If a sum stays the same when one of its parts changes, then another part has changed too.
+proof fn another_changes(weights: [i128], changes: Values, a: Int) {
+  require 0 <= a < weights.size, weights[a] != 0, changes.at(a) != 0, total(weights, changes) == 0
+  claim any b, weight in weights { b != a and weight != 0 and changes.at(b) != 0 }
+
+  if every b, weight in weights { b == a or weight == 0 or changes.at(b) == 0 } {
+    total_of_one(weights, changes, a, weights.size)
+  }
+}
+
+proof fn no_change_is_alone(terms: [Term], runs: [Combination], row: Reduced, blend: Blend) {
+  require terms.all_distinct(term => term), row.weights.size == terms.size
+  require every at, term in terms { blend.has(term) == (row.weights[at] != 0) }
+  require every changes: Values {
+    if goes_unnoticed(changes, terms, runs) { total(row.weights, changes) == 0 }
+  }
+
+  claim blend.hides_no_mixing(terms, runs)
+
+  prove every changes: Values {
+    every a, term in terms {
+      if goes_unnoticed(changes, terms, runs) and blend.has(term) and changes.at(a) != 0 {
+        any b, other in terms { other != term and blend.has(other) and changes.at(b) != 0 }
+      }
+    }
+  } by {
+    another_changes(row.weights, changes, a)
   }
 }
