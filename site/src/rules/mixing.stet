@@ -45,13 +45,42 @@ pub spec fn Blend.hides_no_mixing(self, terms: [Term], runs: [Combination]) -> B
   }
 }
 
+// Effects only share a row if they have to. Any part and the lead could both change, with the rest
+// of the row as it was, and no run would notice.
+pub spec fn Blend.invents_no_mixing(self, terms: [Term], runs: [Combination]) -> Bool {
+  every term in terms {
+    if @has(term) and term != @lead {
+      any changes: Values {
+        goes_unnoticed(changes, terms, runs) and @moves_just(term, terms, changes)
+      }
+    }
+  }
+}
+
+spec fn Blend.moves_just(self, term: Term, terms: [Term], changes: Values) -> Bool {
+  every at, other in terms {
+    if @has(other) { (changes.at(at) != 0) == (other == term or other == @lead) }
+  }
+}
+
+// The lead comes first, and each part is a different one of `terms`.
+pub spec fn Blend.is_tidy(self, terms: [Term]) -> Bool {
+  @parts.first()?.term == @lead
+    and @parts.all_distinct(part => part.term)
+    and every part in @parts { terms.has(part.term) }
+}
+
 pub fn blends(factor_count: FactorCount, runs: [Combination]) -> List<Blend> {
   blends_of(all_terms(factor_count), runs)
 }
 
 pub fn blends_of(terms: [Term], runs: [Combination]) -> List<Blend> {
   proved require terms.all_distinct(term => term)
-  claim every blend in result { blend.hides_no_mixing(terms, runs) }
+  claim every blend in result {
+    blend.is_tidy(terms)
+      and blend.hides_no_mixing(terms, runs)
+      and blend.invents_no_mixing(terms, runs)
+  }
 
   // Twins are never reported apart.
   claim every blend in result {
@@ -89,6 +118,10 @@ pub fn blends_of(terms: [Term], runs: [Combination]) -> List<Blend> {
     no_change_is_alone(terms, runs, rows[at], blend)
   }
 
+  prove every at, blend in found { blend.invents_no_mixing(terms, runs) } by {
+    each_part_can_move(terms, runs, rows, at, blend)
+  }
+
   found
 }
 
@@ -102,6 +135,7 @@ spec fn say_the_same(terms: [Term], runs: [Combination], rows: [Reduced]) -> Boo
 // would change either. So each is something that the runs do measure, however they're mixed.
 fn measured_sums(terms: [Term], runs: [Combination]) -> List<Reduced> {
   claim elimination.have_width(result, terms.size) and say_the_same(terms, runs, result)
+  claim elimination.have_own_leads(result)
 
   elimination.reduce(runs.map(run => signs(terms, run)), terms.size).sorted_by(row => row.lead)
 }
@@ -114,7 +148,9 @@ fn signs(terms: [Term], run: Combination) -> List<i128> {
 }
 
 fn blend_from(terms: [Term], row: Reduced) -> Blend {
-  proved require row.weights.size == terms.size
+  proved require row.weights.size == terms.size and row.starts_at_lead()
+  proved require terms.all_distinct(term => term)
+  claim result.lead == terms[row.lead] and result.is_tidy(terms)
   claim every at, term in terms {
     if row.weights[at] != 0 { result.has(term) }
   }

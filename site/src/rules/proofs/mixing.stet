@@ -105,3 +105,108 @@ proof fn no_change_is_alone(terms: [Term], runs: [Combination], row: Reduced, bl
     another_changes(row.weights, changes, a)
   }
 }
+
+// Scales the changes up, and then alters the one at the row's lead so that the row adds up to 0.
+spec fn offset(changes: Values, row: Reduced) -> Values {
+  require row.starts_at_lead()
+
+  Values {
+    list: range_list(0, row.weights.size).map(at => {
+      row.weights[row.lead] * changes.at(at)
+        - if at == row.lead { total(row.weights, changes) } else { 0 }
+    }),
+  }
+}
+
+proof fn total_of_offset(weights: [i128], changes: Values, row: Reduced, count: Int) {
+  require row.starts_at_lead(), weights.size == row.weights.size, 0 <= count <= weights.size
+  claim total_of_first(weights, offset(changes, row), count)
+    == row.weights[row.lead] * total_of_first(weights, changes, count)
+      - if row.lead < count { weights[row.lead] * total(row.weights, changes) } else { 0 }
+  decreases count
+
+  if count > 0 { total_of_offset(weights, changes, row, count - 1) }
+}
+
+// A change to the effect at `free`, which the leads of the first `count` rows make up for.
+spec fn made_up_for(rows: [Reduced], width: Size, free: Int, count: Int) -> Values {
+  require elimination.have_own_leads(rows), 0 <= count <= rows.size
+  decreases count
+
+  if count == 0 { return nudge(width, free, free, 0) }
+  offset(made_up_for(rows, width, free, count - 1), rows[count - 1])
+}
+
+proof fn leads_make_up(rows: [Reduced], width: Size, free: Int, count: Int) {
+  require elimination.have_width(rows, width), elimination.have_own_leads(rows)
+  require 0 <= free < width, 0 <= count <= rows.size, every row in rows { row.lead != free }
+
+  spec changes = made_up_for(rows, width, free, count)
+  claim every at in 0..count { total(rows[at].weights, changes) == 0 }
+  claim changes.at(free) != 0
+  claim every at in 0..width {
+    at == free or changes.at(at) == 0 or any row in rows { row.lead == at }
+  }
+
+  decreases count
+
+  if count > 0 {
+    leads_make_up(rows, width, free, count - 1)
+    prove every at in 0..count { total(rows[at].weights, changes) == 0 } by {
+      total_of_offset(
+        rows[at].weights,
+        made_up_for(rows, width, free, count - 1),
+        rows[count - 1],
+        width,
+      )
+    }
+  }
+}
+
+proof fn part_can_move(
+  terms: [Term],
+  runs: [Combination],
+  rows: [Reduced],
+  at: Int,
+  blend: Blend,
+  free: Int,
+) {
+  require elimination.have_width(rows, terms.size), elimination.have_own_leads(rows)
+  require terms.all_distinct(term => term), say_the_same(terms, runs, rows), 0 <= at < rows.size
+  require blend.lead == terms[rows[at].lead]
+  require every column, term in terms { blend.has(term) == (rows[at].weights[column] != 0) }
+  require 0 <= free < terms.size, blend.has(terms[free]), terms[free] != blend.lead
+  claim any changes: Values {
+    goes_unnoticed(changes, terms, runs) and blend.moves_just(terms[free], terms, changes)
+  }
+
+  spec changes = made_up_for(rows, terms.size, free, rows.size)
+  leads_make_up(rows, terms.size, free, rows.size)
+  another_changes(rows[at].weights, changes, free)
+  prove elimination.all_vanish(rows, changes)
+  prove goes_unnoticed(changes, terms, runs) and blend.moves_just(terms[free], terms, changes)
+}
+
+proof fn each_part_can_move(
+  terms: [Term],
+  runs: [Combination],
+  rows: [Reduced],
+  at: Int,
+  blend: Blend,
+) {
+  require elimination.have_width(rows, terms.size), elimination.have_own_leads(rows)
+  require terms.all_distinct(term => term), say_the_same(terms, runs, rows), 0 <= at < rows.size
+  require blend.lead == terms[rows[at].lead]
+  require every column, term in terms { blend.has(term) == (rows[at].weights[column] != 0) }
+  claim blend.invents_no_mixing(terms, runs)
+
+  prove every free, term in terms {
+    if blend.has(term) and term != blend.lead {
+      any changes: Values {
+        goes_unnoticed(changes, terms, runs) and blend.moves_just(term, terms, changes)
+      }
+    }
+  } by {
+    part_can_move(terms, runs, rows, at, blend, free)
+  }
+}
