@@ -5,6 +5,7 @@ import ./mixing { Blend }
 import ./noise { NoiseEstimate }
 import ./numbers { Precision }
 import ./sheet { Observation }
+import ./term { Term, all_terms }
 
 // `size` is the change in the result as the blend goes from low to high, and `margin` is the most
 // that noise alone would be likely to make it.
@@ -27,8 +28,21 @@ pub data Analysis {
   highest: F64,
 }
 
-// Returns none until there's a result.
+// The rows that the page shows: the average's, and then each effect's.
+pub spec fn Analysis.rows(self) -> [Blend] {
+  @fit.blends.first_items(1) + @effects.map(effect => effect.blend)
+}
+
 pub fn analyze(factor_count: FactorCount, observations: [Observation]) -> Analysis? {
+  spec runs = observations.map(seen => seen.combination)
+  claim (result is none) == observations.is_empty()
+  claim if result is some(found) {
+    mixing.report_truly(found.rows(), all_terms(factor_count), runs)
+      and is_permutation(found.rows(), mixing.blends(factor_count, runs))
+      and found.rows()[0].lead == Term.average
+      and identical(found.observations, observations)
+  }
+
   fitted = try fit.fit(factor_count, observations)
   estimate = noise.estimate(fitted)
   values = observations.map(seen => seen.value)
@@ -44,6 +58,18 @@ pub fn analyze(factor_count: FactorCount, observations: [Observation]) -> Analys
 
 // Low is -1 and high is 1, so an effect is twice its coefficient.
 fn effects_of(fitted: Fit, estimate: NoiseEstimate) -> List<Effect> {
+  proved require not fitted.blends.is_empty()
+  claim is_permutation(result.map(effect => effect.blend), fitted.blends[1..])
+
+  // Sorting leaves each figure with its own row.
+  claim every effect in result {
+    any at, blend in fitted.blends {
+      at < fitted.coefficients.size
+        and identical(effect.blend, blend)
+        and identical(effect.size, 2.0 * fitted.coefficients[at])
+    }
+  }
+
   var effects = List<Effect>()
   for at in 1..fitted.blends.size {
     effects.push(Effect {

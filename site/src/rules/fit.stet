@@ -16,6 +16,14 @@ pub data Fit {
 }
 
 pub fn fit(factor_count: FactorCount, observations: [Observation]) -> Fit? {
+  claim (result is none) == observations.is_empty()
+  claim if result is some(fitted) {
+    identical(
+      fitted.blends,
+      mixing.blends(factor_count, observations.map(seen => seen.combination)),
+    )
+  }
+
   // Measuring from the first result keeps the digits of small changes in a large number.
   origin = (try observations.first()).value
   values = observations.map(seen => seen.value - origin)

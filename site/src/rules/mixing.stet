@@ -70,31 +70,39 @@ pub spec fn Blend.is_tidy(self, terms: [Term]) -> Bool {
     and every part in @parts { terms.has(part.term) }
 }
 
+// Twins are never reported apart.
+pub spec fn Blend.keeps_twins(self, terms: [Term], runs: [Combination]) -> Bool {
+  every a in terms {
+    every b in terms {
+      if are_twins(a, b, runs) { @has(a) == @has(b) }
+    }
+  }
+}
+
+// The whole rule about mixed effects, for rows in any order. No effect goes unreported.
+pub spec fn report_truly(rows: [Blend], terms: [Term], runs: [Combination]) -> Bool {
+  (runs.is_empty() or every term in terms {
+    any blend in rows { blend.has(term) }
+  })
+    and every blend in rows {
+      blend.is_tidy(terms)
+        and blend.keeps_twins(terms, runs)
+        and blend.hides_no_mixing(terms, runs)
+        and blend.invents_no_mixing(terms, runs)
+    }
+}
+
 pub fn blends(factor_count: FactorCount, runs: [Combination]) -> List<Blend> {
+  claim report_truly(result, all_terms(factor_count), runs)
+  claim runs.is_empty() or result.first()?.lead == Term.average
+
   blends_of(all_terms(factor_count), runs)
 }
 
-pub fn blends_of(terms: [Term], runs: [Combination]) -> List<Blend> {
+fn blends_of(terms: [Term], runs: [Combination]) -> List<Blend> {
   proved require terms.all_distinct(term => term)
-  claim every blend in result {
-    blend.is_tidy(terms)
-      and blend.hides_no_mixing(terms, runs)
-      and blend.invents_no_mixing(terms, runs)
-  }
-
-  // Twins are never reported apart.
-  claim every blend in result {
-    every a in terms {
-      every b in terms {
-        if are_twins(a, b, runs) { blend.has(a) == blend.has(b) }
-      }
-    }
-  }
-
-  // No effect goes unreported.
-  claim runs.is_empty() or every term in terms {
-    any blend in result { blend.has(term) }
-  }
+  claim report_truly(result, terms, runs)
+  claim runs.is_empty() or result.first()?.lead == terms.first()
 
   rows = measured_sums(terms, runs)
   prove every row in rows {
@@ -136,6 +144,7 @@ spec fn say_the_same(terms: [Term], runs: [Combination], rows: [Reduced]) -> Boo
 fn measured_sums(terms: [Term], runs: [Combination]) -> List<Reduced> {
   claim elimination.have_width(result, terms.size) and say_the_same(terms, runs, result)
   claim elimination.have_own_leads(result)
+  claim every row in result { result[0].lead <= row.lead }
 
   elimination.reduce(runs.map(run => signs(terms, run)), terms.size).sorted_by(row => row.lead)
 }
