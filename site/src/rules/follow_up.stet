@@ -1,6 +1,6 @@
 // Proposes more runs for the effects that will still be mixed once the whole sheet has been done.
 import ./combination { Combination, Factor, all_combinations, all_high }
-import ./mixing
+import ./mixing { is_pinned_down }
 import ./search
 import ./sheet { Sheet }
 import ./term { Term, all_terms }
@@ -23,7 +23,13 @@ pub fn planned_runs(sheet: Sheet) -> List<Combination> {
 
 // The effects that would be mixed after the sheet's runs and `extra`.
 pub fn mixed_after(sheet: Sheet, extra: [Combination]) -> List<Term> {
-  separate = mixing.separate_terms(mixing.blends(sheet.factor_count, planned_runs(sheet) + extra))
+  spec terms = all_terms(sheet.factor_count)
+  claim every term in terms {
+    result.has(term)
+      == (term != :average and not is_pinned_down(term, terms, planned_runs(sheet) + extra))
+  }
+
+  separate = mixing.separate_terms(sheet.factor_count, planned_runs(sheet) + extra)
   all_terms(sheet.factor_count)[1..].filter(term => not separate.has(term))
 }
 

@@ -177,9 +177,29 @@ fn blend_from(terms: [Term], row: Reduced) -> Blend {
   Blend { lead: terms[row.lead], parts }
 }
 
-// The effects that the blends give on their own.
-pub fn separate_terms(blends: [Blend]) -> List<Term> {
-  blends.filter(blend => not blend.is_mixed()).map(blend => blend.lead)
+// Whether the runs would notice any change to this effect, whatever the others did.
+pub spec fn is_pinned_down(term: Term, terms: [Term], runs: [Combination]) -> Bool {
+  every changes: Values {
+    every at, other in terms {
+      if other == term and goes_unnoticed(changes, terms, runs) { changes.at(at) == 0 }
+    }
+  }
+}
+
+// The effects that the runs give on their own.
+pub fn separate_terms(factor_count: FactorCount, runs: [Combination]) -> List<Term> {
+  spec terms = all_terms(factor_count)
+  claim every term in terms { result.has(term) == is_pinned_down(term, terms, runs) }
+
+  rows = blends(factor_count, runs)
+  prove every at, term in terms {
+    is_pinned_down(term, terms, runs)
+      == any blend in rows { not blend.is_mixed() and blend.lead == term }
+  } by {
+    alone_if_pinned_down(rows, terms, runs, at)
+  }
+
+  rows.filter(blend => not blend.is_mixed()).map(blend => blend.lead)
 }
 
 // Groups the effects that are mixed with each other, whether directly or by way of a third.

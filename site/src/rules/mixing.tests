@@ -21,10 +21,11 @@ test "the other half mixes the same pairs with the opposite sign" {
 
 test "a missing run mixes effects that aren't twins" {
   // Without the run in which both are high, AB is -1 - A - B in each of the others.
-  found = blends(2, runs_of([0b00, 0b01, 0b10]))
+  runs = runs_of([0b00, 0b01, 0b10])
+  found = blends(2, runs)
   expect written(found) == ["1 average, -1 AB", "1 A, -1 AB", "1 B, -1 AB"]
   expect tangles(found) == [[:average, :single(0), :single(1), :pair(0, 1)]]
-  expect separate_terms(found).is_empty()
+  expect separate_terms(2, runs).is_empty()
 }
 
 test "a factor that hasn't been varied is mixed with the average" {
@@ -54,7 +55,7 @@ test "an effect stands alone just when no other effects can imitate it" (
   found = blends(factor_count, runs)
   full_rank = rank(terms, runs)
   expect found.size == full_rank
-  expect separate_terms(found)
+  expect separate_terms(factor_count, runs)
     == terms.filter(term => rank(terms.filter(other => other != term), runs) < full_rank)
 }
 
@@ -84,5 +85,5 @@ test "each blend is led by its simplest part, and the leads account for every ru
 test "the most irregular runs don't overflow" {
   seed = each(0..8)
   runs = design.shuffled(combination.all_combinations(8), seed)[..60]
-  expect separate_terms(blends(8, runs)).size == 37
+  expect separate_terms(8, runs).size == 37
 }

@@ -27,7 +27,7 @@ pub fn separating_runs(
   start = begin(all_terms(factor_count), planned, allowed, wanted)
   for size in 2..=most_runs by 2 {
     runs = choose(copy start, factor_count, size) else continue
-    separate = mixing.separate_terms(mixing.blends(factor_count, planned + runs))
+    separate = mixing.separate_terms(factor_count, planned + runs)
     if wanted.all(term => separate.has(term)) { return runs }
   }
 

@@ -210,3 +210,45 @@ proof fn each_part_can_move(
     part_can_move(terms, runs, rows, at, blend, free)
   }
 }
+
+proof fn unmixed_is_pinned_down(blend: Blend, terms: [Term], runs: [Combination]) {
+  require blend.is_tidy(terms), blend.hides_no_mixing(terms, runs), not blend.is_mixed()
+  claim is_pinned_down(blend.lead, terms, runs)
+}
+
+proof fn mixed_is_not_pinned_down(blend: Blend, terms: [Term], runs: [Combination], term: Term) {
+  require blend.is_tidy(terms),
+    blend.invents_no_mixing(terms, runs),
+    blend.is_mixed(),
+    blend.has(term)
+  claim not is_pinned_down(term, terms, runs)
+
+  spec moved = if term == blend.lead { blend.parts[1].term } else { term }
+  prove terms.has(moved) and blend.has(moved) and moved != blend.lead
+  prove any changes: Values {
+    goes_unnoticed(changes, terms, runs) and blend.moves_just(moved, terms, changes)
+  }
+}
+
+proof fn alone_if_pinned_down(rows: [Blend], terms: [Term], runs: [Combination], at: Int) {
+  require report_truly(rows, terms, runs), 0 <= at < terms.size
+  claim is_pinned_down(terms[at], terms, runs)
+    == any blend in rows { not blend.is_mixed() and blend.lead == terms[at] }
+
+  prove every blend in rows {
+    if not blend.is_mixed() { is_pinned_down(blend.lead, terms, runs) }
+  } by {
+    unmixed_is_pinned_down(blend, terms, runs)
+  }
+
+  prove every blend in rows {
+    if blend.is_mixed() and blend.has(terms[at]) { not is_pinned_down(terms[at], terms, runs) }
+  } by {
+    mixed_is_not_pinned_down(blend, terms, runs, terms[at])
+  }
+
+  prove if runs.is_empty() {
+    goes_unnoticed(nudge(terms.size, at, at, 0), terms, runs)
+      and nudge(terms.size, at, at, 0).at(at) != 0
+  }
+}
