@@ -202,21 +202,60 @@ pub fn separate_terms(factor_count: FactorCount, runs: [Combination]) -> List<Te
   rows.filter(blend => not blend.is_mixed()).map(blend => blend.lead)
 }
 
+pub spec fn are_apart(groups: [List<Term>]) -> Bool {
+  every at, group in groups {
+    every term in group {
+      term.is_among(max_factors)
+        and every other_at, other in groups { at == other_at or not other.has(term) }
+    }
+  }
+}
+
+pub spec fn Blend.lies_within(self, group: [Term]) -> Bool {
+  every part in @parts { group.has(part.term) }
+}
+
 // Groups the effects that are mixed with each other, whether directly or by way of a third.
 pub fn tangles(blends: [Blend]) -> List<List<Term>> {
+  proved require every blend in blends { blend.lies_within(all_terms(max_factors)) }
+  claim are_apart(result)
+  claim every blend in blends {
+    not blend.is_mixed() or any group in result { blend.lies_within(group) }
+  }
+
+  claim every group in result {
+    every term in group {
+      any blend in blends { blend.is_mixed() and blend.has(term) }
+    }
+  }
+
   var groups = List<List<Term>>()
   for blend in blends {
-    if not blend.is_mixed() { continue }
-    var joined = Set.of(blend.parts.map(part => part.term))
-    for group in groups {
-      if group.any(term => blend.has(term)) {
-        for term in group { joined.add(term) }
-      }
-    }
-
-    groups.retain(group => not group.any(term => blend.has(term)))
-    groups.push(all_terms(max_factors).filter(term => joined.has(term)))
+    if blend.is_mixed() { tangle(edit groups, blend) }
   }
 
   groups
+}
+
+// Makes one group of the blend and those that it touches.
+fn tangle(edit groups: List<List<Term>>, blend: Blend) {
+  proved require are_apart(groups) and blend.lies_within(all_terms(max_factors))
+  claim are_apart(groups) and any group in groups { blend.lies_within(group) }
+  claim every before in old groups {
+    any group in groups {
+      every term in before { group.has(term) }
+    }
+  }
+
+  claim every group in groups {
+    every term in group {
+      blend.has(term) or any before in old groups { before.has(term) }
+    }
+  }
+
+  touched = groups.filter(group => group.any(term => blend.has(term)))
+  groups.retain(group => not group.any(term => blend.has(term)))
+  groups.push(
+    all_terms(max_factors).filter(term => blend.has(term) or touched.any(group => group.has(term)))
+  )
 }

@@ -87,3 +87,17 @@ test "the most irregular runs don't overflow" {
   runs = design.shuffled(combination.all_combinations(8), seed)[..60]
   expect separate_terms(8, runs).size == 37
 }
+
+test "two effects are in one tangle just when a chain of mixed rows joins them" (highs: List<u8>) {
+  found = blends(8, runs_of(highs.first_items(36)))
+  for group in tangles(found) {
+    var reached = [group[0]].list()
+    for _ in found {
+      reached = all_terms(8).filter(term => {
+        found.any(blend => blend.has(term) and reached.any(other => blend.has(other)))
+      })
+    }
+
+    expect group == reached
+  }
+}
