@@ -1,5 +1,6 @@
 // Proposes more runs for the effects that will still be mixed once the whole sheet has been done.
 import ./combination { Combination, Factor, all_combinations, all_high }
+import ./design { is_balanced }
 import ./mixing { is_pinned_down }
 import ./search
 import ./sheet { Sheet }
@@ -21,9 +22,14 @@ pub fn planned_runs(sheet: Sheet) -> List<Combination> {
   sheet.runs.filter(run => not run.is_left_out).map(run => run.combination)
 }
 
+spec fn are_effects(terms: [Term], sheet: Sheet) -> Bool {
+  every term in terms { term != :average and term.is_among(sheet.factor_count) }
+}
+
 // The effects that would be mixed after the sheet's runs and `extra`.
 pub fn mixed_after(sheet: Sheet, extra: [Combination]) -> List<Term> {
   spec terms = all_terms(sheet.factor_count)
+  claim are_effects(result, sheet)
   claim every term in terms {
     result.has(term)
       == (term != :average and not is_pinned_down(term, terms, planned_runs(sheet) + extra))
@@ -33,8 +39,16 @@ pub fn mixed_after(sheet: Sheet, extra: [Combination]) -> List<Term> {
   all_terms(sheet.factor_count)[1..].filter(term => not separate.has(term))
 }
 
+// What's offered keeps the balance, and separates all that it says it will.
+pub spec fn Proposal.is_sound_for(self, sheet: Sheet, terms: [Term]) -> Bool {
+  can_be_added(sheet, @runs)
+    and every term in @freed { is_pinned_down(term, terms, planned_runs(sheet) + @runs) }
+}
+
 // `standouts` are the effects that seem to matter. The proposals with the fewest runs come first.
 pub fn proposals(sheet: Sheet, standouts: [Term]) -> List<Proposal> {
+  claim every offer in result { offer.is_sound_for(sheet, all_terms(sheet.factor_count)) }
+
   mixed = mixed_after(sheet, [])
   if mixed.is_empty() { return repeat_for_noise(sheet) }
 
@@ -55,7 +69,7 @@ pub fn proposals(sheet: Sheet, standouts: [Term]) -> List<Proposal> {
 fn repeat_for_noise(sheet: Sheet) -> List<Proposal> {
   runs = first_round(sheet)
   has_spare = planned_runs(sheet).size > all_terms(sheet.factor_count).size
-  if has_spare or not runs.all(run => is_allowed(sheet, run)) { return [] }
+  if has_spare or not can_be_added(sheet, runs) { return [] }
   [Proposal { approach: :repeat, runs, freed: [], still_mixed: [] }]
 }
 
@@ -64,6 +78,9 @@ fn first_round(sheet: Sheet) -> List<Combination> {
 }
 
 fn separating(sheet: Sheet, mixed: [Term], wanted: [Term], approach: Approach) -> Proposal? {
+  proved require are_effects(mixed, sheet)
+  claim if result is some(offer) { offer.is_sound_for(sheet, all_terms(sheet.factor_count)) }
+
   allowed = all_combinations(sheet.factor_count).filter(run => is_allowed(sheet, run))
   runs = try search.separating_runs(sheet.factor_count, planned_runs(sheet), allowed, wanted)
   assess(sheet, mixed, approach, runs)
@@ -74,13 +91,26 @@ fn is_allowed(sheet: Sheet, combination: Combination) -> Bool {
   not sheet.runs.any(run => run.is_left_out and run.combination == combination)
 }
 
+// A first round is only out of balance by itself in a file that was edited by hand.
+fn can_be_added(sheet: Sheet, runs: [Combination]) -> Bool {
+  is_balanced(runs, sheet.factor_count) and runs.all(run => is_allowed(sheet, run))
+}
+
 fn assess(sheet: Sheet, mixed: [Term], approach: Approach, runs: [Combination]) -> Proposal {
+  spec terms = all_terms(sheet.factor_count)
+  proved require are_effects(mixed, sheet)
+  claim result.runs == runs
+  claim every term in result.freed { is_pinned_down(term, terms, planned_runs(sheet) + runs) }
+
   still_mixed = mixed_after(sheet, runs)
   Proposal { approach, runs, freed: mixed.filter(term => not still_mixed.has(term)), still_mixed }
 }
 
 // The best frees the most effects that seem to matter, and then the most single factors.
 fn best_fold_over(sheet: Sheet, mixed: [Term], urgent: [Term]) -> Proposal? {
+  proved require are_effects(mixed, sheet)
+  claim if result is some(offer) { offer.is_sound_for(sheet, all_terms(sheet.factor_count)) }
+
   var flips: List<(Approach, u8)> = [(:fold_all, all_high(sheet.factor_count).highs)]
   for factor in 0..sheet.factor_count { flips.push((:fold_one(factor), u8(1) << factor)) }
 
@@ -88,7 +118,7 @@ fn best_fold_over(sheet: Sheet, mixed: [Term], urgent: [Term]) -> Proposal? {
     .map(((approach, factors)) => {
       assess(sheet, mixed, approach, first_round(sheet).map(run => run.flipped(factors)))
     })
-    .filter(fold => not fold.freed.is_empty() and fold.runs.all(run => is_allowed(sheet, run)))
+    .filter(fold => not fold.freed.is_empty() and can_be_added(sheet, fold.runs))
 
   folds.max_by(fold => {
     singles = fold.freed.count(term => term is :single(_))

@@ -1,6 +1,7 @@
 // Looks for a small, balanced set of extra runs that will separate some effects. The search is
 // greedy and works in floats, so it only suggests, and exact elimination has the last word.
-import ./combination { Combination, FactorCount }
+import ./combination { Combination, Factor, FactorCount }
+import ./design { is_balanced }
 import ./matrix { dot }
 import ./mixing
 import ./term { Term, all_terms }
@@ -17,6 +18,10 @@ data Choice { combination: Combination, signs: List<F64>, reach: List<F64> }
 // `wanted` and `variances` have the place and the variance of each effect that's to be separated.
 data Search { choices: List<Choice>, wanted: List<Int>, variances: List<F64> }
 
+spec fn Search.offers(self, run: Combination) -> Bool {
+  any choice in @choices { choice.combination == run }
+}
+
 // Returns runs from `allowed` that, along with `planned`, give each of `wanted` on its own.
 pub fn separating_runs(
   factor_count: FactorCount,
@@ -24,6 +29,10 @@ pub fn separating_runs(
   allowed: [Combination],
   wanted: [Term],
 ) -> List<Combination>? {
+  claim if result is some(runs) {
+    is_balanced(runs, factor_count) and every run in runs { allowed.has(run) }
+  }
+
   start = begin(all_terms(factor_count), planned, allowed, wanted)
   for size in 2..=most_runs by 2 {
     runs = choose(copy start, factor_count, size) else continue
@@ -57,20 +66,70 @@ fn signs_in(terms: [Term], run: Combination) -> List<F64> {
 
 // Takes the most telling run each time, among those that can still end in balance.
 fn choose(take search: Search, factor_count: FactorCount, size: Int) -> List<Combination>? {
+  proved require size > 0 and size % 2 == 0
+  claim if result is some(runs) { is_balanced(runs, factor_count) }
+  claim if result is some(runs) {
+    every run in runs { (old search).offers(run) }
+  }
+
   var runs = List<Combination>()
-  for _ in 0..size {
+  for done in 0..size {
+    invariant runs.size == done and search.keeps_to_half(runs, factor_count, size)
+    invariant every run in runs { (old search).offers(run) }
+    invariant every choice in search.choices { (old search).offers(choice.combination) }
+
     best = copy try search.choices.max_by(choice => search.worth_of(choice))
-    runs.push(best.combination)
     search.learn_from(best)
-    for factor in 0..factor_count {
-      is_high = best.combination.is_high(factor)
-      if 2 * runs.count(run => run.is_high(factor) == is_high) == size {
-        search.choices.retain(choice => choice.combination.is_high(factor) != is_high)
-      }
-    }
+    search.take_run(edit runs, best.combination, factor_count, size)
   }
 
   if search.variances.all(variance => variance < ignorance / 1000.0) { runs } else { none }
+}
+
+fn count_at(runs: [Combination], factor: Factor, is_high: Bool) -> Int {
+  runs.count(run => run.is_high(factor) == is_high)
+}
+
+// No level has more than half of the `size` runs, and one that has its half is no longer offered.
+spec fn Search.keeps_to_half(
+  self,
+  runs: [Combination],
+  factor_count: FactorCount,
+  size: Int,
+) -> Bool {
+  every factor in 0..factor_count {
+    2 * count_at(runs, factor, true) <= size
+      and 2 * count_at(runs, factor, false) <= size
+      and every choice in @choices {
+        2 * count_at(runs, factor, choice.combination.is_high(factor)) < size
+      }
+  }
+}
+
+fn Search.take_run(
+  edit self,
+  edit runs: List<Combination>,
+  run: Combination,
+  factor_count: FactorCount,
+  size: Int,
+) {
+  proved require size % 2 == 0 and @offers(run) and @keeps_to_half(runs, factor_count, size)
+  claim runs == old runs + [run] and @keeps_to_half(runs, factor_count, size)
+  claim every choice in @choices { (old self).offers(choice.combination) }
+
+  runs.push(run)
+  for factor in 0..factor_count {
+    invariant every choice in @choices {
+      (old self).offers(choice.combination) and every done in 0..factor {
+        2 * count_at(runs, done, choice.combination.is_high(done)) < size
+      }
+    }
+
+    is_high = run.is_high(factor)
+    if 2 * count_at(runs, factor, is_high) == size {
+      @choices.retain(choice => choice.combination.is_high(factor) != is_high)
+    }
+  }
 }
 
 // How much the run would take off the variances of the wanted effects.
@@ -82,6 +141,9 @@ fn Choice.variance(self) -> F64 { 1.0 + dot(@signs, @reach) }
 
 // This is the Sherman-Morrison update for one more run.
 fn Search.learn_from(edit self, run: Choice) {
+  claim @choices.map(choice => choice.combination)
+    == (old @choices).map(choice => choice.combination)
+
   variance = run.variance()
   for index, at in @wanted {
     @variances[index] -= run.reach[at] * run.reach[at] / variance

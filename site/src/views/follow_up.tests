@@ -1,7 +1,8 @@
+import json
 import test_tabs { BrowserTab, css, open_tab, wait }
-import ../rules/experiment
+import ../rules/experiment { Experiment }
 import ../rules/plan { Plan }
-import ./helpers { blank_filtration, filtration, open_with, run_order, sheet_rows }
+import ./helpers { blank_filtration, filtration, grinding, open_with, run_order, sheet_rows }
 
 with test_tabs
 
@@ -92,4 +93,15 @@ test "a fold-over clears the sugar's name, as the cookies' card promises" {
   finish_sheet(tab)
   tab.click("Effects")
   expect tab.texts(css("[data-verdict=within_noise] > .effect .blend")).has("D Sugar")
+}
+
+test "a first round that isn't balanced by itself is never offered again" {
+  (factor_count, offers) = each((2, ""), (3, "Separates every effect"))
+
+  // Only a file that was edited by hand can have one. Here its first run is said to be a follow-up.
+  saved = json.encode(grinding(factor_count, :four))
+  edited = saved.replace(`"number":1,"round":1`, `"number":1,"round":2`)
+  tab = open_with(json.decode<Experiment>(edited))
+  tab.click("Follow up")
+  expect tab.texts(css(".choice small")).join(", ") == offers
 }
