@@ -69,12 +69,14 @@ pub fn type_result(number: Int, entry: Str) {
 pub fn finish_typing() { @typed_run = none }
 
 pub fn undo() {
+  @store.read_again()
   var experiment = @opened?.experiment else return
   @typed_run = none
   if @history.undo(edit experiment) { save(experiment) }
 }
 
 pub fn redo() {
+  @store.read_again()
   var experiment = @opened?.experiment else return
   @typed_run = none
   if @history.redo(edit experiment) { save(experiment) }

@@ -53,14 +53,14 @@ pub fn grinding(factor_count: FactorCount, budget: Budget) -> Experiment {
   filled
 }
 
+// What the browser holds if this is its only experiment.
+pub fn notebook_with(saved: Experiment) -> Text {
+  "\{\"entries\":[\{\"id\":1,\"experiment\":{json.encode(saved)}}],\"next_id\":2}"
+}
+
 pub fn open_with(saved: Experiment) -> BrowserTab {
   tab = open_tab("/")
-  entry = json.encode(saved)
-  tab.store(
-    :unsent,
-    "notebook",
-    "\{\"entries\":[\{\"id\":1,\"experiment\":{entry}}],\"next_id\":2}",
-  )
+  tab.store(:unsent, "notebook", notebook_with(saved))
   tab.reload()
   tab
 }

@@ -1,6 +1,7 @@
 import test_tabs { css, open_tab }
 import ./helpers {
-  blank_filtration, filtration, grinding, open_with, run_order, setting_names, sheet_rows,
+  blank_filtration, filtration, grinding, notebook_with, open_with, run_order, setting_names,
+  sheet_rows,
 }
 
 with test_tabs
@@ -161,6 +162,22 @@ test "two tabs can type into one sheet, and Undo in one can't erase the other's 
   expect first.is_disabled("Undo")
   first.type("Result of run 3", "7")
   expect [1, 2, 3].map(run => second.value("Result of run {run}")) == ["5", "6", "7"]
+}
+
+test "nothing erases a result from another tab that this one hasn't heard of yet" {
+  (button, first_result) = each(("Undo", "5"), ("Redo", "5"), ("Leave out run 4", "5"), ("", "8"))
+  var saved = blank_filtration(:eight)
+  tab = open_with(saved)
+  tab.type("Result of run 1", "5")
+  tab.type("Result of run 2", "7")
+  tab.click("Undo")
+
+  saved.enter(1, "5")
+  saved.enter(3, "6")
+  tab.store(:unsent, "notebook", notebook_with(saved), is_heard: false)
+  if button.is_empty() { tab.type("Result of run 1", "8") } else { tab.click(button) }
+  tab.reload()
+  expect [1, 2, 3].map(run => tab.value("Result of run {run}")) == [first_result, "", "6"]
 }
 
 test "a sheet of 64 runs draws them all" {
