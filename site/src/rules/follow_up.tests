@@ -47,3 +47,12 @@ test "every design that mixes effects has a way to separate them all" {
   expect proposals(sheet, []).any(offer => offer.approach is :everything)
     == not mixed_after(sheet, []).is_empty()
 }
+
+test "a follow-up run that's left out no longer counts toward separating anything" {
+  var sheet = Sheet(4, :eight, 1)
+  expect sheet.add_round(sheet.runs.map(run => run.combination.flipped(1)))
+  expect mixed_after(sheet, []).is_empty()
+  for run in 9..=16 { sheet.set_left_out(run, true) }
+
+  expect written(mixed_after(sheet, [])) == "AB AC AD BC BD CD"
+}

@@ -1,8 +1,12 @@
 import json
 import test_tabs { BrowserTab, css, open_tab, wait }
+import ../rules/combination { Combination }
 import ../rules/experiment { Experiment }
+import ../rules/mixing
 import ../rules/plan { Plan }
-import ./helpers { blank_filtration, filtration, grinding, open_with, run_order, sheet_rows }
+import ./helpers {
+  blank_filtration, combinations_in, filtration, grinding, open_with, run_order, sheet_rows,
+}
 
 with test_tabs
 
@@ -104,4 +108,50 @@ test "a first round that isn't balanced by itself is never offered again" {
   tab = open_with(json.decode<Experiment>(edited))
   tab.click("Follow up")
   expect tab.texts(css(".choice small")).join(", ") == offers
+}
+
+test "a mixed square names every effect that it's mixed with" {
+  tab = open_with(grinding(7, :eight))
+  tab.click("Follow up")
+  expect tab.attribute(css(".map:nth-child(1) .cells:nth-child(2) .cell"), "data-tip")
+    == "Speed is mixed with BD, CE, FG"
+}
+
+fn plain_in(tab: BrowserTab, map: Int) -> Set<Text> {
+  Set.of(tab.texts(css(".map:nth-child({map}) .cell:not(.mixed)")))
+}
+
+fn separate_in(runs: [Combination]) -> Set<Text> {
+  effects = mixing.separate_terms(6, runs).filter(term => term is not :average)
+  Set.of(effects.map(term => term.letters()))
+}
+
+test "each map is of its own runs, and a proposal names just what it adds to the finished sheet" {
+  // Runs 1 to 11 have results, 12 and 13 have yet to get one, and the last three are left out.
+  var saved = grinding(6, :sixteen)
+  saved.enter(12, "oops")
+  saved.enter(13, "")
+  for run in 14..=16 { saved.set_left_out(run, true) }
+
+  tab = open_with(saved)
+  tab.click("Follow up")
+  runs = saved.sheet.runs.map(run => run.combination)
+  expect plain_in(tab, 1) == separate_in(runs[..11]) and plain_in(tab, 2) == separate_in(runs[..13])
+  expect tab.count(css(".choice")) >= 2
+  for choice in 1..=tab.count(css(".choice")) {
+    tab.click(css(".choice:nth-child({choice})"))
+    after = separate_in(runs[..13] + combinations_in(tab, ".proposed", 6))
+    expect plain_in(tab, 3) == after
+    expect Set.of(tab.texts(css(".freed .letters")))
+      == Set.of(after.keys().filter(name => not plain_in(tab, 2).has(name)))
+  }
+}
+
+test "the runs that are added are those that were shown, for all eight settings" {
+  tab = open_with(grinding(8, :sixteen))
+  tab.click("Follow up")
+  shown = combinations_in(tab, ".proposed", 8).map(run => run.highs)
+  tab.click(css(".offer button"))
+  expect combinations_in(tab, ".run-sheet", 8)[16..].map(run => run.highs).sorted()
+    == shown.sorted()
 }

@@ -1,6 +1,6 @@
 import json
 import test_tabs { BrowserTab, css, open_tab }
-import ../rules/combination { FactorCount }
+import ../rules/combination { Combination, FactorCount }
 import ../rules/design { Budget }
 import ../rules/experiment { Experiment }
 import ../rules/plan { Plan, Setting }
@@ -74,6 +74,22 @@ pub fn sheet_rows(tab: BrowserTab) -> List<Text> {
     row = ".run-sheet tbody tr:nth-child({at + 1})"
     levels = tab.texts(css("{row} .level")).join(" ")
     "{run_numbers[at]}: {levels} = {tab.value(css("{row} input"))}"
+  })
+}
+
+// Reads each row of a table back from the levels that it shows, for the settings of `grinding`.
+pub fn combinations_in(
+  tab: BrowserTab,
+  table: Str,
+  factor_count: FactorCount,
+) -> List<Combination> {
+  tab.texts(css("{table} .level")).chunks(factor_count).list().map(levels => {
+    var highs: u8 = 0
+    for at, level in levels {
+      if level == "{at + 1}5" { highs += u8(1) << at } else { expect level == "{at + 1}0" }
+    }
+
+    Combination { highs }
   })
 }
 
