@@ -1,5 +1,5 @@
 import test_tabs { BrowserTab, css }
-import ./helpers { filtration, open_with }
+import ./helpers { filtration, grinding, open_with }
 
 with test_tabs
 
@@ -69,4 +69,22 @@ test "a setting that brings the result down says so" {
   tab = open_with(saved)
   open_effect(tab, 1)
   expect tab.is_visible("Changing Heat from 24 to 36 °C lowers Rate by 21.6 L/h, on average.")
+}
+
+test "a long row is credited to none of its parts, and each of its lead's twins is plotted" {
+  // With a run missing, AB is still the twin of three pairs, and is partly mixed with four more.
+  var saved = grinding(8, :sixteen)
+  saved.set_left_out(1, true)
+  tab = open_with(saved)
+  open_effect(tab, 6)
+  expect tab.texts(css(".meaning"))[0].starts_with("These add up to ")
+  expect tab.texts(css("figcaption .letters")) == ["AB", "CG", "DH", "EF"]
+}
+
+test "a plot has a dot for each result of a long sheet" {
+  var saved = grinding(6, :sixty_four)
+  saved.enter(64, "")
+  tab = open_with(saved)
+  open_effect(tab, 1)
+  expect tab.count(css(".plot circle")) == 63
 }

@@ -1,4 +1,5 @@
 import test_tabs { BrowserTab, css }
+import ../rules/experiment
 import ./helpers { blank_filtration, effect_rows, filtration, open_with }
 
 with test_tabs
@@ -59,4 +60,10 @@ test "the first results name every effect, and judge none" {
   expect tab.is_visible("These effects can't be compared with noise yet")
   expect tab.texts(css(".effect .figure")).map(size => size.replace("−", "+")) == ["+4.00"]
   expect Set.of(tab.texts(css(".findings .letters"))).size == 10
+}
+
+test "a mixed effect that stands out is counted and colored as one" {
+  tab = open_with(experiment.from_example(:helicopter))
+  expect tab.is_visible("4 effects stand out, and 1 of them is mixed")
+  expect tab.texts(css("li.mixed[data-verdict=stands_out] > .effect .letters")) == ["AB", "CE"]
 }

@@ -1,7 +1,12 @@
 import test_tabs { BrowserTab, css }
+import ../rules/analysis
 import ../rules/design { Budget }
 import ../rules/plan { Plan }
-import ./helpers { blank_filtration, filtration, open_with }
+import ../rules/prediction { Predictor }
+import ../rules/term { all_terms }
+import ./helpers {
+  blank_filtration, combinations_in, filtration, grinding, open_with, setting_names,
+}
 
 with test_tabs
 
@@ -90,4 +95,46 @@ test "a single result predicts itself everywhere, and owns up to it" {
   expect tab.texts(css("output")) == ["12.0 L/h"]
   expect tab.has_text(css(".doubts"), "It assumes that these have no effect:")
   expect tab.is_visible("Noise isn't known yet, and could move this.")
+}
+
+test "every effect that a prediction takes to be zero is named, and the ranking is unsure of it" {
+  // The one result is from the opposite corner, where each setting differs and each pair agrees.
+  tab = open_with(blank_filtration(:eight))
+  tab.type("Result of run 1", "12")
+  tab.click("Predict")
+  set_dials(tab, 0, 0, 20, "fast")
+  expect tab.texts(css(".assumed .letters")) == ["A", "B", "C", "D"]
+  expect tab.count(css(".predicted .unsettled")) == 8
+}
+
+test "every twin of every doubt has a reading, even among those with less at stake" {
+  // One setting away from a tried run, each of the seven rows has twins that disagree.
+  saved = grinding(7, :eight)
+  tried = saved.sheet.runs[0]
+  tab = open_with(saved)
+  tab.click("Predict")
+  for factor, name in setting_names[..7] {
+    is_high = tried.combination.flipped(1).is_high(factor)
+    tab.type(css("input[aria-label={name}]"), if is_high { "20" } else { "0" })
+  }
+
+  tab.click("4 more with less at stake")
+  expect tab.texts(css(".doubts .letters")).sorted()
+    == all_terms(7)[1..].map(term => term.letters()).sorted()
+
+  // If the setting that was changed does nothing, the result is that of the tried run.
+  for twin in ["BD Feed × Angle", "CE Depth × Flow", "FG Grit × Load"] {
+    expect tab.texts(css(".doubts li")).has("{tried.entry} if it's all {twin}")
+  }
+}
+
+test "the ranking shows each prediction beside all eight of its own levels" {
+  saved = grinding(8, :sixteen)
+  found = analysis.analyze(8, saved.sheet.observations()) else panic("there are no results")
+  best = Predictor(8, found).ranking(8).reversed()[..8]
+  tab = open_with(saved)
+  tab.click("Predict")
+  expect combinations_in(tab, ".ranking", 8) == best.map(candidate => candidate.combination)
+  expect tab.texts(css(".predicted button"))
+    == best.map(candidate => found.precision().plain(candidate.prediction.value))
 }
