@@ -38,6 +38,12 @@ test "a plan can be reworded, but a setting can't be swapped for another under t
   expect not experiment.reword(draft)
 }
 
+test "settings can't change places under the same results" {
+  var experiment = from_example(:inkjet), draft = Example.inkjet.plan()
+  draft.settings.reverse()
+  expect not experiment.reword(draft) and experiment.plan == Example.inkjet.plan()
+}
+
 fn standouts(example: Example) -> List<Text> {
   sheet = from_example(example).sheet
   found = analysis.analyze(sheet.factor_count, sheet.observations()) else return []

@@ -7,6 +7,7 @@ expect read("0") == 0.0
 
 test "text that isn't surely one number is turned down" {
   expect read(each("", " ", "-", ".", "7 m/s", "nan", "inf", "1e200")) is none
+  expect read(each("1e-200", "-1e-200", "-1e200")) is none
   expect read(each("1,250", "-1,250", "1,250.5")) is none
 }
 

@@ -1,7 +1,7 @@
 import csv
 import test_tabs { css, open_tab }
 import ../rules/export
-import ./helpers { filtration, open_with, sheet_rows }
+import ./helpers { filtration, grinding, open_with, sheet_rows }
 
 with test_tabs
 
@@ -89,4 +89,13 @@ test "the spreadsheet has a row for each run, and no number where a result is mi
     "4|36|10|4|slow||Left out: 60",
     "5|24|15|4|slow|-1.5|",
   ]
+}
+
+test "the spreadsheet has each result beside all eight of its own levels" {
+  saved = grinding(8, :sixteen)
+  tab = open_with(saved)
+  tab.click("Export")
+  tab.click("Download for a spreadsheet")
+  rows = csv.rows(tab.downloads()[0].text(), ',')[1..]
+  expect rows.map(cells => "{cells[0]}: {cells[1..9].join(" ")} = {cells[9]}") == sheet_rows(tab)
 }

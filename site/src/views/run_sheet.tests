@@ -99,6 +99,14 @@ test "a blank result sorts after negative and positive ones, and not as a zero" 
   expect run_order(tab)[..3] == ["7", "5", "1"]
 }
 
+test "a result that's left out or unreadable sorts with the blanks, and a typed zero doesn't" {
+  tab = open_with(blank_filtration(:eight))
+  tab.paste("Result of run 2", "oops\n-9\n3\n0\n-3\n")
+  tab.click("Leave out run 3")
+  tab.click(css("th button", text: "Rate (L/h)"))
+  expect run_order(tab) == ["6", "5", "4", "1", "2", "3", "7", "8"]
+}
+
 test "the keys move up and down the results, and stop at the ends" {
   tab = open_with(blank_filtration(:eight))
   tab.press_in("Result of run 7", "down")
@@ -182,4 +190,9 @@ test "nothing erases a result from another tab that this one hasn't heard of yet
 
 test "a sheet of 64 runs draws them all" {
   expect run_order(open_with(blank_filtration(:sixty_four))).size == 64
+}
+
+test "every run of a long sheet shows its own levels and its own result" {
+  saved = grinding(8, :sixty_four)
+  expect sheet_rows(open_with(saved)) == saved.sheet.runs.map(row_for)
 }
