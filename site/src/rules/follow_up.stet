@@ -39,9 +39,10 @@ pub fn mixed_after(sheet: Sheet, extra: [Combination]) -> List<Term> {
   all_terms(sheet.factor_count)[1..].filter(term => not separate.has(term))
 }
 
-// What's offered keeps the balance, and separates all that it says it will.
+// What's offered keeps the balance, avoids what was left out, and separates all that it says.
 pub spec fn Proposal.is_sound_for(self, sheet: Sheet, terms: [Term]) -> Bool {
-  can_be_added(sheet, @runs)
+  is_balanced(@runs, sheet.factor_count)
+    and (every run in sheet.runs { not (run.is_left_out and @runs.has(run.combination)) })
     and every term in @freed { is_pinned_down(term, terms, planned_runs(sheet) + @runs) }
 }
 

@@ -127,20 +127,20 @@ fn separate_in(runs: [Combination]) -> Set<Text> {
 }
 
 test "each map is of its own runs, and a proposal names just what it adds to the finished sheet" {
-  // Runs 1 to 11 have results, 12 and 13 have yet to get one, and the last three are left out.
+  // Runs 1 to 10 have results, 11 and 12 have yet to get one, and the last four are left out.
   var saved = grinding(6, :sixteen)
-  saved.enter(12, "oops")
-  saved.enter(13, "")
-  for run in 14..=16 { saved.set_left_out(run, true) }
+  saved.enter(11, "oops")
+  saved.enter(12, "")
+  for run in 13..=16 { saved.set_left_out(run, true) }
 
   tab = open_with(saved)
   tab.click("Follow up")
   runs = saved.sheet.runs.map(run => run.combination)
-  expect plain_in(tab, 1) == separate_in(runs[..11]) and plain_in(tab, 2) == separate_in(runs[..13])
+  expect plain_in(tab, 1) == separate_in(runs[..10]) and plain_in(tab, 2) == separate_in(runs[..12])
   expect tab.count(css(".choice")) >= 2
   for choice in 1..=tab.count(css(".choice")) {
     tab.click(css(".choice:nth-child({choice})"))
-    after = separate_in(runs[..13] + combinations_in(tab, ".proposed", 6))
+    after = separate_in(runs[..12] + combinations_in(tab, ".proposed", 6))
     expect plain_in(tab, 3) == after
     expect Set.of(tab.texts(css(".freed .letters")))
       == Set.of(after.keys().filter(name => not plain_in(tab, 2).has(name)))
