@@ -8,6 +8,12 @@ pub data Cell { values: List<F64>, average: F64? }
 // The results in which each of these factors is at the given level, with true for high.
 pub fn cell(observations: [Observation], levels: [(Factor, Bool)]) -> Cell {
   claim (result.average is none) == result.values.is_empty()
+  claim every value in result.values {
+    any seen in observations {
+      identical(seen.value, value)
+        and every (factor, is_high) in levels { seen.combination.is_high(factor) == is_high }
+    }
+  }
 
   values = observations
     .filter(seen => levels.all(((factor, is_high)) => seen.combination.is_high(factor) == is_high))

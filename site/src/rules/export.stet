@@ -23,6 +23,8 @@ pub fn to_csv(experiment: Experiment) -> Text {
 }
 
 fn result_cells(run: Run) -> List<Text> {
+  claim result.size == 2 and (run.observation() is not none or result[0].is_empty())
+
   match run.status() {
     :measured(value) => ["{value}", ""]
     :waiting => ["", ""]
