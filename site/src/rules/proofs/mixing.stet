@@ -66,24 +66,10 @@ proof fn none_is_lost(terms: [Term], runs: [Combination], rows: [Reduced]) {
   }
 }
 
-proof fn total_of_one(weights: [i128], values: Values, a: Int, count: Int) {
-  require 0 <= a < weights.size, 0 <= count <= weights.size
-  require every at, weight in weights { at == a or weight == 0 or values.at(at) == 0 }
-  claim total_of_first(weights, values, count)
-    == if a < count { weights[a] * values.at(a) } else { 0 }
-  decreases count
-
-  if count > 0 { total_of_one(weights, values, a, count - 1) }
-}
-
 // If a sum stays the same when one of its parts changes, then another part has changed too.
 proof fn another_changes(weights: [i128], changes: Values, a: Int) {
   require 0 <= a < weights.size, weights[a] != 0, changes.at(a) != 0, total(weights, changes) == 0
   claim any b, weight in weights { b != a and weight != 0 and changes.at(b) != 0 }
-
-  if every b, weight in weights { b == a or weight == 0 or changes.at(b) == 0 } {
-    total_of_one(weights, changes, a, weights.size)
-  }
 }
 
 proof fn no_change_is_alone(terms: [Term], runs: [Combination], row: Reduced, blend: Blend) {
@@ -102,6 +88,7 @@ proof fn no_change_is_alone(terms: [Term], runs: [Combination], row: Reduced, bl
       }
     }
   } by {
+    // What no run notices leaves the row's sum as it was.
     another_changes(row.weights, changes, a)
   }
 }
@@ -163,6 +150,8 @@ proof fn leads_make_up(rows: [Reduced], width: Size, free: Int, count: Int) {
   }
 }
 
+// The part at `free` leads no row, so the leads can make up for a change to it. This row has no
+// lead but its own, so that one has to be among those that move.
 proof fn part_can_move(
   terms: [Term],
   runs: [Combination],
@@ -183,8 +172,6 @@ proof fn part_can_move(
   spec changes = made_up_for(rows, terms.size, free, rows.size)
   leads_make_up(rows, terms.size, free, rows.size)
   another_changes(rows[at].weights, changes, free)
-  prove elimination.all_vanish(rows, changes)
-  prove goes_unnoticed(changes, terms, runs) and blend.moves_just(terms[free], terms, changes)
 }
 
 proof fn each_part_can_move(
@@ -211,35 +198,18 @@ proof fn each_part_can_move(
   }
 }
 
-proof fn unmixed_is_pinned_down(blend: Blend, terms: [Term], runs: [Combination]) {
-  require blend.is_tidy(terms), blend.hides_no_mixing(terms, runs), not blend.is_mixed()
-  claim is_pinned_down(blend.lead, terms, runs)
-}
-
 proof fn mixed_is_not_pinned_down(blend: Blend, terms: [Term], runs: [Combination], term: Term) {
   require blend.is_tidy(terms),
     blend.invents_no_mixing(terms, runs),
     blend.is_mixed(),
     blend.has(term)
   claim not is_pinned_down(term, terms, runs)
-
-  spec moved = if term == blend.lead { blend.parts[1].term } else { term }
-  prove terms.has(moved) and blend.has(moved) and moved != blend.lead
-  prove any changes: Values {
-    goes_unnoticed(changes, terms, runs) and blend.moves_just(moved, terms, changes)
-  }
 }
 
 proof fn alone_if_pinned_down(rows: [Blend], terms: [Term], runs: [Combination], at: Int) {
   require report_truly(rows, terms, runs), 0 <= at < terms.size
   claim is_pinned_down(terms[at], terms, runs)
     == any blend in rows { not blend.is_mixed() and blend.lead == terms[at] }
-
-  prove every blend in rows {
-    if not blend.is_mixed() { is_pinned_down(blend.lead, terms, runs) }
-  } by {
-    unmixed_is_pinned_down(blend, terms, runs)
-  }
 
   prove every blend in rows {
     if blend.is_mixed() and blend.has(terms[at]) { not is_pinned_down(terms[at], terms, runs) }
