@@ -24,19 +24,61 @@ to watch the mixed pairs come apart. **Experiments** has two more examples.
 
 ## The rules that it keeps
 
-The proofs are about the code in site/src/rules, and cover calls that return. What the views draw
-is only tested, by page tests that read it back.
+The proofs are about the code in site/src/rules, and the table's sort keys in views/levels.stet.
+They cover calls that return, so they don't rule out a panic, such as an overflow in the exact
+arithmetic. They stop at the values that a view is given. Which runs the page passes in, what it
+draws and what it saves are only tested, by page tests that read it back.
 
-| Rule | Proved | Only tested |
-|-|-|-|
-| Every setting is high and low equally often. | Every design is balanced and has the number of runs asked for. No sheet can lose that balance, even with follow-up runs. Those, and saved sheets, are checked as they come in. | That proposals pass the check, that the order is shuffled, and that the fractions are the textbook ones. |
-| Effects that the completed runs can't distinguish are reported together. | Two effects that move together, or oppositely, in every run are in all the same rows, and every effect is in some row. The exact sums behind the rows say just what the runs say, no more and no less. | The list of effects and each one's sign in a run, which the claims share with the code. Also that each sum becomes a row with the right weights and figure, and that the page passes in just the completed runs. |
-| A missing result is never a zero. | The runs that count are exactly those that have a readable number and aren't left out, each with its own combination and that number. A blank is never readable. | Reading the digits, and that the effects, plots, sorting and spreadsheet use only those runs. |
-| Sorting never detaches a result from its run. | A run's number is always its place on the sheet. Entering a result changes that run and no other, and adding or removing follow-up runs moves no result. | That each row of the sorted table shows, and writes to, its own run. |
+### Every setting is high and low equally often
+
+- **Proved.** Every design is balanced and has the number of runs asked for. No sheet can lose that
+  balance. Every proposal of follow-up runs is balanced, and avoids the combinations that were left
+  out.
+- **Checked at run time.** A saved sheet's balance is checked as it's read, and a round's as it's
+  added or removed. A fold-over or a repeat is only offered if it passes the same check.
+- **Only tested.** That the order is shuffled, that the fractions are the textbook ones, and that
+  any proposal is found at all.
+
+### Effects that the completed runs can't distinguish are reported together
+
+Some effects are *mixed* if they could all change and leave every run's result as it was.
+
+- **Proved,** of the rows that `analyze` returns, for any runs:
+  - The average, every setting and every pair are each in some row.
+  - An effect that's mixed, even in part, is never shown alone. However others could make up for a
+    change in it, each of its rows has one of those others.
+  - Two effects that move together, or oppositely, in every run are in all the same rows.
+  - Effects only share a row if they're mixed.
+  - Ranking the rows loses none, and leaves each figure with its row.
+- **Proved,** of the follow-up. An effect is counted as mixed just when it is, and a proposal
+  separates every effect that it says it will. On a map, each mixed row lies within one group, and
+  only mixed effects are in any.
+- **Only tested.** The weights and signs within a row, and its figure. That a map doesn't join
+  groups needlessly, that the follow-up counts on just the runs that aren't left out, and that the
+  choice called "Separates every effect" leaves none out. The other readings of a prediction.
+
+### A missing result is never a zero
+
+- **Proved.** The runs that count are exactly those that have a readable number and aren't left out,
+  each with its own combination and that number. A blank is never readable. The analysis keeps just
+  the results that it's given, and a plot's dots come from those. In the spreadsheet, the cell for a
+  missing result is empty.
+- **Only tested.** Reading the digits, the arithmetic that turns the results into effects, and that
+  a missing result sorts last.
+
+### Sorting never detaches a result from its run
+
+- **Proved,** of the `Experiment` methods that the page calls. A run's number is always its place on
+  the sheet. Entering a result, or leaving a run out, changes that run and no other. Follow-up runs
+  go at the end, blank, and only blank runs are ever removed. No method gives a run another
+  combination or a column another setting, and none but `enter` alters a typed result. A row's sort
+  key for each setting is that setting's level.
+- **Only tested.** That each row of the sorted table shows, and writes to, its own run, and that
+  each column sorts by its own key. That a round can be removed. Undo, and that two tabs don't erase
+  each other's results.
 
 The statistics are only tested: against a textbook's worked example, printed t tables, and generated
-experiments whose true effects are known. What a proposal says it will separate is worked out
-exactly on every call.
+experiments whose true effects are known.
 
 ## What it assumes
 
@@ -65,7 +107,8 @@ The brief leaves these open, and this is how the page settles them.
 
 ## The code
 
-- site/src/rules has the design, the sheet and the statistics, with no state or views.
+- site/src/rules has the design, the sheet and the statistics, with no state or views. The lemmas
+  behind their claims are in its proofs folder.
 - site/src/notebook.stet has what's saved, and screen.stet has which screen is showing.
 - site/src/views has the screens, each beside its styles and its tests.
 

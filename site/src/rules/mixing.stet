@@ -202,6 +202,7 @@ pub fn separate_terms(factor_count: FactorCount, runs: [Combination]) -> List<Te
   rows.filter(blend => not blend.is_mixed()).map(blend => blend.lead)
 }
 
+// No effect is in two groups.
 pub spec fn are_apart(groups: [List<Term>]) -> Bool {
   every at, group in groups {
     every term in group {

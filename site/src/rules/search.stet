@@ -106,6 +106,7 @@ spec fn Search.keeps_to_half(
   }
 }
 
+// Adds the run, and stops offering each level that then has its half.
 fn Search.take_run(
   edit self,
   edit runs: List<Combination>,
