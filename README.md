@@ -63,8 +63,8 @@ Some effects are *mixed* if they could all change and leave every run's result a
   each with its own combination and that number. A blank is never readable. The analysis keeps just
   the results that it's given, and a plot's dots come from those. In the spreadsheet, the cell for a
   missing result is empty.
-- **Only tested.** Reading the digits, the arithmetic that turns the results into effects, and that
-  a missing result sorts last.
+- **Only tested.** Reading the digits, the arithmetic that turns the results into effects, how the
+  spreadsheet's cells are laid out, and that a missing result sorts last.
 
 ### Sorting never detaches a result from its run
 

@@ -11,6 +11,13 @@ import ./term { Term, all_terms }
 // that noise alone would be likely to make it.
 pub data Effect { blend: Blend, size: F64, margin: F64? }
 
+// The figure is the one that was fitted for this row.
+pub spec fn Effect.is_from(self, fitted: Fit) -> Bool {
+  any at, coefficient in fitted.coefficients {
+    identical(fitted.blends.get(at), some(@blend)) and identical(@size, 2.0 * coefficient)
+  }
+}
+
 pub type Verdict = stands_out | within_noise | unjudged
 
 pub fn Effect.verdict(self) -> Verdict {
@@ -41,6 +48,7 @@ pub fn analyze(factor_count: FactorCount, observations: [Observation]) -> Analys
       and is_permutation(found.rows(), mixing.blends(factor_count, runs))
       and found.rows()[0].lead == Term.average
       and identical(found.observations, observations)
+      and every effect in found.effects { effect.is_from(found.fit) }
   }
 
   fitted = try fit.fit(factor_count, observations)
@@ -60,15 +68,7 @@ pub fn analyze(factor_count: FactorCount, observations: [Observation]) -> Analys
 fn effects_of(fitted: Fit, estimate: NoiseEstimate) -> List<Effect> {
   proved require not fitted.blends.is_empty()
   claim is_permutation(result.map(effect => effect.blend), fitted.blends[1..])
-
-  // Sorting leaves each figure with its own row.
-  claim every effect in result {
-    any at, blend in fitted.blends {
-      at < fitted.coefficients.size
-        and identical(effect.blend, blend)
-        and identical(effect.size, 2.0 * fitted.coefficients[at])
-    }
-  }
+  claim every effect in result { effect.is_from(fitted) }
 
   var effects = List<Effect>()
   for at in 1..fitted.blends.size {
