@@ -91,6 +91,16 @@ test "a result typed into a sorted sheet goes to that run, whose row waits to mo
   expect tab.value("Result of run {order[0]}") == "999"
 }
 
+test "a double click in a sorted sheet reaches the result that it's aimed at, after typing another" {
+  tab = open_with(filtration(:eight))
+  tab.click(css("th button", text: "Rate (L/h)"))
+  expect run_order(tab)[..4] == ["2", "8", "4", "1"]
+  tab.type("Result of run 2", "999")
+  tab.double_click("Result of run 4")
+  tab.press("7")
+  expect [1, 2, 4].map(run => tab.value("Result of run {run}")) == ["65", "999", "7"]
+}
+
 test "a blank result sorts after negative and positive ones, and not as a zero" {
   tab = open_with(blank_filtration(:eight))
   tab.type("Result of run 5", "3")
