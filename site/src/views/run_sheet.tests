@@ -1,4 +1,4 @@
-import test_tabs { css, open_tab }
+import test_tabs { BrowserTab, css, open_tab, wait }
 import ./helpers {
   blank_filtration, filtration, grinding, notebook_with, open_with, run_order, setting_names,
   sheet_rows,
@@ -99,6 +99,38 @@ test "a double click in a sorted sheet reaches the result that it's aimed at, af
   tab.double_click("Result of run 4")
   tab.press("7")
   expect [1, 2, 4].map(run => tab.value("Result of run {run}")) == ["65", "999", "7"]
+}
+
+type Gesture = typing | pasting | leaving_out | tabbing
+
+// Each is aimed at a place on the screen, as a person's is.
+fn make(tab: BrowserTab, gesture: Gesture, row: Int) {
+  place = ".run-sheet tbody tr:nth-child({row})"
+  match gesture {
+    :typing => tab.type(css("{place} input"), "{1000 - row}")
+    :pasting => tab.paste(css("{place} input"), "{2000 - row}\n-{row}\n")
+    :leaving_out => tab.click(css("{place} button"))
+    :tabbing => tab.press_in(css("{place} input"), "tab")
+  }
+}
+
+test "no row moves while someone works in a sorted sheet, and it's sorted again when they leave" {
+  set_time_limit(2m)
+  (first, second) = (each(Gesture.all), each(Gesture.all))
+  tab = open_with(filtration(:eight))
+  tab.click(css("th button", text: "Rate (L/h)"))
+  order = run_order(tab)
+  for (gesture, row) in [(first, 1), (second, 4)] {
+    make(tab, gesture, row)
+    wait(5s)
+    expect run_order(tab) == order
+  }
+
+  tab.click("Predict")
+  wait(100ms)
+  counted = tab.count(css(".result-field:not(.left-out)"))
+  results = run_order(tab)[..counted].map(run => tab.value("Result of run {run}").to_int() else 0)
+  expect results.is_sorted() and tab.count(css("tr:nth-child(-n+{counted}) .left-out")) == 0
 }
 
 test "a blank result sorts after negative and positive ones, and not as a zero" {
