@@ -15,21 +15,17 @@ import ./levels { Level, Levels, factor_of, level_columns }
 data SortKeys { number: Int, levels: Levels, result: F64? }
 SortKeys is fields.Fields
 
-// While a result is being typed, its row is sorted by what it was before, so it stays put.
-data Held { number: Int, result: F64? }
+fn results_of(experiment: Experiment) -> List<F64?> {
+  experiment.sheet.runs.map(run => run.observation()?.value)
+}
 
-fn result_of(run: Run) -> F64? { run.observation()?.value }
-
-fn sort_keys(experiment: Experiment, held: Held?) -> List<SortKeys> {
+// A run that was added after `results` were taken sorts as a blank.
+fn sort_keys(experiment: Experiment, results: [F64?]) -> List<SortKeys> {
   experiment.sheet.runs.map(run => {
     SortKeys {
       number: run.number,
       levels: Levels.of(run.combination),
-      result: if held is some(row) and row.number == run.number {
-        row.result
-      } else {
-        result_of(run)
-      },
+      result: results.get(run.number - 1) else none,
     }
   })
 }
@@ -43,17 +39,41 @@ fn columns_for(experiment: Experiment) -> List<data_table.Column> {
 }
 
 pub view RunSheet(experiment: Experiment) {
-  var held: Held? = none
+  // While someone works in the table, it's sorted by the results as they were. Otherwise a row
+  // could move from under the pointer, and another run would get what they type.
+  var held: List<F64?>? = none
   var query = levels.one_page
 
   live table = data_table.table(
-    sort_keys(experiment, @held),
+    sort_keys(experiment, @held else results_of(experiment)),
     keys => "{keys.number}",
     columns_for(experiment),
     @query,
     default_sort: "number",
-    on.query: @query = value,
+    on.query: sort_by(value),
   )
+
+  fn hold() {
+    let_go.stop()
+    if @held is none { @held = results_of(experiment) }
+  }
+
+  // The focus also leaves on its way from one control to the next, so this waits to see.
+  action let_go() {
+    restart if running
+
+    await sleep(1ms)
+    @held = none
+  }
+
+  fn sort_again() {
+    if @held is not none { @held = results_of(experiment) }
+  }
+
+  fn sort_by(next: data_table.Query) {
+    @query = next
+    sort_again()
+  }
 
   // The runs from this one down, as the table is sorted.
   fn numbers_from(number: Int) -> List<Int> {
@@ -64,10 +84,18 @@ pub view RunSheet(experiment: Experiment) {
   fn move(number: Int, rows: Int) {
     shown = @table.matching_rows().map(keys => keys.number)
     next = shown.get((shown.find(number) else return) + rows) else return
+    sort_again()
     Window.focus("result-{next}")
   }
 
-  <data_table.Table table={@table} label="Run sheet" cards={false} class="runs run-sheet pin-first">
+  <data_table.Table
+    table={@table}
+    label="Run sheet"
+    cards={false}
+    class="runs run-sheet pin-first"
+    on.focusin={hold()}
+    on.focusout={let_go()}
+  >
     view header(index, column) {
       <data_table.Header
         table={@table}
@@ -89,8 +117,6 @@ pub view RunSheet(experiment: Experiment) {
       } else {
         <ResultField
           run={run}
-          on.begin={@held = Held { number: run.number, result: result_of(run) }}
-          on.end={@held = none}
           on.move={move(run.number, value)}
           on.fill={fill_down(numbers_from(run.number), value)}
         />
@@ -120,7 +146,7 @@ fn fill_down(run_numbers: [Int], rows: [List<Text>]) {
   toasts.show("Pasted into {rows.size} runs, in the order that they were shown.")
 }
 
-view ResultField(run: Run, on.begin, on.end, on.move: Int, on.fill: List<List<Text>>) {
+view ResultField(run: Run, on.move: Int, on.fill: List<List<Text>>) {
   live status = run.status()
   live toggle = if run.is_left_out {
     "Put run {run.number} back"
@@ -146,11 +172,7 @@ view ResultField(run: Run, on.begin, on.end, on.move: Int, on.fill: List<List<Te
       readonly={run.is_left_out}
       value={run.entry}
       on.input={notebook.type_result(run.number, value)}
-      on.focus={on.begin()}
-      on.blur={
-        notebook.finish_typing()
-        on.end()
-      }
+      on.blur={notebook.finish_typing()}
       on.keydown.enter.prevent={on.move(1)}
       on.keydown.down.prevent={on.move(1)}
       on.keydown.up.prevent={on.move(-1)}

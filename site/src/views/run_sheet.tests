@@ -133,6 +133,15 @@ test "no row moves while someone works in a sorted sheet, and it's sorted again 
   expect results.is_sorted() and tab.count(css("tr:nth-child(-n+{counted}) .left-out")) == 0
 }
 
+test "Enter goes to the run that was below, however far sorting again then takes it" {
+  tab = open_with(filtration(:eight))
+  tab.click(css("th button", text: "Rate (L/h)"))
+  order = run_order(tab)
+  tab.paste("Result of run {order[0]}", "8\n7\n6\n5\n4\n3\n2\n1\n")
+  tab.press("enter")
+  expect run_order(tab) == order.reversed() and tab.is_focused("Result of run {order[1]}")
+}
+
 test "a blank result sorts after negative and positive ones, and not as a zero" {
   tab = open_with(blank_filtration(:eight))
   tab.type("Result of run 5", "3")
