@@ -46,6 +46,15 @@ test "the keys undo and redo on the worksheet, and nowhere else" {
   expect tab.texts(css(".saved small")) == ["4 settings, 9 of 16 results in"]
 }
 
+test "Ctrl+Z after a paste takes back the paste, and not a digit of another result" {
+  tab = open_tab("/")
+  tab.type("Result of run 9", "51")
+  tab.press("enter")
+  tab.paste("Result of run 10", "1\n2\n")
+  tab.press("control+z")
+  expect [9, 10, 11].map(run => tab.value("Result of run {run}")) == ["51", "", ""]
+}
+
 test "a new sheet starts at the top of the window" {
   tab = open_tab("/")
   tab.resize(1280, 500)
