@@ -55,6 +55,29 @@ test "Ctrl+Z after a paste takes back the paste, and not a digit of another resu
   expect [9, 10, 11].map(run => tab.value("Result of run {run}")) == ["51", "", ""]
 }
 
+type Change = typing | pasting | leaving_out | simulating
+
+test "the keys undo and redo just the last change, wherever on the worksheet the focus is" {
+  set_time_limit(2m)
+  (change, place) = (each(Change.all), each("Result of run 9", "Result of run 10", "Edit plan"))
+  tab = open_tab("/")
+  tab.type("Result of run 9", "51")
+  before = tab.stored(:unsent, "notebook")
+  match change {
+    :typing => tab.type("Result of run 10", "62")
+    :pasting => tab.paste("Result of run 10", "1\n2\n")
+    :leaving_out => tab.click("Leave out run 3")
+    :simulating => tab.click("Simulate next run")
+  }
+
+  after = tab.stored(:unsent, "notebook")
+  expect after != before
+  tab.press_in(place, "control+z")
+  expect tab.stored(:unsent, "notebook") == before and tab.value("Result of run 10") == ""
+  tab.press_in(place, "control+shift+z")
+  expect tab.stored(:unsent, "notebook") == after
+}
+
 test "a new sheet starts at the top of the window" {
   tab = open_tab("/")
   tab.resize(1280, 500)
