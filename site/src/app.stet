@@ -30,16 +30,25 @@ view Page() {
     Window.scroll_to("top")
   }
 
+  // The browser's own Undo knows only of keystrokes, and would take one back from whichever result
+  // was typed last. So on the worksheet, a field doesn't get to keep these keys.
   fn press(key: KeyEvent) {
     if not @is_on_worksheet { return }
-    command = @listener.press(key, sheet_commands) else return
+    command = @listener.press(KeyEvent { ..key, in_text_field: false }, sheet_commands) else return
     match command {
       :undo => notebook.undo()
       :redo => notebook.redo()
     }
   }
 
-  <div class="app" on.keydown={press(event)}>
+  // The browser's Undo can also come from its menus.
+  fn before_input(input: TextEvent) {
+    if not @is_on_worksheet or input.input_type != "historyUndo" { return }
+    input.prevent_default()
+    notebook.undo()
+  }
+
+  <div class="app" on.keydown={press(event)} on.beforeinput={before_input(event)}>
     <header id="top" class="top">
       <span class="brand"><Logo/><span>"Factor Experiment Worksheet"</span></span>
       if screen.showing is not :planner(_) {
