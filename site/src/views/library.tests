@@ -42,6 +42,14 @@ test "opening an experiment in one tab doesn't swap another's sheet" {
   expect second.texts(css(".progress")) == ["8 of 8 results in"]
 }
 
+test "a reload doesn't swap a tab's sheet for the one that another tab opened" {
+  (first, second) = (open_tab("/"), open_tab("/"))
+  second.click("Edit plan")
+  second.click("Lay out a new sheet")
+  first.reload()
+  expect first.texts(css("h1")) == ["Inkjet droplets"]
+}
+
 test "a downloaded experiment opens in another browser" {
   tab = open_with(filtration(:eight))
   tab.click("Export")
