@@ -50,6 +50,28 @@ test "a reload doesn't swap a tab's sheet for the one that another tab opened" {
   expect first.texts(css("h1")) == ["Inkjet droplets"]
 }
 
+test "each tab keeps what was last opened in it, and a new one shows what was last opened in any" {
+  set_time_limit(2m)
+  tabs = [open_tab("/"), open_tab("/")]
+  var titles: List<Text> = ["Inkjet droplets", "Inkjet droplets"], latest = ""
+  for at in [0, each(0, 1)] {
+    (button, title) = each(
+      ("Open Inkjet droplets", "Inkjet droplets"),
+      ("Try Paper helicopter", "Paper helicopter"),
+    )
+    tabs[at].click("Experiments")
+    tabs[at].click(button)
+    latest = tabs[at].texts(css("h1"))[0]
+    titles[at] = latest
+    expect latest.starts_with(title)
+    for tab in tabs { tab.reload() }
+
+    expect tabs.flat_map(tab => tab.texts(css("h1"))) == titles
+  }
+
+  expect open_tab("/").texts(css("h1")) == [latest]
+}
+
 test "a downloaded experiment opens in another browser" {
   tab = open_with(filtration(:eight))
   tab.click("Export")
