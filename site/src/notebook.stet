@@ -16,8 +16,17 @@ live store =
 
 live last_opened = storage.slot("last-opened", 1)
 
-// Each tab keeps its own, so that no other can swap the sheet while someone is typing in it.
-var open_id = @last_opened.value
+live opened_in_tab = storage.slot("opened", 1, area: :tab, shows_notice: false)
+
+// Each tab keeps its own, through a reload too, so that no other can swap the sheet that someone is
+// typing in. A new tab starts from the last that any tab opened.
+var open_id = @opened_in_tab.found else @last_opened.value
+
+task remember_open {
+  restart on @open_id
+
+  @opened_in_tab.set(@open_id)
+}
 
 var history = undo.History<Experiment>.new(max_steps: 200)
 
