@@ -1,5 +1,5 @@
 import test_tabs { BrowserTab, css, open_tab }
-import ./helpers { filtration, open_with, run_order, sheet_rows }
+import ./helpers { filtration, notebook_with, open_with, run_order, sheet_rows }
 
 with test_tabs
 
@@ -85,6 +85,19 @@ test "rewording a plan keeps every result, and can be undone" {
   expect sheet_rows(tab) == before.map(row => row.replace("fast", "brisk"))
   tab.click("Undo")
   expect sheet_rows(tab) == before
+}
+
+test "saving a plan doesn't erase a correction that another tab has made to it" {
+  saved = filtration(:eight)
+  tab = open_with(saved)
+  tab.click("Edit plan")
+  tab.type("Title", "Second filter")
+
+  corrected = notebook_with(saved).replace(`"high":"36"`, `"high":"40"`)
+  tab.store(:unsent, "notebook", corrected, is_heard: each(true, false))
+  tab.press("enter")
+  tab.reload()
+  expect (tab.stored(:unsent, "notebook") else "").contains(`"high":"40"`)
 }
 
 test "swapping a setting for another makes a new experiment, with none of the old results" {
