@@ -5,8 +5,9 @@ import ./notebook
 import ./rules/experiment { Experiment }
 import ./rules/plan { Plan }
 
-// `source` is the experiment whose plan is being edited, if it isn't a new one.
-pub data Draft { plan: Plan, source: Int? = none }
+// `source` is the experiment whose plan is being edited, if it isn't a new one, and `original` is
+// that plan as it was when the editing began.
+pub data Draft { plan: Plan, source: Int? = none, original: Plan? = none }
 
 pub type Screen = planner(Draft) | worksheet(notebook.Entry) | library
 
@@ -37,7 +38,11 @@ pub fn plan_new() { keep_draft(Draft { plan: Plan.blank() }) }
 
 pub fn edit_plan() {
   entry = notebook.opened else return
-  keep_draft(Draft { plan: entry.experiment.plan, source: entry.id })
+  keep_draft(Draft {
+    plan: entry.experiment.plan,
+    source: entry.id,
+    original: entry.experiment.plan,
+  })
 }
 
 pub fn keep_draft(draft: Draft) { @unfinished.set(Unfinished { draft }) }

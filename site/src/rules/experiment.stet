@@ -83,9 +83,14 @@ pub fn Experiment.example_for(self, draft: Plan) -> Example? {
   if @has_settings_of(draft) { @example } else { none }
 }
 
-// Changes the plan's words and values, and returns false if it can't keep the runs.
-pub fn Experiment.reword(edit self, draft: Plan) -> Bool {
+// Changes the plan's words and values. Returns false if it can't keep the runs, or if the plan is
+// no longer the `original` that the draft began from.
+pub fn Experiment.reword(edit self, draft: Plan, original: Plan?) -> Bool {
   claim identical(@sheet, old @sheet)
+  claim @plan == if result { draft.tidied() } else { old @plan }
+
+  // No plan is replaced by someone who hasn't seen it.
+  claim if result { original == old @plan }
 
   plan = draft.tidied()
   if plan.settings.size != @sheet.factor_count { return false }

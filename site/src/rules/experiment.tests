@@ -33,15 +33,17 @@ test "a budget has to have more runs than there are settings" {
 test "a plan can be reworded, but a setting can't be swapped for another under the same results" {
   var experiment = from_example(:inkjet), draft = Example.inkjet.plan()
   draft.settings[0].name = "Pulse width"
-  expect experiment.reword(draft) and experiment.plan.settings[0].name == "Pulse width"
+  expect experiment.reword(draft, Example.inkjet.plan())
+  expect experiment.plan.settings[0].name == "Pulse width"
   draft.settings[0].id = 9
-  expect not experiment.reword(draft)
+  expect not experiment.reword(draft, copy experiment.plan)
 }
 
 test "settings can't change places under the same results" {
   var experiment = from_example(:inkjet), draft = Example.inkjet.plan()
   draft.settings.reverse()
-  expect not experiment.reword(draft) and experiment.plan == Example.inkjet.plan()
+  expect not experiment.reword(draft, Example.inkjet.plan())
+  expect experiment.plan == Example.inkjet.plan()
 }
 
 fn standouts(example: Example) -> List<Text> {

@@ -41,7 +41,7 @@ pub view Planner(draft: Draft) {
     if not @problems.is_empty() { return point_out_problems() }
     edited = @plan
     notebook.open(draft.source else return)
-    notebook.change(it => { _ = it.reword(edited) })
+    notebook.change(it => { _ = it.reword(edited, draft.original) })
     screen.drop_draft()
   }
 

@@ -80,7 +80,7 @@ test "the combinations are ranked best first, and one can be put on the dials" {
 
 test "if lower is better, the lowest comes first" {
   var saved = filtration(:eight)
-  expect saved.reword(Plan { ..saved.plan, goal: :lowest })
+  expect saved.reword(Plan { ..saved.plan, goal: :lowest }, copy saved.plan)
   tab = open_with(saved)
   tab.click("Predict")
   expect tab.is_visible("Every combination, lowest first")
