@@ -93,7 +93,7 @@ pub fn Experiment.reword(edit self, draft: Plan, original: Plan?) -> Bool {
   claim if result { original == old @plan }
 
   plan = draft.tidied()
-  if plan.settings.size != @sheet.factor_count { return false }
+  if original != @plan or plan.settings.size != @sheet.factor_count { return false }
   if not @fits(draft) or not plan.problems().is_empty() { return false }
   @plan = plan
   true

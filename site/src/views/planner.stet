@@ -15,6 +15,7 @@ pub view Planner(draft: Draft) {
   live shown_problems = if @shows_problems { @problems } else { [] }
   live source = notebook.entries.first_where(entry => entry.id == draft.source)?.experiment
   live keeps_runs = @source?.fits(@plan) else false
+  live is_overtaken = @source is some(saved) and draft.original != saved.plan
 
   task remember {
     restart on @plan
@@ -41,8 +42,9 @@ pub view Planner(draft: Draft) {
     if not @problems.is_empty() { return point_out_problems() }
     edited = @plan
     notebook.open(draft.source else return)
-    notebook.change(it => { _ = it.reword(edited, draft.original) })
-    screen.drop_draft()
+    var is_saved = false
+    notebook.change(it => is_saved = it.reword(edited, draft.original))
+    if is_saved { screen.drop_draft() }
   }
 
   <main class="planner">
@@ -58,11 +60,17 @@ pub view Planner(draft: Draft) {
         <Complaint place={:budget} problems={@shown_problems}/>
       </section>
       <footer>
-        if @source is not none { <p class="footnote">{consequence(@keeps_runs)}</p> }
+        if @keeps_runs and @is_overtaken {
+          <p class="danger" role="alert">
+            "Another tab has changed this plan, and saving would erase that. Cancel, and edit it again."
+          </p>
+        } else if @source is not none {
+          <p class="footnote">{consequence(@keeps_runs)}</p>
+        }
         <button type="button" class="ghost" on.click={screen.drop_draft()}>"Cancel"</button>
         if @keeps_runs {
           <button type="button" on.click={lay_out()}>"Lay out a new sheet"</button>
-          <button class="primary">"Save, keeping the runs"</button>
+          <button class="primary" disabled={@is_overtaken}>"Save, keeping the runs"</button>
         } else {
           <button class="primary">"Lay out the run sheet"</button>
         }

@@ -1,4 +1,4 @@
-import test_tabs { BrowserTab, css, open_tab }
+import test_tabs { BrowserTab, css, open_tab, role }
 import ./helpers { filtration, notebook_with, open_with, run_order, sheet_rows }
 
 with test_tabs
@@ -98,6 +98,20 @@ test "saving a plan doesn't erase a correction that another tab has made to it" 
   tab.press("enter")
   tab.reload()
   expect (tab.stored(:unsent, "notebook") else "").contains(`"high":"40"`)
+
+  // The edit isn't lost either, and the page says why it wasn't saved.
+  expect tab.value("Title") == "Second filter" and tab.is_disabled("Save, keeping the runs")
+  expect tab.has_text(role(:alert), "Another tab has changed this plan")
+}
+
+test "a plan can still be saved after a reload, and after another tab has typed a result" {
+  (tab, other) = (open_with(filtration(:eight)), open_tab("/"))
+  tab.click("Edit plan")
+  tab.type("Title", "Second filter")
+  other.type("Result of run 1", "5")
+  tab.reload()
+  tab.click("Save, keeping the runs")
+  expect tab.texts(css("h1")) == ["Second filter"] and tab.value("Result of run 1") == "5"
 }
 
 test "swapping a setting for another makes a new experiment, with none of the old results" {
