@@ -26,3 +26,8 @@ expect precision_for(4.2e20).plain(-3e19) == "−0.30e20"
 expect precision_for(4.0).short(10.0) == "10"
 expect precision_for(400.0).short(100.0) == "100"
 expect precision_for(4.0).short(2.5) == "2.5"
+
+test "an entry that's too small for a float is out of range, and isn't a zero" {
+  typed = each("1e-400", "-0,1E-400")
+  expect read(typed) is none and problem_with(typed) == "Out of range"
+}
