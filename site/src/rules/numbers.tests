@@ -31,3 +31,14 @@ test "an entry that's too small for a float is out of range, and isn't a zero" {
   typed = each("1e-400", "-0,1E-400")
   expect read(typed) is none and problem_with(typed) == "Out of range"
 }
+
+test "an entry is read as zero just when its digits are zeros, at any power of ten" (
+  digit: u8,
+  zeros: u8,
+  power: i16,
+) {
+  (sign, mark) = (each("", "-", "−"), each(".", ","))
+  last = digit % 3
+  typed = "{sign}0{mark}{"0".repeat(2 * Int(zeros))}{last}{each("", "e{power}", "E{power}")}"
+  expect (read(typed) == 0.0) == (last == 0)
+}
