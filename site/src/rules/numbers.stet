@@ -13,7 +13,12 @@ pub fn read(typed: Str) -> F64? {
   text = unicode.trim(typed).replace("−", "-")
   if may_have_thousands(text) { return none }
   number = try text.replace(",", ".").to_float()
-  if number == 0.0 or smallest <= number.abs() <= largest { number } else { none }
+  if is_zero(text) or smallest <= number.abs() <= largest { number } else { none }
+}
+
+// This goes by the digits, since a float also rounds 1e-400 to zero.
+fn is_zero(number: Str) -> Bool {
+  not number.lower_ascii().cut('e').0.bytes.any(digit => digit is '1'..='9')
 }
 
 // "1,250" is 1250 to some people and 1.25 to others, and a wrong guess would go unnoticed.
@@ -58,8 +63,6 @@ fn Precision.digits(self, size: F64) -> Text {
   if -9 <= @places <= 9 { return size.to_fixed(max(@places, 0)) }
   "{(size * 10.0.powi(@places - 2)).to_fixed(2)}e{2 - @places}"
 }
-
-fn is_zero(digits: Str) -> Bool { digits.to_float() == 0.0 }
 
 // Leaves off the zeros that end a fraction.
 pub fn Precision.short(self, number: F64) -> Text {
