@@ -42,3 +42,12 @@ test "an entry is read as zero just when its digits are zeros, at any power of t
   typed = "{sign}0{mark}{"0".repeat(2 * Int(zeros))}{last}{each("", "e{power}", "E{power}")}"
   expect (read(typed) == 0.0) == (last == 0)
 }
+
+test "only three digits after a comma make it look like thousands" {
+  expect read("1,5e3") == 1500.0
+  expect problem_with("1,5 V") == "Not a number"
+}
+
+test "a long number before a comma is read like any other" {
+  expect read("-9223372036854775808,5") == -9223372036854775808.5
+}
