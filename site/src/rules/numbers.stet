@@ -8,6 +8,7 @@ const smallest = 1e-100
 // Takes a point or a comma as the decimal mark. A blank isn't a number, and so is never zero.
 pub fn read(typed: Str) -> F64? {
   claim if typed.is_blank() { result is none }
+  claim never panics
 
   if typed.is_blank() { return none }
   text = unicode.trim(typed).replace("−", "-")
@@ -30,6 +31,8 @@ fn may_have_thousands(text: Str) -> Bool {
 
 // Says what's wrong with text that `read` turned down.
 pub fn problem_with(typed: Str) -> Text {
+  claim never panics
+
   text = unicode.trim(typed).replace("−", "-")
   if may_have_thousands(text) {
     "Write {text.replace(",", "")} or {text.replace(",", ".")}"

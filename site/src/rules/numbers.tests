@@ -51,3 +51,18 @@ test "only three digits after a comma make it look like thousands" {
 test "a long number before a comma is read like any other" {
   expect read("-9223372036854775808,5") == -9223372036854775808.5
 }
+
+test "a comma is read as a point is, unless it could be marking thousands" (
+  whole: u16,
+  fraction: u16,
+) {
+  (before, after) = (whole % 1200, "{fraction % each(10, 100, 1000, 10_000)}")
+  (sign, ending) = (each("", "-", "+"), each("", "e3", "e-3", " V"))
+  typed = "{sign}{before},{after}{ending}"
+  if 1 <= before <= 999 and after.size == 3 and ending.is_empty() {
+    expect read(typed) is none and problem_with(typed).starts_with("Write")
+  } else {
+    expect read(typed) == read(typed.replace(",", "."))
+    expect not problem_with(typed).starts_with("Write")
+  }
+}
