@@ -25,8 +25,8 @@ fn is_zero(number: Str) -> Bool {
 // "1,250" is 1250 to some people and 1.25 to others, and a wrong guess would go unnoticed.
 fn may_have_thousands(text: Str) -> Bool {
   (before, some(after)) = text.cut(',') else return false
-  whole = (before.to_int() else 0).abs()
-  1 <= whole <= 999 and after.size == 3
+  whole = before.to_int() else return false
+  -999 <= whole <= 999 and whole != 0 and after.size == 3 and after.parse_digits(10) is not none
 }
 
 // Says what's wrong with text that `read` turned down.
