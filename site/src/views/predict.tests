@@ -47,6 +47,25 @@ test "a point between the levels is predicted from the effects" {
   ] == ["72", "49", "95"]
 }
 
+// Stirring's levels are now numbers, so its dial is a slider. Undo would make them words again.
+fn with_numbers_for_stirring() -> BrowserTab {
+  tab = open_with(filtration(:sixteen))
+  tab.click("Edit plan")
+  tab.type("Low value of setting D", "1")
+  tab.type("High value of setting D", "3")
+  tab.press("enter")
+  tab.click("Predict")
+  tab
+}
+
+test "a slider that Undo turns into two buttons doesn't leave the prediction between them" {
+  tab = with_numbers_for_stirring()
+  tab.type(css("input[aria-label=Stirring]"), "3")
+  tab.click("Undo")
+  expect tab.texts(css(".dial [aria-pressed=true]")) == ["fast"]
+  expect tab.texts(css("output")) == ["101.4 L/h"]
+}
+
 test "an untried combination shows what each twin would make it" {
   tab = predicting(:eight)
   set_dials(tab, 20, 0, 0, "slow")
