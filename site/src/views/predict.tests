@@ -66,6 +66,23 @@ test "a slider that Undo turns into two buttons doesn't leave the prediction bet
   expect tab.texts(css("output")) == ["101.4 L/h"]
 }
 
+test "however the plan changes under the dials, the prediction is for what they show" {
+  set_time_limit(2m)
+  tab = with_numbers_for_stirring()
+  tab.type(css("input[aria-label=Stirring]"), each("0", "1", "19", "20"))
+  if each(true, false) {
+    tab.click("Undo")
+  } else {
+    tab.store(:unsent, "notebook", helpers.notebook_with(filtration(:sixteen)))
+  }
+
+  shown = tab.texts(css(".predict"))
+  level = tab.texts(css(".dial [aria-pressed=true]"))[0]
+  for button in ["slow", "fast", level] { tab.click(css(".dial button", text: button)) }
+
+  expect tab.texts(css(".predict")) == shown
+}
+
 test "an untried combination shows what each twin would make it" {
   tab = predicting(:eight)
   set_dials(tab, 20, 0, 0, "slow")
