@@ -15,6 +15,14 @@ pub fn steps_for(combination: Combination, factor_count: FactorCount) -> List<St
   List.filled_by(factor_count, factor => end_step(combination.is_high(factor)))
 }
 
+// A setting whose levels are words has nothing between them, though it may have had when its dial
+// was turned.
+pub fn as_shown(steps: [Step], settings: [Setting]) -> List<Step> {
+  List.filled_by(steps.size, factor => {
+    if settings[factor].range() is none { end_step(steps[factor] > 0) } else { steps[factor] }
+  })
+}
+
 // Low is -1, and high is 1.
 pub fn point_at(steps: [Step]) -> List<F64> {
   steps.map(step => F64(2 * step - last_step) / F64(last_step))

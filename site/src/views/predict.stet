@@ -18,7 +18,8 @@ pub view Predict(
   live lowest_first = @predictor.ranking(factor_count)
   live best_first = if plan.goal is :lowest { @lowest_first } else { @lowest_first.reversed() }
   live suggestion = @best_first.first_where(candidate => not candidate.is_tried) else @best_first[0]
-  live steps = @chosen else dials.steps_for(@suggestion.combination, factor_count)
+  live asked = @chosen else dials.steps_for(@suggestion.combination, factor_count)
+  live steps = dials.as_shown(@asked, plan.settings)
   live forecast = @predictor.at(dials.point_at(@steps))
   live is_tried =
     analysis.observations.any(seen => dials.steps_for(seen.combination, factor_count) == @steps)
