@@ -89,6 +89,14 @@ test "a sheet with no run to spare can be repeated, which shows its noise" {
   expect tab.is_visible("Noise is about 1.41 L/h a run. That's judged from 4 spare runs.")
 }
 
+test "when noise can't be judged, it doesn't say that no more runs are needed" {
+  tab = open_with(grinding(3, :eight))
+  tab.click("Leave out run 2")
+  expect tab.is_visible("Noise can be judged once there are eight results, or a run to spare.")
+  tab.click("Follow up")
+  expect tab.has_text(css(".findings .lead"), "more would be needed to measure noise")
+}
+
 test "a fold-over clears the sugar's name, as the cookies' card promises" {
   tab = open_with(experiment.from_example(:cookies))
   expect tab.is_visible("3 effects stand out, but each is mixed")
