@@ -1,6 +1,8 @@
 import json
 import test_tabs { BrowserTab, css, open_tab, wait }
+import ../rules/analysis
 import ../rules/combination { Combination }
+import ../rules/design { Budget }
 import ../rules/experiment { Experiment }
 import ../rules/mixing
 import ../rules/plan { Plan }
@@ -95,6 +97,29 @@ test "when noise can't be judged, it doesn't say that no more runs are needed" {
   expect tab.is_visible("Noise can be judged once there are eight results, or a run to spare.")
   tab.click("Follow up")
   expect tab.has_text(css(".findings .lead"), "more would be needed to measure noise")
+}
+
+test "no runs are said to be needed just when the finished sheet mixes nothing and has one spare" {
+  set_time_limit(2m)
+  (factor_count, budget, left_out) = each(
+    (2, Budget.four, 0),
+    (2, Budget.four, 1),
+    (3, Budget.eight, 0),
+    (3, Budget.eight, 1),
+    (4, Budget.sixteen, 4),
+    (4, Budget.sixteen, 5),
+    (4, Budget.sixteen, 6),
+  )
+  var saved = grinding(factor_count, budget)
+  for run in 1..=left_out { saved.set_left_out(run, true) }
+
+  finished = analysis.analyze(factor_count, saved.sheet.observations()) else panic("no results")
+  is_enough = finished.fit.spare_runs > 0 and not finished.fit.blends.any(blend => blend.is_mixed())
+  (last_entry, all_clear) = each(("5", "No follow-up runs are needed"), ("", "no need to add"))
+  saved.enter(budget.runs, last_entry)
+  tab = open_with(saved)
+  tab.click("Follow up")
+  expect tab.has_text(css(".findings .lead"), all_clear) == is_enough
 }
 
 test "a fold-over clears the sugar's name, as the cookies' card promises" {
