@@ -66,11 +66,15 @@ pub fn proposals(sheet: Sheet, standouts: [Term]) -> List<Proposal> {
   found.sorted_by(proposal => proposal.runs.size)
 }
 
+// The average counts as an effect. Once nothing is mixed, any further run is spare.
+pub fn has_more_runs_than_effects(sheet: Sheet) -> Bool {
+  planned_runs(sheet).size > all_terms(sheet.factor_count).size
+}
+
 // If every run goes to measuring an effect, repeating some is the way to see noise directly.
 fn repeat_for_noise(sheet: Sheet) -> List<Proposal> {
   runs = first_round(sheet)
-  has_spare = planned_runs(sheet).size > all_terms(sheet.factor_count).size
-  if has_spare or not can_be_added(sheet, runs) { return [] }
+  if has_more_runs_than_effects(sheet) or not can_be_added(sheet, runs) { return [] }
   [Proposal { approach: :repeat, runs, freed: [], still_mixed: [] }]
 }
 

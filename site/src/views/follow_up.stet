@@ -8,6 +8,7 @@ import ../rules/combination { Combination }
 import ../rules/experiment { Experiment }
 import ../rules/follow_up { Approach, Proposal }
 import ../rules/plan { Plan }
+import ../rules/sheet { Sheet }
 import ../rules/term { Term }
 import ./levels { Level, Levels, factor_of, level_columns }
 import ./mixing_map { MapKey, MixingMap }
@@ -26,7 +27,7 @@ pub view FollowUp(experiment: Experiment, analysis: Analysis?) {
 
   <div class="lead">
     <h2>{headline(@mixed.size, @to_do)}</h2>
-    <p class="muted">{advice(@mixed, @proposals, @to_do)}</p>
+    <p class="muted">{advice(@sheet, @mixed, @proposals, @to_do)}</p>
   </div>
   if not @proposals.is_empty() {
     <div class="choices" role="radiogroup" aria-label="Follow-up runs">
@@ -83,9 +84,11 @@ fn headline(mixed: Int, to_do: Int) -> Text {
   }
 }
 
-fn advice(mixed: [Term], proposals: [Proposal], to_do: Int) -> Text {
-  if mixed.is_empty() and not proposals.is_empty() {
-    return "No run is spare, though, so more would be needed to measure noise directly."
+fn advice(sheet: Sheet, mixed: [Term], proposals: [Proposal], to_do: Int) -> Text {
+  if mixed.is_empty() and not follow_up.has_more_runs_than_effects(sheet) {
+    need = "No run is spare, though, so more would be needed to measure noise directly."
+    if not proposals.is_empty() { return need }
+    return "{need} If a run that you left out can be done again, put it back."
   }
 
   if mixed.is_empty() and to_do == 0 { return "No follow-up runs are needed." }
