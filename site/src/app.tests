@@ -29,6 +29,13 @@ test "a printout has the run sheet, without the findings" {
   expect tab.is_visible("Result of run 16") and not tab.is_visible("Predict")
 }
 
+test "a printout has all the digits of a long result" {
+  tab = open_tab("/")
+  tab.type("Result of run 9", "-0.000012345")
+  tab.set_printing(true)
+  expect not tab.overflows_horizontally("Result of run 9")
+}
+
 test "a mixed effect leads to the runs that would separate it" {
   tab = open_tab("/")
   tab.click("What would separate them?")
