@@ -36,6 +36,16 @@ test "a printout has all the digits of a long result" {
   expect not tab.overflows_horizontally("Result of run 9")
 }
 
+test "results of any length are printed whole, and the sheet still fits the paper" {
+  tab = open_tab("/")
+  digits = "-0.000000012345678901234"
+  tab.paste("Result of run 1", List.filled_by(12, at => "{digits[..2 * at + 2]}").join("\n"))
+  tab.resize(720, 1000)
+  tab.set_printing(true)
+  expect not tab.overflows_horizontally(css(".run-sheet input"))
+  expect not tab.overflows_horizontally(css("html"))
+}
+
 test "a mixed effect leads to the runs that would separate it" {
   tab = open_tab("/")
   tab.click("What would separate them?")
