@@ -53,4 +53,8 @@
 
 @media print {
   .result-field button { display: none }
+
+  /* A field can't be scrolled on paper, so it grows to fit its result. */
+  .result-field { --field-width: minmax(5.5rem, max-content) }
+  .result-field input { field-sizing: content; width: auto }
 }
