@@ -102,6 +102,16 @@ test "a damaged file is refused" {
   expect tab.is_visible("That file isn't an experiment from this page, or it has been damaged.")
 }
 
+test "a file whose rounds or next id couldn't have come from the page is refused" {
+  (from, to) = each(
+    (`"round":1`, `"round":0`),
+    (`"round":1`, `"round":2`),
+    (`"round":1`, `"round":9223372036854775807`),
+    (`"next_setting_id":8`, `"next_setting_id":9223372036854775807`),
+  )
+  expect export.from_file(export.to_file(filtration(:eight)).replace(from, to)) is none
+}
+
 test "the spreadsheet has a row for each run, and no number where a result is missing" {
   tab = open_with(filtration(:eight))
   tab.type("Result of run 2", "")
