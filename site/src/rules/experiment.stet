@@ -6,6 +6,9 @@ import ./examples { Example }
 import ./plan { Plan }
 import ./sheet { Run, Sheet }
 
+// Each takes a click, so only a damaged file has more.
+const most_setting_ids = 1 << 32
+
 // `example` is the simulated process that the experiment came with, if any.
 pub type Experiment {
   pub readonly plan: Plan,
@@ -59,12 +62,24 @@ pub fn Experiment.is_usable(self) -> Bool {
   ids = Set.of(@plan.setting_ids())
   has_fresh_ids = ids.size == @plan.settings.size
     and @plan.settings.all(setting => setting.id < @plan.next_setting_id)
+    and @plan.next_setting_id <= most_setting_ids
   unused_factors = ~combination.all_high(@sheet.factor_count).highs
   @plan.problems().is_empty()
     and has_fresh_ids
-    and @sheet.runs.size >= @plan.budget.runs
+    and @has_orderly_rounds()
     and @sheet.runs.all(run => (run.combination.highs & unused_factors) == 0)
     and (@example is none or @example?.plan().settings.size == ids.size)
+}
+
+// The first round is the whole design, and the later ones count up from it.
+fn Experiment.has_orderly_rounds(self) -> Bool {
+  var round = 1
+  for index, run in @sheet.runs {
+    if index >= @plan.budget.runs and run.round == round + 1 { round += 1 }
+    if run.round != round or (round == 1) != (index < @plan.budget.runs) { return false }
+  }
+
+  @sheet.runs.size >= @plan.budget.runs
 }
 
 pub fn Experiment.retitle(edit self, title: Str) { @plan.title = title }
