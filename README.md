@@ -9,6 +9,32 @@ It's written in Stet, whose pages are experimental. It has only been tried in Ch
     stet run --watch    # serves it on port 8080 of your own computer
     stet release        # writes the site to site/dist
 
+## Questions for the owner
+
+The brief doesn't settle these, and each could mislead a team.
+
+1. **Should a change of levels keep the results?** Enter in Edit plan saves and keeps them. Swap
+   "slow" and "fast", and every result is then listed under the other, which reverses the effect.
+   A footnote warns of it, and Undo takes it back. The page could ask first.
+2. **Should an example stay one once it's reworded?** Turn the inkjet plan into your own, and it
+   still offers Simulate next run. Made-up results aren't marked, and saving keeps the eight that it
+   came with. The page could mark them, or drop the simulation.
+3. **Should lows and highs be marked − and +?** That's the custom, but a low of 25 °C is shown and
+   printed as "− 25", and a high of -5 as "+ -5". Arrows couldn't be taken for signs.
+4. **Should a prediction's range allow for mixed effects that cancel?** If AB is 10 and CD is −10,
+   it predicts 52, with a range of "52 to 52 for mixed effects", where the truth is 42. It does say
+   that the prediction depends on them. It could say that the range is no limit.
+5. **Should follow-up runs allow for a shift between rounds?** Add 0.3 s to the helicopter's
+   follow-up, and two pairs that have no effect stand out. Only a footnote warns of it. A term for
+   the round would stop that, and would take more runs.
+6. **Should mixing with three settings at once be listed?** Four settings in eight runs can't tell A
+   from BCD, but the page calls A "measured on its own", with a footnote.
+7. **Should "Nothing stands out" be said when no run is spare?** If most effects are real, they're
+   taken for noise. Half of the textbook's filtration example gets that headline, with a caveat
+   below it, though five of its seven rows are real. The page could decline to judge.
+8. **Should a left-out combination be proposed again?** It never is, in case it can't be done. So a
+   run that only needs redoing has to be put back and typed over.
+
 ## Using it
 
 It opens on an inkjet example with half of its results in. Press **Simulate next run** a few times
@@ -32,16 +58,17 @@ draws and what it saves are only tested, by page tests that read it back.
 ### Every setting is high and low equally often
 
 - **Proved.** Every design is balanced and has the number of runs asked for. No sheet can lose that
-  balance. Every proposal of follow-up runs is balanced, and avoids the combinations that were left
-  out.
+  balance, counting all of its runs. Those that have results may well be out of balance. Every
+  proposal of follow-up runs is balanced, and avoids the combinations that were left out.
 - **Checked at run time.** A saved sheet's balance is checked as it's read, and a round's as it's
   added or removed. A fold-over or a repeat is only offered if it passes the same check.
-- **Only tested.** That the order is shuffled, that the fractions are the textbook ones, and that
-  any proposal is found at all.
+- **Only tested.** That the order is shuffled, that the fractions are the textbook ones, that
+  any proposal is found at all, and when the page says that none is needed.
 
 ### Effects that the completed runs can't distinguish are reported together
 
-Some effects are *mixed* if they could all change and leave every run's result as it was.
+Some effects are *mixed* if they could all change and leave every run's result as it was. This
+covers settings and pairs, and not the effects of three or more settings at once.
 
 - **Proved,** of the rows that `analyze` returns, for any runs:
   - The average, every setting and every pair are each in some row.
@@ -60,22 +87,25 @@ Some effects are *mixed* if they could all change and leave every run's result a
 ### A missing result is never a zero
 
 - **Proved.** The runs that count are exactly those that have a readable number and aren't left out,
-  each with its own combination and that number. A blank is never readable. The analysis keeps just
-  the results that it's given, and a plot's dots come from those. In the spreadsheet, the cell for a
-  missing result is empty.
-- **Only tested.** Reading the digits, the arithmetic that turns the results into effects, how the
-  spreadsheet's cells are laid out, and that a missing result sorts last.
+  each with its own combination and that number. A blank is never readable, and no text can crash
+  the reader. The analysis keeps just the results that it's given, and a plot's dots come from
+  those. In the spreadsheet, the cell for a missing result is empty.
+- **Only tested.** Reading the digits, and that only zeros are read as zero. The arithmetic that
+  turns the results into effects, how the spreadsheet's cells are laid out, and that a missing
+  result sorts last.
 
 ### Sorting never detaches a result from its run
 
 - **Proved,** of the `Experiment` methods that the page calls. A run's number is always its place on
   the sheet. Entering a result, or leaving a run out, changes that run and no other. Follow-up runs
-  go at the end, blank, and only blank runs are ever removed. No method gives a run another
-  combination or a column another setting, and none but `enter` alters a typed result. A row's sort
-  key for each setting is that setting's level.
-- **Only tested.** That each row of the sorted table shows, and writes to, its own run, and that
-  each column sorts by its own key. That a round can be removed. Undo, and that two tabs don't erase
-  each other's results.
+  go at the end, blank, and only blank runs are ever removed. No method changes which settings are
+  high in a run, and none but `enter` alters a typed result. A row's sort key for each setting is
+  that setting's level. An edited plan only replaces the plan that it began from.
+- **Only tested.** That each row of the sorted table shows, and writes to, its own run, and doesn't
+  move from under the pointer. That each column sorts by its own key. That a round can be removed.
+  Undo, and that two tabs don't erase each other's results or swap each other's sheets.
+- **Not prevented.** Editing the plan can change what a setting is called, or what its low and high
+  are, under results that are already in.
 
 The statistics are only tested: against a textbook's worked example, printed t tables, and generated
 experiments whose true effects are known.
@@ -93,17 +123,24 @@ The brief leaves these open, and this is how the page settles them.
   each effect, so among many, one may stand out by chance. Lenth's are approximate, and too wide if
   most effects are real.
 - **Predictions** follow straight lines between the levels. They credit a mixed effect to a setting
-  before a pair, split it evenly among equals, and show the other readings beside it.
+  before a pair, split it evenly among equals, and show the other readings beside it. Their range
+  isn't a limit, since mixed effects may also cancel out.
 - **The order** is random, except that a full design of four to six settings is shuffled within two
   halves, so that the first half is a good design by itself.
 - **Follow-up runs** are balanced, so they may be a few more than the fewest possible. They avoid
   any combination that was left out. They're pooled with the first round, with no term for a shift
   between rounds.
 - **A result** can have a point or a comma as its decimal mark. "1,250" is refused, since it could
-  be either of two numbers.
+  be either of two numbers. So is a size above 1e100, or below 1e-100 unless it's zero.
+- **A pasted column** replaces the results in its rows, even with a blank or in a run that's left
+  out.
+- **A sheet that's sorted by result** keeps its rows still while you work in it. It's sorted again
+  at Enter or an arrow key, or when you click a heading or leave the table.
 - **Editing a plan** keeps the runs if the rows of settings and the budget stay. Otherwise it makes
-  a new experiment, and keeps the old one.
-- **Undo** covers the open experiment, until the page is reloaded or another tab saves.
+  a new experiment, and keeps the old one. It can't be saved over a change from another tab.
+- **Undo** covers the open experiment, until the page is reloaded or another tab saves. Ctrl+Z does
+  the same as its button, even in a result's field.
+- **Each tab** keeps its own experiment open, and a new tab starts on the last that any opened.
 
 ## The code
 
