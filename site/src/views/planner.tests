@@ -87,6 +87,22 @@ test "rewording a plan keeps every result, and can be undone" {
   expect sheet_rows(tab) == before
 }
 
+fn swapping_speeds() -> BrowserTab {
+  tab = open_with(filtration(:sixteen))
+  tab.click("Edit plan")
+  tab.type("Low value of setting D", "fast")
+  tab.type("High value of setting D", "slow")
+  tab
+}
+
+test "Enter, however often it's pressed, doesn't put results under swapped levels" {
+  tab = swapping_speeds()
+  for _ in 0..5 {
+    tab.press("enter")
+    expect tab.stored(:unsent, "notebook") == notebook_with(filtration(:sixteen))
+  }
+}
+
 test "saving a plan doesn't erase a correction that another tab has made to it" {
   saved = filtration(:eight)
   tab = open_with(saved)
