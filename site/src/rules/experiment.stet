@@ -3,7 +3,7 @@ import json { Json }
 import ./combination { Combination, FactorCount }
 import ./design
 import ./examples { Example }
-import ./plan { Plan }
+import ./plan { Change, Plan, tells_all }
 import ./sheet { Run, Sheet }
 
 // Each takes a click, so only a damaged file has more.
@@ -23,6 +23,7 @@ pub type Experiment {
     }
   }
   claim every method { @plan.setting_ids() == (old @plan).setting_ids() }
+  claim every method except [reword] { @plan.wording() == (old @plan).wording() }
   // Only typing can alter a result that has been typed, or take it off the sheet.
   claim every method except [enter] {
     every index, run in old @sheet.runs {
@@ -99,13 +100,17 @@ pub fn Experiment.example_for(self, draft: Plan) -> Example? {
 }
 
 // Changes the plan's words and values. Returns false if it can't keep the runs, or if the plan is
-// no longer the `original` that the draft began from.
-pub fn Experiment.reword(edit self, draft: Plan, original: Plan?) -> Bool {
+// no longer the `original` that the draft began from. `agreed` are the changes that the person has
+// seen, and chosen to keep the results under.
+pub fn Experiment.reword(edit self, draft: Plan, original: Plan?, agreed: [Change] = []) -> Bool {
   claim identical(@sheet, old @sheet)
   claim @plan == if result { draft.tidied() } else { old @plan }
 
   // No plan is replaced by someone who hasn't seen it.
   claim if result { original == old @plan }
+
+  // Nothing that was typed is listed under other words, unless each change of them was agreed to.
+  claim every run in @sheet.runs { run.entry.is_blank() or tells_all(agreed, old @plan, @plan) }
 
   plan = draft.tidied()
   if original != @plan or plan.settings.size != @sheet.factor_count { return false }

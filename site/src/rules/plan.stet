@@ -81,6 +81,41 @@ fn Setting.tidied(self) -> Setting {
 
 fn Setting.is_empty(self) -> Bool { "{@name}{@low}{@high}{@unit}".is_empty() }
 
+// One piece of a plan's wording, such as "slow" for "Stirring's low".
+data Phrase { subject: Text, text: Text }
+
+fn Plan.phrases(self) -> List<Phrase> {
+  var phrases: List<Phrase> = [
+    phrase("The result's name", @response),
+    phrase("The result's unit", @unit),
+  ]
+  for setting in @settings {
+    phrases.push(phrase("{setting.name}'s name", setting.name))
+    phrases.push(phrase("{setting.name}'s low", setting.low))
+    phrases.push(phrase("{setting.name}'s high", setting.high))
+    phrases.push(phrase("{setting.name}'s unit", setting.unit))
+  }
+
+  phrases
+}
+
+fn phrase(subject: Str, text: Str) -> Phrase {
+  Phrase { subject, text: unicode.words(text).join(" ") }
+}
+
+// What the results are listed under. The title, the aim, the budget and stray spaces don't count.
+pub fn Plan.wording(self) -> List<Text> { @phrases().map(it => it.text) }
+
+pub data Change { subject: Text, from: Text, to: Text }
+
+// Whether `changes` has the old and the new text of each piece of wording that differs.
+pub spec fn tells_all(changes: [Change], before: Plan, after: Plan) -> Bool {
+  before.wording().size == after.wording().size and every at, from in before.wording() {
+    to = after.wording()[at]
+    from == to or any change in changes { change.from == from and change.to == to }
+  }
+}
+
 // Where on the form a problem is. A setting is known by its id.
 pub type Place = response | setting(Int) | settings | budget
 pub data Problem { place: Place, message: Text }
