@@ -9,32 +9,6 @@ It's written in Stet, whose pages are experimental. It has only been tried in Ch
     stet run --watch    # serves it on port 8080 of your own computer
     stet release        # writes the site to site/dist
 
-## Questions for the owner
-
-The brief doesn't settle these, and each could mislead a team.
-
-1. **Should a change of levels keep the results?** Enter in Edit plan saves and keeps them. Swap
-   "slow" and "fast", and every result is then listed under the other, which reverses the effect.
-   A footnote warns of it, and Undo takes it back. The page could ask first.
-2. **Should an example stay one once it's reworded?** Turn the inkjet plan into your own, and it
-   still offers Simulate next run. Made-up results aren't marked, and saving keeps the eight that it
-   came with. The page could mark them, or drop the simulation.
-3. **Should lows and highs be marked − and +?** That's the custom, but a low of 25 °C is shown and
-   printed as "− 25", and a high of -5 as "+ -5". Arrows couldn't be taken for signs.
-4. **Should a prediction's range allow for mixed effects that cancel?** If AB is 10 and CD is −10,
-   it predicts 52, with a range of "52 to 52 for mixed effects", where the truth is 42. It does say
-   that the prediction depends on them. It could say that the range is no limit.
-5. **Should follow-up runs allow for a shift between rounds?** Add 0.3 s to the helicopter's
-   follow-up, and two pairs that have no effect stand out. Only a footnote warns of it. A term for
-   the round would stop that, and would take more runs.
-6. **Should mixing with three settings at once be listed?** Four settings in eight runs can't tell A
-   from BCD, but the page calls A "measured on its own", with a footnote.
-7. **Should "Nothing stands out" be said when no run is spare?** If most effects are real, they're
-   taken for noise. Half of the textbook's filtration example gets that headline, with a caveat
-   below it, though five of its seven rows are real. The page could decline to judge.
-8. **Should a left-out combination be proposed again?** It never is, in case it can't be done. So a
-   run that only needs redoing has to be put back and typed over.
-
 ## Using it
 
 It opens on an inkjet example with half of its results in. Press **Simulate next run** a few times
@@ -104,8 +78,18 @@ covers settings and pairs, and not the effects of three or more settings at once
 - **Only tested.** That each row of the sorted table shows, and writes to, its own run, and doesn't
   move from under the pointer. That each column sorts by its own key. That a round can be removed.
   Undo, and that two tabs don't erase each other's results or swap each other's sheets.
-- **Not prevented.** Editing the plan can change what a setting is called, or what its low and high
-  are, under results that are already in.
+
+### A result only gets other wording if you choose that
+
+A plan's *wording* is the result's name and unit, and each setting's name, low, high and unit. The
+title, aim, budget and stray spaces don't count.
+
+- **Proved.** Only `reword` changes an experiment's wording. If any run has something typed in it,
+  even a result that's unreadable or left out, it only does so when it's given the old and the new
+  text of every change as agreed to.
+- **Only tested.** Which of a plan's fields make up its wording, and that a save is ever accepted.
+  That the page lists those changes, and passes them on only at **Keep the results**, which Enter
+  alone never picks. That a result from another tab counts, and Undo.
 
 The statistics are only tested: against a textbook's worked example, printed t tables, and generated
 experiments whose true effects are known.
@@ -137,7 +121,10 @@ The brief leaves these open, and this is how the page settles them.
 - **A sheet that's sorted by result** keeps its rows still while you work in it. It's sorted again
   at Enter or an arrow key, or when you click a heading or leave the table.
 - **Editing a plan** keeps the runs if the rows of settings and the budget stay. Otherwise it makes
-  a new experiment, and keeps the old one. It can't be saved over a change from another tab.
+  a new experiment, and keeps the old one. If it would change the wording over anything typed, the
+  page lists the changes, and offers to keep the results, lay out a new blank sheet or go back. It
+  can't be saved over a change from another tab. A space is stray at either end of a field, or
+  beside another space.
 - **Undo** covers the open experiment, until the page is reloaded or another tab saves. Ctrl+Z does
   the same as its button, even in a result's field.
 - **Each tab** keeps its own experiment open, and a new tab starts on the last that any opened.
@@ -152,8 +139,9 @@ The brief leaves these open, and this is how the page settles them.
 `stet prove --thorough` and `stet test --thorough --scripts` check it all.
 
 It uses Stet's look, data table, tabs, menus, dialog, toasts, tooltips, shortcuts, undo, uploads and
-icons. It leaves two parts that might have fitted. The data table's `grid` keeps an edit only at
+icons. It leaves three parts that might have fitted. The data table's `grid` keeps an edit only at
 Enter or on leaving the cell, while here the effects follow each key, and unreadable text has to
 stay in its field. extra/panes has panes that fill a parent of fixed size, while here the sheet takes
 the width that its columns need, and the findings scroll with the page. The effects are a chart
-whose rows open, so they're a list and not a table.
+whose rows open, so they're a list and not a table. extra/diff_view compares documents or files,
+while a plan's changes are a few named fields, so those are a list too.

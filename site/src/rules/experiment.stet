@@ -99,9 +99,15 @@ pub fn Experiment.example_for(self, draft: Plan) -> Example? {
   if @has_settings_of(draft) { @example } else { none }
 }
 
-// Changes the plan's words and values. Returns false if it can't keep the runs, or if the plan is
-// no longer the `original` that the draft began from. `agreed` are the changes that the person has
-// seen, and chosen to keep the results under.
+// The changes that someone has to agree to, because saving `draft` would relabel what's been typed.
+pub fn Experiment.relabeling(self, draft: Plan) -> List<Change> {
+  if not @fits(draft) or @sheet.runs.all(run => run.entry.is_blank()) { return [] }
+  @plan.changes_to(draft.tidied())
+}
+
+// Changes the plan's words and values. Returns false if it can't keep the runs, if the plan is no
+// longer the `original` that the draft began from, or if it would relabel a result in a way that
+// isn't among those `agreed` to.
 pub fn Experiment.reword(edit self, draft: Plan, original: Plan?, agreed: [Change] = []) -> Bool {
   claim identical(@sheet, old @sheet)
   claim @plan == if result { draft.tidied() } else { old @plan }
@@ -115,6 +121,7 @@ pub fn Experiment.reword(edit self, draft: Plan, original: Plan?, agreed: [Chang
   plan = draft.tidied()
   if original != @plan or plan.settings.size != @sheet.factor_count { return false }
   if not @fits(draft) or not plan.problems().is_empty() { return false }
+  if not @relabeling(draft).all(change => agreed.has(change)) { return false }
   @plan = plan
   true
 }

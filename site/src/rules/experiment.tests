@@ -33,7 +33,9 @@ test "a budget has to have more runs than there are settings" {
 test "a plan can be reworded, but a setting can't be swapped for another under the same results" {
   var experiment = from_example(:inkjet), draft = Example.inkjet.plan()
   draft.settings[0].name = "Pulse width"
-  expect experiment.reword(draft, Example.inkjet.plan())
+  agreed = experiment.relabeling(draft)
+  expect not experiment.reword(draft, Example.inkjet.plan())
+  expect experiment.reword(draft, Example.inkjet.plan(), agreed: agreed)
   expect experiment.plan.settings[0].name == "Pulse width"
   draft.settings[0].id = 9
   expect not experiment.reword(draft, copy experiment.plan)

@@ -116,6 +116,16 @@ pub spec fn tells_all(changes: [Change], before: Plan, after: Plan) -> Bool {
   }
 }
 
+// `edited` has to have the same rows of settings.
+pub fn Plan.changes_to(self, edited: Plan) -> List<Change> {
+  (before, after) = (@phrases(), edited.phrases())
+  pieces = List.filled_by(before.size, at => {
+    Change { subject: before[at].subject, from: before[at].text, to: after[at].text }
+  })
+
+  pieces.filter(piece => piece.from != piece.to)
+}
+
 // Where on the form a problem is. A setting is known by its id.
 pub type Place = response | setting(Int) | settings | budget
 pub data Problem { place: Place, message: Text }

@@ -3,13 +3,15 @@ import icons { Icon }
 import ../notebook
 import ../rules/combination { letter, max_factors }
 import ../rules/experiment
-import ../rules/plan { Goal, Place, Plan, Problem, Setting }
+import ../rules/plan { Change, Goal, Place, Plan, Problem, Setting }
 import ../screen { Draft }
 import ./budgets { Budgets }
+import ./relabel_question { RelabelQuestion }
 
 pub view Planner(draft: Draft) {
   var plan = draft.plan
   var shows_problems = false
+  var asked_about: List<Change> = []
 
   live problems = @plan.tidied().problems()
   live shown_problems = if @shows_problems { @problems } else { [] }
@@ -38,20 +40,22 @@ pub view Planner(draft: Draft) {
     screen.start(laid_out else return point_out_problems())
   }
 
-  fn reword() {
+  // Saving reads the newest results, so only a refusal shows whether there's anything to ask.
+  fn reword(agreed: [Change]) {
     if not @problems.is_empty() { return point_out_problems() }
     edited = @plan
     notebook.open(draft.source else return)
     var is_saved = false
-    notebook.change(it => is_saved = it.reword(edited, draft.original))
-    if is_saved { screen.drop_draft() }
+    notebook.change(it => is_saved = it.reword(edited, draft.original, agreed: agreed))
+    if is_saved { return screen.drop_draft() }
+    @asked_about = if @is_overtaken { [] } else { @source?.relabeling(edited) else [] }
   }
 
   <main class="planner">
     <h1>
       if @source is none { "Plan an experiment" } else { "Edit the plan" }
     </h1>
-    <form class="panel" on.submit={if @keeps_runs { reword() } else { lay_out() }}>
+    <form class="panel" on.submit={if @keeps_runs { reword([]) } else { lay_out() }}>
       <ResponseSection plan={edit @plan} problems={@shown_problems}/>
       <SettingsSection plan={edit @plan} problems={@shown_problems}/>
       <section>
@@ -76,6 +80,14 @@ pub view Planner(draft: Draft) {
         }
       </footer>
     </form>
+    if not @asked_about.is_empty() {
+      <RelabelQuestion
+        changes={@asked_about}
+        on.keep={reword(copy @asked_about)}
+        on.lay_out={lay_out()}
+        on.back={@asked_about = []}
+      />
+    }
   </main>
 }
 

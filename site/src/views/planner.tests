@@ -1,5 +1,6 @@
 import test_tabs { BrowserTab, css, open_tab, role }
-import ./helpers { filtration, notebook_with, open_with, run_order, sheet_rows }
+import ../rules/experiment { Experiment }
+import ./helpers { blank_filtration, filtration, notebook_with, open_with, run_order, sheet_rows }
 
 with test_tabs
 
@@ -82,6 +83,7 @@ test "rewording a plan keeps every result, and can be undone" {
   tab.click("Edit plan")
   tab.type("High value of setting D", "brisk")
   tab.press("enter")
+  tab.click("Keep the results")
   expect sheet_rows(tab) == before.map(row => row.replace("fast", "brisk"))
   tab.click("Undo")
   expect sheet_rows(tab) == before
@@ -101,6 +103,134 @@ test "Enter, however often it's pressed, doesn't put results under swapped level
     tab.press("enter")
     expect tab.stored(:unsent, "notebook") == notebook_with(filtration(:sixteen))
   }
+}
+
+fn listed_changes(tab: BrowserTab) -> List<Text> { tab.texts(css("dialog li")) }
+
+test "swapped levels are listed, and can be gone back on, kept and undone" {
+  tab = swapping_speeds()
+  tab.press("enter")
+  expect listed_changes(tab)
+    == ["Stirring's low: from “slow” to “fast”", "Stirring's high: from “fast” to “slow”"]
+  if each(true, false) { tab.click("Back to the form") } else { tab.press("escape") }
+  expect listed_changes(tab).is_empty() and tab.value("Low value of setting D") == "fast"
+  expect tab.stored(:unsent, "notebook") == notebook_with(filtration(:sixteen))
+
+  tab.click("Save, keeping the runs")
+  tab.click("Keep the results")
+  expect sheet_rows(tab).has("4: 24 10 2 fast = 45") and sheet_rows(tab).size == 16
+  expect tab.stored(:unsent, "notebook") == notebook_with(filtration(:sixteen))
+    .replace(`"low":"slow","high":"fast"`, `"low":"fast","high":"slow"`)
+  tab.click("Undo")
+  expect tab.stored(:unsent, "notebook") == notebook_with(filtration(:sixteen))
+}
+
+test "a double click on Save doesn't also keep the results, where that button comes up under it" {
+  tab = swapping_speeds()
+  tab.resize(390, 420)
+  tab.point_at("Save, keeping the runs", 250.0, 1.0)
+  save = tab.bounding_box("Save, keeping the runs")
+  tab.double_click("Save, keeping the runs")
+  expect tab.stored(:unsent, "notebook") == notebook_with(filtration(:sixteen))
+  keep = tab.bounding_box("Keep the results")
+  expect keep.x < save.x + 250.0 < keep.x + keep.width
+  expect keep.y < save.y + 1.0 < keep.y + keep.height
+}
+
+test "each piece of the wording is asked about, with its old and its new text" {
+  tab = open_with(filtration(:eight))
+  tab.click("Edit plan")
+  for (field, text, listed) in [
+    ("Result", "Flow", "The result's name: from “Rate” to “Flow”"),
+    ("Unit", "", "The result's unit: from “L/h” to nothing"),
+    ("Name of setting A", "heat", "Heat's name: from “Heat” to “heat”"),
+    ("Unit of setting B", "bar", "Pressure's unit: from nothing to “bar”"),
+    ("Low value of setting C", "3", "Dose's low: from “2” to “3”"),
+    ("High value of setting D", "brisk", "Stirring's high: from “fast” to “brisk”"),
+  ] {
+    was = tab.value(field)
+    tab.type(field, text)
+    tab.press("enter")
+    expect listed_changes(tab) == [listed]
+    tab.click("Back to the form")
+    tab.type(field, was)
+  }
+}
+
+fn raising_heat(saved: Experiment) -> BrowserTab {
+  tab = open_with(saved)
+  tab.click("Edit plan")
+  tab.type("High value of setting A", "60")
+  tab
+}
+
+fn heats(tab: BrowserTab) -> Set<Text> { Set.of(tab.texts(css(".run-sheet td:nth-child(2)"))) }
+
+test "new levels can get a blank sheet, beside the old experiment" {
+  tab = raising_heat(filtration(:sixteen))
+  tab.click("Save, keeping the runs")
+  tab.click("Lay out a new blank sheet")
+  expect tab.texts(css(".progress")) == ["0 of 16 results in"]
+    and heats(tab) == Set.of(["24", "60"])
+  tab.click("Experiments")
+  tab.click("Open Filtration")
+  expect tab.texts(css(".progress")) == ["16 of 16 results in"]
+  expect heats(tab) == Set.of(["24", "36"])
+}
+
+test "the title, the aim and stray spaces are saved without asking" {
+  var saved = filtration(:sixteen)
+  renamed = Plan { ..saved.plan, response: "Flow rate" }
+  expect saved.reword(renamed, copy saved.plan, agreed: saved.relabeling(renamed))
+  tab = open_with(saved)
+  tab.click("Edit plan")
+  tab.type("Title", "Second filter")
+  tab.type("Aim", "Lower is better")
+  tab.type("Result", "Flow  rate")
+  tab.type("Low value of setting D", "slow ")
+  tab.press("enter")
+  expect tab.texts(css("h1")) == ["Second filter"]
+  expect tab.texts(css(".progress")) == ["16 of 16 results in"]
+}
+
+test "a sheet with nothing typed in it is reworded without asking" {
+  var saved = blank_filtration(:sixteen)
+  saved.set_left_out(1, each(false, true))
+  tab = raising_heat(saved)
+  tab.press("enter")
+  expect tab.texts(css("h1")) == ["Filtration"] and heats(tab) == Set.of(["24", "60"])
+}
+
+test "an unreadable result, or one that's left out, is enough to be asked about" {
+  (entry, is_left_out) = each(("oops", false), ("45", true))
+  var saved = blank_filtration(:sixteen)
+  saved.enter(1, entry)
+  saved.set_left_out(1, is_left_out)
+  tab = raising_heat(saved)
+  tab.press("enter")
+  expect listed_changes(tab) == ["Heat's high: from “36” to “60”"]
+}
+
+test "a result from another tab is asked about, even if this one hasn't heard of it yet" {
+  var saved = blank_filtration(:sixteen)
+  tab = raising_heat(saved)
+  saved.enter(1, "45")
+  tab.store(:unsent, "notebook", notebook_with(saved), is_heard: each(true, false))
+  tab.press("enter")
+  expect listed_changes(tab) == ["Heat's high: from “36” to “60”"]
+  expect tab.stored(:unsent, "notebook") == notebook_with(saved)
+  tab.click("Keep the results")
+  expect tab.value("Result of run 1") == "45" and heats(tab) == Set.of(["24", "60"])
+}
+
+test "keeping the results doesn't erase a correction that's made while the question is open" {
+  tab = swapping_speeds()
+  tab.press("enter")
+  corrected = notebook_with(filtration(:sixteen)).replace(`"high":"36"`, `"high":"40"`)
+  tab.store(:unsent, "notebook", corrected, is_heard: each(true, false))
+  tab.click("Keep the results")
+  expect tab.stored(:unsent, "notebook") == corrected and listed_changes(tab).is_empty()
+  expect tab.has_text(role(:alert), "Another tab has changed this plan")
 }
 
 test "saving a plan doesn't erase a correction that another tab has made to it" {

@@ -54,6 +54,7 @@ fn with_numbers_for_stirring() -> BrowserTab {
   tab.type("Low value of setting D", "1")
   tab.type("High value of setting D", "3")
   tab.press("enter")
+  tab.click("Keep the results")
   tab.click("Predict")
   tab
 }
