@@ -280,3 +280,18 @@ test "an example can be tried on another budget, and is still simulated" {
   tab.click("Simulate next run")
   expect tab.texts(css(".progress")) == ["1 of 8 results in"]
 }
+
+test "a reworded example is a new, blank experiment that isn't one, and the example stays" {
+  tab = open_tab("/")
+  tab.click("Edit plan")
+  tab.type("Result", "Yield")
+  tab.type("Name of setting A", "Catalyst")
+  tab.press("enter")
+  expect tab.texts(css(".progress")) == ["0 of 16 results in"]
+  expect tab.texts(css("hgroup p")) == ["How 4 settings affect Yield"]
+  expect tab.is_visible("Catalyst (µs)") and not tab.is_visible("Simulate next run")
+  tab.click("Experiments")
+  tab.click("Open Inkjet droplets")
+  expect tab.texts(css(".progress")) == ["8 of 16 results in"]
+  expect tab.is_visible("Pulse length (µs)") and tab.is_visible("Simulate next run")
+}
