@@ -24,6 +24,9 @@ pub type Experiment {
   }
   claim every method { @plan.setting_ids() == (old @plan).setting_ids() }
   claim every method except [reword] { @plan.wording() == (old @plan).wording() }
+  // An example stays one, and keeps its wording, so what it made up can't pass for real work.
+  claim every method { @example == old @example }
+  claim every method { @example is none or @plan.wording() == (old @plan).wording() }
   // Only typing can alter a result that has been typed, or take it off the sheet.
   claim every method except [enter] {
     every index, run in old @sheet.runs {
@@ -96,6 +99,8 @@ pub fn Experiment.fits(self, draft: Plan) -> Bool {
 
 // An example's process can go on being simulated under another budget.
 pub fn Experiment.example_for(self, draft: Plan) -> Example? {
+  claim result is none or (result == @example and draft.tidied().wording() == @plan.wording())
+
   if @has_settings_of(draft) { @example } else { none }
 }
 
@@ -166,6 +171,8 @@ pub fn Experiment.remove_round(edit self) {
 
 // Types a made-up measurement into the first run that's waiting for one.
 pub fn Experiment.simulate_next(edit self) {
+  claim if @example is none { identical(self, old self) }
+
   example = @example else return
   run = @sheet.runs.first_where(run => run.status() is :waiting) else return
   @enter(run.number, example.measure(run.combination, run.number))

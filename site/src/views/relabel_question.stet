@@ -10,10 +10,14 @@ pub view RelabelQuestion(changes: [Change], on.keep, on.lay_out, on.back) {
     on.close={on.back()}
   >
     <h2 id="relabel-title">"Keep the results under the new wording?"</h2>
-    <p>"Saving makes {changes.size.with_noun("change", "changes")} to what they're listed under."</p>
+    <p>
+      "Saving makes {changes.size.with_noun("change", "changes")} to what they're listed under."
+    </p>
     <ul id="relabel-changes" class="changes">
       for at, change in changes key at {
-        <li>"{change.subject}: from " <Words text={change.from}/> " to " <Words text={change.to}/></li>
+        <li>
+          "{change.subject}: from " <Words text={change.from}/> " to " <Words text={change.to}/>
+        </li>
       }
     </ul>
     <p class="muted">
