@@ -91,6 +91,14 @@ title, aim, budget and stray spaces don't count.
   That the page lists those changes, and passes them on only at **Keep the results**, which Enter
   alone never picks. That a result from another tab counts, and Undo.
 
+### Made-up results stay in examples
+
+- **Proved.** Only an example can be simulated. No method makes an experiment an example or stops
+  it being one, or changes an example's wording. A new sheet is blank, and `example_for` only lets
+  it be an example if its wording is that of the example that it came from.
+- **Only tested.** That the form takes that answer, and says so beforehand, and that an example is
+  shown as one.
+
 The statistics are only tested: against a textbook's worked example, printed t tables, and generated
 experiments whose true effects are known.
 
@@ -125,6 +133,9 @@ The brief leaves these open, and this is how the page settles them.
   page lists the changes, and offers to keep the results, lay out a new blank sheet or go back. It
   can't be saved over a change from another tab. A space is stray at either end of a field, or
   beside another space.
+- **An example** that's given other wording becomes a new, blank experiment that isn't an example,
+  and the example stays. One that was saved with other wording opens as it is, and is still an
+  example.
 - **Undo** covers the open experiment, until the page is reloaded or another tab saves. Ctrl+Z does
   the same as its button, even in a result's field.
 - **Each tab** keeps its own experiment open, and a new tab starts on the last that any opened.

@@ -40,6 +40,7 @@ pub Experiment is Json
 pub fn lay_out(draft: Plan, seed: Int, example: Example? = none) -> Experiment? {
   claim if result is some(made) {
     made.sheet.runs.size == draft.budget.runs
+      and made.example == example
       and every run in made.sheet.runs { run.is_untouched() }
   }
 
@@ -92,16 +93,18 @@ fn Experiment.has_settings_of(self, draft: Plan) -> Bool {
   draft.tidied().setting_ids() == @plan.setting_ids()
 }
 
-// The runs still mean something under a plan with the same settings, in the same order.
+// The runs still mean something under a plan with the same settings, in the same order. An
+// example's results are made up, so they only do under its own wording.
 pub fn Experiment.fits(self, draft: Plan) -> Bool {
-  draft.budget == @plan.budget and @has_settings_of(draft)
+  draft.budget == @plan.budget and @has_settings_of(draft) and @example_for(draft) == @example
 }
 
-// An example's process can go on being simulated under another budget.
+// An example's process can go on being simulated under another budget, but not other wording.
 pub fn Experiment.example_for(self, draft: Plan) -> Example? {
   claim result is none or (result == @example and draft.tidied().wording() == @plan.wording())
 
-  if @has_settings_of(draft) { @example } else { none }
+  has_same_wording = draft.tidied().wording() == @plan.wording()
+  if @has_settings_of(draft) and has_same_wording { @example } else { none }
 }
 
 // The changes that someone has to agree to, because saving `draft` would relabel what's been typed.

@@ -30,8 +30,15 @@ test "a budget has to have more runs than there are settings" {
   expect lay_out(plan, 1) is none
 }
 
+// The example's plan, as a team's own experiment with a result in it.
+fn own_inkjet() -> Experiment {
+  var own = lay_out(Example.inkjet.plan(), 1) else panic("the plan has a problem")
+  own.enter(1, "7.2")
+  own
+}
+
 test "a plan can be reworded, but a setting can't be swapped for another under the same results" {
-  var experiment = from_example(:inkjet), draft = Example.inkjet.plan()
+  var experiment = own_inkjet(), draft = Example.inkjet.plan()
   draft.settings[0].name = "Pulse width"
   agreed = experiment.relabeling(draft)
   expect not experiment.reword(draft, Example.inkjet.plan())
@@ -42,9 +49,10 @@ test "a plan can be reworded, but a setting can't be swapped for another under t
 }
 
 test "settings can't change places under the same results" {
-  var experiment = from_example(:inkjet), draft = Example.inkjet.plan()
+  var experiment = each(own_inkjet(), from_example(:inkjet)), draft = Example.inkjet.plan()
   draft.settings.reverse()
-  expect not experiment.reword(draft, Example.inkjet.plan())
+  agreed = experiment.plan.changes_to(draft)
+  expect not experiment.reword(draft, Example.inkjet.plan(), agreed: agreed)
   expect experiment.plan == Example.inkjet.plan()
 }
 

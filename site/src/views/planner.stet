@@ -17,6 +17,7 @@ pub view Planner(draft: Draft) {
   live shown_problems = if @shows_problems { @problems } else { [] }
   live source = notebook.entries.first_where(entry => entry.id == draft.source)?.experiment
   live keeps_runs = @source?.fits(@plan) else false
+  live is_example = @source?.example is not none
   live is_overtaken = @source is some(saved) and draft.original != saved.plan
 
   task remember {
@@ -55,6 +56,12 @@ pub view Planner(draft: Draft) {
     <h1>
       if @source is none { "Plan an experiment" } else { "Edit the plan" }
     </h1>
+    if @is_example {
+      <p class="alert warning">
+        "This is an example. Changing the result or a setting lays out a new, blank experiment that "
+        "isn't an example and can't be simulated. The example stays as it is."
+      </p>
+    }
     <form class="panel" on.submit={if @keeps_runs { reword([]) } else { lay_out() }}>
       <ResponseSection plan={edit @plan} problems={@shown_problems}/>
       <SettingsSection plan={edit @plan} problems={@shown_problems}/>
@@ -69,7 +76,7 @@ pub view Planner(draft: Draft) {
             "Another tab has changed this plan, and saving would erase that. Cancel, and edit it again."
           </p>
         } else if @source is not none {
-          <p class="footnote">{consequence(@keeps_runs)}</p>
+          <p class="footnote">{consequence(@keeps_runs, @is_example)}</p>
         }
         <button type="button" class="ghost" on.click={screen.drop_draft()}>"Cancel"</button>
         if @keeps_runs {
@@ -91,12 +98,11 @@ pub view Planner(draft: Draft) {
   </main>
 }
 
-fn consequence(keeps_runs: Bool) -> Str {
-  if keeps_runs {
-    "Saving relabels the runs and keeps their results. To test other values, lay out a new sheet."
-  } else {
-    "These settings or this budget need other runs, so this makes a new experiment and keeps the old one."
-  }
+table consequence(keeps_runs: Bool, is_example: Bool) -> Str {
+  true  | false => "Saving relabels the runs and keeps their results. To test other values, lay out a new sheet."
+  false | false => "These settings or this budget need other runs, so this makes a new experiment and keeps the old one."
+  true  | true  => "Saving keeps the example's runs and their results."
+  false | true  => "This makes a new, blank experiment, and keeps the example as it is."
 }
 
 view ResponseSection(edit plan: Plan, problems: [Problem]) {

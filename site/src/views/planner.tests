@@ -1,3 +1,4 @@
+import json
 import test_tabs { BrowserTab, css, open_tab, role }
 import ../rules/experiment { Experiment }
 import ./helpers { blank_filtration, filtration, notebook_with, open_with, run_order, sheet_rows }
@@ -275,15 +276,17 @@ test "swapping a setting for another makes a new experiment, with none of the ol
 test "an example can be tried on another budget, and is still simulated" {
   tab = open_tab("/")
   tab.click("Edit plan")
-  tab.click("8 runs")
+  runs = each(8, 32)
+  tab.click("{runs} runs")
   tab.click("Lay out the run sheet")
   tab.click("Simulate next run")
-  expect tab.texts(css(".progress")) == ["1 of 8 results in"]
+  expect tab.texts(css(".progress")) == ["1 of {runs} results in"]
 }
 
 test "a reworded example is a new, blank experiment that isn't one, and the example stays" {
   tab = open_tab("/")
   tab.click("Edit plan")
+  expect tab.has_text(css(".planner"), "isn't an example and can't be simulated")
   tab.type("Result", "Yield")
   tab.type("Name of setting A", "Catalyst")
   tab.press("enter")
@@ -294,4 +297,32 @@ test "a reworded example is a new, blank experiment that isn't one, and the exam
   tab.click("Open Inkjet droplets")
   expect tab.texts(css(".progress")) == ["8 of 16 results in"]
   expect tab.is_visible("Pulse length (µs)") and tab.is_visible("Simulate next run")
+}
+
+test "any new wording ends an example, with or without a new budget" {
+  set_time_limit(2m)
+  tab = open_tab("/")
+  tab.click("Edit plan")
+  tab.type(each("Unit", "Low value of setting B", "Unit of setting D"), "1")
+  runs = each(16, 32)
+  tab.click("{runs} runs")
+  tab.click("Lay out the run sheet")
+  expect tab.texts(css(".progress")) == ["0 of {runs} results in"]
+  expect not tab.is_visible("Simulate next run")
+  tab.click("Edit plan")
+  expect not tab.has_text(css(".planner"), "This is an example")
+}
+
+test "an example keeps its results under a new title or aim, even one that was once reworded" {
+  name = each("Pulse length", "Catalyst")
+  saved = json.encode(experiment.from_example(:inkjet)).replace("Pulse length", name)
+  tab = open_with(json.decode<Experiment>(saved))
+  tab.click("Edit plan")
+  tab.type("Title", "Second head")
+  tab.type("Aim", "Lower is better")
+  tab.type("Name of setting A", " {name} ")
+  tab.press("enter")
+  tab.click("Simulate next run")
+  expect tab.texts(css("h1")) == ["Second head"] and tab.is_visible("{name} (µs)")
+  expect tab.texts(css(".progress")) == ["9 of 16 results in"]
 }
