@@ -7,7 +7,8 @@ import ../rules/experiment { Experiment }
 import ../rules/mixing
 import ../rules/plan { Plan }
 import ./helpers {
-  blank_filtration, combinations_in, filtration, grinding, open_with, run_order, sheet_rows,
+  blank_filtration, blank_grinding, combinations_in, effect_rows, filtration, grinding, open_with,
+  run_order, sheet_rows,
 }
 
 with test_tabs
@@ -120,6 +121,38 @@ test "no runs are said to be needed just when the finished sheet mixes nothing a
   tab = open_with(saved)
   tab.click("Follow up")
   expect tab.has_text(css(".findings .lead"), all_clear) == is_enough
+}
+
+const cannot_tell = "These runs can't tell effects from noise"
+
+// A, B, C and AB are each 10, and the noise is under 0.3. They're in the order (1), a, b, ab, c.
+const four_real_effects: List<Text> = [
+  "39.9", "40.1", "40.1", "59.9", "50.1", "49.9", "49.9", "70.1",
+]
+
+test "when most effects are real, it says that the runs can't tell, and a repeat then does" {
+  var saved = blank_grinding(3, :eight)
+  for run in copy saved.sheet.runs {
+    saved.enter(run.number, four_real_effects[run.combination.highs])
+  }
+
+  tab = open_with(saved)
+  expect effect_rows(tab)[..4].sorted() == ["A Speed", "AB Speed × Feed", "B Feed", "C Depth"].map(
+    name => "{name}: +10.0 ±56.5 within noise"
+  )
+  expect tab.texts(css(".findings h2")) == [cannot_tell]
+  expect tab.has_text(css(".findings .lead"), "Either no effect is large, or most of them are.")
+
+  tab.click("See Follow up")
+  expect tab.texts(css(".choice")) == ["8 more runs The first sheet again, unchanged"]
+  tab.click("Add 8 runs to the sheet")
+  added = combinations_in(tab, ".run-sheet", 3)[8..].map(run => run.highs)
+  expect added.sorted() == [0, 1, 2, 3, 4, 5, 6, 7]
+  tab.paste("Result of run 9", added.map(highs => four_real_effects[highs]).join("\n"))
+  expect tab.is_visible("No follow-up runs are needed.") and tab.count(css(".choice")) == 0
+  tab.click("Effects")
+  expect tab.is_visible("4 effects stand out from the noise")
+  expect tab.texts(css(".effect .figure"))[..4] == List.filled(4, "+10.00 ±0.15 stands out")
 }
 
 test "a fold-over clears the sugar's name, as the cookies' card promises" {
