@@ -1,11 +1,13 @@
 import json
+import random
 import test_tabs { BrowserTab, css, open_tab, wait }
 import ../rules/analysis
-import ../rules/combination { Combination }
+import ../rules/combination { Combination, FactorCount }
 import ../rules/design { Budget }
 import ../rules/experiment { Experiment }
 import ../rules/mixing
 import ../rules/plan { Plan }
+import ../rules/term { all_terms }
 import ./helpers {
   blank_filtration, blank_grinding, combinations_in, effect_rows, filtration, grinding, open_with,
   run_order, sheet_rows,
@@ -153,6 +155,47 @@ test "when most effects are real, it says that the runs can't tell, and a repeat
   tab.click("Effects")
   expect tab.is_visible("4 effects stand out from the noise")
   expect tab.texts(css(".effect .figure"))[..4] == List.filled(4, "+10.00 ±0.15 stands out")
+}
+
+// The first `real` effects are each 10, and the noise is about 0.2.
+fn with_real_effects(factor_count: FactorCount, budget: Budget, real: Size) -> Experiment {
+  var saved = blank_grinding(factor_count, budget), rng = random.new(1)
+  for run in copy saved.sheet.runs {
+    terms = all_terms(factor_count)[1..].first_items(real)
+    signal = terms.sum(term => 5.0 * F64(term.sign_in(run.combination)))
+    saved.enter(run.number, (signal + 0.2 * rng.normal()).to_fixed(2))
+  }
+
+  saved
+}
+
+test "Effects says just when the runs can't tell, and a finished sheet then gets a way to find out" {
+  set_time_limit(2m)
+  (factor_count, budget, left_out, spare) = each(
+    (3, Budget.eight, 0, 1),
+    (4, Budget.sixteen, 0, 5),
+    (4, Budget.sixteen, 3, 2),
+    (5, Budget.sixteen, 0, 0),
+  )
+  var saved = with_real_effects(factor_count, budget, each(0, 1, 15))
+  for run in 1..=left_out { saved.set_left_out(run, true) }
+
+  tab = open_with(saved)
+  lead = css(".findings .lead")
+  has_standout = tab.count(css("[data-verdict=stands_out]")) > 0
+  is_undecided = tab.has_text(lead, "judged from the smaller effects") and not has_standout
+  expect tab.is_visible(cannot_tell) == is_undecided
+  expect tab.is_visible("See Follow up") == is_undecided
+  expect tab.is_visible("Nothing stands out from the noise") == not (is_undecided or has_standout)
+
+  tab.click("Follow up")
+  needs_runs = is_undecided or spare == 0
+  expect tab.is_visible("Every effect is measured on its own")
+  expect tab.has_text(lead, "No follow-up runs are needed") == not needs_runs
+  expect tab.has_text(lead, "No run is spare") == (spare == 0)
+  expect tab.is_visible("The first sheet again, unchanged") == (needs_runs and left_out == 0)
+  expect tab.has_text(lead, "If a run that you left out can be done again, put it back.")
+    == (needs_runs and left_out > 0)
 }
 
 test "a fold-over clears the sugar's name, as the cookies' card promises" {
