@@ -99,6 +99,11 @@ title, aim, budget and stray spaces don't count.
 - **Only tested.** That the form takes that answer, and says so beforehand, and that an example is
   shown as one.
 
+### Runs that can't tell effects from noise get no all clear
+
+- **Only tested.** On a finished sheet, Follow up never says that no runs are needed while Effects
+  says that they can't tell.
+
 The statistics are only tested: against a textbook's worked example, printed t tables, and generated
 experiments whose true effects are known.
 
@@ -113,7 +118,9 @@ The brief leaves these open, and this is how the page settles them.
 - **Noise** comes from spare runs if there are three or more. Otherwise it comes from the smaller
   effects, by Lenth's method, or failing that from one or two spare runs. Margins are at 95% for
   each effect, so among many, one may stand out by chance. Lenth's are approximate, and too wide if
-  most effects are real.
+  most effects are real. So if no effect stands out by them, the page says that the runs can't tell
+  effects from noise. Once the sheet is finished with nothing mixed, Follow up then offers the first
+  sheet again, or says to put back the left-out run that rules that out.
 - **Predictions** follow straight lines between the levels. They credit a mixed effect to a setting
   before a pair, split it evenly among equals, and show the other readings beside it. Their range
   isn't a limit, since mixed effects may also cancel out.

@@ -86,6 +86,13 @@ pub fn Analysis.standing_out(self) -> List<Effect> {
   @effects.filter(effect => effect.verdict() is :stands_out)
 }
 
+// If noise is judged from the smaller effects, none stands out when none is large, and also when
+// most are.
+pub fn Analysis.is_inconclusive(self) -> Bool {
+  :known(found) = @noise else return false
+  found.source is :small_effects and @standing_out().is_empty()
+}
+
 // Every figure is written to suit the spread of the results, with more places if that's what it
 // takes to show two digits of the noise.
 pub fn Analysis.precision(self) -> Precision {

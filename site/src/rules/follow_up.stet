@@ -46,12 +46,17 @@ pub spec fn Proposal.is_sound_for(self, sheet: Sheet, terms: [Term]) -> Bool {
     and every term in @freed { is_pinned_down(term, terms, planned_runs(sheet) + @runs) }
 }
 
-// `standouts` are the effects that seem to matter. The proposals with the fewest runs come first.
-pub fn proposals(sheet: Sheet, standouts: [Term]) -> List<Proposal> {
+// `standouts` are the effects that seem to matter, and `ended_inconclusive` is true if the sheet is
+// finished and can't tell effects from noise. The proposals with the fewest runs come first.
+pub fn proposals(
+  sheet: Sheet,
+  standouts: [Term],
+  ended_inconclusive: Bool = false,
+) -> List<Proposal> {
   claim every offer in result { offer.is_sound_for(sheet, all_terms(sheet.factor_count)) }
 
   mixed = mixed_after(sheet, [])
-  if mixed.is_empty() { return repeat_for_noise(sheet) }
+  if mixed.is_empty() { return repeat_for_noise(sheet, ended_inconclusive) }
 
   var found = List<Proposal>()
   if separating(sheet, mixed, mixed, :everything) is some(all) { found.push(all) }
@@ -71,10 +76,11 @@ pub fn has_more_runs_than_effects(sheet: Sheet) -> Bool {
   planned_runs(sheet).size > all_terms(sheet.factor_count).size
 }
 
-// If every run goes to measuring an effect, repeating some is the way to see noise directly.
-fn repeat_for_noise(sheet: Sheet) -> List<Proposal> {
+// If no run is spare, or too few were to tell, repeating some is the way to see noise directly.
+fn repeat_for_noise(sheet: Sheet, ended_inconclusive: Bool) -> List<Proposal> {
   runs = first_round(sheet)
-  if has_more_runs_than_effects(sheet) or not can_be_added(sheet, runs) { return [] }
+  has_enough = has_more_runs_than_effects(sheet) and not ended_inconclusive
+  if has_enough or not can_be_added(sheet, runs) { return [] }
   [Proposal { approach: :repeat, runs, freed: [], still_mixed: [] }]
 }
 

@@ -7,7 +7,7 @@ import ../rules/term { Term }
 import ./effect_detail { EffectDetail }
 import ./terms { BlendName }
 
-pub view Effects(analysis: Analysis, plan: Plan, on.separate) {
+pub view Effects(analysis: Analysis, plan: Plan, on.follow_up) {
   var opened = first_puzzle(analysis)
 
   live average = analysis.fit.blends[0]
@@ -16,6 +16,12 @@ pub view Effects(analysis: Analysis, plan: Plan, on.separate) {
 
   <div class="lead">
     <h2>{headline(analysis)}</h2>
+    if analysis.is_inconclusive() {
+      <p>
+        "Either no effect is large, or most of them are. "
+        <button class="link" on.click={on.follow_up()}>"See Follow up"</button>
+      </p>
+    }
     <p class="noise muted">{noise_sentence(analysis, plan)}</p>
   </div>
   <ol class="effects">
@@ -41,7 +47,7 @@ pub view Effects(analysis: Analysis, plan: Plan, on.separate) {
             effect={effect}
             analysis={analysis}
             plan={plan}
-            on.separate={on.separate()}
+            on.separate={on.follow_up()}
           />
         }
       </li>
@@ -64,6 +70,7 @@ fn first_puzzle(analysis: Analysis) -> Term? {
 fn headline(analysis: Analysis) -> Text {
   if analysis.effects.is_empty() { return "It takes two different runs to see an effect" }
   if analysis.noise is not :known(_) { return "These effects can't be compared with noise yet" }
+  if analysis.is_inconclusive() { return "These runs can't tell effects from noise" }
   standouts = analysis.standing_out()
   mixed = standouts.count(effect => effect.blend.is_mixed())
   match (standouts.size, mixed) {

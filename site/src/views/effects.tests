@@ -34,7 +34,7 @@ test "a bar runs from zero toward its sign, against a band as wide as the margin
 test "half a design shows each mixed pair in one row" {
   // The median effect is 16.5, so the margin is 3.764 * 1.5 * 16.5.
   tab = open_with(filtration(:eight))
-  expect tab.is_visible("Nothing stands out from the noise")
+  expect tab.is_visible("These runs can't tell effects from noise")
   expect effect_rows(tab).filter(row => row.contains("×")) == [
     "AD Heat × Stirring + BC Pressure × Dose: +19.0 ±93.2 within noise",
     "AC Heat × Dose + BD Pressure × Stirring: −18.5 ±93.2 within noise",

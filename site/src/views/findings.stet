@@ -39,7 +39,7 @@ pub view Findings(experiment: Experiment) {
         (:effects, some(found)) => <Effects
           analysis={found}
           plan={@plan}
-          on.separate={@tab = :follow_up}
+          on.follow_up={@tab = :follow_up}
         />
         (:predict, some(found)) => <Predict
           analysis={found}

@@ -22,12 +22,14 @@ pub view FollowUp(experiment: Experiment, analysis: Analysis?) {
   live planned = follow_up.planned_runs(@sheet)
   live to_do = @planned.size - @completed.size
   live mixed = follow_up.mixed_after(@sheet, [])
-  live proposals = follow_up.proposals(@sheet, standouts(analysis))
+  live ended_inconclusive = @to_do == 0 and (analysis?.is_inconclusive() else false)
+  live proposals =
+    follow_up.proposals(@sheet, standouts(analysis), ended_inconclusive: @ended_inconclusive)
   live proposal = @proposals.first_where(offer => offer.approach == @picked) else @proposals.first()
 
   <div class="lead">
     <h2>{headline(@mixed.size, @to_do)}</h2>
-    <p class="muted">{advice(@sheet, @mixed, @proposals, @to_do)}</p>
+    <p class="muted">{advice(@sheet, @mixed, @proposals, @to_do, @ended_inconclusive)}</p>
   </div>
   if not @proposals.is_empty() {
     <div class="choices" role="radiogroup" aria-label="Follow-up runs">
@@ -84,9 +86,22 @@ fn headline(mixed: Int, to_do: Int) -> Text {
   }
 }
 
-fn advice(sheet: Sheet, mixed: [Term], proposals: [Proposal], to_do: Int) -> Text {
-  if mixed.is_empty() and not follow_up.has_more_runs_than_effects(sheet) {
-    need = "No run is spare, though, so more would be needed to measure noise directly."
+fn advice(
+  sheet: Sheet,
+  mixed: [Term],
+  proposals: [Proposal],
+  to_do: Int,
+  ended_inconclusive: Bool,
+) -> Text {
+  has_spare_run = follow_up.has_more_runs_than_effects(sheet)
+  if mixed.is_empty() and (ended_inconclusive or not has_spare_run) {
+    lack = if has_spare_run {
+      "These runs can't tell effects from noise"
+    } else {
+      "No run is spare"
+    }
+
+    need = "{lack}, though, so more would be needed to measure noise directly."
     if not proposals.is_empty() { return need }
     return "{need} If a run that you left out can be done again, put it back."
   }

@@ -15,6 +15,8 @@ import ./helpers {
 
 with test_tabs
 
+const cannot_tell = "These runs can't tell effects from noise"
+
 // The mixed squares of a map, as in "AB1" for AB in group 1.
 fn mixed_in(tab: BrowserTab, map: Int) -> Text {
   cells = tab.texts(css(".map:nth-child({map}) .cell.mixed"))
@@ -102,7 +104,7 @@ test "when noise can't be judged, it doesn't say that no more runs are needed" {
   expect tab.has_text(css(".findings .lead"), "more would be needed to measure noise")
 }
 
-test "no runs are said to be needed just when the finished sheet mixes nothing and has one spare" {
+test "no runs are said to be needed just when the sheet mixes nothing, has one spare and can tell" {
   set_time_limit(2m)
   (factor_count, budget, left_out) = each(
     (2, Budget.four, 0),
@@ -121,11 +123,10 @@ test "no runs are said to be needed just when the finished sheet mixes nothing a
   (last_entry, all_clear) = each(("5", "No follow-up runs are needed"), ("", "no need to add"))
   saved.enter(budget.runs, last_entry)
   tab = open_with(saved)
+  ended_inconclusive = not last_entry.is_empty() and tab.is_visible(cannot_tell)
   tab.click("Follow up")
-  expect tab.has_text(css(".findings .lead"), all_clear) == is_enough
+  expect tab.has_text(css(".findings .lead"), all_clear) == (is_enough and not ended_inconclusive)
 }
-
-const cannot_tell = "These runs can't tell effects from noise"
 
 // A, B, C and AB are each 10, and the noise is under 0.3. They're in the order (1), a, b, ab, c.
 const four_real_effects: List<Text> = [
@@ -196,6 +197,18 @@ test "Effects says just when the runs can't tell, and a finished sheet then gets
   expect tab.is_visible("The first sheet again, unchanged") == (needs_runs and left_out == 0)
   expect tab.has_text(lead, "If a run that you left out can be done again, put it back.")
     == (needs_runs and left_out > 0)
+}
+
+test "a sheet that can't tell yet is only offered again once it's finished" {
+  // With three runs of sixteen to go, just two are spare.
+  var saved = with_real_effects(4, :sixteen, 15)
+  for run in 14..=16 { saved.enter(run, "") }
+
+  tab = open_with(saved)
+  expect tab.is_visible(cannot_tell)
+  tab.click("See Follow up")
+  expect tab.is_visible("There's no need to add to the 3 runs still to do.")
+  expect tab.count(css(".choice")) == 0
 }
 
 test "a fold-over clears the sugar's name, as the cookies' card promises" {
