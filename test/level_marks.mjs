@@ -1,0 +1,29 @@
+#!/usr/bin/env node
+// The marks for low and high come from the style sheet, which a page test doesn't read back.
+import assert from "node:assert/strict";
+import { withTab } from "./chromium.mjs";
+
+// Each level in a table as it's drawn, with what the styles put before and after it.
+function levelsIn(table) {
+  const added = (level, side) => getComputedStyle(level, side).content.match(/^"(.*?)"/)?.[1] ?? "";
+  return [...document.querySelectorAll(`${table} .level`)]
+    .map((level) => added(level, "::before") + level.innerText + added(level, "::after"));
+}
+
+await withTab(async (tab) => {
+  await tab.click("New experiment");
+  await tab.type("Result", "Frost");
+  for (const [letter, name, low, high] of [["A", "Freezer", "-20", "-5"], ["B", "Room", "18", "25"]]) {
+    await tab.type(`Name of setting ${letter}`, name);
+    await tab.type(`Low value of setting ${letter}`, low);
+    await tab.type(`High value of setting ${letter}`, high);
+  }
+
+  await tab.click("4 runs");
+  await tab.click("Lay out the run sheet");
+  await tab.type("Result of run 1", "3");
+
+  const shown = new Set(await tab.run(levelsIn, ".run-sheet"));
+  const signed = [...shown].map((level) => level.replace(/[^-−+\d]/g, ""));
+  assert.deepEqual(signed.sort(), ["-20", "-5", "18", "25"]);
+});
