@@ -10,6 +10,16 @@ function levelsIn(table) {
     .map((level) => added(level, "::before") + level.innerText + added(level, "::after"));
 }
 
+// Every low has one geometric shape and every high another, and nothing else is added to a value.
+async function checkMarks(tab, table) {
+  const shown = new Set(await tab.run(levelsIn, table));
+  const markOf = (value) => [...shown].find((level) => level.endsWith(value))?.replace(value, "");
+  const [low, high] = [markOf("18"), markOf("25")];
+  for (const mark of [low, high]) assert.match(mark, /^[\u25a0-\u25ff]$/, `${table} has ${mark}`);
+  assert.notEqual(low, high);
+  assert.deepEqual(shown, new Set([`${low}-20`, `${high}-5`, `${low}18`, `${high}25`]));
+}
+
 await withTab(async (tab) => {
   await tab.click("New experiment");
   await tab.type("Result", "Frost");
@@ -23,7 +33,11 @@ await withTab(async (tab) => {
   await tab.click("Lay out the run sheet");
   await tab.type("Result of run 1", "3");
 
-  const shown = new Set(await tab.run(levelsIn, ".run-sheet"));
-  const signed = [...shown].map((level) => level.replace(/[^-−+\d]/g, ""));
-  assert.deepEqual(signed.sort(), ["-20", "-5", "18", "25"]);
+  await checkMarks(tab, ".run-sheet");
+  await tab.click("Predict");
+  await checkMarks(tab, ".ranking");
+  await tab.click("Follow up");
+  await checkMarks(tab, ".proposed");
+  await tab.send("Emulation.setEmulatedMedia", { media: "print" });
+  await checkMarks(tab, ".run-sheet");
 });

@@ -247,3 +247,16 @@ test "every run of a long sheet shows its own levels and its own result" {
   saved = grinding(8, :sixty_four)
   expect sheet_rows(open_with(saved)) == saved.sheet.runs.map(row_for)
 }
+
+test "a screen reader hears whether each level is low or high, in every table" {
+  tab = open_with(filtration(:eight))
+  for (place, table) in [
+    ("Effects", "run-sheet"), ("Predict", "ranking"), ("Follow up", "proposed"),
+  ] {
+    tab.click(place)
+    cells = List.filled_by(6, row => ".{table} tbody tr:nth-child({row + 1}) td:nth-child(2)")
+    heard = Set.of(cells.map(cell => tab.name_of(css(cell))))
+    (low, high) = if table == "proposed" { ("10", "15") } else { ("24", "36") }
+    expect heard == Set.of(["low {low}", "high {high}"])
+  }
+}
