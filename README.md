@@ -16,8 +16,9 @@ to watch the mixed pairs come apart. **Experiments** has two more examples.
 
 1. **New experiment.** Type a low and a high value for each setting, and choose 4, 8, 16, 32 or 64
    runs. A map shows what that budget would mix.
-2. **Run sheet.** Do the runs in order, and type the results or paste a column of them. Leave out a
-   run that failed. **Export** prints the sheet or downloads it.
+2. **Run sheet.** Do the runs in order, and type the results or paste a column of them. Every table
+   marks a low with ▽ and a high with ▲. Leave out a run that failed. **Export** prints the sheet
+   or downloads it.
 3. **Effects** draws each setting and pair against noise. Open one for its plots.
 4. **Predict** gives the result for any combination, or for values in between.
 5. **Follow up** proposes runs that separate what the finished sheet would leave mixed.
@@ -153,6 +154,7 @@ The brief leaves these open, and this is how the page settles them.
   behind their claims are in its proofs folder.
 - site/src/notebook.stet has what's saved, and screen.stet has which screen is showing.
 - site/src/views has the screens, each beside its styles and its tests.
+- test has scripts that drive the built site in Chromium, with node, for what a page test can't do.
 
 `stet prove --thorough` and `stet test --thorough --scripts` check it all.
 

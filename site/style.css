@@ -63,6 +63,7 @@ h1, h2, h3, p { margin: 0 }
 
 .level {
   display: inline-flex;
+  align-items: baseline;
   gap: calc(0.4em - 0.2em * var(--tight));
   min-width: calc(3.4em - 1em * var(--tight));
   padding: 0.05em calc(0.5em - 0.2em * var(--tight));
@@ -74,9 +75,10 @@ h1, h2, h3, p { margin: 0 }
   white-space: nowrap;
 }
 
-.level::before { content: "−" / "low"; opacity: 0.6 }
+/* The marks are shapes, so that they can't pass for signs, and they differ without color. */
+.level::before { content: "▽" / "low"; font-size: 0.8em; line-height: 1 }
 .level.high { color: var(--high); background: var(--high-soft) }
-.level.high::before { content: "+" / "high" }
+.level.high::before { content: "▲" / "high" }
 
 /* A table of runs has many narrow columns, so its headings wrap. */
 .runs { --row-background: var(--card); background: var(--card) }
