@@ -100,6 +100,24 @@ test "an untried combination shows what each twin would make it" {
   expect tab.count(css(".doubts")) == 0
 }
 
+const caveat = "if each mixed effect has one cause. Effects that cancel could put it outside this."
+
+fn mixed_range(tab: BrowserTab) -> List<Text> { tab.texts(css(".ranges li:has(.doubt)")) }
+
+test "a range of no width doesn't pass for a limit" {
+  // These results would also come of AB = 10 and CD = -10, which makes an untried run 42 or 62.
+  var saved = blank_filtration(:eight)
+  for run in 1..=8 { saved.enter(run, "52") }
+
+  tab = open_with(saved)
+  tab.click("Predict")
+  set_dials(tab, 20, 0, 0, "slow")
+  expect tab.texts(css("output")) == ["52.0 L/h"] and tab.is_visible("Untried")
+  expect mixed_range(tab) == ["52.0 to 52.0 {caveat}"]
+  set_dials(tab, 20, 0, 0, "fast")
+  expect tab.is_visible("Tried") and mixed_range(tab).is_empty()
+}
+
 test "the combinations are ranked best first, and one can be put on the dials" {
   tab = predicting(:eight)
   expect tab.texts(css(".predicted"))[..2] == ["100.0 tried", "96.0 tried"]
