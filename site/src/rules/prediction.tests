@@ -62,3 +62,23 @@ test "a settled prediction is right whatever the true effects are, and a tried o
     if found.is_settled() { expect found.value.is_near(actual, 1e-4) }
   }
 }
+
+test "if each mixed effect of a design has one cause, the truth is within the range" (
+  factor_count: FactorCount,
+  causes: [(u8, i8); 16],
+) {
+  runs = design.standard_order(factor_count, if factor_count < 6 { :eight } else { :sixteen })
+  terms = all_terms(factor_count)
+  var sizes = List.filled(terms.size, 0.0)
+  for at, blend in mixing.blends(factor_count, runs) {
+    (choice, size) = causes[at]
+    cause = blend.parts[Int(choice) % blend.parts.size].term
+    sizes[terms.find(cause) else panic("it isn't an effect")] = F64(size)
+  }
+
+  predictor = Predictor(factor_count, analyzed(factor_count, made_up(factor_count, runs, sizes)))
+  for candidate in predictor.ranking(factor_count) {
+    actual = made_up(factor_count, [candidate.combination], sizes)[0].value
+    expect candidate.prediction.least - 1e-4 <= actual <= candidate.prediction.most + 1e-4
+  }
+}

@@ -118,6 +118,21 @@ test "a range of no width doesn't pass for a limit" {
   expect tab.is_visible("Tried") and mixed_range(tab).is_empty()
 }
 
+test "every range for mixed effects says what it assumes, and a tried combination has none" {
+  set_time_limit(2m)
+  (factor_count, budget) = each((3, Budget.four), (5, Budget.eight), (6, Budget.sixteen))
+  saved = grinding(factor_count, budget)
+  found = analysis.analyze(factor_count, saved.sheet.observations()) else panic("no results")
+  tab = open_with(saved)
+  tab.click("Predict")
+  for row, candidate in Predictor(factor_count, found).ranking(factor_count).reversed()[..8] {
+    tab.click(css(".ranking tbody tr:nth-child({row + 1}) button"))
+    ends = [candidate.prediction.least, candidate.prediction.most]
+    range = ends.map(end => found.precision().plain(end)).join(" to ")
+    expect mixed_range(tab).join("") == if candidate.is_tried { "" } else { "{range} {caveat}" }
+  }
+}
+
 test "the combinations are ranked best first, and one can be put on the dials" {
   tab = predicting(:eight)
   expect tab.texts(css(".predicted"))[..2] == ["100.0 tried", "96.0 tried"]
