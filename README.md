@@ -124,7 +124,8 @@ The brief leaves these open, and this is how the page settles them.
   sheet again, or says to put back the left-out run that rules that out.
 - **Predictions** follow straight lines between the levels. They credit a mixed effect to a setting
   before a pair, split it evenly among equals, and show the other readings beside it. Their range
-  isn't a limit, since mixed effects may also cancel out.
+  supposes that each mixed effect has one cause, and says that effects which cancel could put the
+  result outside it.
 - **The order** is random, except that a full design of four to six settings is shuffled within two
   halves, so that the first half is a good design by itself.
 - **Follow-up runs** are balanced, so they may be a few more than the fewest possible. They avoid

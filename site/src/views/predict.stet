@@ -97,7 +97,8 @@ view Ranges(forecast: Prediction, analysis: Analysis) {
     if not forecast.doubts.is_empty() {
       <li>
         <i class="doubt"></i>
-        "{precision.plain(forecast.least)} to {precision.plain(forecast.most)} for mixed effects"
+        "{precision.plain(forecast.least)} to {precision.plain(forecast.most)} if each mixed effect "
+        "has one cause. Effects that cancel could put it outside this."
       </li>
     }
     if forecast.margin is some(margin) {

@@ -10,6 +10,8 @@ import ./helpers {
 
 with test_tabs
 
+const caveat = "if each mixed effect has one cause. Effects that cancel could put it outside this."
+
 fn predicting(budget: Budget) -> BrowserTab {
   tab = open_with(filtration(budget))
   tab.click("Predict")
@@ -87,7 +89,7 @@ test "however the plan changes under the dials, the prediction is for what they 
 test "an untried combination shows what each twin would make it" {
   tab = predicting(:eight)
   set_dials(tab, 20, 0, 0, "slow")
-  expect tab.is_visible("45.0 to 83.5 for mixed effects")
+  expect tab.is_visible("45.0 to 83.5 {caveat}")
 
   // A margin of 168 on each side takes the gauge from -123 to 251.5. The third result is 96.
   expect [gauge_at(tab, ".doubt", "x1"), gauge_at(tab, ".doubt", "x2")] == ["45", "55"]
@@ -99,8 +101,6 @@ test "an untried combination shows what each twin would make it" {
   expect tab.texts(css("output")) == ["100.0 L/h"] and tab.is_visible("Tried")
   expect tab.count(css(".doubts")) == 0
 }
-
-const caveat = "if each mixed effect has one cause. Effects that cancel could put it outside this."
 
 fn mixed_range(tab: BrowserTab) -> List<Text> { tab.texts(css(".ranges li:has(.doubt)")) }
 
