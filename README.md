@@ -145,8 +145,8 @@ The brief leaves these open, and this is how the page settles them.
 - **An example** that's given other wording becomes a new, blank experiment that isn't an example,
   and the example stays. One that was saved with other wording opens as it is, and is still an
   example.
-- **Undo** covers the open experiment, until the page is reloaded or another tab saves. Ctrl+Z does
-  the same as its button, even in a result's field.
+- **Undo** covers the open experiment, until the page is reloaded or another tab saves. Ctrl+Z and
+  the browser's own Undo menu do the same as its button, even in a result's field.
 - **Each tab** keeps its own experiment open, and a new tab starts on the last that any opened.
 
 ## The code
