@@ -97,8 +97,8 @@ title, aim, budget and stray spaces don't count.
 - **Proved.** Only an example can be simulated. No method makes an experiment an example or stops
   it being one, or changes an example's wording. A new sheet is blank, and `example_for` only lets
   it be an example if its wording is that of the example that it came from.
-- **Only tested.** That the form takes that answer, and says so beforehand, and that an example is
-  shown as one.
+- **Only tested.** That the form lays out a new sheet as `example_for` says, and warns of it
+  beforehand. That an example is shown as one, and stays one under a new title, aim or budget.
 
 ### Runs that can't tell effects from noise get no all clear
 
@@ -113,7 +113,8 @@ experiments whose true effects are known.
 The brief leaves these open, and this is how the page settles them.
 
 - **Effects** are those of single settings and of pairs, fitted by least squares. Those of three or
-  more settings are taken to be zero, so they count as noise and aren't listed as mixed.
+  more settings are taken to be zero, so they count as noise and aren't listed as mixed. Four
+  settings in eight runs can't tell A from BCD, though the page calls A measured on its own.
 - **Mixing** is worked out from the runs that have results. A missing run can mix effects partly,
   so a row may have weights, as in A − 0.5 BC, and one effect may be in several rows.
 - **Noise** comes from spare runs if there are three or more. Otherwise it comes from the smaller
@@ -128,9 +129,11 @@ The brief leaves these open, and this is how the page settles them.
   result outside it.
 - **The order** is random, except that a full design of four to six settings is shuffled within two
   halves, so that the first half is a good design by itself.
-- **Follow-up runs** are balanced, so they may be a few more than the fewest possible. They avoid
-  any combination that was left out. They're pooled with the first round, with no term for a shift
-  between rounds.
+- **Follow-up runs** are balanced, so they may be a few more than the fewest possible. They're
+  pooled with the first round, with no term for a shift between rounds, so one would pass for an
+  effect.
+- **A left-out combination** is never proposed again, in case it can't be done. A run that only
+  needs redoing has to be put back and typed over.
 - **A result** can have a point or a comma as its decimal mark. "1,250" is refused, since it could
   be either of two numbers. So is a size above 1e100, or below 1e-100 unless it's zero.
 - **A pasted column** replaces the results in its rows, even with a blank or in a run that's left
@@ -155,7 +158,8 @@ The brief leaves these open, and this is how the page settles them.
   behind their claims are in its proofs folder.
 - site/src/notebook.stet has what's saved, and screen.stet has which screen is showing.
 - site/src/views has the screens, each beside its styles and its tests.
-- test has scripts that drive the built site in Chromium, with node, for what a page test can't do.
+- test has scripts that drive the built site in Chromium, with node. They test what a page test
+  can't reach: the marks for low and high, and the browser's Undo menu.
 
 `stet prove --thorough` and `stet test --thorough --scripts` check it all.
 
