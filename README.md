@@ -15,13 +15,38 @@ It opens on an inkjet example with half of its results in. Press **Simulate next
 to watch the mixed pairs come apart. **Experiments** has two more examples.
 
 1. **New experiment.** Type a low and a high value for each setting, and choose 4, 8, 16, 32 or 64
-   runs. A map shows what that budget would mix.
+   runs, in 1, 2 or 4 batches. A map shows what that would mix.
 2. **Run sheet.** Do the runs in order, and type the results or paste a column of them. Every table
-   marks a low with ▽ and a high with ▲. Leave out a run that failed. **Export** prints the sheet
-   or downloads it.
-3. **Effects** draws each setting and pair against noise. Open one for its plots.
+   marks a low with ▽ and a high with ▲. Leave out a run that failed. The button beside a run's
+   number starts a new batch there, or joins its batch to the one before. **Export** prints the
+   sheet or downloads it.
+3. **Effects** draws each setting and pair against noise. Open one for its plots. The shifts between
+   batches are listed below them.
 4. **Predict** gives the result for any combination, or for values in between.
 5. **Follow up** proposes runs that separate what the finished sheet would leave mixed.
+
+## Batches
+
+A *batch* is a stretch of consecutively numbered runs, done under the same conditions. Its *shift*
+is one unknown amount that's added to all of its results, measured from the first batch that has a
+result.
+
+- **A plan** can be split if each batch gets at least four runs, with every setting high and low
+  equally often. It gets the textbook split that mixes the fewest pairs with shifts, and among
+  equals the one that mixes the fewest effects of three settings, then of four, and so on.
+- **Each round of follow-up runs** is a new batch. A batch can also be started at any run but the
+  first, or joined to the one before. That changes no run's number, settings or result, so such a
+  batch may be out of balance.
+- **Batches are numbered** from 1 in run order, and are saved. With two or more, the sheet and the
+  spreadsheet have a Batch column. Whatever was saved before there were batches opens as one.
+- **Shifts are fitted along with the effects,** and each uses up a run. A batch with no results has
+  none. They never count as effects, in the headline or in judging noise. A shift's row names the
+  effects that the completed runs can't tell from it, and those count as mixed.
+- **Plots, and the number of digits shown,** go by each result less its batch's shift. The sheet and
+  its exports keep results as typed.
+- **A prediction** is for the first batch that has a result. It credits a shift's whole row to the
+  shift, and if it depends on that, it's unsure even for a combination that was tried.
+- **Follow up** allows for every shift, including that of the runs that it proposes.
 
 ## The rules that it keeps
 
@@ -127,11 +152,9 @@ The brief leaves these open, and this is how the page settles them.
   before a pair, split it evenly among equals, and show the other readings beside it. Their range
   supposes that each mixed effect has one cause, and says that effects which cancel could put the
   result outside it.
-- **The order** is random, except that a full design of four to six settings is shuffled within two
-  halves, so that the first half is a good design by itself.
-- **Follow-up runs** are balanced, so they may be a few more than the fewest possible. They're
-  pooled with the first round, with no term for a shift between rounds, so one would pass for an
-  effect.
+- **The order** is random within each batch. In a single batch, a full design of four to six
+  settings is shuffled within two halves, so that the first half is a good design by itself.
+- **Follow-up runs** are balanced, so they may be a few more than the fewest possible.
 - **A left-out combination** is never proposed again, in case it can't be done. A run that only
   needs redoing has to be put back and typed over.
 - **A result** can have a point or a comma as its decimal mark. "1,250" is refused, since it could
@@ -140,11 +163,11 @@ The brief leaves these open, and this is how the page settles them.
   out.
 - **A sheet that's sorted by result** keeps its rows still while you work in it. It's sorted again
   at Enter or an arrow key, or when you click a heading or leave the table.
-- **Editing a plan** keeps the runs if the rows of settings and the budget stay. Otherwise it makes
-  a new experiment, and keeps the old one. If it would change the wording over anything typed, the
-  page lists the changes, and offers to keep the results, lay out a new blank sheet or go back. It
-  can't be saved over a change from another tab. A space is stray at either end of a field, or
-  beside another space.
+- **Editing a plan** keeps the runs and their batches if the rows of settings, the budget and the
+  plan's number of batches stay. Otherwise it makes a new experiment, and keeps the old one. If it
+  would change the wording over anything typed, the page lists the changes, and offers to keep the
+  results, lay out a new blank sheet or go back. It can't be saved over a change from another tab. A
+  space is stray at either end of a field, or beside another space.
 - **An example** that's given other wording becomes a new, blank experiment that isn't an example,
   and the example stays. One that was saved with other wording opens as it is, and is still an
   example.
