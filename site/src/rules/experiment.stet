@@ -33,6 +33,12 @@ pub type Experiment {
       run.entry.is_blank() or @sheet.runs.get(index)?.entry == run.entry
     }
   }
+  // A run only moves to another batch when someone starts or joins one.
+  claim every method except [set_starts_batch] {
+    every index, run in old @sheet.runs {
+      if @sheet.runs.get(index) is some(now) { now.batch == run.batch }
+    }
+  }
 
 pub Experiment is Json
 
@@ -134,7 +140,7 @@ pub fn Experiment.reword(edit self, draft: Plan, original: Plan?, agreed: [Chang
   true
 }
 
-// Another tab may have removed the run, so these two pass over one that isn't there.
+// Another tab may have removed the run, so these three pass over one that isn't there.
 pub fn Experiment.enter(edit self, number: Int, entry: Str) {
   claim @sheet.runs.size == old @sheet.runs.size
   claim every index, run in old @sheet.runs {
@@ -153,11 +159,27 @@ pub fn Experiment.set_left_out(edit self, number: Int, is_left_out: Bool) {
   if @sheet.has_run(number) { @sheet.set_left_out(number, is_left_out) }
 }
 
+pub fn Experiment.set_starts_batch(edit self, number: Int, starts_batch: Bool) {
+  claim @sheet.runs.size == old @sheet.runs.size
+  claim every index, run in old @sheet.runs {
+    @sheet.runs[index] == Run { ..run, batch: @sheet.runs[index].batch }
+  }
+
+  claim every other in 2..=@sheet.runs.size {
+    @sheet.starts_batch(other)
+      == if other == number { starts_batch } else { (old @sheet).starts_batch(other) }
+  }
+
+  if number > 1 and @sheet.has_run(number) { @sheet.set_starts_batch(number, starts_batch) }
+}
+
 pub fn Experiment.add_round(edit self, runs: [Combination], seed: Int) {
   spec before = old @sheet.runs
   claim @sheet.runs.size == before.size + runs.size and @sheet.runs[..before.size] == before
   claim is_permutation(@sheet.runs[before.size..].map(run => run.combination), runs)
-  claim every run in @sheet.runs[before.size..] { run.is_untouched() }
+  claim every run in @sheet.runs[before.size..] {
+    run.is_untouched() and run.batch == (old @sheet).batch_count() + 1
+  }
 
   if not @sheet.add_round(design.shuffled(runs, seed)) {
     panic("the follow-up runs aren't balanced")

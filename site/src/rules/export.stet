@@ -10,13 +10,16 @@ pub fn to_csv(experiment: Experiment) -> Text {
   plan = experiment.plan
   var out = csv.Writer.for_people(',')
   names = plan.settings.map(setting => heading(setting.name, setting.unit))
-  out.write_row(["Run"] + names + [heading(plan.response, plan.unit), "Note"])
+  has_batches = experiment.sheet.has_several_batches()
+  places: List<Text> = if has_batches { ["Run", "Batch"] } else { ["Run"] }
+  out.write_row(places + names + [heading(plan.response, plan.unit), "Note"])
   for run in experiment.sheet.runs {
     levels = List.filled_by(
       names.size,
       factor => "{plan.settings[factor].level(run.combination.is_high(factor))}",
     )
-    out.write_row(["{run.number}"] + levels + result_cells(run))
+    place: List<Text> = if has_batches { ["{run.number}", "{run.batch}"] } else { ["{run.number}"] }
+    out.write_row(place + levels + result_cells(run))
   }
 
   out.take_text()

@@ -6,13 +6,14 @@ import ./design { Budget, is_balanced, is_even_on }
 import ./numbers
 
 // `entry` is the result as it was typed. The first round is the design, and each later one is a
-// set of follow-up runs.
+// set of follow-up runs. A batch is a stretch of runs that are done under the same conditions.
 pub data Run {
   number: Int,
   round: Int,
   combination: Combination,
   entry: Text = "",
   is_left_out: Bool = false,
+  batch: Int = 1,
 }
 
 pub spec fn Run.is_untouched(self) -> Bool { @entry.is_empty() and not @is_left_out }
@@ -43,6 +44,10 @@ pub type Sheet { pub readonly factor_count: FactorCount, pub readonly runs: List
   // Every factor is high as often as it's low, however many follow-up runs have been added.
   claim every factor in 0..@factor_count { 2 * highs(@runs, factor) == @runs.size }
   claim every index, run in @runs { run.number == index + 1 }
+  // The batches are numbered from 1 in run order, and each is one unbroken stretch.
+  claim every index, run in @runs {
+    if index == 0 { run.batch == 1 } else { 0 <= run.batch - @runs[index - 1].batch <= 1 }
+  }
 
 pub Sheet is Json
 
@@ -53,15 +58,17 @@ pub fn Sheet.new(factor_count: FactorCount, budget: Budget, seed: Int) -> Sheet 
   claim result.factor_count == factor_count and result.runs.size == budget.runs
   claim every run in result.runs { run.is_untouched() }
 
-  Sheet { factor_count, runs: blank_runs(design.lay_out(factor_count, budget, seed), 0, 1) }
+  Sheet { factor_count, runs: blank_runs(design.lay_out(factor_count, budget, seed), 0, 1, 1) }
 }
 
-fn blank_runs(combinations: [Combination], runs_before: Size, round: Int) -> List<Run> {
+fn blank_runs(combinations: [Combination], runs_before: Size, round: Int, batch: Int) -> List<Run> {
   claim result.map(run => run.combination) == combinations
-  claim every index, run in result { run.number == runs_before + index + 1 and run.is_untouched() }
+  claim every index, run in result {
+    run.number == runs_before + index + 1 and run.batch == batch and run.is_untouched()
+  }
 
   List.filled_by(combinations.size, index => {
-    Run { number: runs_before + index + 1, round, combination: combinations[index] }
+    Run { number: runs_before + index + 1, round, combination: combinations[index], batch }
   })
 }
 
@@ -102,9 +109,34 @@ pub fn Sheet.set_left_out(edit self, number: Int, is_left_out: Bool) {
   @runs[number - 1].is_left_out = is_left_out
 }
 
+pub fn Sheet.batch_count(self) -> Int { @runs.last()?.batch else 0 }
+
+pub fn Sheet.has_several_batches(self) -> Bool { @batch_count() > 1 }
+
+// Whether the run is in another batch than the run before it.
+pub fn Sheet.starts_batch(self, number: Int) -> Bool {
+  2 <= number <= @runs.size and @runs[number - 1].batch != @runs[number - 2].batch
+}
+
+// Starts a new batch at this run, or joins the batch that starts there to the one before.
+pub fn Sheet.set_starts_batch(edit self, number: Int, starts_batch: Bool) {
+  require 2 <= number <= @runs.size
+  claim @factor_count == old @factor_count and @runs.size == old @runs.size
+  claim every index, run in old @runs { @runs[index] == Run { ..run, batch: @runs[index].batch } }
+  claim every other in 2..=@runs.size {
+    @starts_batch(other)
+      == if other == number { starts_batch } else { (old self).starts_batch(other) }
+  }
+
+  if @starts_batch(number) == starts_batch { return }
+  step = if starts_batch { 1 } else { -1 }
+  @runs =
+    @runs.map(run => if run.number < number { run } else { Run { ..run, batch: run.batch + step } })
+}
+
 pub fn Sheet.last_round(self) -> Int { @runs.last()?.round else 0 }
 
-// Returns false, and adds nothing, if the runs would spoil the balance.
+// The runs are a new batch. Returns false, and adds nothing, if they would spoil the balance.
 pub fn Sheet.add_round(edit self, combinations: [Combination]) -> Bool {
   claim result == is_balanced(combinations, old @factor_count)
   claim @runs.size == old @runs.size + if result { combinations.size } else { 0 }
@@ -113,10 +145,12 @@ pub fn Sheet.add_round(edit self, combinations: [Combination]) -> Bool {
     @runs[old @runs.size..].map(run => run.combination) == combinations
   }
 
-  claim every run in @runs[old @runs.size..] { run.is_untouched() }
+  claim every run in @runs[old @runs.size..] {
+    run.is_untouched() and run.batch == (old self).batch_count() + 1
+  }
 
   if not is_balanced(combinations, @factor_count) { return false }
-  @runs.append(blank_runs(combinations, @runs.size, @last_round() + 1))
+  @runs.append(blank_runs(combinations, @runs.size, @last_round() + 1, @batch_count() + 1))
   true
 }
 

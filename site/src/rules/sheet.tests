@@ -39,3 +39,29 @@ test "a saved sheet reads back, unless it has lost its balance" {
   expect json.try_decode<Sheet>(saved) == Sheet(2, :four, 1)
   expect json.try_decode<Sheet>(saved.replace(`"highs":0`, `"highs":1`)) is none
 }
+
+fn batches(sheet: Sheet) -> List<Int> { sheet.runs.map(run => run.batch) }
+
+test "starting or joining a batch renumbers those after it, and a round is a new one" {
+  var sheet = Sheet(2, :four, 1)
+  expect batches(sheet) == [1, 1, 1, 1] and sheet.add_round(mirror_pair())
+  expect batches(sheet) == [1, 1, 1, 1, 2, 2]
+  for _ in 0..2 { sheet.set_starts_batch(2, true) }
+
+  expect batches(sheet) == [1, 2, 2, 2, 3, 3]
+  for _ in 0..2 { sheet.set_starts_batch(5, false) }
+
+  expect batches(sheet) == [1, 2, 2, 2, 2, 2]
+  sheet.remove_round()
+  expect batches(sheet) == [1, 2, 2, 2]
+}
+
+test "a saved sheet is refused if its batches don't count up from 1" {
+  var sheet = Sheet(2, :four, 1)
+  sheet.set_starts_batch(3, true)
+  saved = json.encode(sheet)
+  (was, now) =
+    each((1, 0), (1, 2), (1, 3), (2, 0), (2, 3), (2, Int.min_value()), (2, Int.max_value()))
+  expect json.try_decode<Sheet>(saved) == sheet
+  expect json.try_decode<Sheet>(saved.replace("\"batch\":{was}", "\"batch\":{now}")) is none
+}

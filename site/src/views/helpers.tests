@@ -67,6 +67,8 @@ pub fn open_with(saved: Experiment) -> BrowserTab {
 
 pub fn run_order(tab: BrowserTab) -> List<Text> { tab.texts(css(".run-number")) }
 
+pub fn batches_shown(tab: BrowserTab) -> Text { tab.texts(css(".run-sheet .batch")).join("") }
+
 // Each row of the sheet from the top, as in "3: 24 10 2 slow = 45".
 pub fn sheet_rows(tab: BrowserTab) -> List<Text> {
   run_numbers = run_order(tab)

@@ -18,8 +18,15 @@
   .run-sheet { max-height: calc(100dvh - 6.5rem) }
 }
 
+.run { display: flex; align-items: center; justify-content: space-between; gap: 0.1rem }
+.run button { width: 1.5rem; min-width: 0; min-height: 0; height: 1.8rem; color: var(--input) }
+.run button.joins, tr:is(:hover, :focus-within) .run button { color: var(--muted-foreground) }
+
 .run-number { color: var(--muted-foreground); font-variant-numeric: tabular-nums }
 .run-number.follow-up { color: var(--mixed); font-weight: 600 }
+
+.batch { padding: 0.05em 0.5em; border-radius: 5px; font-variant-numeric: tabular-nums }
+.batch.even { background: var(--secondary) }
 
 .result-field {
   display: grid;
@@ -52,7 +59,7 @@
 .left-out input:not(:placeholder-shown) { text-decoration: line-through }
 
 @media print {
-  .result-field button { display: none }
+  .run button, .result-field button { display: none }
 
   /* A field can't be scrolled on paper, so it grows to fit its result. */
   .result-field { --field-width: minmax(5.5rem, max-content) }

@@ -12,7 +12,7 @@ import ../rules/sheet { Run }
 import ./levels { Level, Levels, factor_of, level_columns }
 
 // What the table sorts by. Each cell looks its run up by `number`.
-data SortKeys { number: Int, levels: Levels, result: F64? }
+data SortKeys { number: Int, batch: Int, levels: Levels, result: F64? }
 SortKeys is fields.Fields
 
 fn results_of(experiment: Experiment) -> List<F64?> {
@@ -24,6 +24,7 @@ fn sort_keys(experiment: Experiment, results: [F64?]) -> List<SortKeys> {
   experiment.sheet.runs.map(run => {
     SortKeys {
       number: run.number,
+      batch: run.batch,
       levels: Levels.of(run.combination),
       result: results.get(run.number - 1) else none,
     }
@@ -33,6 +34,11 @@ fn sort_keys(experiment: Experiment, results: [F64?]) -> List<SortKeys> {
 fn columns_for(experiment: Experiment) -> List<data_table.Column> {
   plan = experiment.plan
   var columns: List<data_table.Column> = [data_table.column("number", "Run")]
+  if experiment.sheet.has_several_batches() {
+    // Sorting by run puts the batches in order too, and no row then moves when one is started.
+    columns.push(data_table.column("batch", "Batch", sortable: false))
+  }
+
   columns.append(level_columns(plan.settings))
   columns.push(data_table.column("result", heading(plan.response, plan.unit), cell_class: "result"))
   columns
@@ -113,7 +119,9 @@ pub view RunSheet(experiment: Experiment) {
           is_high={run.combination.is_high(factor)}
         />
       } else if field == "number" {
-        <span class="run-number" class.follow-up={run.round > 1}>"{run.number}"</span>
+        <RunNumber run={run} starts_batch={experiment.sheet.starts_batch(run.number)}/>
+      } else if field == "batch" {
+        <span class="batch" class.even={run.batch % 2 == 0}>"{run.batch}"</span>
       } else {
         <ResultField
           run={run}
@@ -123,6 +131,29 @@ pub view RunSheet(experiment: Experiment) {
       }
     }
   </data_table.Table>
+}
+
+view RunNumber(run: Run, starts_batch: Bool) {
+  live toggle = if starts_batch {
+    "Join batch {run.batch} to batch {run.batch - 1}"
+  } else {
+    "Start a batch at run {run.number}"
+  }
+
+  <div class="run">
+    <span class="run-number" class.follow-up={run.round > 1}>"{run.number}"</span>
+    if run.number > 1 {
+      <button
+        class="ghost icon small"
+        class.joins={starts_batch}
+        aria-label={@toggle}
+        data-tip={@toggle}
+        on.click={notebook.change(it => it.set_starts_batch(run.number, not starts_batch))}
+      >
+        <Icon name={if starts_batch { icons.merge } else { icons.scissors }}/>
+      </button>
+    }
+  </div>
 }
 
 // Pastes a spreadsheet's column. If it doesn't fit, none of it goes in.

@@ -1,7 +1,8 @@
+import csv
 import test_tabs { BrowserTab, css, open_tab, wait }
 import ./helpers {
-  blank_filtration, filtration, grinding, notebook_with, open_with, run_order, setting_names,
-  sheet_rows,
+  batches_shown, blank_filtration, filtration, grinding, notebook_with, open_with, run_order,
+  setting_names, sheet_rows,
 }
 
 with test_tabs
@@ -66,7 +67,7 @@ test "typing, pasting and leaving out reach the rows that they're aimed at in a 
   expect run_order(tab)[..5] == ["2", "5", "7", "8", "9"]
   tab.type(css(".run-sheet tbody tr:nth-child(1) input"), "0.1")
   tab.paste(css(".run-sheet tbody tr:nth-child(2) input"), "0.2\n0.3\n0.4\n")
-  tab.click(css(".run-sheet tbody tr:nth-child(5) button"))
+  tab.click(css(".run-sheet tbody tr:nth-child(5) .result-field button"))
 
   // A reload takes the sheet back to the order of its numbers.
   tab.reload()
@@ -109,7 +110,7 @@ fn make(tab: BrowserTab, gesture: Gesture, row: Int) {
   match gesture {
     :typing => tab.type(css("{place} input"), "{1000 - row}")
     :pasting => tab.paste(css("{place} input"), "{2000 - row}\n-{row}\n")
-    :leaving_out => tab.click(css("{place} button"))
+    :leaving_out => tab.click(css("{place} .result-field button"))
     :tabbing => tab.press_in(css("{place} input"), "tab")
   }
 }
@@ -259,4 +260,84 @@ test "a screen reader hears whether each level is low or high, in every table" {
     (low, high) = if table == "proposed" { ("10", "15") } else { ("24", "36") }
     expect heard == Set.of(["low {low}", "high {high}"])
   }
+}
+
+test "a batch starts at any run but the first, or joins the one before, and Undo takes either back" {
+  tab = open_with(filtration(:eight))
+  before = sheet_rows(tab)
+  expect not tab.is_visible("Batch") and not tab.is_visible("Start a batch at run 1")
+  tab.click("Start a batch at run 8")
+  tab.click("Start a batch at run 2")
+  expect batches_shown(tab) == "12222223" and sheet_rows(tab) == before
+  tab.click("Join batch 2 to batch 1")
+  expect batches_shown(tab) == "11111112" and sheet_rows(tab) == before
+  tab.click("Undo")
+  expect batches_shown(tab) == "12222223"
+  for _ in 0..2 { tab.click("Undo") }
+
+  expect not tab.is_visible("Batch") and sheet_rows(tab) == before
+}
+
+// The ticket's case 7.
+fn sorted_with_a_batch_at_5() -> BrowserTab {
+  tab = open_tab("/")
+  tab.click(css("th button", text: "Droplet speed (m/s)"))
+  tab.click("Start a batch at run 5")
+  tab
+}
+
+fn expect_a_batch_at_5(tab: BrowserTab) {
+  expect run_order(tab).size == 16 and tab.is_visible("Batch")
+  expect batches_shown(tab)
+    == run_order(tab).map(run => if run is "1" | "2" | "3" | "4" { "1" } else { "2" }).join("")
+}
+
+test "a sorted sheet shows each run's batch, on screen and on paper" {
+  tab = sorted_with_a_batch_at_5()
+  expect batches_shown(tab) != "1111222222222222"
+  expect_a_batch_at_5(tab)
+  tab.set_printing(true)
+  expect_a_batch_at_5(tab)
+  expect not tab.is_visible("Start a batch at run 2")
+}
+
+test "the spreadsheet has each run's batch after its number" {
+  tab = sorted_with_a_batch_at_5()
+  tab.click("Export")
+  tab.click("Download for a spreadsheet")
+  rows = csv.rows(tab.downloads()[0].text(), ',')
+  expect rows[0][..3] == ["Run", "Batch", "Pulse length (µs)"]
+  expect rows[4..6].map(cells => cells.join("|"))
+    == ["4|1|4|22|25|20|5.31|", "5|2|8|22|25|30|5.83|"]
+  expect rows[1..].map(cells => cells[1]).join("") == "1111222222222222"
+}
+
+test "the batches outlast a reload, a new title, and saving a file and opening it" {
+  tab = sorted_with_a_batch_at_5()
+  tab.reload()
+  expect_a_batch_at_5(tab)
+  tab.click("Edit plan")
+  tab.type("Title", "Second lot")
+  tab.press("enter")
+  expect_a_batch_at_5(tab)
+  tab.click("Export")
+  tab.click("Download to open again")
+  file = tab.downloads()[0]
+  other = open_tab("/", browser: "colleague")
+  other.click("Experiments")
+  other.add_file(file.name, "application/json", file.body)
+  other.type(css("input[type=file]"), "Second lot.json")
+  expect_a_batch_at_5(other)
+}
+
+test "two tabs that start a batch at the same run make one, and erase nothing of each other's" {
+  var saved = blank_filtration(:eight)
+  tab = open_with(saved)
+  saved.enter(1, "5")
+  saved.set_starts_batch(3, true)
+  saved.set_starts_batch(5, true)
+  tab.store(:unsent, "notebook", notebook_with(saved), is_heard: false)
+  tab.click("Start a batch at run 5")
+  tab.reload()
+  expect batches_shown(tab) == "11223333" and tab.value("Result of run 1") == "5"
 }
