@@ -4,11 +4,12 @@ import ./fit { Fit }
 import ./mixing { Blend }
 import ./noise { NoiseEstimate }
 import ./numbers { Precision }
-import ./sheet { Observation }
-import ./term { Term, all_terms }
+import ./sheet { Observation, trials }
+import ./term { Term, terms_for }
 
 // `size` is the change in the result as the blend goes from low to high, and `margin` is the most
-// that noise alone would be likely to make it.
+// that noise alone would be likely to make it. A shift's row has the same figures, for the change
+// from the first batch to its own.
 pub data Effect { blend: Blend, size: F64, margin: F64? }
 
 // The figure is the one that was fitted for this row.
@@ -25,49 +26,62 @@ pub fn Effect.verdict(self) -> Verdict {
   if @size.abs() > margin { :stands_out } else { :within_noise }
 }
 
-// The effects are in order of size, with the largest first.
+// The effects are in order of size, with the largest first. The shifts are in run order.
 pub data Analysis {
   observations: List<Observation>,
   fit: Fit,
   noise: NoiseEstimate,
+  shifts: List<Effect>,
   effects: List<Effect>,
   lowest: F64,
   highest: F64,
 }
 
-// The rows that the page shows: the average's, and then each effect's.
+// The rows that the page shows: the average's, each shift's and each effect's.
 pub spec fn Analysis.rows(self) -> [Blend] {
-  @fit.blends.first_items(1) + @effects.map(effect => effect.blend)
+  @fit.blends.first_items(1)
+    + @shifts.map(shift => shift.blend)
+    + @effects.map(effect => effect.blend)
 }
 
 pub fn analyze(factor_count: FactorCount, observations: [Observation]) -> Analysis? {
-  spec runs = observations.map(seen => seen.combination)
+  spec runs = trials(observations)
   claim (result is none) == observations.is_empty()
   claim if result is some(found) {
-    mixing.report_truly(found.rows(), all_terms(factor_count), runs)
+    mixing.report_truly(found.rows(), terms_for(factor_count, runs), runs)
       and is_permutation(found.rows(), mixing.blends(factor_count, runs))
       and found.rows()[0].lead == Term.average
       and identical(found.observations, observations)
+      and (every shift in found.shifts { shift.is_from(found.fit) })
       and every effect in found.effects { effect.is_from(found.fit) }
+  }
+
+  // A shift is never counted among the effects, or hidden in one's row.
+  claim if result is some(found) {
+    every effect in found.effects {
+      every part in effect.blend.parts { part.term is not :shift(_) }
+    }
   }
 
   fitted = try fit.fit(factor_count, observations)
   estimate = noise.estimate(fitted)
+  rows = rows_of(fitted, estimate)
   values = observations.map(seen => seen.value)
   Analysis {
     observations,
     fit: fitted,
     noise: estimate,
-    effects: effects_of(fitted, estimate),
+    shifts: rows.filter(row => not row.blend.lead.is_effect()),
+    effects: rows.filter(row => row.blend.lead.is_effect()).sorted_by(effect => -effect.size.abs()),
     lowest: try values.min(),
     highest: try values.max(),
   }
 }
 
 // Low is -1 and high is 1, so an effect is twice its coefficient.
-fn effects_of(fitted: Fit, estimate: NoiseEstimate) -> List<Effect> {
+fn rows_of(fitted: Fit, estimate: NoiseEstimate) -> List<Effect> {
   proved require not fitted.blends.is_empty()
-  claim is_permutation(result.map(effect => effect.blend), fitted.blends[1..])
+  claim identical(result.map(effect => effect.blend), fitted.blends[1..].list())
   claim every effect in result { effect.is_from(fitted) }
 
   var effects = List<Effect>()
@@ -79,7 +93,7 @@ fn effects_of(fitted: Fit, estimate: NoiseEstimate) -> List<Effect> {
     })
   }
 
-  effects.sorted_by(effect => -effect.size.abs())
+  effects
 }
 
 pub fn Analysis.standing_out(self) -> List<Effect> {

@@ -1,6 +1,6 @@
 import random
 import ./combination { Combination }
-import ./helpers { analyzed, filtration, half_of_filtration, in_standard_order, made_up }
+import ./helpers { analyzed, filtration, half_of_filtration, in_standard_order, made_up, shifted }
 import ./term { all_terms }
 
 fn Effect.letters(self) -> Text { @blend.parts.map(part => part.term.letters()).join("+") }
@@ -90,4 +90,64 @@ test "noise that's tiny beside the effects isn't written as zero" {
   sizes = [100.0, 300.1, 100.2, 300.0, 100.1, 300.3, 100.0, 300.2]
   found = analyzed(3, in_standard_order(sizes))
   expect found.precision().plain(200.0) == "200.00"
+}
+
+test "in any batches, each figure is the true sum of the shift and the effects that it names" (
+  factor_count: FactorCount,
+  highs: List<u8>,
+  truth: [i8; 37],
+  starts: [u8; 4],
+  amounts: [i8; 5],
+) {
+  if highs.is_empty() { return }
+  terms = all_terms(factor_count)
+  sizes = truth.map(size => F64(size))
+  runs = highs.map(bits => Combination { highs: bits })
+  results = shifted(made_up(factor_count, runs, sizes), starts, amounts)
+  found = analyzed(factor_count, results)
+  expect found.shifts.size == Set.of(results.map(seen => seen.batch)).size - 1
+  for row in found.shifts + found.effects {
+    named = row.blend.parts.sum(part => {
+      part.weight * match part.term {
+        :shift(batch) => F64(amounts[batch - 1]) - F64(amounts[results[0].batch - 1])
+        else => sizes[terms.find(part.term) else panic("it isn't an effect")]
+      }
+    })
+
+    expect row.size.is_near(named, 1e-4)
+  }
+}
+
+fn Analysis.figures(self) -> List<(Blend, F64, F64?)> {
+  @effects.map(effect => (effect.blend, effect.size, effect.margin))
+}
+
+test "adding to every result of a batch changes no effect, no margin and not the noise" (
+  factor_count: FactorCount,
+  typed: List<(u8, i16)>,
+  starts: [u8; 3],
+  chosen: u8,
+) {
+  if typed.is_empty() { return }
+  pooled = typed.map(((highs, value)) => {
+    Observation { combination: Combination { highs }, batch: 1, value: F64(value) }
+  })
+
+  results = shifted(pooled, starts, [0, 0, 0, 0])
+  (batch, amount) = (results[Int(chosen) % results.size].batch, each(20.0, -0.5, 1e9))
+  raised = results.map(seen => {
+    if seen.batch == batch { Observation { ..seen, value: seen.value + amount } } else { seen }
+  })
+
+  // These sums are exact, so not even rounding may differ.
+  (before, after) = (analyzed(factor_count, results), analyzed(factor_count, raised))
+  expect after.figures() == before.figures() and after.noise == before.noise
+  expect after.shifts.map(shift => shift.margin) == before.shifts.map(shift => shift.margin)
+}
+
+test "a lone result in a new batch changes nothing but its shift, however large it is" {
+  lone = Observation { combination: Combination { highs: 1 }, batch: 2, value: each(91.0, 1e99) }
+  (before, after) = (analyzed(4, half_of_filtration()), analyzed(4, half_of_filtration() + [lone]))
+  expect after.written().sorted() == before.written().sorted() and after.margin() == "93.16"
+  expect after.shifts.map(shift => shift.letters()) == ["shift 2+BC+BD+CD"]
 }

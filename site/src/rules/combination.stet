@@ -32,4 +32,11 @@ pub fn all_combinations(factor_count: FactorCount) -> List<Combination> {
   List.filled_by(1 << factor_count, highs => Combination { highs: u8(highs) })
 }
 
+// All that decides a run's result, apart from noise.
+pub data Trial { combination: Combination, batch: Int }
+
+pub fn in_batch(combinations: [Combination], batch: Int) -> List<Trial> {
+  combinations.map(combination => Trial { combination, batch })
+}
+
 pub fn letter(factor: Factor) -> Str { "ABCDEFGH"[factor..factor + 1] }

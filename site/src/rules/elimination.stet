@@ -1,7 +1,8 @@
 // Gauss-Jordan elimination in whole numbers, so that rounding never decides what's known.
 //
 // A row stands for a weighted sum of unknowns. With up to 37 columns of 1 and -1, Hadamard's bound
-// keeps every product here within an i128.
+// keeps every product here within an i128. A column for a batch doesn't raise it, since that only
+// takes one run of the batch away from the others.
 part proofs/elimination
 
 // `lead` is the first column that isn't 0.

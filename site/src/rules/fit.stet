@@ -2,7 +2,7 @@
 import ./combination { FactorCount }
 import ./matrix { Matrix, dot }
 import ./mixing { Blend }
-import ./sheet { Observation }
+import ./sheet { Observation, trials }
 
 // The first blend is the average's. `covariance` is that of the coefficients, if a run's noise has
 // a variance of 1. `spare_runs` are those beyond the one that each coefficient uses up, and
@@ -18,25 +18,30 @@ pub data Fit {
 pub fn fit(factor_count: FactorCount, observations: [Observation]) -> Fit? {
   claim (result is none) == observations.is_empty()
   claim if result is some(fitted) {
-    identical(
-      fitted.blends,
-      mixing.blends(factor_count, observations.map(seen => seen.combination)),
-    )
+    identical(fitted.blends, mixing.blends(factor_count, trials(observations)))
   }
 
-  // Measuring from the first result keeps the digits of small changes in a large number.
+  // Measuring from each batch's first result keeps the digits of small changes in a large number,
+  // and beside a large shift.
   origin = (try observations.first()).value
-  values = observations.map(seen => seen.value - origin)
-  rounding = rounding_error(origin, values)
+  values = observations.map(seen => seen.value - first_in(observations, seen.batch))
+  rounding = rounding_error(observations, values)
 
-  blends = mixing.blends(factor_count, observations.map(seen => seen.combination))
-  columns = blends.map(blend => observations.map(seen => F64(blend.lead.sign_in(seen.combination))))
+  runs = trials(observations)
+  blends = mixing.blends(factor_count, runs)
+  columns = blends.map(blend => runs.map(run => F64(blend.lead.weight_in(run))))
   covariance = matrix.inverse(columns.map(column => matrix.times(columns, column)))
   var coefficients = matrix.times(covariance, matrix.times(columns, values))
 
   spare_runs = observations.size - blends.size
   scatter = scatter_around(columns, coefficients, values, spare_runs)
   coefficients[0] += origin
+  for at, blend in blends {
+    if blend.lead is :shift(batch) {
+      coefficients[at] += (first_in(observations, batch) - origin) / 2.0
+    }
+  }
+
   Fit {
     blends,
     coefficients: coefficients.map(size => if size.abs() <= rounding { 0.0 } else { size }),
@@ -46,10 +51,21 @@ pub fn fit(factor_count: FactorCount, observations: [Observation]) -> Fit? {
   }
 }
 
+fn first_in(observations: [Observation], batch: Int) -> F64 {
+  observations.first_where(seen => seen.batch == batch)?.value else panic("the batch has no result")
+}
+
 // Anything smaller than this comes from the arithmetic, and mustn't pass for an effect or for
-// noise.
-fn rounding_error(origin: F64, values: [F64]) -> F64 {
-  1e-14 * origin.abs() + 1e-10 * (values.map(value => value.abs()).max() else 0.0)
+// noise. A result that equals its batch's first brings no error, however large it is.
+fn rounding_error(observations: [Observation], values: [F64]) -> F64 {
+  var error = 0.0
+  for at, value in values {
+    if value != 0.0 {
+      error = max(error, 1e-14 * observations[at].value.abs() + 1e-10 * value.abs())
+    }
+  }
+
+  error
 }
 
 fn scatter_around(

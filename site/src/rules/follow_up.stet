@@ -1,5 +1,5 @@
 // Proposes more runs for the effects that will still be mixed once the whole sheet has been done.
-import ./combination { Combination, Factor, all_combinations, all_high }
+import ./combination { Combination, Factor, all_combinations, all_high, in_batch }
 import ./design { is_balanced }
 import ./mixing { is_pinned_down }
 import ./search
@@ -22,6 +22,10 @@ pub fn planned_runs(sheet: Sheet) -> List<Combination> {
   sheet.runs.filter(run => not run.is_left_out).map(run => run.combination)
 }
 
+fn pooled(sheet: Sheet, extra: [Combination]) -> List<combination.Trial> {
+  in_batch(planned_runs(sheet) + extra, 1)
+}
+
 spec fn are_effects(terms: [Term], sheet: Sheet) -> Bool {
   every term in terms { term != :average and term.is_among(sheet.factor_count) }
 }
@@ -31,11 +35,10 @@ pub fn mixed_after(sheet: Sheet, extra: [Combination]) -> List<Term> {
   spec terms = all_terms(sheet.factor_count)
   claim are_effects(result, sheet)
   claim every term in terms {
-    result.has(term)
-      == (term != :average and not is_pinned_down(term, terms, planned_runs(sheet) + extra))
+    result.has(term) == (term != :average and not is_pinned_down(term, terms, pooled(sheet, extra)))
   }
 
-  separate = mixing.separate_terms(sheet.factor_count, planned_runs(sheet) + extra)
+  separate = mixing.separate_terms(sheet.factor_count, pooled(sheet, extra))
   all_terms(sheet.factor_count)[1..].filter(term => not separate.has(term))
 }
 
@@ -43,7 +46,7 @@ pub fn mixed_after(sheet: Sheet, extra: [Combination]) -> List<Term> {
 pub spec fn Proposal.is_sound_for(self, sheet: Sheet, terms: [Term]) -> Bool {
   is_balanced(@runs, sheet.factor_count)
     and (every run in sheet.runs { not (run.is_left_out and @runs.has(run.combination)) })
-    and every term in @freed { is_pinned_down(term, terms, planned_runs(sheet) + @runs) }
+    and every term in @freed { is_pinned_down(term, terms, pooled(sheet, @runs)) }
 }
 
 // `standouts` are the effects that seem to matter, and `ended_inconclusive` is true if the sheet is
@@ -111,7 +114,7 @@ fn assess(sheet: Sheet, mixed: [Term], approach: Approach, runs: [Combination]) 
   spec terms = all_terms(sheet.factor_count)
   proved require are_effects(mixed, sheet)
   claim result.runs == runs
-  claim every term in result.freed { is_pinned_down(term, terms, planned_runs(sheet) + runs) }
+  claim every term in result.freed { is_pinned_down(term, terms, pooled(sheet, runs)) }
 
   still_mixed = mixed_after(sheet, runs)
   Proposal { approach, runs, freed: mixed.filter(term => not still_mixed.has(term)), still_mixed }

@@ -7,7 +7,7 @@ import ./term { all_terms }
 // Pairs results with the runs of a full design in the textbooks' order: (1), a, b, ab, c and so on.
 pub fn in_standard_order(values: [F64]) -> List<Observation> {
   List.filled_by(values.size, at => {
-    Observation { combination: Combination { highs: u8(at) }, value: values[at] }
+    Observation { combination: Combination { highs: u8(at) }, batch: 1, value: values[at] }
   })
 }
 
@@ -30,6 +30,15 @@ pub fn analyzed(factor_count: FactorCount, observations: [Observation]) -> Analy
 pub fn made_up(factor_count: FactorCount, runs: [Combination], sizes: [F64]) -> List<Observation> {
   runs.map(run => {
     signs = all_terms(factor_count).map(term => F64(term.sign_in(run)))
-    Observation { combination: run, value: matrix.dot(signs, sizes) / 2.0 }
+    Observation { combination: run, batch: 1, value: matrix.dot(signs, sizes) / 2.0 }
+  })
+}
+
+// The same results in batches, with a new one at each of `starts`, and each batch's amount added.
+pub fn shifted(observations: [Observation], starts: [u8], amounts: [i8]) -> List<Observation> {
+  List.filled_by(observations.size, at => {
+    before = starts.count(start => Int(start) % observations.size <= at)
+    seen = observations[at]
+    Observation { ..seen, batch: before + 1, value: seen.value + F64(amounts[before]) }
   })
 }

@@ -1,11 +1,12 @@
 // Works out what a set of runs can measure. Where they can't tell some effects apart, all that they
-// measure is a blend of those effects, such as AB + CD.
+// measure is a blend of those effects, such as AB + CD. A shift between batches is one more
+// unknown, and can be in a blend too.
 //
 // Runs that are missing mix effects in ways that the design didn't, so this starts from the runs
 // themselves, and never from the design's table of aliases.
-import ./combination { Combination, FactorCount, max_factors }
+import ./combination { FactorCount, Trial }
 import ./elimination { Reduced, Values, total, total_of_first }
-import ./term { Term, all_terms }
+import ./term { Term, terms_for }
 
 part proofs/mixing
 
@@ -23,19 +24,19 @@ pub fn Blend.weight_of(self, term: Term) -> F64 {
 pub fn Blend.is_mixed(self) -> Bool { @parts.size > 1 }
 
 // Whether two effects rise and fall together in every run, or always go opposite ways.
-pub fn are_twins(a: Term, b: Term, runs: [Combination]) -> Bool {
-  runs.all(run => a.sign_in(run) == b.sign_in(run))
-    or runs.all(run => a.sign_in(run) != b.sign_in(run))
+pub fn are_twins(a: Term, b: Term, runs: [Trial]) -> Bool {
+  runs.all(run => a.weight_in(run) == b.weight_in(run))
+    or runs.all(run => a.weight_in(run) == -b.weight_in(run))
 }
 
 // Whether the true effects could change by these amounts, one for each of `terms`, and leave every
 // run's result as it was. If so, the runs can't tell apart the effects that change.
-pub spec fn goes_unnoticed(changes: Values, terms: [Term], runs: [Combination]) -> Bool {
+pub spec fn goes_unnoticed(changes: Values, terms: [Term], runs: [Trial]) -> Bool {
   every run in runs { total(signs(terms, run), changes) == 0 }
 }
 
 // An effect that others could make up for, even in part, is only ever shown beside one of them.
-pub spec fn Blend.hides_no_mixing(self, terms: [Term], runs: [Combination]) -> Bool {
+pub spec fn Blend.hides_no_mixing(self, terms: [Term], runs: [Trial]) -> Bool {
   every changes: Values {
     every a, term in terms {
       if goes_unnoticed(changes, terms, runs) and @has(term) and changes.at(a) != 0 {
@@ -47,7 +48,7 @@ pub spec fn Blend.hides_no_mixing(self, terms: [Term], runs: [Combination]) -> B
 
 // Effects only share a row if they have to. Any part and the lead could both change, with the rest
 // of the row as it was, and no run would notice.
-pub spec fn Blend.invents_no_mixing(self, terms: [Term], runs: [Combination]) -> Bool {
+pub spec fn Blend.invents_no_mixing(self, terms: [Term], runs: [Trial]) -> Bool {
   every term in terms {
     if @has(term) and term != @lead {
       any changes: Values {
@@ -70,8 +71,13 @@ pub spec fn Blend.is_tidy(self, terms: [Term]) -> Bool {
     and every part in @parts { terms.has(part.term) }
 }
 
+// No part comes before the lead among `terms`.
+spec fn Blend.starts_at_lead(self, terms: [Term]) -> Bool {
+  any at, term in terms { term == @lead and @lies_within(terms[at..]) }
+}
+
 // Twins are never reported apart.
-pub spec fn Blend.keeps_twins(self, terms: [Term], runs: [Combination]) -> Bool {
+pub spec fn Blend.keeps_twins(self, terms: [Term], runs: [Trial]) -> Bool {
   every a in terms {
     every b in terms {
       if are_twins(a, b, runs) { @has(a) == @has(b) }
@@ -80,7 +86,7 @@ pub spec fn Blend.keeps_twins(self, terms: [Term], runs: [Combination]) -> Bool 
 }
 
 // The whole rule about mixed effects, for rows in any order. No effect goes unreported.
-pub spec fn report_truly(rows: [Blend], terms: [Term], runs: [Combination]) -> Bool {
+pub spec fn report_truly(rows: [Blend], terms: [Term], runs: [Trial]) -> Bool {
   (runs.is_empty() or every term in terms {
     any blend in rows { blend.has(term) }
   })
@@ -92,17 +98,25 @@ pub spec fn report_truly(rows: [Blend], terms: [Term], runs: [Combination]) -> B
     }
 }
 
-pub fn blends(factor_count: FactorCount, runs: [Combination]) -> List<Blend> {
-  claim report_truly(result, all_terms(factor_count), runs)
+pub fn blends(factor_count: FactorCount, runs: [Trial]) -> List<Blend> {
+  claim report_truly(result, terms_for(factor_count, runs), runs)
   claim runs.is_empty() or result.first()?.lead == Term.average
 
-  blends_of(all_terms(factor_count), runs)
+  // An effect's row never holds a shift.
+  claim every blend in result {
+    if blend.lead.is_effect() {
+      every part in blend.parts { part.term.is_effect() }
+    }
+  }
+
+  blends_of(terms_for(factor_count, runs), runs)
 }
 
-fn blends_of(terms: [Term], runs: [Combination]) -> List<Blend> {
+fn blends_of(terms: [Term], runs: [Trial]) -> List<Blend> {
   proved require terms.all_distinct(term => term)
   claim report_truly(result, terms, runs)
   claim runs.is_empty() or result.first()?.lead == terms.first()
+  claim every blend in result { blend.starts_at_lead(terms) }
 
   rows = measured_sums(terms, runs)
   prove every row in rows {
@@ -133,7 +147,7 @@ fn blends_of(terms: [Term], runs: [Combination]) -> List<Blend> {
   found
 }
 
-spec fn say_the_same(terms: [Term], runs: [Combination], rows: [Reduced]) -> Bool {
+spec fn say_the_same(terms: [Term], runs: [Trial], rows: [Reduced]) -> Bool {
   every changes: Values {
     elimination.all_vanish(rows, changes) == goes_unnoticed(changes, terms, runs)
   }
@@ -141,7 +155,7 @@ spec fn say_the_same(terms: [Term], runs: [Combination], rows: [Reduced]) -> Boo
 
 // If the true effects could change in some way that no run would notice, then none of these sums
 // would change either. So each is something that the runs do measure, however they're mixed.
-fn measured_sums(terms: [Term], runs: [Combination]) -> List<Reduced> {
+fn measured_sums(terms: [Term], runs: [Trial]) -> List<Reduced> {
   claim elimination.have_width(result, terms.size) and say_the_same(terms, runs, result)
   claim elimination.have_own_leads(result)
   claim every row in result { result[0].lead <= row.lead }
@@ -149,17 +163,18 @@ fn measured_sums(terms: [Term], runs: [Combination]) -> List<Reduced> {
   elimination.reduce(runs.map(run => signs(terms, run)), terms.size).sorted_by(row => row.lead)
 }
 
-fn signs(terms: [Term], run: Combination) -> List<i128> {
+fn signs(terms: [Term], run: Trial) -> List<i128> {
   claim result.size == terms.size
-  claim every at, term in terms { result[at] == term.sign_in(run) }
+  claim every at, term in terms { result[at] == term.weight_in(run) }
 
-  terms.map(term => i128(term.sign_in(run)))
+  terms.map(term => i128(term.weight_in(run)))
 }
 
 fn blend_from(terms: [Term], row: Reduced) -> Blend {
   proved require row.weights.size == terms.size and row.starts_at_lead()
   proved require terms.all_distinct(term => term)
   claim result.lead == terms[row.lead] and result.is_tidy(terms)
+  claim result.lies_within(terms[row.lead..])
   claim every at, term in terms {
     if row.weights[at] != 0 { result.has(term) }
   }
@@ -178,7 +193,7 @@ fn blend_from(terms: [Term], row: Reduced) -> Blend {
 }
 
 // Whether the runs would notice any change to this effect, whatever the others did.
-pub spec fn is_pinned_down(term: Term, terms: [Term], runs: [Combination]) -> Bool {
+pub spec fn is_pinned_down(term: Term, terms: [Term], runs: [Trial]) -> Bool {
   every changes: Values {
     every at, other in terms {
       if other == term and goes_unnoticed(changes, terms, runs) { changes.at(at) == 0 }
@@ -187,8 +202,8 @@ pub spec fn is_pinned_down(term: Term, terms: [Term], runs: [Combination]) -> Bo
 }
 
 // The effects that the runs give on their own.
-pub fn separate_terms(factor_count: FactorCount, runs: [Combination]) -> List<Term> {
-  spec terms = all_terms(factor_count)
+pub fn separate_terms(factor_count: FactorCount, runs: [Trial]) -> List<Term> {
+  spec terms = terms_for(factor_count, runs)
   claim every term in terms { result.has(term) == is_pinned_down(term, terms, runs) }
 
   rows = blends(factor_count, runs)
@@ -202,12 +217,11 @@ pub fn separate_terms(factor_count: FactorCount, runs: [Combination]) -> List<Te
   rows.filter(blend => not blend.is_mixed()).map(blend => blend.lead)
 }
 
-// No effect is in two groups.
-pub spec fn are_apart(groups: [List<Term>]) -> Bool {
+// The groups are made of `terms`, and none of those is in two.
+pub spec fn are_apart(groups: [List<Term>], terms: [Term]) -> Bool {
   every at, group in groups {
     every term in group {
-      term.is_among(max_factors)
-        and every other_at, other in groups { at == other_at or not other.has(term) }
+      terms.has(term) and every other_at, other in groups { at == other_at or not other.has(term) }
     }
   }
 }
@@ -217,9 +231,9 @@ pub spec fn Blend.lies_within(self, group: [Term]) -> Bool {
 }
 
 // Groups the effects that are mixed with each other, whether directly or by way of a third.
-pub fn tangles(blends: [Blend]) -> List<List<Term>> {
-  proved require every blend in blends { blend.lies_within(all_terms(max_factors)) }
-  claim are_apart(result)
+pub fn tangles(blends: [Blend], terms: [Term]) -> List<List<Term>> {
+  proved require every blend in blends { blend.lies_within(terms) }
+  claim are_apart(result, terms)
   claim every blend in blends {
     not blend.is_mixed() or any group in result { blend.lies_within(group) }
   }
@@ -232,16 +246,16 @@ pub fn tangles(blends: [Blend]) -> List<List<Term>> {
 
   var groups = List<List<Term>>()
   for blend in blends {
-    if blend.is_mixed() { tangle(edit groups, blend) }
+    if blend.is_mixed() { tangle(edit groups, blend, terms) }
   }
 
   groups
 }
 
 // Makes one group of the blend and those that it touches.
-fn tangle(edit groups: List<List<Term>>, blend: Blend) {
-  proved require are_apart(groups) and blend.lies_within(all_terms(max_factors))
-  claim are_apart(groups) and any group in groups { blend.lies_within(group) }
+fn tangle(edit groups: List<List<Term>>, blend: Blend, terms: [Term]) {
+  proved require are_apart(groups, terms) and blend.lies_within(terms)
+  claim are_apart(groups, terms) and any group in groups { blend.lies_within(group) }
   claim every before in old groups {
     any group in groups {
       every term in before { group.has(term) }
@@ -256,7 +270,5 @@ fn tangle(edit groups: List<List<Term>>, blend: Blend) {
 
   touched = groups.filter(group => group.any(term => blend.has(term)))
   groups.retain(group => not group.any(term => blend.has(term)))
-  groups.push(
-    all_terms(max_factors).filter(term => blend.has(term) or touched.any(group => group.has(term)))
-  )
+  groups.push(terms.filter(term => blend.has(term) or touched.any(group => group.has(term))))
 }

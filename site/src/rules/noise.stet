@@ -38,9 +38,11 @@ fn known(deviation: F64, freedom: F64, source: Source) -> NoiseEstimate {
 }
 
 // The size of each effect, scaled to have a single run's noise, and one more for each spare run.
+// A shift says nothing of noise.
 fn contrasts_of(fit: Fit) -> List<F64> {
   var contrasts = List.filled(fit.spare_runs, fit.scatter)
   for at in 1..fit.coefficients.size {
+    if fit.blends[at].lead is :shift(_) { continue }
     contrasts.push(fit.coefficients[at].abs() / fit.unit_error(at))
   }
 

@@ -49,6 +49,7 @@ pub fn Setting.range(self) -> (F64, F64)? { (try numbers.read(@low), try numbers
 
 pub fn Plan.name_of(self, term: Term) -> Text {
   if term is :average { return "The average" }
+  if term is :shift(batch) { return "Batch {batch}'s shift" }
   term.factors().map(factor => @settings[factor].name).join(" × ")
 }
 

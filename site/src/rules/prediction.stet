@@ -1,8 +1,9 @@
 // Predicts the result at any point between the lows and the highs, and says what that leans on.
 import ./analysis { Analysis }
-import ./combination { Combination, FactorCount, all_combinations }
+import ./combination { Combination, FactorCount, Trial, all_combinations }
 import ./matrix { dot }
 import ./mixing { Blend, Part, are_twins }
+import ./sheet { trials }
 import ./term { Term, all_terms }
 
 const negligible = 1e-9
@@ -33,7 +34,7 @@ pub fn Prediction.is_settled(self) -> Bool { @doubts.is_empty() and @assumed_abs
 pub type Predictor { analysis: Analysis, twins: List<List<Part>>, strays: List<(Term, List<F64>)> }
 
 pub fn Predictor.new(factor_count: FactorCount, analysis: Analysis) -> Predictor {
-  runs = analysis.observations.map(seen => seen.combination)
+  runs = trials(analysis.observations)
   blends = analysis.fit.blends
   twins = blends.map(blend => twins_in(blend, runs))
   strays = all_terms(factor_count)
@@ -43,9 +44,10 @@ pub fn Predictor.new(factor_count: FactorCount, analysis: Analysis) -> Predictor
   Predictor { analysis, twins, strays }
 }
 
-// It makes no sense to credit the whole average to a factor, so the average has no twins here.
-fn twins_in(blend: Blend, runs: [Combination]) -> List<Part> {
-  if blend.lead is :average { return blend.parts[..1].list() }
+// It makes no sense to credit the whole average to a factor, so the average has no twins here. Nor
+// has a shift, which gets the credit for its whole row.
+fn twins_in(blend: Blend, runs: [Trial]) -> List<Part> {
+  if not blend.lead.is_effect() { return blend.parts[..1].list() }
   blend.parts.filter(part => are_twins(blend.lead, part.term, runs))
 }
 

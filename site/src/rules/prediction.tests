@@ -70,7 +70,7 @@ test "if each mixed effect of a design has one cause, the truth is within the ra
   runs = design.standard_order(factor_count, if factor_count < 6 { :eight } else { :sixteen })
   terms = all_terms(factor_count)
   var sizes = List.filled(terms.size, 0.0)
-  for at, blend in mixing.blends(factor_count, runs) {
+  for at, blend in mixing.blends(factor_count, combination.in_batch(runs, 1)) {
     (choice, size) = causes[at]
     cause = blend.parts[Int(choice) % blend.parts.size].term
     sizes[terms.find(cause) else panic("it isn't an effect")] = F64(size)

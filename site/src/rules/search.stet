@@ -1,6 +1,6 @@
 // Looks for a small, balanced set of extra runs that will separate some effects. The search is
 // greedy and works in floats, so it only suggests, and exact elimination has the last word.
-import ./combination { Combination, Factor, FactorCount }
+import ./combination { Combination, Factor, FactorCount, in_batch }
 import ./design { is_balanced }
 import ./matrix { dot }
 import ./mixing
@@ -36,7 +36,7 @@ pub fn separating_runs(
   start = begin(all_terms(factor_count), planned, allowed, wanted)
   for size in 2..=most_runs by 2 {
     runs = choose(copy start, factor_count, size) else continue
-    separate = mixing.separate_terms(factor_count, planned + runs)
+    separate = mixing.separate_terms(factor_count, in_batch(planned + runs, 1))
     if wanted.all(term => separate.has(term)) { return runs }
   }
 

@@ -1,7 +1,7 @@
 // The run sheet. A result is stored inside its run, and the runs never change places, so sorting
 // is only ever a way of looking at the sheet.
 import json { Json }
-import ./combination { Combination, Factor, FactorCount }
+import ./combination { Combination, Factor, FactorCount, Trial }
 import ./design { Budget, is_balanced, is_even_on }
 import ./numbers
 
@@ -27,17 +27,23 @@ pub fn Run.status(self) -> Status {
 }
 
 // A completed run. The analysis is given only these, so it has no missing result to misread.
-pub data Observation { combination: Combination, value: F64 }
+pub data Observation { combination: Combination, batch: Int, value: F64 }
+
+pub fn trials(observations: [Observation]) -> List<Trial> {
+  observations.map(seen => Trial { combination: seen.combination, batch: seen.batch })
+}
 
 pub fn Run.observation(self) -> Observation? {
   claim (result is none) == (@is_left_out or numbers.read(@entry) is none)
   claim if @entry.is_blank() { result is none }
   claim if result is some(seen) {
-    seen.combination == @combination and identical(numbers.read(@entry), some(seen.value))
+    seen.combination == @combination
+      and seen.batch == @batch
+      and identical(numbers.read(@entry), some(seen.value))
   }
 
   :measured(value) = @status() else return none
-  Observation { combination: @combination, value }
+  Observation { combination: @combination, batch: @batch, value }
 }
 
 pub type Sheet { pub readonly factor_count: FactorCount, pub readonly runs: List<Run> }
@@ -80,6 +86,7 @@ pub fn Sheet.observations(self) -> List<Observation> {
     any run in @runs {
       not run.entry.is_blank()
         and run.combination == seen.combination
+        and run.batch == seen.batch
         and identical(numbers.read(run.entry), some(seen.value))
     }
   }

@@ -11,8 +11,8 @@ test "only runs with a readable result are observed, and a typed zero is one" {
   expect sheet.runs[..5].map(run => run.status())
     == [:measured(0.0), :waiting, :unreadable, :measured(9.5), :left_out]
   expect sheet.observations() == [
-    Observation { combination: sheet.runs[0].combination, value: 0.0 },
-    Observation { combination: sheet.runs[3].combination, value: 9.5 },
+    Observation { combination: sheet.runs[0].combination, batch: 1, value: 0.0 },
+    Observation { combination: sheet.runs[3].combination, batch: 1, value: 9.5 },
   ]
 }
 

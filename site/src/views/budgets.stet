@@ -1,5 +1,5 @@
 // The choice of how many runs to do, with what each would leave mixed.
-import ../rules/combination { FactorCount, letter }
+import ../rules/combination { FactorCount, in_batch, letter }
 import ../rules/design { Budget }
 import ../rules/mixing
 import ../rules/plan { Plan }
@@ -50,7 +50,7 @@ fn previewed(plan: Plan) -> Plan {
 
 fn outlook(factor_count: FactorCount, budget: Budget) -> Text {
   if not budget.is_enough_for(factor_count) { return "Too few for {factor_count} settings" }
-  mixed = mixing.blends(factor_count, design.standard_order(factor_count, budget))
+  mixed = mixing.blends(factor_count, in_batch(design.standard_order(factor_count, budget), 1))
     .filter(blend => blend.is_mixed())
   repeats = budget.runs >> factor_count
   if mixed.any(blend => blend.lead is :single(_)) { return "Settings are mixed with pairs" }

@@ -2,6 +2,7 @@
 import ../rules/analysis { Analysis, Effect }
 import ../rules/mixing { Blend, Part, are_twins }
 import ../rules/plan { Plan, with_unit }
+import ../rules/sheet { trials }
 import ./plot { Plot }
 import ./terms { most_named_parts }
 
@@ -26,7 +27,7 @@ pub view EffectDetail(effect: Effect, analysis: Analysis, plan: Plan, on.separat
 // A long blend would take dozens of plots, so it gets only those of its lead's twins.
 fn plotted_parts(blend: Blend, analysis: Analysis) -> List<Part> {
   if blend.parts.size <= most_named_parts { return blend.parts }
-  runs = analysis.observations.map(seen => seen.combination)
+  runs = trials(analysis.observations)
   blend.parts.filter(part => are_twins(blend.lead, part.term, runs))
 }
 
@@ -52,7 +53,7 @@ fn meaning(effect: Effect, analysis: Analysis, plan: Plan) -> Text {
       levels = "{other.name} is {other.level_with_unit(true)} than when it's {other.level_with_unit(false)}"
       "The effect of {plan.settings[first].name} is {gap} {side} when {levels}."
     }
-    :average => panic("the average isn't listed as an effect")
+    :average | :shift(_) => panic("the average and the shifts aren't listed as effects")
   }
 }
 

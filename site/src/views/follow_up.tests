@@ -2,7 +2,7 @@ import json
 import random
 import test_tabs { BrowserTab, css, open_tab, wait }
 import ../rules/analysis
-import ../rules/combination { Combination, FactorCount }
+import ../rules/combination { Combination, FactorCount, in_batch }
 import ../rules/design { Budget }
 import ../rules/experiment { Experiment }
 import ../rules/mixing
@@ -90,9 +90,15 @@ test "a sheet with no run to spare can be repeated, which shows its noise" {
   tab.click("Add 4 runs to the sheet")
   expect tab.count(css(".choice")) == 0
 
-  // Each combination then has a 10 and a 12, whose standard deviation is the square root of 2.
-  tab.paste("Result of run 5", "12\n12\n12\n12")
+  // The repeats are off their shift by 2 each, and a difference has twice a run's variance. So a
+  // run's is 16 / 2 / 3.
+  tab.paste("Result of run 5", "10\n14\n10\n14")
   tab.click("Effects")
+  expect tab.is_visible("Noise is about 1.63 L/h a run. That's judged from 3 spare runs.")
+
+  // In one batch, each combination has a 10 and a 12, whose standard deviation is the root of 2.
+  tab.paste("Result of run 5", "12\n12\n12\n12")
+  tab.click("Join batch 2 to batch 1")
   expect tab.is_visible("Noise is about 1.41 L/h a run. That's judged from 4 spare runs.")
 }
 
@@ -155,7 +161,8 @@ test "when most effects are real, it says that the runs can't tell, and a repeat
   expect tab.is_visible("No follow-up runs are needed.") and tab.count(css(".choice")) == 0
   tab.click("Effects")
   expect tab.is_visible("4 effects stand out from the noise")
-  expect tab.texts(css(".effect .figure"))[..4] == List.filled(4, "+10.00 ±0.15 stands out")
+  expect tab.texts(css(".effect .figure"))[..4] == List.filled(4, "+10.00 ±0.16 stands out")
+  expect tab.has_text(css(".findings .lead"), "judged from 8 spare runs")
 }
 
 // The first `real` effects are each 10, and the noise is about 0.2.
@@ -244,7 +251,7 @@ fn plain_in(tab: BrowserTab, map: Int) -> Set<Text> {
 }
 
 fn separate_in(runs: [Combination]) -> Set<Text> {
-  effects = mixing.separate_terms(6, runs).filter(term => term is not :average)
+  effects = mixing.separate_terms(6, in_batch(runs, 1)).filter(term => term is not :average)
   Set.of(effects.map(term => term.letters()))
 }
 

@@ -1,5 +1,5 @@
 // A triangle with each setting and each pair, in which those that are mixed share a color.
-import ../rules/combination { Combination }
+import ../rules/combination { Combination, in_batch }
 import ../rules/mixing
 import ../rules/plan { Plan }
 import ../rules/term { Term, all_terms }
@@ -9,7 +9,7 @@ pub view MixingMap(caption: Str, runs: [Combination], plan: Plan) {
   live groups = if runs.is_empty() {
     [all_terms(plan.settings.size)]
   } else {
-    mixing.tangles(mixing.blends(plan.settings.size, runs))
+    mixing.tangles(mixing.blends(plan.settings.size, in_batch(runs, 1)), all_terms(plan.settings.size))
   }
 
   <figure class="map">

@@ -1,5 +1,6 @@
 // The rows that are written out here come from a separate elimination in exact fractions.
 import test_tabs { BrowserTab, css }
+import ../rules/combination { in_batch }
 import ../rules/design { Budget }
 import ../rules/experiment { Experiment }
 import ../rules/mixing { Blend }
@@ -105,6 +106,9 @@ test "after each result is typed, the page shows just the rows that the rules fi
   tab = open_with(blank_grinding(factor_count, budget))
   for run in runs {
     tab.type("Result of run {run.number}", run.entry)
-    expect_rows(tab, mixing.blends(factor_count, runs[..run.number].map(it => it.combination)))
+    expect_rows(
+      tab,
+      mixing.blends(factor_count, in_batch(runs[..run.number].map(it => it.combination), 1)),
+    )
   }
 }

@@ -18,7 +18,7 @@ proof fn total_of_nudge(weights: [i128], a: Int, b: Int, amount: Int, count: Int
 // No run notices a nudge just when no row does.
 proof fn nudge_goes_unnoticed(
   terms: [Term],
-  runs: [Combination],
+  runs: [Trial],
   rows: [Reduced],
   a: Int,
   b: Int,
@@ -26,8 +26,9 @@ proof fn nudge_goes_unnoticed(
 ) {
   require elimination.have_width(rows, terms.size), say_the_same(terms, runs, rows)
   require 0 <= a < terms.size, 0 <= b < terms.size, -1 <= amount <= 1
-  claim (every row in rows { row.weights[a] + amount * row.weights[b] == 0 })
-    == every run in runs { terms[a].sign_in(run) + amount * terms[b].sign_in(run) == 0 }
+  claim (every row in rows { row.weights[a] + amount * row.weights[b] == 0 }) == every run in runs {
+    terms[a].weight_in(run) + amount * terms[b].weight_in(run) == 0
+  }
 
   spec changes = nudge(terms.size, a, b, amount)
   prove every row in rows {
@@ -37,13 +38,13 @@ proof fn nudge_goes_unnoticed(
   }
 
   prove every run in runs {
-    total(signs(terms, run), changes) == terms[a].sign_in(run) + amount * terms[b].sign_in(run)
+    total(signs(terms, run), changes) == terms[a].weight_in(run) + amount * terms[b].weight_in(run)
   } by {
     total_of_nudge(signs(terms, run), a, b, amount, terms.size)
   }
 }
 
-proof fn twins_stay_together(terms: [Term], runs: [Combination], rows: [Reduced]) {
+proof fn twins_stay_together(terms: [Term], runs: [Trial], rows: [Reduced]) {
   require elimination.have_width(rows, terms.size), say_the_same(terms, runs, rows)
   claim every a in 0..terms.size {
     every b in 0..terms.size {
@@ -57,7 +58,7 @@ proof fn twins_stay_together(terms: [Term], runs: [Combination], rows: [Reduced]
   }
 }
 
-proof fn none_is_lost(terms: [Term], runs: [Combination], rows: [Reduced]) {
+proof fn none_is_lost(terms: [Term], runs: [Trial], rows: [Reduced]) {
   require elimination.have_width(rows, terms.size), say_the_same(terms, runs, rows)
   claim every at in 0..terms.size {
     runs.is_empty() or any row in rows { row.weights[at] != 0 }
@@ -72,7 +73,7 @@ proof fn another_changes(weights: [i128], changes: Values, a: Int) {
   claim any b, weight in weights { b != a and weight != 0 and changes.at(b) != 0 }
 }
 
-proof fn no_change_is_alone(terms: [Term], runs: [Combination], row: Reduced, blend: Blend) {
+proof fn no_change_is_alone(terms: [Term], runs: [Trial], row: Reduced, blend: Blend) {
   require terms.all_distinct(term => term), row.weights.size == terms.size
   require every at, term in terms { blend.has(term) == (row.weights[at] != 0) }
   require every changes: Values {
@@ -154,7 +155,7 @@ proof fn leads_make_up(rows: [Reduced], width: Size, free: Int, count: Int) {
 // lead but its own, so that one has to be among those that move.
 proof fn part_can_move(
   terms: [Term],
-  runs: [Combination],
+  runs: [Trial],
   rows: [Reduced],
   at: Int,
   blend: Blend,
@@ -174,13 +175,7 @@ proof fn part_can_move(
   another_changes(rows[at].weights, changes, free)
 }
 
-proof fn each_part_can_move(
-  terms: [Term],
-  runs: [Combination],
-  rows: [Reduced],
-  at: Int,
-  blend: Blend,
-) {
+proof fn each_part_can_move(terms: [Term], runs: [Trial], rows: [Reduced], at: Int, blend: Blend) {
   require elimination.have_width(rows, terms.size), elimination.have_own_leads(rows)
   require terms.all_distinct(term => term), say_the_same(terms, runs, rows), 0 <= at < rows.size
   require blend.lead == terms[rows[at].lead]
@@ -198,7 +193,7 @@ proof fn each_part_can_move(
   }
 }
 
-proof fn mixed_is_not_pinned_down(blend: Blend, terms: [Term], runs: [Combination], term: Term) {
+proof fn mixed_is_not_pinned_down(blend: Blend, terms: [Term], runs: [Trial], term: Term) {
   require blend.is_tidy(terms),
     blend.invents_no_mixing(terms, runs),
     blend.is_mixed(),
@@ -206,7 +201,7 @@ proof fn mixed_is_not_pinned_down(blend: Blend, terms: [Term], runs: [Combinatio
   claim not is_pinned_down(term, terms, runs)
 }
 
-proof fn alone_if_pinned_down(rows: [Blend], terms: [Term], runs: [Combination], at: Int) {
+proof fn alone_if_pinned_down(rows: [Blend], terms: [Term], runs: [Trial], at: Int) {
   require report_truly(rows, terms, runs), 0 <= at < terms.size
   claim is_pinned_down(terms[at], terms, runs)
     == any blend in rows { not blend.is_mixed() and blend.lead == terms[at] }
