@@ -117,6 +117,10 @@ h1, h2, h3, p { margin: 0 }
 
 .runs [data-letter]::before { content: attr(data-letter) / "" }
 
+.figure { text-align: end; font-variant-numeric: tabular-nums }
+.figure b { font-weight: 600 }
+.figure small { color: var(--muted-foreground); font-size: 0.78rem }
+
 .lead { display: grid; gap: 0.2rem }
 .lead p { font-size: 0.9rem }
 .footnote { color: var(--muted-foreground); font-size: 0.82rem }

@@ -96,6 +96,9 @@ fn rows_of(fitted: Fit, estimate: NoiseEstimate) -> List<Effect> {
   effects
 }
 
+// The shifts are measured from this batch.
+pub fn Analysis.first_batch(self) -> Int { @observations[0].batch }
+
 pub fn Analysis.standing_out(self) -> List<Effect> {
   @effects.filter(effect => effect.verdict() is :stands_out)
 }

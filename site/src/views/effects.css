@@ -25,10 +25,6 @@
 .bar .size { fill: var(--fill); transition: x 0.25s, width 0.25s }
 .bar line { stroke: var(--input) }
 
-.figure { text-align: end; font-variant-numeric: tabular-nums }
-.figure b { font-weight: 600 }
-.figure small { color: var(--muted-foreground); font-size: 0.78rem }
-
 .average { display: grid; gap: 0.4rem; font-size: 0.93rem }
 
 .legend {

@@ -5,9 +5,11 @@ import ../rules/numbers { Precision }
 import ../rules/plan { Plan, heading, with_unit }
 import ../rules/term { Term }
 import ./effect_detail { EffectDetail }
+import ./shifts { MixedWithShifts, Shifts }
 import ./terms { BlendName }
 
-pub view Effects(analysis: Analysis, plan: Plan, on.follow_up) {
+// `has_batches` is true if the sheet has several, even if only one has results so far.
+pub view Effects(analysis: Analysis, plan: Plan, has_batches: Bool, on.follow_up) {
   var opened = first_puzzle(analysis)
 
   live average = analysis.fit.blends[0]
@@ -15,14 +17,15 @@ pub view Effects(analysis: Analysis, plan: Plan, on.follow_up) {
     analysis.effects.map(effect => max(effect.size.abs(), effect.margin else 0.0)).max() else 0.0
 
   <div class="lead">
-    <h2>{headline(analysis)}</h2>
+    <h2>{headline(analysis, has_batches)}</h2>
     if analysis.is_inconclusive() {
       <p>
         "Either no effect is large, or most of them are. "
         <button class="link" on.click={on.follow_up()}>"See Follow up"</button>
       </p>
     }
-    <p class="noise muted">{noise_sentence(analysis, plan)}</p>
+    <MixedWithShifts analysis={analysis} plan={plan}/>
+    <p class="noise muted">{noise_sentence(analysis, plan, has_batches)}</p>
   </div>
   <ol class="effects">
     for effect in analysis.effects key effect.blend.lead.letters() {
@@ -53,9 +56,11 @@ pub view Effects(analysis: Analysis, plan: Plan, on.follow_up) {
       </li>
     }
   </ol>
+  if not analysis.shifts.is_empty() { <Shifts analysis={analysis} plan={plan}/> }
   if @average.is_mixed() {
+    results = if analysis.shifts.is_empty() { "the results" } else { "batch {analysis.first_batch()}" }
     <div class="average">
-      <p class="muted">"So far, these can't be told from the overall level of the results:"</p>
+      <p class="muted">"So far, these can't be told from the overall level of {results}:"</p>
       <BlendName blend={@average} plan={plan}/>
     </div>
   }
@@ -67,8 +72,11 @@ fn first_puzzle(analysis: Analysis) -> Term? {
   analysis.standing_out().first_where(effect => effect.blend.is_mixed())?.blend.lead
 }
 
-fn headline(analysis: Analysis) -> Text {
-  if analysis.effects.is_empty() { return "It takes two different runs to see an effect" }
+fn headline(analysis: Analysis, has_batches: Bool) -> Text {
+  if analysis.effects.is_empty() {
+    return "It takes two different runs{if has_batches { " in one batch" } else { "" }} to see an effect"
+  }
+
   if analysis.noise is not :known(_) { return "These effects can't be compared with noise yet" }
   if analysis.is_inconclusive() { return "These runs can't tell effects from noise" }
   standouts = analysis.standing_out()
@@ -84,8 +92,10 @@ fn headline(analysis: Analysis) -> Text {
   }
 }
 
-fn noise_sentence(analysis: Analysis, plan: Plan) -> Text {
+fn noise_sentence(analysis: Analysis, plan: Plan, has_batches: Bool) -> Text {
   match analysis.noise {
+    :too_few_runs if has_batches =>
+      "Noise can be judged once seven effects have a figure, or there's a run to spare."
     :too_few_runs => "Noise can be judged once there are eight results, or a run to spare."
     :exact_fit => "The results fit too exactly to show any noise. More digits would help."
     :known(noise) => {

@@ -19,6 +19,7 @@ pub view Findings(experiment: Experiment) {
 
   live plan = experiment.plan
   live factor_count = experiment.sheet.factor_count
+  live has_batches = experiment.sheet.has_several_batches()
   live observations = experiment.sheet.observations()
   live analysis = analysis.analyze(@factor_count, @observations)
 
@@ -39,6 +40,7 @@ pub view Findings(experiment: Experiment) {
         (:effects, some(found)) => <Effects
           analysis={found}
           plan={@plan}
+          has_batches={@has_batches}
           on.follow_up={@tab = :follow_up}
         />
         (:predict, some(found)) => <Predict

@@ -9,7 +9,7 @@ import ../rules/mixing
 import ../rules/plan { Plan }
 import ../rules/term { all_terms }
 import ./helpers {
-  blank_filtration, blank_grinding, combinations_in, effect_rows, filtration, grinding, open_with,
+  blank_filtration, blank_grinding, combinations_in, effect_rows, filtration, finish_sheet, grinding, open_with,
   run_order, sheet_rows,
 }
 
@@ -21,10 +21,6 @@ const cannot_tell = "These runs can't tell effects from noise"
 fn mixed_in(tab: BrowserTab, map: Int) -> Text {
   cells = tab.texts(css(".map:nth-child({map}) .cell.mixed"))
   cells.map(cell => cell.replace("in group", "").replace(" ", "")).join(" ")
-}
-
-fn finish_sheet(tab: BrowserTab) {
-  while tab.is_enabled("Simulate next run") { tab.click("Simulate next run") }
 }
 
 test "nothing is proposed for what the waiting runs will separate" {

@@ -100,3 +100,24 @@ pub fn effect_rows(tab: BrowserTab) -> List<Text> {
   (names, figures) = (tab.texts(css(".effect .blend")), tab.texts(css(".effect .figure")))
   List.filled_by(names.size, at => "{names[at]}: {figures[at]}")
 }
+
+// Each shift from the top, as in "Batch 2's shift: +18.6 ±7.6".
+pub fn shift_rows(tab: BrowserTab) -> List<Text> {
+  (names, figures) = (tab.texts(css(".shift .blend")), tab.texts(css(".shift .figure")))
+  List.filled_by(names.size, at => "{names[at]}: {figures[at]}")
+}
+
+// Filtration in eight runs, and then its fold-over, whose results are too high by `shift`.
+pub fn folded_filtration(shift: Int) -> Experiment {
+  var folded = filtration(:eight)
+  folded.add_round(folded.sheet.runs.map(run => run.combination.flipped(1)), 1)
+  for run in copy folded.sheet.runs[8..] {
+    folded.enter(run.number, "{rates[run.combination.highs] + shift}")
+  }
+
+  folded
+}
+
+pub fn finish_sheet(tab: BrowserTab) {
+  while tab.is_enabled("Simulate next run") { tab.click("Simulate next run") }
+}

@@ -9,7 +9,7 @@ pub const most_named_parts = 4
 
 pub view TermName(term: Term, plan: Plan) {
   <span class="term">
-    if term is not :average { <span class="letters">{term.letters()}</span> " " }
+    if term.is_effect() { <span class="letters">{term.letters()}</span> " " }
     <span>{plan.name_of(term)}</span>
   </span>
 }
