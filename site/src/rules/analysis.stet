@@ -27,6 +27,7 @@ pub fn Effect.verdict(self) -> Verdict {
 }
 
 // The effects are in order of size, with the largest first. The shifts are in run order.
+// `lowest` and `highest` are of the results less their shifts.
 pub data Analysis {
   observations: List<Observation>,
   fit: Fit,
@@ -52,6 +53,7 @@ pub fn analyze(factor_count: FactorCount, observations: [Observation]) -> Analys
       and is_permutation(found.rows(), mixing.blends(factor_count, runs))
       and found.rows()[0].lead == Term.average
       and identical(found.observations, observations)
+      and fit.are_leveled(found.fit.leveled, observations)
       and (every shift in found.shifts { shift.is_from(found.fit) })
       and every effect in found.effects { effect.is_from(found.fit) }
   }
@@ -66,7 +68,7 @@ pub fn analyze(factor_count: FactorCount, observations: [Observation]) -> Analys
   fitted = try fit.fit(factor_count, observations)
   estimate = noise.estimate(fitted)
   rows = rows_of(fitted, estimate)
-  values = observations.map(seen => seen.value)
+  values = fitted.leveled.map(seen => seen.value)
   Analysis {
     observations,
     fit: fitted,

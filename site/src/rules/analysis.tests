@@ -105,6 +105,11 @@ test "in any batches, each figure is the true sum of the shift and the effects t
   runs = highs.map(bits => Combination { highs: bits })
   results = shifted(made_up(factor_count, runs, sizes), starts, amounts)
   found = analyzed(factor_count, results)
+  for at, seen in results {
+    shift = found.shifts.first_where(row => row.blend.lead == :shift(seen.batch))?.size else 0.0
+    expect found.fit.leveled[at].value.is_near(seen.value - shift, 1e-4)
+  }
+
   expect found.shifts.size == Set.of(results.map(seen => seen.batch)).size - 1
   for row in found.shifts + found.effects {
     named = row.blend.parts.sum(part => {
@@ -150,4 +155,11 @@ test "a lone result in a new batch changes nothing but its shift, however large 
   (before, after) = (analyzed(4, half_of_filtration()), analyzed(4, half_of_filtration() + [lone]))
   expect after.written().sorted() == before.written().sorted() and after.margin() == "93.16"
   expect after.shifts.map(shift => shift.letters()) == ["shift 2+BC+BD+CD"]
+}
+
+test "results that are all alike once their shifts are taken off don't call for endless digits" {
+  alone = shifted(in_standard_order([7.2, 6.04, 9.29, 0.1]), [1, 2, 3], [0, 0, 0, 0])
+  found = analyzed(2, alone)
+  expect found.shifts.map(shift => found.precision().signed(shift.size))
+    == ["−1.16", "+2.09", "−7.10"]
 }

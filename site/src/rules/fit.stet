@@ -6,19 +6,31 @@ import ./sheet { Observation, trials }
 
 // The first blend is the average's. `covariance` is that of the coefficients, if a run's noise has
 // a variance of 1. `spare_runs` are those beyond the one that each coefficient uses up, and
-// `scatter` is the standard deviation of the results around the fit, if there are any.
+// `scatter` is the standard deviation of the results around the fit, if there are any. `leveled`
+// has each result less its batch's shift.
 pub data Fit {
   blends: List<Blend>,
   coefficients: List<F64>,
   covariance: Matrix,
   spare_runs: Int,
   scatter: F64,
+  leveled: List<Observation>,
+}
+
+// Each stands for the result in the same place, and those of the first batch are as they were
+// typed.
+pub spec fn are_leveled(leveled: [Observation], observations: [Observation]) -> Bool {
+  leveled.size == observations.size and every at, seen in observations {
+    identical(leveled[at], Observation { ..seen, value: leveled[at].value })
+      and if seen.batch == observations[0].batch { identical(leveled[at], seen) }
+  }
 }
 
 pub fn fit(factor_count: FactorCount, observations: [Observation]) -> Fit? {
   claim (result is none) == observations.is_empty()
   claim if result is some(fitted) {
     identical(fitted.blends, mixing.blends(factor_count, trials(observations)))
+      and are_leveled(fitted.leveled, observations)
   }
 
   // Measuring from each batch's first result keeps the digits of small changes in a large number,
@@ -35,6 +47,14 @@ pub fn fit(factor_count: FactorCount, observations: [Observation]) -> Fit? {
 
   spare_runs = observations.size - blends.size
   scatter = scatter_around(columns, coefficients, values, spare_runs)
+  leveled = List.filled_by(observations.size, at => {
+    seen = observations[at]
+    if seen.batch == observations[0].batch { return seen }
+    row = blends.find_where(blend => blend.lead == :shift(seen.batch)) else panic("it has no shift")
+    Observation { ..seen, value: origin + (values[at] - 2.0 * coefficients[row]) }
+  })
+
+  // The average and the shifts now get back what the results were measured from.
   coefficients[0] += origin
   for at, blend in blends {
     if blend.lead is :shift(batch) {
@@ -48,6 +68,7 @@ pub fn fit(factor_count: FactorCount, observations: [Observation]) -> Fit? {
     covariance,
     spare_runs,
     scatter: if scatter <= rounding { 0.0 } else { scatter },
+    leveled,
   }
 }
 

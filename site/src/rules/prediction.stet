@@ -1,4 +1,5 @@
 // Predicts the result at any point between the lows and the highs, and says what that leans on.
+// It's always for the first batch that has a result.
 import ./analysis { Analysis }
 import ./combination { Combination, FactorCount, Trial, all_combinations }
 import ./matrix { dot }

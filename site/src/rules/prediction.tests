@@ -1,5 +1,5 @@
 import ./design
-import ./helpers { analyzed, filtration, half_of_filtration, in_standard_order, made_up }
+import ./helpers { analyzed, filtration, half_of_filtration, in_standard_order, made_up, shifted }
 import ./sheet { Observation }
 
 fn predicted(observations: [Observation], point: [F64]) -> Prediction {
@@ -81,4 +81,36 @@ test "if each mixed effect of a design has one cause, the truth is within the ra
     actual = made_up(factor_count, [candidate.combination], sizes)[0].value
     expect candidate.prediction.least - 1e-4 <= actual <= candidate.prediction.most + 1e-4
   }
+}
+
+test "in any batches, a prediction is right for the first if the effects that it names are absent" (
+  factor_count: FactorCount,
+  highs: List<u8>,
+  truth: [i8; 37],
+  starts: [u8; 3],
+  amounts: [i8; 4],
+  point: u8,
+) {
+  if highs.is_empty() { return }
+  runs = highs.map(bits => Combination { highs: bits & combination.all_high(factor_count).highs })
+  asked = each(Combination { highs: point }, runs[Int(point) % runs.size])
+  var sizes = truth.map(size => F64(size)).list()
+  results = shifted(made_up(factor_count, runs, sizes), starts, amounts)
+  leaning = predicted(results, corner(factor_count, asked))
+  first = results[0].batch
+  if results.any(seen => seen.batch == first and seen.combination == asked) {
+    expect leaning.is_settled()
+  }
+
+  if not leaning.doubts.is_empty() { return }
+  for at, term in all_terms(factor_count) {
+    if leaning.assumed_absent.has(term) { sizes[at] = 0.0 }
+  }
+
+  found = predicted(
+    shifted(made_up(factor_count, runs, sizes), starts, amounts),
+    corner(factor_count, asked),
+  )
+  actual = made_up(factor_count, [asked], sizes)[0].value + F64(amounts[first - 1])
+  expect found.value.is_near(actual, 1e-4)
 }

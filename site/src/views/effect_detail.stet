@@ -20,7 +20,11 @@ pub view EffectDetail(effect: Effect, analysis: Analysis, plan: Plan, on.separat
         <Plot term={part.term} analysis={analysis} plan={plan}/>
       }
     </div>
-    <p class="footnote">"Each dot is a result, and each line joins their plain averages."</p>
+    <p class="footnote">
+      "Each dot is a result"
+      if not analysis.shifts.is_empty() { " less its batch's shift" }
+      ", and each line joins their plain averages."
+    </p>
   </div>
 }
 

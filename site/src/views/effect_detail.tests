@@ -1,5 +1,5 @@
 import test_tabs { BrowserTab, css }
-import ./helpers { filtration, grinding, open_with }
+import ./helpers { filtration, folded_filtration, grinding, open_with }
 
 with test_tabs
 
@@ -87,4 +87,27 @@ test "a plot has a dot for each result of a long sheet" {
   tab = open_with(saved)
   open_effect(tab, 1)
   expect tab.count(css(".plot circle")) == 63
+}
+
+fn heights(tab: BrowserTab) -> List<Text> {
+  List.filled_by(16, at => {
+    tab.attribute(css(".plot circle:nth-of-type({at + 1})"), "cy") else panic("there's no dot")
+  })
+}
+
+test "a plot is of each result less its batch's shift, however large that is, and says so" {
+  // The shift is 1.375 less than what was added, so batch 2's 43 and 104 are that much higher.
+  tab = open_with(folded_filtration(20))
+  open_effect(tab, 1)
+  expect tab.texts(css(".plot text"))[..2] == ["105.4", "44.4"]
+  expect tab.texts(css(".detail .footnote"))
+    == ["Each dot is a result less its batch's shift, and each line joins their plain averages."]
+  (dots, words) = (heights(tab), tab.texts(css(".effects")))
+  expect dots.has("10") and dots.has("110")
+
+  other = open_with(folded_filtration(each(120, 1_000_000_000_000)))
+  open_effect(other, 1)
+  expect heights(other) == dots and other.texts(css(".effects")) == words
+  other.click("Join batch 2 to batch 1")
+  expect not other.has_text(css(".findings"), "shift")
 }

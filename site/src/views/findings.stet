@@ -47,6 +47,7 @@ pub view Findings(experiment: Experiment) {
           analysis={found}
           plan={@plan}
           factor_count={@factor_count}
+          has_batches={@has_batches}
           chosen={edit @dial_steps}
         />
       }

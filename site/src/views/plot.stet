@@ -58,7 +58,7 @@ view Series(across: Factor, given: (Factor, Bool)?, analysis: Analysis) {
   fn cell_at(is_high: Bool) -> Cell {
     var levels: List<(Factor, Bool)> = [(across, is_high)]
     if given is some(level) { levels.push(level) }
-    averages.cell(analysis.observations, levels)
+    averages.cell(analysis.fit.leveled, levels)
   }
 
   live low = cell_at(false)

@@ -12,6 +12,7 @@ pub view Predict(
   analysis: Analysis,
   plan: Plan,
   factor_count: FactorCount,
+  has_batches: Bool,
   edit chosen: List<Step>?,
 ) {
   live predictor = Predictor(factor_count, analysis)
@@ -39,9 +40,8 @@ pub view Predict(
     <div class="forecast">
       <p class="muted">
         "Predicted {plan.response} "
-        <span class="badge">
-          if @is_tried { "Tried" } else { "Untried" }
-        </span>
+        if has_batches { "for batch {analysis.first_batch()} " }
+        <span class="badge">{badge(@is_tried, @forecast.is_settled())}</span>
       </p>
       <output>{with_unit(analysis.precision().plain(@forecast.value), plan.unit)}</output>
       <Gauge forecast={@forecast} analysis={analysis}/>
@@ -63,6 +63,13 @@ pub view Predict(
   </p>
 }
 
+// A combination that was only tried in a later batch may depend on what its shift is credited with.
+table badge(is_tried: Bool, is_settled: Bool) -> Str {
+  true  | true  => "Tried"
+  true  | false => "Unsure"
+  false | _     => "Untried"
+}
+
 // Places the prediction and its ranges among the results so far.
 view Gauge(forecast: Prediction, analysis: Analysis) {
   live margin = forecast.margin else 0.0
@@ -75,7 +82,7 @@ view Gauge(forecast: Prediction, analysis: Analysis) {
 
   <svg class="gauge" aria-hidden="true">
     <line class="axis" x2="100%" y1="30" y2="30"/>
-    for at, seen in analysis.observations key at {
+    for at, seen in analysis.fit.leveled key at {
       <line class="seen" x1="{place(seen.value)}%" x2="{place(seen.value)}%" y1="25" y2="35"/>
     }
     <line
@@ -106,7 +113,10 @@ view Ranges(forecast: Prediction, analysis: Analysis) {
     } else {
       <li>"Noise isn't known yet, and could move this."</li>
     }
-    <li><i class="seen"></i>"Your results so far"</li>
+    <li>
+      <i class="seen"></i>"Your results so far"
+      if not analysis.shifts.is_empty() { ", each less its batch's shift" }
+    </li>
   </ul>
 }
 

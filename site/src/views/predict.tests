@@ -1,11 +1,12 @@
-import test_tabs { BrowserTab, css }
+import test_tabs { BrowserTab, css, open_tab }
 import ../rules/analysis
 import ../rules/design { Budget }
 import ../rules/plan { Plan }
 import ../rules/prediction { Predictor }
 import ../rules/term { all_terms }
 import ./helpers {
-  blank_filtration, combinations_in, filtration, grinding, open_with, setting_names,
+  blank_filtration, combinations_in, filtration, folded_filtration, grinding, open_with,
+  setting_names,
 }
 
 with test_tabs
@@ -207,4 +208,48 @@ test "the ranking shows each prediction beside all eight of its own levels" {
   expect combinations_in(tab, ".ranking", 8) == best.map(candidate => candidate.combination)
   expect tab.texts(css(".predicted button"))
     == best.map(candidate => found.precision().plain(candidate.prediction.value))
+}
+
+test "a prediction is for the first batch, whatever the second's shift, and says so" {
+  tab = open_with(folded_filtration(each(20, 120)))
+  tab.click("Predict")
+  set_dials(tab, 20, 20, 0, "fast")
+  expect tab.texts(css(".forecast > p")) == ["Predicted Rate for batch 1 Tried"]
+  expect tab.texts(css("output")) == ["102.1 L/h"] and tab.count(css(".doubts")) == 0
+  expect tab.texts(css(".ranges li"))
+    == ["±20.1 for noise, in a single new run", "Your results so far, each less its batch's shift"]
+
+  // The gauge runs from 44.4 to 122.2, and run 13's 71 is 72.4 without its shift.
+  expect gauge_at(tab, "circle", "cx") == "74"
+    and gauge_at(tab, ".seen:nth-of-type(14)", "x1") == "36"
+  for run in 1..=8 { tab.click("Leave out run {run}") }
+
+  expect tab.texts(css(".forecast > p")) == ["Predicted Rate for batch 2 Tried"]
+  tab.click("Join batch 2 to batch 1")
+  expect tab.texts(css(".forecast > p")) == ["Predicted Rate Tried"]
+}
+
+fn set_inkjet_dials(tab: BrowserTab, steps: [Int]) {
+  for at, step in steps { tab.type(css(".dial:nth-child({at + 1}) input"), "{step}") }
+}
+
+test "a shift gets the credit for its whole row, which leaves even a tried combination unsure" {
+  tab = open_tab("/")
+  tab.click("Start a batch at run 5")
+  tab.click("Predict")
+
+  // Run 7 had every setting high. It's 9.425 without the shift, which could round either way.
+  set_inkjet_dials(tab, [20, 20, 20, 20])
+  expect tab.texts(css("output"))[0] is "9.42 m/s" | "9.43 m/s"
+  expect tab.texts(css(".assumed")) == ["It assumes that these have no effect: D"]
+  expect tab.texts(css(".forecast .badge")) == ["Unsure"]
+  rows = tab.texts(css(".ranking .level")).chunks(4).list().map(levels => levels.join(" "))
+  marks = tab.texts(css(".predicted small"))
+  expect rows.find("8 30 40 30").map(at => marks[at]) == "unsure"
+
+  // This is run 3.
+  set_inkjet_dials(tab, [20, 20, 0, 0])
+  expect tab.texts(css("output")) == ["9.29 m/s"] and tab.count(css(".doubts")) == 0
+  expect tab.texts(css(".forecast .badge")) == ["Tried"]
+  expect rows.find("8 30 25 20").map(at => marks[at]) == "tried"
 }

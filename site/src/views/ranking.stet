@@ -40,14 +40,12 @@ pub view Ranking(candidates: [Candidate], plan: Plan, precision: Precision, on.p
             {precision.plain(candidate.prediction.value)}
           </button>
           " "
-          if candidate.is_tried {
+          if not candidate.prediction.is_settled() {
+            <small class="unsettled" data-tip={why_unsure(candidate.is_tried)}>"unsure"</small>
+          } else if candidate.is_tried {
             <small class="muted">"tried"</small>
-          } else if candidate.prediction.is_settled() {
-            <small>"untried"</small>
           } else {
-            <small class="unsettled" data-tip="It's untried, and depends on mixed effects">
-              "unsure"
-            </small>
+            <small>"untried"</small>
           }
         </span>
       }
@@ -60,4 +58,9 @@ pub view Ranking(candidates: [Candidate], plan: Plan, precision: Precision, on.p
       on.change={@query = @query.with_page(value)}
     />
   }
+}
+
+table why_unsure(is_tried: Bool) -> Str {
+  true  => "It was tried in a later batch, and depends on effects that are mixed with a shift"
+  false => "It's untried, and depends on mixed effects"
 }

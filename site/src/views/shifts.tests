@@ -150,6 +150,8 @@ test "more runs part a setting from a shift, which is measured from the first ba
   expect tab.is_visible("Shifts from batch 2") and shift_rows(tab).size == 1
   expect shift_rows(tab)[0].replace("+0.04", "+0.03").starts_with("Batch 3's shift: +0.03 ±")
   expect row_of(tab, "AB") == "AB Pulse length × Voltage: +1.04 ±0.32 stands out"
+  tab.click("Predict")
+  expect tab.has_text(css(".forecast"), "Predicted Droplet speed for batch 2")
 }
 
 test "with a batch for every run, no effect has a figure, and each is named beside a shift" {
