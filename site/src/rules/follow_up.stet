@@ -1,10 +1,10 @@
 // Proposes more runs for the effects that will still be mixed once the whole sheet has been done.
-import ./combination { Combination, Factor, all_combinations, all_high, in_batch }
+import ./combination { Combination, Factor, Trial, all_combinations, all_high, in_batch }
 import ./design { is_balanced }
 import ./mixing { is_pinned_down }
 import ./search
 import ./sheet { Sheet }
-import ./term { Term, all_terms }
+import ./term { Term, all_terms, terms_for }
 
 // A fold-over repeats the first round with one factor flipped, or with all of them.
 pub type Approach = standouts | everything | fold_one(Factor) | fold_all | repeat
@@ -17,36 +17,40 @@ pub data Proposal {
   still_mixed: List<Term>,
 }
 
-// The runs that have a result, or are still expected to get one.
-pub fn planned_runs(sheet: Sheet) -> List<Combination> {
-  sheet.runs.filter(run => not run.is_left_out).map(run => run.combination)
-}
-
-fn pooled(sheet: Sheet, extra: [Combination]) -> List<combination.Trial> {
-  in_batch(planned_runs(sheet) + extra, 1)
+// The runs that have a result, or are still expected to get one, and then `extra` as a new batch.
+pub fn planned_runs(sheet: Sheet, extra: [Combination]) -> List<Trial> {
+  kept = sheet.runs.filter(run => not run.is_left_out)
+  kept.map(run => Trial { combination: run.combination, batch: run.batch })
+    + in_batch(extra, sheet.batch_count() + 1)
 }
 
 spec fn are_effects(terms: [Term], sheet: Sheet) -> Bool {
   every term in terms { term != :average and term.is_among(sheet.factor_count) }
 }
 
+// Whether those runs would notice any change to this effect, whatever the other effects and every
+// batch's shift did.
+spec fn is_separate_after(term: Term, sheet: Sheet, extra: [Combination]) -> Bool {
+  runs = planned_runs(sheet, extra)
+  is_pinned_down(term, terms_for(sheet.factor_count, runs), runs)
+}
+
 // The effects that would be mixed after the sheet's runs and `extra`.
 pub fn mixed_after(sheet: Sheet, extra: [Combination]) -> List<Term> {
-  spec terms = all_terms(sheet.factor_count)
   claim are_effects(result, sheet)
-  claim every term in terms {
-    result.has(term) == (term != :average and not is_pinned_down(term, terms, pooled(sheet, extra)))
+  claim every term in all_terms(sheet.factor_count) {
+    result.has(term) == (term != :average and not is_separate_after(term, sheet, extra))
   }
 
-  separate = mixing.separate_terms(sheet.factor_count, pooled(sheet, extra))
+  separate = mixing.separate_terms(sheet.factor_count, planned_runs(sheet, extra))
   all_terms(sheet.factor_count)[1..].filter(term => not separate.has(term))
 }
 
 // What's offered keeps the balance, avoids what was left out, and separates all that it says.
-pub spec fn Proposal.is_sound_for(self, sheet: Sheet, terms: [Term]) -> Bool {
+pub spec fn Proposal.is_sound_for(self, sheet: Sheet) -> Bool {
   is_balanced(@runs, sheet.factor_count)
     and (every run in sheet.runs { not (run.is_left_out and @runs.has(run.combination)) })
-    and every term in @freed { is_pinned_down(term, terms, pooled(sheet, @runs)) }
+    and every term in @freed { is_separate_after(term, sheet, @runs) }
 }
 
 // `standouts` are the effects that seem to matter, and `ended_inconclusive` is true if the sheet is
@@ -56,7 +60,7 @@ pub fn proposals(
   standouts: [Term],
   ended_inconclusive: Bool = false,
 ) -> List<Proposal> {
-  claim every offer in result { offer.is_sound_for(sheet, all_terms(sheet.factor_count)) }
+  claim every offer in result { offer.is_sound_for(sheet) }
 
   mixed = mixed_after(sheet, [])
   if mixed.is_empty() { return repeat_for_noise(sheet, ended_inconclusive) }
@@ -74,9 +78,10 @@ pub fn proposals(
   found.sorted_by(proposal => proposal.runs.size)
 }
 
-// The average counts as an effect. Once nothing is mixed, any further run is spare.
+// The average and each shift count as effects. Once nothing is mixed, any further run is spare.
 pub fn has_more_runs_than_effects(sheet: Sheet) -> Bool {
-  planned_runs(sheet).size > all_terms(sheet.factor_count).size
+  runs = planned_runs(sheet, [])
+  runs.size > terms_for(sheet.factor_count, runs).size
 }
 
 // If no run is spare, or too few were to tell, repeating some is the way to see noise directly.
@@ -93,10 +98,11 @@ fn first_round(sheet: Sheet) -> List<Combination> {
 
 fn separating(sheet: Sheet, mixed: [Term], wanted: [Term], approach: Approach) -> Proposal? {
   proved require are_effects(mixed, sheet)
-  claim if result is some(offer) { offer.is_sound_for(sheet, all_terms(sheet.factor_count)) }
+  claim if result is some(offer) { offer.is_sound_for(sheet) }
 
   allowed = all_combinations(sheet.factor_count).filter(run => is_allowed(sheet, run))
-  runs = try search.separating_runs(sheet.factor_count, planned_runs(sheet), allowed, wanted)
+  (planned, batch) = (planned_runs(sheet, []), sheet.batch_count() + 1)
+  runs = try search.separating_runs(sheet.factor_count, planned, batch, allowed, wanted)
   assess(sheet, mixed, approach, runs)
 }
 
@@ -111,10 +117,9 @@ fn can_be_added(sheet: Sheet, runs: [Combination]) -> Bool {
 }
 
 fn assess(sheet: Sheet, mixed: [Term], approach: Approach, runs: [Combination]) -> Proposal {
-  spec terms = all_terms(sheet.factor_count)
   proved require are_effects(mixed, sheet)
   claim result.runs == runs
-  claim every term in result.freed { is_pinned_down(term, terms, pooled(sheet, runs)) }
+  claim every term in result.freed { is_separate_after(term, sheet, runs) }
 
   still_mixed = mixed_after(sheet, runs)
   Proposal { approach, runs, freed: mixed.filter(term => not still_mixed.has(term)), still_mixed }
@@ -123,7 +128,7 @@ fn assess(sheet: Sheet, mixed: [Term], approach: Approach, runs: [Combination]) 
 // The best frees the most effects that seem to matter, and then the most single factors.
 fn best_fold_over(sheet: Sheet, mixed: [Term], urgent: [Term]) -> Proposal? {
   proved require are_effects(mixed, sheet)
-  claim if result is some(offer) { offer.is_sound_for(sheet, all_terms(sheet.factor_count)) }
+  claim if result is some(offer) { offer.is_sound_for(sheet) }
 
   var flips: List<(Approach, u8)> = [(:fold_all, all_high(sheet.factor_count).highs)]
   for factor in 0..sheet.factor_count { flips.push((:fold_one(factor), u8(1) << factor)) }

@@ -24,10 +24,14 @@ test "every proposal can be added, avoids what was left out, and frees what it p
   budget: Budget,
   left_out: List<u8>,
   standout: u8,
+  starts: List<u8>,
 ) {
   if not budget.is_enough_for(factor_count) { return }
   var sheet = Sheet(factor_count, budget, 1)
   for at in left_out.first_items(6) { sheet.set_left_out(Int(at) % budget.runs + 1, true) }
+  for at in starts.first_items(each(0, 4)) {
+    sheet.set_starts_batch(Int(at) % (budget.runs - 1) + 2, true)
+  }
 
   terms = all_terms(factor_count)
   for offer in proposals(sheet, [terms[Int(standout) % terms.size]]) {
@@ -55,4 +59,25 @@ test "a follow-up run that's left out no longer counts toward separating anythin
   for run in 9..=16 { sheet.set_left_out(run, true) }
 
   expect written(mixed_after(sheet, [])) == "AB AC AD BC BD CD"
+}
+
+test "however a sheet is cut into batches, there's a way to separate every effect" {
+  set_time_limit(2m)
+  (factor_count, budget, length) = (each(2..=8), each(Budget.all), each(1, 2, 3, 5))
+  if not budget.is_enough_for(factor_count) { return }
+  var sheet = Sheet(factor_count, budget, 1)
+  for number in 1 + length..=budget.runs by length { sheet.set_starts_batch(number, true) }
+
+  expect proposals(sheet, []).any(offer => offer.approach is :everything)
+    == not mixed_after(sheet, []).is_empty()
+}
+
+test "runs that would separate two pairs in the same batch may not as a new one" {
+  // AB is the opposite of CD in all four, which a shift could also explain.
+  var sheet = Sheet(4, :eight, 1)
+  extra = [0b0100, 0b1011, 0b1000, 0b0111].map(highs => Combination { highs: u8(highs) })
+  expect written(mixed_after(sheet, extra)) == "AB AC AD BC BD CD"
+  expect sheet.add_round(extra)
+  sheet.set_starts_batch(9, false)
+  expect written(mixed_after(sheet, [])) == "AC AD BC BD"
 }

@@ -1,10 +1,10 @@
 // Looks for a small, balanced set of extra runs that will separate some effects. The search is
 // greedy and works in floats, so it only suggests, and exact elimination has the last word.
-import ./combination { Combination, Factor, FactorCount, in_batch }
+import ./combination { Combination, Factor, FactorCount, Trial, in_batch }
 import ./design { is_balanced }
 import ./matrix { dot }
 import ./mixing
-import ./term { Term, all_terms }
+import ./term { Term, terms_for }
 
 // This leaves room to separate all 37 terms of eight factors from next to nothing.
 const most_runs = 48
@@ -22,10 +22,12 @@ spec fn Search.offers(self, run: Combination) -> Bool {
   any choice in @choices { choice.combination == run }
 }
 
-// Returns runs from `allowed` that, along with `planned`, give each of `wanted` on its own.
+// Returns runs from `allowed` that, along with `planned`, give each of `wanted` on its own, when
+// they're done as a new `batch`.
 pub fn separating_runs(
   factor_count: FactorCount,
-  planned: [Combination],
+  planned: [Trial],
+  batch: Int,
   allowed: [Combination],
   wanted: [Term],
 ) -> List<Combination>? {
@@ -33,17 +35,20 @@ pub fn separating_runs(
     is_balanced(runs, factor_count) and every run in runs { allowed.has(run) }
   }
 
-  start = begin(all_terms(factor_count), planned, allowed, wanted)
+  offered = in_batch(allowed, batch)
+  start = begin(terms_for(factor_count, planned + offered), planned, offered, wanted)
   for size in 2..=most_runs by 2 {
-    runs = choose(copy start, factor_count, size) else continue
-    separate = mixing.separate_terms(factor_count, in_batch(planned + runs, 1))
-    if wanted.all(term => separate.has(term)) { return runs }
+    for is_anchored in [false, true] {
+      runs = choose(copy start, factor_count, size, is_anchored) else continue
+      separate = mixing.separate_terms(factor_count, planned + in_batch(runs, batch))
+      if wanted.all(term => separate.has(term)) { return runs }
+    }
   }
 
   none
 }
 
-fn begin(terms: [Term], planned: [Combination], allowed: [Combination], wanted: [Term]) -> Search {
+fn begin(terms: [Term], planned: [Trial], offered: [Trial], wanted: [Term]) -> Search {
   var information = matrix.identity(terms.size, scale: 1.0 / ignorance)
   for run in planned {
     signs = signs_in(terms, run)
@@ -52,20 +57,25 @@ fn begin(terms: [Term], planned: [Combination], allowed: [Combination], wanted: 
 
   covariance = matrix.inverse(information)
   places = wanted.filter_map(term => terms.find(term))
-  choices = allowed.map(combination => {
-    signs = signs_in(terms, combination)
-    Choice { combination, signs, reach: matrix.times(covariance, signs) }
+  choices = offered.map(run => {
+    signs = signs_in(terms, run)
+    Choice { combination: run.combination, signs, reach: matrix.times(covariance, signs) }
   })
 
   Search { choices, wanted: places, variances: places.map(at => covariance[at][at]) }
 }
 
-fn signs_in(terms: [Term], run: Combination) -> List<F64> {
-  terms.map(term => F64(term.sign_in(run)))
-}
+fn signs_in(terms: [Term], run: Trial) -> List<F64> { terms.map(term => F64(term.weight_in(run))) }
 
-// Takes the most telling run each time, among those that can still end in balance.
-fn choose(take search: Search, factor_count: FactorCount, size: Int) -> List<Combination>? {
+// Takes the most telling run each time, among those that can still end in balance. An anchor is a
+// first run whose result is the best known already. It tells nothing by itself, but it gives the
+// batch's shift, which can save runs.
+fn choose(
+  take search: Search,
+  factor_count: FactorCount,
+  size: Int,
+  is_anchored: Bool,
+) -> List<Combination>? {
   proved require size > 0 and size % 2 == 0
   claim if result is some(runs) { is_balanced(runs, factor_count) }
   claim if result is some(runs) {
@@ -78,7 +88,12 @@ fn choose(take search: Search, factor_count: FactorCount, size: Int) -> List<Com
     invariant every run in runs { (old search).offers(run) }
     invariant every choice in search.choices { (old search).offers(choice.combination) }
 
-    best = copy try search.choices.max_by(choice => search.worth_of(choice))
+    leads = List.filled_by(factor_count, factor => 2 * count_at(runs, factor, true) - done)
+    best = copy try search.choices.max_by(choice => {
+      if is_anchored and done == 0 { return -choice.variance() }
+      search.worth_of(choice) * choice.evenness(leads)
+    })
+
     search.learn_from(best)
     search.take_run(edit runs, best.combination, factor_count, size)
   }
@@ -136,6 +151,17 @@ fn Search.take_run(
 // How much the run would take off the variances of the wanted effects.
 fn Search.worth_of(self, choice: Choice) -> F64 {
   @wanted.sum(at => choice.reach[at] * choice.reach[at]) / choice.variance()
+}
+
+// Favors a run that evens out the levels, since one that's used up early leaves too few choices for
+// the last runs. `leads` has how far each factor's highs are ahead of its lows.
+fn Choice.evenness(self, leads: [Int]) -> F64 {
+  var widening = 0
+  for factor, lead in leads {
+    widening += if @combination.is_high(factor) { lead } else { -lead }
+  }
+
+  (-0.1 * F64(widening)).exp()
 }
 
 fn Choice.variance(self) -> F64 { 1.0 + dot(@signs, @reach) }

@@ -29,7 +29,7 @@ pub view Budgets(plan: Plan, on.choose: Budget) {
     <div class="preview">
       <MixingMap
         caption="{@factor_count} settings in {plan.budget.runs} runs"
-        runs={design.standard_order(@factor_count, plan.budget)}
+        runs={in_batch(design.standard_order(@factor_count, plan.budget), 1)}
         plan={@preview}
       />
       <MapKey/>

@@ -8,7 +8,7 @@ import ../rules/combination { Combination }
 import ../rules/experiment { Experiment }
 import ../rules/follow_up { Approach, Proposal }
 import ../rules/plan { Plan }
-import ../rules/sheet { Sheet }
+import ../rules/sheet { Sheet, trials }
 import ../rules/term { Term }
 import ./levels { Level, Levels, factor_of, level_columns }
 import ./mixing_map { MapKey, MixingMap }
@@ -18,8 +18,8 @@ pub view FollowUp(experiment: Experiment, analysis: Analysis?) {
   var picked: Approach? = none
 
   live sheet = experiment.sheet
-  live completed = @sheet.observations().map(seen => seen.combination)
-  live planned = follow_up.planned_runs(@sheet)
+  live completed = trials(@sheet.observations())
+  live planned = follow_up.planned_runs(@sheet, [])
   live to_do = @planned.size - @completed.size
   live mixed = follow_up.mixed_after(@sheet, [])
   live ended_inconclusive = @to_do == 0 and (analysis?.is_inconclusive() else false)
@@ -57,7 +57,7 @@ pub view FollowUp(experiment: Experiment, analysis: Analysis?) {
     if @proposal is some(offer) {
       <MixingMap
         caption="With {offer.runs.size} more runs"
-        runs={@planned + offer.runs}
+        runs={follow_up.planned_runs(@sheet, offer.runs)}
         plan={experiment.plan}
       />
     }
@@ -168,8 +168,5 @@ view Offer(offer: Proposal, plan: Plan) {
       <Level setting={plan.settings[factor]} is_high={offer.runs[row.at].is_high(factor)}/>
     }
   </data_table.Table>
-  <p class="footnote">
-    "Follow-up runs are pooled with the rest, so do them under the same conditions. A shift "
-    "between the rounds would pass for an effect."
-  </p>
+  <p class="footnote">"These runs would be a new batch, and its shift is allowed for."</p>
 }

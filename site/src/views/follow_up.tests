@@ -2,15 +2,15 @@ import json
 import random
 import test_tabs { BrowserTab, css, open_tab, wait }
 import ../rules/analysis
-import ../rules/combination { Combination, FactorCount, in_batch }
+import ../rules/combination { FactorCount, Trial, in_batch }
 import ../rules/design { Budget }
 import ../rules/experiment { Experiment }
 import ../rules/mixing
 import ../rules/plan { Plan }
 import ../rules/term { all_terms }
 import ./helpers {
-  blank_filtration, blank_grinding, combinations_in, effect_rows, filtration, finish_sheet, grinding, open_with,
-  run_order, sheet_rows,
+  blank_filtration, blank_grinding, combinations_in, effect_rows, filtration, finish_sheet,
+  grinding, open_with, run_order, sheet_rows,
 }
 
 with test_tabs
@@ -246,8 +246,8 @@ fn plain_in(tab: BrowserTab, map: Int) -> Set<Text> {
   Set.of(tab.texts(css(".map:nth-child({map}) .cell:not(.mixed)")))
 }
 
-fn separate_in(runs: [Combination]) -> Set<Text> {
-  effects = mixing.separate_terms(6, in_batch(runs, 1)).filter(term => term is not :average)
+fn separate_in(runs: [Trial]) -> Set<Text> {
+  effects = mixing.separate_terms(6, runs).filter(term => term.is_effect())
   Set.of(effects.map(term => term.letters()))
 }
 
@@ -260,12 +260,12 @@ test "each map is of its own runs, and a proposal names just what it adds to the
 
   tab = open_with(saved)
   tab.click("Follow up")
-  runs = saved.sheet.runs.map(run => run.combination)
+  runs = in_batch(saved.sheet.runs.map(run => run.combination), 1)
   expect plain_in(tab, 1) == separate_in(runs[..10]) and plain_in(tab, 2) == separate_in(runs[..12])
   expect tab.count(css(".choice")) >= 2
   for choice in 1..=tab.count(css(".choice")) {
     tab.click(css(".choice:nth-child({choice})"))
-    after = separate_in(runs[..12] + combinations_in(tab, ".proposed", 6))
+    after = separate_in(runs[..12] + in_batch(combinations_in(tab, ".proposed", 6), 2))
     expect plain_in(tab, 3) == after
     expect Set.of(tab.texts(css(".freed .letters")))
       == Set.of(after.keys().filter(name => not plain_in(tab, 2).has(name)))
@@ -279,4 +279,41 @@ test "the runs that are added are those that were shown, for all eight settings"
   tab.click(css(".offer button"))
   expect combinations_in(tab, ".run-sheet", 8)[16..].map(run => run.highs).sorted()
     == shown.sorted()
+}
+
+fn with_shifts(tab: BrowserTab, map: Int) -> List<Text> {
+  tab.texts(css(".map:nth-child({map}) .with-shifts"))
+}
+
+test "a map shows a setting that changed with the batch as mixed, until more runs part them" {
+  tab = open_tab("/")
+  tab.click("Start a batch at run 5")
+  tab.click("Follow up")
+  expect mixed_in(tab, 1) == "AB2 AC3 BC4 AD4 BD3 CD2 D1" and mixed_in(tab, 2) == ""
+  expect with_shifts(tab, 1) == ["Mixed with a shift: D"] and with_shifts(tab, 2).is_empty()
+  expect tab.attribute(css(".map:nth-child(1) .cell.single.mixed"), "data-tip")
+    == "Nozzle size is mixed with a shift"
+}
+
+test "a shift uses up the run that would have been spare" {
+  // The halves of this design differ in ABC alone, so nothing is mixed with their shift.
+  var saved = blank_grinding(3, :eight)
+  saved.add_round(saved.sheet.runs.map(run => run.combination), 1)
+  for run in copy saved.sheet.runs {
+    saved.set_left_out(run.number, run.combination.highs.count_ones() % 2 == run.batch - 1)
+  }
+
+  tab = open_with(saved)
+  tab.click("Follow up")
+  expect tab.is_visible("Finishing the sheet will leave nothing mixed")
+  expect tab.has_text(css(".findings .lead"), "No run is spare")
+  tab.click("Join batch 2 to batch 1")
+  expect tab.is_visible("There's no need to add to the 8 runs still to do.")
+}
+
+test "proposed runs are said to be a new batch, with no warning about pooling" {
+  tab = open_with(filtration(:eight))
+  tab.click("Follow up")
+  expect tab.is_visible("These runs would be a new batch, and its shift is allowed for.")
+  expect not tab.screen().contains("pooled")
 }

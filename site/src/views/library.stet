@@ -4,6 +4,7 @@ import uploads
 import widgets/dialog
 import widgets/toasts
 import ../notebook { Entry }
+import ../rules/combination { in_batch }
 import ../rules/design
 import ../rules/examples { Example }
 import ../rules/experiment
@@ -92,7 +93,7 @@ table lesson(example: Example) -> Str {
 
 view ExampleCard(example: Example) {
   live plan = example.plan()
-  live runs = design.standard_order(@plan.settings.size, @plan.budget)
+  live runs = in_batch(design.standard_order(@plan.settings.size, @plan.budget), 1)
 
   <article class="example panel">
     <h3>{example.label}</h3>

@@ -2,6 +2,9 @@
 figcaption { margin: 0 0 0.2rem; color: var(--foreground); font-size: 0.85rem; font-weight: 600 }
 .cells { display: flex; gap: 3px }
 
+/* It wraps at the width of the squares, and doesn't widen the map. */
+.with-shifts { width: 0; min-width: 100%; margin-top: 0.2rem; color: var(--mixed); font-size: 0.82rem }
+
 .cell {
   position: relative;
   display: grid;

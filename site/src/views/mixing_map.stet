@@ -1,16 +1,22 @@
 // A triangle with each setting and each pair, in which those that are mixed share a color.
-import ../rules/combination { Combination, in_batch }
+import ../rules/combination { Trial }
 import ../rules/mixing
 import ../rules/plan { Plan }
-import ../rules/term { Term, all_terms }
+import ../rules/term { Term, terms_for }
 
-pub view MixingMap(caption: Str, runs: [Combination], plan: Plan) {
+pub view MixingMap(caption: Str, runs: [Trial], plan: Plan) {
+  live terms = terms_for(plan.settings.size, runs)
+
   // With no runs at all, nothing can be told from anything else.
   live groups = if runs.is_empty() {
-    [all_terms(plan.settings.size)]
+    [@terms]
   } else {
-    mixing.tangles(mixing.blends(plan.settings.size, in_batch(runs, 1)), all_terms(plan.settings.size))
+    mixing.tangles(mixing.blends(plan.settings.size, runs), @terms)
   }
+
+  // A shift has no square, so these would otherwise seem to be mixed with nothing but each other.
+  live with_shifts =
+    @terms.filter(term => term.is_effect() and @groups.any(it => it.has(term) and has_shift(it)))
 
   <figure class="map">
     <figcaption>{caption}</figcaption>
@@ -22,12 +28,26 @@ pub view MixingMap(caption: Str, runs: [Combination], plan: Plan) {
         <Cell term={:single(last)} groups={@groups} plan={plan}/>
       </div>
     }
+    if not @with_shifts.is_empty() {
+      <p class="with-shifts">"Mixed with a shift: {listed(@with_shifts)}"</p>
+    }
   </figure>
+}
+
+fn has_shift(group: [Term]) -> Bool { group.any(term => term is :shift(_)) }
+
+fn listed(terms: [Term]) -> Text { terms.map(term => term.letters()).join(", ") }
+
+// Beside a shift, the average is only the first batch's level, so it goes without saying.
+fn mixed_with(others: [Term]) -> Text {
+  if not has_shift(others) { return listed(others) }
+  effects = others.filter(term => term.is_effect())
+  if effects.is_empty() { "a shift" } else { "a shift, and with {listed(effects)}" }
 }
 
 view Cell(term: Term, groups: [List<Term>], plan: Plan) {
   if groups.find_where(group => group.has(term)) is some(at) {
-    others = groups[at].filter(other => other != term).map(other => other.letters()).join(", ")
+    others = mixed_with(groups[at].filter(other => other != term))
 
     // Steps of the golden angle keep any number of hues apart. The first is violet.
     <span
