@@ -50,10 +50,15 @@ pub fn lay_out(draft: Plan, seed: Int, example: Example? = none) -> Experiment? 
       and every run in made.sheet.runs { run.is_untouched() }
   }
 
+  claim if result is some(made) {
+    made.sheet.batch_count() == draft.split.batches
+      and every batch: Int { made.sheet.has_balance_in(batch) }
+  }
+
   plan = draft.tidied()
   factor_count = try FactorCount.of(plan.settings.size)
   if not plan.budget.is_enough_for(factor_count) or not plan.problems().is_empty() { return none }
-  Experiment { plan, sheet: Sheet(factor_count, plan.budget, seed), example }
+  Experiment { plan, sheet: Sheet(factor_count, plan.budget, seed, split: plan.split), example }
 }
 
 pub fn from_example(example: Example) -> Experiment {
@@ -102,10 +107,14 @@ fn Experiment.has_settings_of(self, draft: Plan) -> Bool {
 // The runs still mean something under a plan with the same settings, in the same order. An
 // example's results are made up, so they only do under its own wording.
 pub fn Experiment.fits(self, draft: Plan) -> Bool {
-  draft.budget == @plan.budget and @has_settings_of(draft) and @example_for(draft) == @example
+  draft.budget == @plan.budget
+    and draft.split == @plan.split
+    and @has_settings_of(draft)
+    and @example_for(draft) == @example
 }
 
-// An example's process can go on being simulated under another budget, but not other wording.
+// An example's process can go on being simulated under another budget or split, but not other
+// wording.
 pub fn Experiment.example_for(self, draft: Plan) -> Example? {
   claim result is none or (result == @example and draft.tidied().wording() == @plan.wording())
 
@@ -180,6 +189,8 @@ pub fn Experiment.add_round(edit self, runs: [Combination], seed: Int) {
   claim every run in @sheet.runs[before.size..] {
     run.is_untouched() and run.batch == (old @sheet).batch_count() + 1
   }
+
+  claim @sheet.has_balance_in((old @sheet).batch_count() + 1)
 
   if not @sheet.add_round(design.shuffled(runs, seed)) {
     panic("the follow-up runs aren't balanced")

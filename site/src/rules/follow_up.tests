@@ -1,5 +1,6 @@
 import ./combination { FactorCount }
 import ./design { Budget }
+import ./splits { Split }
 
 fn written(terms: [Term]) -> Text { terms.map(term => term.letters()).join(" ") }
 
@@ -45,9 +46,9 @@ test "every proposal can be added, avoids what was left out, and frees what it p
 }
 
 test "every design that mixes effects has a way to separate them all" {
-  (factor_count, budget) = (each(2..=8), each(Budget.all))
-  if not budget.is_enough_for(factor_count) { return }
-  sheet = Sheet(factor_count, budget, 1)
+  (factor_count, budget, split) = (each(2..=8), each(Budget.all), each(Split.all))
+  if not split.suits(factor_count, budget) { return }
+  sheet = Sheet(factor_count, budget, 1, split: split)
   expect proposals(sheet, []).any(offer => offer.approach is :everything)
     == not mixed_after(sheet, []).is_empty()
 }

@@ -4,6 +4,7 @@ import unicode
 import ./combination { FactorCount, max_factors }
 import ./design { Budget }
 import ./numbers
+import ./splits { Split }
 import ./term { Term }
 
 // The levels are text, since they may be "matte" and "glossy". `id` outlasts a change of name.
@@ -22,6 +23,7 @@ pub data Plan {
   settings: List<Setting>,
   budget: Budget = :sixteen,
   next_setting_id: Int = max_factors,
+  split: Split = :one,
 }
 
 pub Plan is Json
@@ -128,7 +130,7 @@ pub fn Plan.changes_to(self, edited: Plan) -> List<Change> {
 }
 
 // Where on the form a problem is. A setting is known by its id.
-pub type Place = response | setting(Int) | settings | budget
+pub type Place = response | setting(Int) | settings | budget | split
 pub data Problem { place: Place, message: Text }
 
 // Says what stops a tidied plan from being laid out.
@@ -149,6 +151,10 @@ pub fn Plan.problems(self) -> List<Problem> {
 
   if not @budget.is_enough_for(count) {
     problems.push(Problem { place: :budget, message: "{count} settings need more runs than that." })
+  } else if not @split.suits(count, @budget) {
+    message =
+      "{count} settings in {@budget.runs} runs can't be split into {@split.batches} batches."
+    problems.push(Problem { place: :split, message })
   }
 
   problems

@@ -4,6 +4,7 @@ import json { Json }
 import ./combination { Combination, Factor, FactorCount, Trial }
 import ./design { Budget, is_balanced, is_even_on }
 import ./numbers
+import ./splits { Split }
 
 // `entry` is the result as it was typed. The first round is the design, and each later one is a
 // set of follow-up runs. A batch is a stretch of runs that are done under the same conditions.
@@ -59,12 +60,35 @@ pub Sheet is Json
 
 fn highs(runs: [Run], factor: Factor) -> Int { runs.count(run => run.combination.is_high(factor)) }
 
-pub fn Sheet.new(factor_count: FactorCount, budget: Budget, seed: Int) -> Sheet {
+// In this batch, every factor is high as often as it's low.
+pub spec fn Sheet.has_balance_in(self, batch: Int) -> Bool {
+  every factor in 0..@factor_count {
+    @runs.count(run => run.batch == batch and run.combination.is_high(factor))
+      == @runs.count(run => run.batch == batch and not run.combination.is_high(factor))
+  }
+}
+
+pub fn Sheet.new(
+  factor_count: FactorCount,
+  budget: Budget,
+  seed: Int,
+  split: Split = :one,
+) -> Sheet {
   require budget.is_enough_for(factor_count)
   claim result.factor_count == factor_count and result.runs.size == budget.runs
   claim every run in result.runs { run.is_untouched() }
+  claim result.batch_count() == split.batches and every batch: Int { result.has_balance_in(batch) }
 
-  Sheet { factor_count, runs: blank_runs(design.lay_out(factor_count, budget, seed), 0, 1, 1) }
+  var sheet = Sheet { factor_count, runs: [] }
+  for batch in splits.lay_out(factor_count, budget, split, seed) { sheet.add_batch(batch, 1) }
+
+  sheet
+}
+
+fn Sheet.add_batch(edit self, combinations: [Combination], round: Int) {
+  proved require is_balanced(combinations, @factor_count)
+
+  @runs.append(blank_runs(combinations, @runs.size, round, @batch_count() + 1))
 }
 
 fn blank_runs(combinations: [Combination], runs_before: Size, round: Int, batch: Int) -> List<Run> {
@@ -156,8 +180,10 @@ pub fn Sheet.add_round(edit self, combinations: [Combination]) -> Bool {
     run.is_untouched() and run.batch == (old self).batch_count() + 1
   }
 
+  claim @has_balance_in((old self).batch_count() + 1)
+
   if not is_balanced(combinations, @factor_count) { return false }
-  @runs.append(blank_runs(combinations, @runs.size, @last_round() + 1, @batch_count() + 1))
+  @add_batch(combinations, @last_round() + 1)
   true
 }
 
