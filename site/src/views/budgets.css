@@ -1,4 +1,5 @@
 .choices { --choice-width: 8rem }
+h3 { margin-top: 0.4rem }
 
 .preview {
   display: flex;

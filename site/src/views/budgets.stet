@@ -1,13 +1,18 @@
-// The choice of how many runs to do, with what each would leave mixed.
-import ../rules/combination { FactorCount, in_batch, letter }
+// The choice of how many runs to do and in how many batches, with what each would leave mixed.
+import ../rules/combination { FactorCount, letter }
 import ../rules/design { Budget }
 import ../rules/mixing
 import ../rules/plan { Plan }
+import ../rules/splits { Split }
+import ../rules/term { all_terms }
 import ./mixing_map { MapKey, MixingMap }
 
-pub view Budgets(plan: Plan, on.choose: Budget) {
+pub view Budgets(plan: Plan, on.choose: Budget, on.split: Split) {
   live preview = previewed(plan)
   live factor_count: FactorCount = @preview.settings.size
+  live chosen_budget = plan.budget
+  live chosen_split = plan.split
+  live runs = splits.preview(@factor_count, @chosen_budget, @chosen_split)
 
   <div class="choices" role="radiogroup" aria-label="Runs">
     for budget in Budget.all {
@@ -21,15 +26,38 @@ pub view Budgets(plan: Plan, on.choose: Budget) {
           on.change={on.choose(budget)}
         />
         <b>"{budget.runs} runs"</b>
-        <small>{outlook(@factor_count, budget)}</small>
+        <small>{outlook(@factor_count, budget, @chosen_split)}</small>
       </label>
     }
   </div>
-  if plan.budget.is_enough_for(@factor_count) {
+  <h3>"In how many batches?"</h3>
+  <p class="muted">
+    "A batch is done under the same conditions, such as in one day or from one lot. A shift between "
+    "batches is allowed for."
+  </p>
+  <div class="choices" role="radiogroup" aria-label="Batches">
+    for split in Split.all {
+      name = split.batches.with_noun("batch", "batches")
+      <label class="choice">
+        <input
+          type="radio"
+          name="split"
+          aria-label={name}
+          checked={split == @chosen_split}
+          disabled={split is not :one and not split.suits(@factor_count, @chosen_budget)}
+          on.change={on.split(split)}
+        />
+        <b>{name}</b>
+        <small>{split_outlook(@factor_count, @chosen_budget, split)}</small>
+      </label>
+    }
+  </div>
+  if @runs is some(runs) {
+    batches = if @chosen_split is :one { "" } else { " and {@chosen_split.batches} batches" }
     <div class="preview">
       <MixingMap
-        caption="{@factor_count} settings in {plan.budget.runs} runs"
-        runs={in_batch(design.standard_order(@factor_count, plan.budget), 1)}
+        caption="{@factor_count} settings in {runs.size} runs{batches}"
+        runs={runs}
         plan={@preview}
       />
       <MapKey/>
@@ -48,10 +76,12 @@ fn previewed(plan: Plan) -> Plan {
   Plan { ..plan, settings }
 }
 
-fn outlook(factor_count: FactorCount, budget: Budget) -> Text {
-  if not budget.is_enough_for(factor_count) { return "Too few for {factor_count} settings" }
-  mixed = mixing.blends(factor_count, in_batch(design.standard_order(factor_count, budget), 1))
-    .filter(blend => blend.is_mixed())
+// A budget that can't be split as the plan asks is described as one batch.
+fn outlook(factor_count: FactorCount, budget: Budget, split: Split) -> Text {
+  runs = splits.preview(factor_count, budget, split)
+    else splits.preview(factor_count, budget, :one)
+    else return "Too few for {factor_count} settings"
+  mixed = mixing.blends(factor_count, runs).filter(blend => blend.is_mixed())
   repeats = budget.runs >> factor_count
   if mixed.any(blend => blend.lead is :single(_)) { return "Settings are mixed with pairs" }
   if not mixed.is_empty() { return "Settings are clear, but some pairs are mixed" }
@@ -61,4 +91,13 @@ fn outlook(factor_count: FactorCount, budget: Budget) -> Text {
     2 => "Every combination twice"
     else => "Every combination {repeats} times"
   }
+}
+
+fn split_outlook(factor_count: FactorCount, budget: Budget, split: Split) -> Text {
+  if split is :one { return "All under the same conditions" }
+  runs = splits.preview(factor_count, budget, split) else return "Needs more runs"
+  shifts = mixing.blends(factor_count, runs).filter(blend => blend.lead is :shift(_))
+  mixed = all_terms(factor_count).count(term => shifts.any(shift => shift.has(term)))
+  pairs = if mixed == 0 { "nothing" } else { mixed.with_noun("pair", "pairs") }
+  "{budget.runs / split.batches} runs each, and {pairs} mixed with a shift"
 }

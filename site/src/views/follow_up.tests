@@ -9,8 +9,8 @@ import ../rules/mixing
 import ../rules/plan { Plan }
 import ../rules/term { all_terms }
 import ./helpers {
-  blank_filtration, blank_grinding, combinations_in, effect_rows, filtration, finish_sheet,
-  grinding, open_with, run_order, sheet_rows,
+  batches_shown, blank_filtration, blank_grinding, combinations_in, effect_rows, filtration,
+  finish_sheet, grinding, open_with, run_order, sheet_rows,
 }
 
 with test_tabs
@@ -316,4 +316,23 @@ test "proposed runs are said to be a new batch, with no warning about pooling" {
   tab.click("Follow up")
   expect tab.is_visible("These runs would be a new batch, and its shift is allowed for.")
   expect not tab.screen().contains("pooled")
+}
+
+test "a pair that a split mixes with its shift is separated by a third batch" {
+  plan = Plan { ..blank_grinding(5, :sixteen).plan, split: :two }
+  tab = open_with(experiment.lay_out(plan, 1) else panic("the plan has a problem"))
+  tab.click("Follow up")
+  expect tab.is_visible("The finished sheet will leave 1 effect mixed")
+  expect mixed_in(tab, 1) == "AB1" and with_shifts(tab, 1) == ["Mixed with a shift: AB"]
+  expect tab.attribute(css(".cell.mixed"), "data-tip") == "Speed × Feed is mixed with a shift"
+  expect tab.texts(css(".choice:has(:checked)")) == ["4 more runs Separates every effect"]
+  tab.click("Add 4 runs to the sheet")
+  expect batches_shown(tab) == "11111111222222223333"
+  tab.click("Remove the last follow-up runs")
+  expect batches_shown(tab) == "1111111122222222"
+
+  tab.click("Undo")
+  tab.paste("Result of run 1", List.filled_by(20, at => "{at.pow(3) % 257}").join("\n"))
+  tab.click("Effects")
+  expect effect_rows(tab).size == 15 and tab.count(css(".blend.mixed")) == 0
 }

@@ -67,8 +67,9 @@ pub view Planner(draft: Draft) {
       <SettingsSection plan={edit @plan} problems={@shown_problems}/>
       <section>
         <h2>"How many runs can you afford?"</h2>
-        <Budgets plan={@plan} on.choose={@plan.budget = value}/>
+        <Budgets plan={@plan} on.choose={@plan.budget = value} on.split={@plan.split = value}/>
         <Complaint place={:budget} problems={@shown_problems}/>
+        <Complaint place={:split} problems={@shown_problems}/>
       </section>
       <footer>
         if @keeps_runs and @is_overtaken {
@@ -100,7 +101,7 @@ pub view Planner(draft: Draft) {
 
 table consequence(keeps_runs: Bool, is_example: Bool) -> Str {
   true  | false => "Saving relabels the runs and keeps their results. To test other values, lay out a new sheet."
-  false | false => "These settings or this budget need other runs, so this makes a new experiment and keeps the old one."
+  false | false => "These settings, runs or batches need another sheet, so this makes a new experiment and keeps the old one."
   true  | true  => "Saving keeps the example's runs and their results."
   false | true  => "This makes a new, blank experiment, and keeps the example as it is."
 }

@@ -1,7 +1,9 @@
 import json
 import test_tabs { BrowserTab, css, open_tab, role }
 import ../rules/experiment { Experiment }
-import ./helpers { blank_filtration, filtration, notebook_with, open_with, run_order, sheet_rows }
+import ./helpers {
+  batches_shown, blank_filtration, filtration, notebook_with, open_with, run_order, sheet_rows,
+}
 
 with test_tabs
 
@@ -34,7 +36,7 @@ test "each budget says what it would mix, as settings are added" {
   tab = open_tab("/")
   tab.click("New experiment")
   tab.click("Add a setting")
-  expect tab.texts(css(".choice small")) == [
+  expect tab.texts(css("[aria-label=Runs] small")) == [
     "Too few for 5 settings",
     "Settings are mixed with pairs",
     "Nothing is mixed",
@@ -325,4 +327,91 @@ test "an example keeps its results under a new title or aim, even one that was o
   tab.click("Simulate next run")
   expect tab.texts(css("h1")) == ["Second head"] and tab.is_visible("{name} (µs)")
   expect tab.texts(css(".progress")) == ["9 of 16 results in"]
+}
+
+fn planning(factor_count: Int, runs: Int) -> BrowserTab {
+  tab = open_tab("/")
+  tab.click("New experiment")
+  for _ in 4..factor_count { tab.click("Add a setting") }
+  if factor_count == 3 { tab.click("Remove setting D") }
+  tab.click("{runs} runs")
+  tab
+}
+
+test "each split says how many pairs it mixes with shifts, and the map shows them" {
+  set_time_limit(2m)
+  (factor_count, runs, counts) = each(
+    (3, 16, [0, 0]),
+    (4, 16, [0, 1]),
+    (5, 16, [1, 3]),
+    (8, 16, [4, 12]),
+    (6, 32, [0, 1]),
+    (8, 64, [0, 0]),
+  )
+  tab = planning(factor_count, runs)
+  expect tab.is_checked("1 batch") and tab.count(css(".with-shifts")) == 0
+  for (batches, count) in [(2, counts[0]), (4, counts[1])] {
+    tab.click("{batches} batches")
+    pairs = if count == 0 { "nothing" } else if count == 1 { "1 pair" } else { "{count} pairs" }
+    expect tab.texts(css("[aria-label=Batches] .choice:has(:checked) small"))
+      == ["{runs / batches} runs each, and {pairs} mixed with a shift"]
+    expect tab.texts(css(".with-shifts")).flat_map(line => line.split(',').list()).size == count
+    expect tab.count(css(`.cell.mixed[data-tip*="mixed with a shift"]`)) == count
+    expect tab.is_visible("{factor_count} settings in {runs} runs and {batches} batches")
+  }
+}
+
+test "a split is only offered if each batch gets four runs and keeps its balance" {
+  (factor_count, runs, can_halve) = each((4, 8, true), (7, 8, false), (3, 4, false))
+  tab = planning(factor_count, runs)
+  expect tab.is_enabled("1 batch") and tab.is_disabled("4 batches")
+  expect tab.is_enabled("2 batches") == can_halve
+  expect tab.is_visible("4 runs each, and 2 pairs mixed with a shift") == can_halve
+}
+
+test "a budget doesn't say that nothing is mixed if its batches mix a pair" {
+  tab = planning(5, 16)
+  tab.click("2 batches")
+  expect tab.texts(css("[aria-label=Runs] small"))[2..4]
+    == ["Settings are clear, but some pairs are mixed", "Every combination once"]
+}
+
+test "a split that no longer suits the budget is refused" {
+  tab = planning_bread()
+  tab.click("4 batches")
+  tab.click("8 runs")
+  tab.click("Lay out the run sheet")
+  expect tab.texts(css(".complaint")) == ["3 settings in 8 runs can't be split into 4 batches."]
+  tab.click("2 batches")
+  tab.click("Lay out the run sheet")
+  expect batches_shown(tab) == "11112222"
+}
+
+test "another number of batches lays out a new sheet, and other edits keep the batches" {
+  tab = open_with(filtration(:eight))
+  tab.click("Edit plan")
+  tab.click("2 batches")
+  expect not tab.is_visible("Save, keeping the runs")
+  tab.click("Lay out the run sheet")
+  expect tab.texts(css("h1")) == ["Filtration (2)"] and batches_shown(tab) == "11112222"
+  expect tab.texts(css(".progress")) == ["0 of 8 results in"]
+
+  tab.click("Start a batch at run 7")
+  tab.click("Edit plan")
+  expect tab.is_checked("2 batches")
+  tab.type("High value of setting A", "60")
+  tab.click("Save, keeping the runs")
+  expect tab.texts(css("h1")) == ["Filtration (2)"] and batches_shown(tab) == "11112233"
+  tab.click("Experiments")
+  expect tab.texts(css(".saved small"))[1] == "4 settings, 8 of 8 results in"
+}
+
+test "an example can be tried in batches, and is still simulated" {
+  tab = open_tab("/")
+  tab.click("Edit plan")
+  tab.click("4 batches")
+  tab.click("Lay out the run sheet")
+  tab.click("Simulate next run")
+  expect tab.texts(css(".progress")) == ["1 of 16 results in"]
+  expect batches_shown(tab) == "1111222233334444"
 }
