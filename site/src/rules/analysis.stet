@@ -67,14 +67,19 @@ pub fn analyze(factor_count: FactorCount, observations: [Observation]) -> Analys
 
   fitted = try fit.fit(factor_count, observations)
   estimate = noise.estimate(fitted)
-  rows = rows_of(fitted, estimate)
+  (shifts, effects) = shifts_and_effects(rows_of(fitted, estimate))
+  spec rows =
+    fitted.blends.first_items(1) + shifts.map(it => it.blend) + effects.map(it => it.blend)
+  prove is_permutation(rows, fitted.blends)
+  proof mixing.any_order_reports_truly(fitted.blends, rows, terms_for(factor_count, runs), runs)
+
   values = fitted.leveled.map(seen => seen.value)
   Analysis {
     observations,
     fit: fitted,
     noise: estimate,
-    shifts: rows.filter(row => not row.blend.lead.is_effect()),
-    effects: rows.filter(row => row.blend.lead.is_effect()).sorted_by(effect => -effect.size.abs()),
+    shifts,
+    effects,
     lowest: try values.min(),
     highest: try values.max(),
   }
@@ -96,6 +101,15 @@ fn rows_of(fitted: Fit, estimate: NoiseEstimate) -> List<Effect> {
   }
 
   effects
+}
+
+fn shifts_and_effects(rows: [Effect]) -> (List<Effect>, List<Effect>) {
+  claim is_permutation(result.0 + result.1, rows)
+  claim every effect in result.1 { effect.blend.lead.is_effect() }
+
+  shifts = rows.filter(row => not row.blend.lead.is_effect())
+  effects = rows.filter(row => row.blend.lead.is_effect())
+  (shifts, effects.sorted_by(effect => -effect.size.abs()))
 }
 
 // The shifts are measured from this batch.

@@ -112,8 +112,15 @@ pub fn blends(factor_count: FactorCount, runs: [Trial]) -> List<Blend> {
   blends_of(terms_for(factor_count, runs), runs)
 }
 
+// A shift can't be reported for a batch that has no runs.
+spec fn all_count_in(terms: [Term], runs: [Trial]) -> Bool {
+  runs.is_empty() or every term in terms {
+    any run in runs { term.weight_in(run) != 0 }
+  }
+}
+
 fn blends_of(terms: [Term], runs: [Trial]) -> List<Blend> {
-  proved require terms.all_distinct(term => term)
+  proved require terms.all_distinct(term => term) and all_count_in(terms, runs)
   claim report_truly(result, terms, runs)
   claim runs.is_empty() or result.first()?.lead == terms.first()
   claim every blend in result { blend.starts_at_lead(terms) }

@@ -121,6 +121,8 @@ pub spec fn tells_all(changes: [Change], before: Plan, after: Plan) -> Bool {
 
 // `edited` has to have the same rows of settings.
 pub fn Plan.changes_to(self, edited: Plan) -> List<Change> {
+  claim if @wording().size == edited.wording().size { tells_all(result, self, edited) }
+
   (before, after) = (@phrases(), edited.phrases())
   pieces = List.filled_by(before.size, at => {
     Change { subject: before[at].subject, from: before[at].text, to: after[at].text }

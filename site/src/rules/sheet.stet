@@ -6,6 +6,8 @@ import ./design { Budget, is_balanced, is_even_on }
 import ./numbers
 import ./splits { Split }
 
+part proofs/sheet
+
 // `entry` is the result as it was typed. The first round is the design, and each later one is a
 // set of follow-up runs. A batch is a stretch of runs that are done under the same conditions.
 pub data Run {
@@ -60,12 +62,14 @@ pub Sheet is Json
 
 fn highs(runs: [Run], factor: Factor) -> Int { runs.count(run => run.combination.is_high(factor)) }
 
-// In this batch, every factor is high as often as it's low.
+// In this batch, the factor is high as often as it's low.
+spec fn is_even_in(runs: [Run], batch: Int, factor: Factor) -> Bool {
+  runs.count(run => run.batch == batch and run.combination.is_high(factor))
+    == runs.count(run => run.batch == batch and not run.combination.is_high(factor))
+}
+
 pub spec fn Sheet.has_balance_in(self, batch: Int) -> Bool {
-  every factor in 0..@factor_count {
-    @runs.count(run => run.batch == batch and run.combination.is_high(factor))
-      == @runs.count(run => run.batch == batch and not run.combination.is_high(factor))
-  }
+  every factor in 0..@factor_count { is_even_in(@runs, batch, factor) }
 }
 
 pub fn Sheet.new(
@@ -80,15 +84,40 @@ pub fn Sheet.new(
   claim result.batch_count() == split.batches and every batch: Int { result.has_balance_in(batch) }
 
   var sheet = Sheet { factor_count, runs: [] }
-  for batch in splits.lay_out(factor_count, budget, split, seed) { sheet.add_batch(batch, 1) }
+  for done, batch in splits.lay_out(factor_count, budget, split, seed) {
+    invariant sheet.factor_count == factor_count and sheet.batch_count() == done
+    invariant sheet.runs.size * split.batches == done * budget.runs
+    invariant every run in sheet.runs { run.is_untouched() }
+    invariant every number: Int { sheet.has_balance_in(number) }
+
+    sheet.add_batch(batch, 1)
+  }
 
   sheet
 }
 
 fn Sheet.add_batch(edit self, combinations: [Combination], round: Int) {
+  spec added = (old self).batch_count() + 1
   proved require is_balanced(combinations, @factor_count)
+  claim @factor_count == old @factor_count
+  claim @runs == old @runs + blank_runs(combinations, old @runs.size, round, added)
+  claim every batch: Int {
+    if batch == added or (old self).has_balance_in(batch) { @has_balance_in(batch) }
+  }
 
-  @runs.append(blank_runs(combinations, @runs.size, round, @batch_count() + 1))
+  runs = blank_runs(combinations, @runs.size, round, @batch_count() + 1)
+  prove every batch: Int {
+    every factor in 0..@factor_count { is_even_in(runs, batch, factor) }
+  } by {
+    one_batch_is_even(runs, added, batch, factor)
+  }
+
+  prove every factor in 0..@factor_count { is_even_in(@runs, added, factor) } by {
+    none_is_past_the_last(@runs)
+    empty_batch_is_even(@runs, added, factor)
+  }
+
+  @runs.append(runs)
 }
 
 fn blank_runs(combinations: [Combination], runs_before: Size, round: Int, batch: Int) -> List<Run> {
@@ -180,7 +209,7 @@ pub fn Sheet.add_round(edit self, combinations: [Combination]) -> Bool {
     run.is_untouched() and run.batch == (old self).batch_count() + 1
   }
 
-  claim @has_balance_in((old self).batch_count() + 1)
+  claim if result { @has_balance_in((old self).batch_count() + 1) }
 
   if not is_balanced(combinations, @factor_count) { return false }
   @add_batch(combinations, @last_round() + 1)

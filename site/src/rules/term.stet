@@ -95,6 +95,12 @@ pub fn Term.sign_in(self, run: Combination) -> Int {
 // How many times a run's result has the term's coefficient in it. An effect takes a step of 2 from
 // low to high, so a shift does too, and their weights can then be compared.
 pub fn Term.weight_in(self, run: Trial) -> Int {
+  claim if self is :shift(batch) {
+    result == 2 * Int(run.batch == batch)
+  } else {
+    result == @sign_in(run.combination)
+  }
+
   match self {
     :shift(batch) => if run.batch == batch { 2 } else { 0 }
     else => @sign_in(run.combination)

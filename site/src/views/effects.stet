@@ -58,7 +58,11 @@ pub view Effects(analysis: Analysis, plan: Plan, has_batches: Bool, on.follow_up
   </ol>
   if not analysis.shifts.is_empty() { <Shifts analysis={analysis} plan={plan}/> }
   if @average.is_mixed() {
-    results = if analysis.shifts.is_empty() { "the results" } else { "batch {analysis.first_batch()}" }
+    results = if analysis.shifts.is_empty() {
+      "the results"
+    } else {
+      "batch {analysis.first_batch()}"
+    }
     <div class="average">
       <p class="muted">"So far, these can't be told from the overall level of {results}:"</p>
       <BlendName blend={@average} plan={plan}/>

@@ -1,22 +1,15 @@
 // A triangle with each setting and each pair, in which those that are mixed share a color.
-import ../rules/combination { Trial }
+import ../rules/combination { FactorCount, Trial }
 import ../rules/mixing
 import ../rules/plan { Plan }
-import ../rules/term { Term, terms_for }
+import ../rules/term { Term, all_terms, terms_for }
 
 pub view MixingMap(caption: Str, runs: [Trial], plan: Plan) {
-  live terms = terms_for(plan.settings.size, runs)
-
-  // With no runs at all, nothing can be told from anything else.
-  live groups = if runs.is_empty() {
-    [@terms]
-  } else {
-    mixing.tangles(mixing.blends(plan.settings.size, runs), @terms)
-  }
+  live groups = groups_in(plan.settings.size, runs)
 
   // A shift has no square, so these would otherwise seem to be mixed with nothing but each other.
-  live with_shifts =
-    @terms.filter(term => term.is_effect() and @groups.any(it => it.has(term) and has_shift(it)))
+  live with_shifts = all_terms(plan.settings.size)
+    .filter(term => term.is_effect() and @groups.any(it => it.has(term) and has_shift(it)))
 
   <figure class="map">
     <figcaption>{caption}</figcaption>
@@ -32,6 +25,12 @@ pub view MixingMap(caption: Str, runs: [Trial], plan: Plan) {
       <p class="with-shifts">"Mixed with a shift: {listed(@with_shifts)}"</p>
     }
   </figure>
+}
+
+// With no runs at all, nothing can be told from anything else.
+fn groups_in(factor_count: FactorCount, runs: [Trial]) -> List<List<Term>> {
+  terms = terms_for(factor_count, runs)
+  if runs.is_empty() { [terms] } else { mixing.tangles(mixing.blends(factor_count, runs), terms) }
 }
 
 fn has_shift(group: [Term]) -> Bool { group.any(term => term is :shift(_)) }

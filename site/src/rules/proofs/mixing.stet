@@ -60,6 +60,7 @@ proof fn twins_stay_together(terms: [Term], runs: [Trial], rows: [Reduced]) {
 
 proof fn none_is_lost(terms: [Term], runs: [Trial], rows: [Reduced]) {
   require elimination.have_width(rows, terms.size), say_the_same(terms, runs, rows)
+  require all_count_in(terms, runs)
   claim every at in 0..terms.size {
     runs.is_empty() or any row in rows { row.weights[at] != 0 }
   } by {
@@ -216,4 +217,9 @@ proof fn alone_if_pinned_down(rows: [Blend], terms: [Term], runs: [Trial], at: I
     goes_unnoticed(nudge(terms.size, at, at, 0), terms, runs)
       and nudge(terms.size, at, at, 0).at(at) != 0
   }
+}
+
+pub proof fn any_order_reports_truly(rows: [Blend], ranked: [Blend], terms: [Term], runs: [Trial]) {
+  require report_truly(rows, terms, runs), is_permutation(ranked, rows)
+  claim report_truly(ranked, terms, runs)
 }
