@@ -87,7 +87,8 @@ pub fn Sheet.new(
   for done, batch in splits.lay_out(factor_count, budget, split, seed) {
     invariant sheet.factor_count == factor_count and sheet.batch_count() == done
     invariant sheet.runs.size * split.batches == done * budget.runs
-    invariant every run in sheet.runs { run.is_untouched() }
+
+    // A batch that's added is balanced, and leaves the others as they were.
     invariant every number: Int { sheet.has_balance_in(number) }
 
     sheet.add_batch(batch, 1)

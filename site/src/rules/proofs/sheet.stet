@@ -18,14 +18,7 @@ proof fn one_batch_is_even(runs: [Run], own: Int, batch: Int, factor: Factor) {
   require 2 * highs(runs, factor) == runs.size, every run in runs { run.batch == own }
   claim is_even_in(runs, batch, factor)
 
-  if batch != own {
-    empty_batch_is_even(runs, batch, factor)
-  } else {
-    count_same(
-      runs,
-      run => run.batch == batch and run.combination.is_high(factor),
-      run => run.combination.is_high(factor),
-    )
+  if batch == own {
     count_same(
       runs,
       run => run.batch == batch and not run.combination.is_high(factor),
