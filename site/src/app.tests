@@ -46,6 +46,23 @@ test "results of any length are printed whole, and the sheet still fits the pape
   expect not tab.overflows_horizontally(css("html"))
 }
 
+test "a sheet with batches fits a phone and the paper" {
+  tab = open_tab("/")
+  tab.click("Experiments")
+  tab.click("Try Cookies that spread")
+  tab.click("Start a batch at run 4")
+  tab.resize(390, 800)
+  for place in ["Predict", "Follow up", "Effects"] {
+    tab.click(place)
+    expect not tab.overflows_horizontally(css("html"))
+  }
+
+  tab.resize(720, 1000)
+  tab.set_printing(true)
+  expect not tab.overflows_horizontally(css("html"))
+  expect not tab.overflows_horizontally(css(".run-sheet"))
+}
+
 test "a mixed effect leads to the runs that would separate it" {
   tab = open_tab("/")
   tab.click("What would separate them?")

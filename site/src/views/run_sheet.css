@@ -25,7 +25,14 @@
 .run-number { color: var(--muted-foreground); font-variant-numeric: tabular-nums }
 .run-number.follow-up { color: var(--mixed); font-weight: 600 }
 
-.batch { padding: 0.05em 0.5em; border-radius: 5px; font-variant-numeric: tabular-nums }
+.batch {
+  display: block;
+  width: fit-content;
+  padding: 0.05em 0.5em;
+  border-radius: 5px;
+  font-variant-numeric: tabular-nums;
+}
+
 .batch.even { background: var(--secondary) }
 
 .result-field {
