@@ -59,40 +59,53 @@ draws and what it saves are only tested, by page tests that read it back.
 
 - **Proved.** Every design is balanced and has the number of runs asked for. No sheet can lose that
   balance, counting all of its runs. Those that have results may well be out of balance. Every
-  proposal of follow-up runs is balanced, and avoids the combinations that were left out.
+  proposal of follow-up runs is balanced, and avoids the combinations that were left out. A new
+  sheet has the number of batches asked for, and each is balanced by itself, as is the batch that a
+  round of follow-up runs makes.
 - **Checked at run time.** A saved sheet's balance is checked as it's read, and a round's as it's
-  added or removed. A fold-over or a repeat is only offered if it passes the same check.
+  added or removed. A fold-over, a repeat or a split into batches is only offered if it passes the
+  same check.
 - **Only tested.** That the order is shuffled, that the fractions are the textbook ones, that
-  any proposal is found at all, and when the page says that none is needed.
+  any proposal is found at all, and when the page says that none is needed. Which splits are
+  offered, how many pairs they mix, and that they keep the design's combinations.
 
 ### Effects that the completed runs can't distinguish are reported together
 
 Some effects are *mixed* if they could all change and leave every run's result as it was. This
-covers settings and pairs, and not the effects of three or more settings at once.
+covers settings, pairs and the shifts between batches, and not the effects of three or more settings
+at once.
 
 - **Proved,** of the rows that `analyze` returns, for any runs:
-  - The average, every setting and every pair are each in some row.
-  - An effect that's mixed, even in part, is never shown alone. However others could make up for a
-    change in it, each of its rows has one of those others.
+  - The average, every setting, every pair and every shift are each in some row.
+  - An effect that's mixed, even in part, is never shown alone. However other effects or shifts
+    could make up for a change in it, each of its rows has one of those others.
+  - No row that's listed as an effect holds a shift.
   - Two effects that move together, or oppositely, in every run are in all the same rows.
   - Effects only share a row if they're mixed.
   - Ranking the rows loses none, and leaves each figure with its row.
 - **Proved,** of the follow-up. An effect is counted as mixed just when it is, and a proposal
-  separates every effect that it says it will. On a map, each mixed row lies within one group, and
-  only mixed effects are in any.
-- **Only tested.** The weights and signs within a row, and its figure. That a map doesn't join
-  groups needlessly, that the follow-up counts on just the runs that aren't left out, and that the
-  choice called "Separates every effect" leaves none out. The other readings of a prediction.
+  separates every effect that it says it will, whatever the shifts are. On a map, each mixed row
+  lies within one group, and only mixed effects are in any.
+- **Only tested.** The weights and signs within a row, and its figure. That each shift leads a row
+  of its own. That a map doesn't join groups needlessly, that the follow-up counts on just the runs
+  that aren't left out, each in its batch and with the proposed ones in a new batch, and that the
+  choice called "Separates every effect" leaves none out. The other readings of a prediction, and
+  the effects that it takes to be absent.
+
+### A shift between batches changes no effect
+
+- **Only tested.** Adding the same amount to every result of one batch changes no effect, no margin
+  and not the noise, beyond rounding.
 
 ### A missing result is never a zero
 
 - **Proved.** The runs that count are exactly those that have a readable number and aren't left out,
-  each with its own combination and that number. A blank is never readable, and no text can crash
-  the reader. The analysis keeps just the results that it's given, and a plot's dots come from
-  those. In the spreadsheet, the cell for a missing result is empty.
+  each with its own combination, its batch and that number. A blank is never readable, and no text
+  can crash the reader. The analysis keeps just the results that it's given, and each of a plot's
+  dots stands for one of those. In the spreadsheet, the cell for a missing result is empty.
 - **Only tested.** Reading the digits, and that only zeros are read as zero. The arithmetic that
-  turns the results into effects, how the spreadsheet's cells are laid out, and that a missing
-  result sorts last.
+  turns the results into effects and takes a shift off a dot, how the spreadsheet's cells are laid
+  out, and that a missing result sorts last.
 
 ### Sorting never detaches a result from its run
 
@@ -100,7 +113,9 @@ covers settings and pairs, and not the effects of three or more settings at once
   the sheet. Entering a result, or leaving a run out, changes that run and no other. Follow-up runs
   go at the end, blank, and only blank runs are ever removed. No method changes which settings are
   high in a run, and none but `enter` alters a typed result. A row's sort key for each setting is
-  that setting's level. An edited plan only replaces the plan that it began from.
+  that setting's level. An edited plan only replaces the plan that it began from. Batches are
+  unbroken stretches, numbered from 1. Starting or joining one changes nothing in any run but its
+  batch, and no other place where a batch starts. No other method moves a run to another batch.
 - **Only tested.** That each row of the sorted table shows, and writes to, its own run, and doesn't
   move from under the pointer. That each column sorts by its own key. That a round can be removed.
   Undo, and that two tabs don't erase each other's results or swap each other's sheets.
@@ -123,7 +138,8 @@ title, aim, budget and stray spaces don't count.
   it being one, or changes an example's wording. A new sheet is blank, and `example_for` only lets
   it be an example if its wording is that of the example that it came from.
 - **Only tested.** That the form lays out a new sheet as `example_for` says, and warns of it
-  beforehand. That an example is shown as one, and stays one under a new title, aim or budget.
+  beforehand. That an example is shown as one, and stays one under a new title, aim, budget or
+  number of batches.
 
 ### Runs that can't tell effects from noise get no all clear
 
@@ -154,7 +170,12 @@ The brief leaves these open, and this is how the page settles them.
   result outside it.
 - **The order** is random within each batch. In a single batch, a full design of four to six
   settings is shuffled within two halves, so that the first half is a good design by itself.
-- **Follow-up runs** are balanced, so they may be a few more than the fewest possible.
+- **Follow-up runs** are balanced, so they may be a few more than the fewest possible. A round is
+  one batch, even if it repeats a first sheet that had several.
+- **A plan's number of batches** is what a new sheet is laid out in. Starting or joining a batch
+  doesn't change it. If another budget or more settings rule it out, the form asks for another.
+- **A sheet with several batches** has Predict name its batch, and Effects count what it needs in
+  effects and not in results, even while only one batch has any.
 - **A left-out combination** is never proposed again, in case it can't be done. A run that only
   needs redoing has to be put back and typed over.
 - **A result** can have a point or a comma as its decimal mark. "1,250" is refused, since it could
@@ -189,7 +210,8 @@ The brief leaves these open, and this is how the page settles them.
 It uses Stet's look, data table, tabs, menus, dialog, toasts, tooltips, shortcuts, undo, uploads and
 icons. It leaves three parts that might have fitted. The data table's `grid` keeps an edit only at
 Enter or on leaving the cell, while here the effects follow each key, and unreadable text has to
-stay in its field. extra/panes has panes that fill a parent of fixed size, while here the sheet takes
-the width that its columns need, and the findings scroll with the page. The effects are a chart
-whose rows open, so they're a list and not a table. extra/diff_view compares documents or files,
-while a plan's changes are a few named fields, so those are a list too.
+stay in its field. extra/panes has panes that fill a parent of fixed size, while here the sheet
+takes the width that its columns need, and the findings scroll with the page. The effects are a
+chart whose rows open, so they're a list and not a table, and the shifts are a list to match.
+extra/diff_view compares documents or files, while a plan's changes are a few named fields, so those
+are a list too.
