@@ -19,7 +19,7 @@ to watch the mixed pairs come apart. **Experiments** has two more examples.
 2. **Run sheet.** Do the runs in order, and type the results or paste a column of them. Every table
    marks a low with ▽ and a high with ▲. Leave out a run that failed. The button beside a run's
    number starts a new batch there, or joins its batch to the one before. **Export** prints the
-   sheet or downloads it.
+   sheet, or downloads it or its effects.
 3. **Effects** draws each setting and pair against noise. Open one for its plots. The shifts between
    batches are listed below them.
 4. **Predict** gives the result for any combination, or for values in between.
@@ -47,6 +47,24 @@ result.
 - **A prediction** is for the first batch that has a result. It credits a shift's whole row to the
   shift, and if it depends on that, it's unsure even for a combination that was tried.
 - **Follow up** allows for every shift, including that of the runs that it proposes.
+
+## The effects' spreadsheet
+
+**Download the effects** saves what Effects says at that moment, and changes nothing. It's disabled
+until some run has a result that counts. The columns are Effect, Name, Size, Margin, Verdict and
+Note.
+
+- **The lines** are one for each setting and then one for each pair, in the order of their letters,
+  whatever the runs have measured. Each shift that the page lists follows, in batch order.
+- **Size and Margin** have the page's digits, as plain numbers. Margin is empty while noise isn't
+  known.
+- **Verdict** is "Stands out" or "Within noise". It's "Can't tell" if noise isn't known, or the runs
+  can't tell effects from noise, and Note then starts with the page's headline. A shift has none.
+- **A mixed row's figure** is given once, on the line of the effect or shift that the page names
+  first. That line's verdict is the whole row's, and its Note gives the row, as in AB + CD.
+- **An effect that leads no row** has no figure of its own. Its Size and Margin are empty, its
+  verdict is "Can't tell", and its Note names all that it shares a row with.
+- **A shift's Note** names the batch that it's measured from, unless that's batch 1.
 
 ## The rules that it keeps
 
