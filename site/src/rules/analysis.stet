@@ -126,6 +126,27 @@ pub fn Analysis.is_inconclusive(self) -> Bool {
   found.source is :small_effects and @standing_out().is_empty()
 }
 
+// `has_batches` is true if the sheet has several, even if only one has results so far.
+pub fn Analysis.headline(self, has_batches: Bool) -> Text {
+  if @effects.is_empty() {
+    return "It takes two different runs{if has_batches { " in one batch" } else { "" }} to see an effect"
+  }
+
+  if @noise is not :known(_) { return "These effects can't be compared with noise yet" }
+  if @is_inconclusive() { return "These runs can't tell effects from noise" }
+  standouts = @standing_out()
+  mixed = standouts.count(effect => effect.blend.is_mixed())
+  match (standouts.size, mixed) {
+    (0, _) => "Nothing stands out from the noise"
+    (1, 0) => "1 effect stands out from the noise"
+    (1, _) => "1 effect stands out, but it's mixed"
+    (count, 0) => "{count} effects stand out from the noise"
+    (count, 1) => "{count} effects stand out, and 1 of them is mixed"
+    (count, _) if mixed == count => "{count} effects stand out, but each is mixed"
+    (count, _) => "{count} effects stand out, and {mixed} of them are mixed"
+  }
+}
+
 // Every figure is written to suit the spread of the results, with more places if that's what it
 // takes to show two digits of the noise.
 pub fn Analysis.precision(self) -> Precision {

@@ -77,3 +77,10 @@ pub fn Precision.short(self, number: F64) -> Text {
 
   text
 }
+
+// What goes before one part of a sum. A weight of 1 is left as just its sign.
+pub fn weight_text(weight: F64) -> Text {
+  sign = if weight < 0.0 { "−" } else { "+" }
+  if weight.abs() == 1.0 { return sign }
+  "{sign}{precision_for(10.0 * weight).short(weight.abs())}"
+}

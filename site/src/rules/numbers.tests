@@ -27,6 +27,10 @@ expect precision_for(4.0).short(10.0) == "10"
 expect precision_for(400.0).short(100.0) == "100"
 expect precision_for(4.0).short(2.5) == "2.5"
 
+expect weight_text(-1.0) == "−"
+  and weight_text(0.5) == "+0.5"
+  and weight_text(-1.0 / 3.0) == "−0.33"
+
 test "an entry that's too small for a float is out of range, and isn't a zero" {
   typed = each("1e-400", "-0,1E-400")
   expect read(typed) is none and problem_with(typed) == "Out of range"

@@ -17,7 +17,7 @@ pub view Effects(analysis: Analysis, plan: Plan, has_batches: Bool, on.follow_up
     analysis.effects.map(effect => max(effect.size.abs(), effect.margin else 0.0)).max() else 0.0
 
   <div class="lead">
-    <h2>{headline(analysis, has_batches)}</h2>
+    <h2>{analysis.headline(has_batches)}</h2>
     if analysis.is_inconclusive() {
       <p>
         "Either no effect is large, or most of them are. "
@@ -74,26 +74,6 @@ pub view Effects(analysis: Analysis, plan: Plan, has_batches: Bool, on.follow_up
 // A mixed effect that stands out is what most needs explaining, so it starts open.
 fn first_puzzle(analysis: Analysis) -> Term? {
   analysis.standing_out().first_where(effect => effect.blend.is_mixed())?.blend.lead
-}
-
-fn headline(analysis: Analysis, has_batches: Bool) -> Text {
-  if analysis.effects.is_empty() {
-    return "It takes two different runs{if has_batches { " in one batch" } else { "" }} to see an effect"
-  }
-
-  if analysis.noise is not :known(_) { return "These effects can't be compared with noise yet" }
-  if analysis.is_inconclusive() { return "These runs can't tell effects from noise" }
-  standouts = analysis.standing_out()
-  mixed = standouts.count(effect => effect.blend.is_mixed())
-  match (standouts.size, mixed) {
-    (0, _) => "Nothing stands out from the noise"
-    (1, 0) => "1 effect stands out from the noise"
-    (1, _) => "1 effect stands out, but it's mixed"
-    (count, 0) => "{count} effects stand out from the noise"
-    (count, 1) => "{count} effects stand out, and 1 of them is mixed"
-    (count, _) if mixed == count => "{count} effects stand out, but each is mixed"
-    (count, _) => "{count} effects stand out, and {mixed} of them are mixed"
-  }
 }
 
 fn noise_sentence(analysis: Analysis, plan: Plan, has_batches: Bool) -> Text {

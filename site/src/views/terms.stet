@@ -1,6 +1,6 @@
 // The ways that an effect, or a blend of them, is named on the page.
 import ../rules/mixing { Blend }
-import ../rules/numbers
+import ../rules/numbers { weight_text }
 import ../rules/plan { Plan }
 import ../rules/term { Term }
 
@@ -37,13 +37,3 @@ pub view BlendName(blend: Blend, plan: Plan) {
     }
   </span>
 }
-
-fn weight_text(weight: F64) -> Text {
-  sign = if weight < 0.0 { "−" } else { "+" }
-  if weight.abs() == 1.0 { return sign }
-  "{sign}{numbers.precision_for(10.0 * weight).short(weight.abs())}"
-}
-
-expect weight_text(-1.0) == "−"
-  and weight_text(0.5) == "+0.5"
-  and weight_text(-1.0 / 3.0) == "−0.33"
