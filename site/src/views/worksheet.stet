@@ -5,6 +5,7 @@ import widgets/menus
 import ../notebook
 import ../rules/experiment { Experiment }
 import ../rules/export
+import ../rules/report
 import ../screen
 import ./findings { Findings }
 import ./run_sheet { RunSheet }
@@ -59,20 +60,30 @@ view UndoButtons() {
 }
 
 view ExportMenu(experiment: Experiment) {
-  fn download(text: Str, extension: Str) {
-    Files.download(File([text], "{experiment.title()}.{extension}"))
+  // The byte order mark makes Excel read units such as µm as UTF-8.
+  fn download_csv(text: Str, name: Str) { Files.download(File(["\u{feff}{text}"], "{name}.csv")) }
+
+  fn download_effects() {
+    download_csv(report.to_csv(experiment) else return, "{experiment.title()} effects")
+  }
+
+  fn download_file() {
+    Files.download(File([export.to_file(experiment)], "{experiment.title()}.json"))
   }
 
   <menus.Menu class="ghost">
     view label() { <Icon name={icons.download}/>"Export" }
     <menus.MenuItem on.click={Window.print()}>"Print the run sheet"</menus.MenuItem>
-    // The byte order mark makes Excel read units such as µm as UTF-8.
-    <menus.MenuItem on.click={download("\u{feff}{export.to_csv(experiment)}", "csv")}>
+    <menus.MenuItem on.click={download_csv(export.to_csv(experiment), experiment.title())}>
       "Download for a spreadsheet"
     </menus.MenuItem>
-    <menus.MenuItem on.click={download(export.to_file(experiment), "json")}>
-      "Download to open again"
+    <menus.MenuItem
+      disabled={experiment.sheet.observations().is_empty()}
+      on.click={download_effects()}
+    >
+      "Download the effects"
     </menus.MenuItem>
+    <menus.MenuItem on.click={download_file()}>"Download to open again"</menus.MenuItem>
   </menus.Menu>
 }
 

@@ -1,0 +1,110 @@
+// The effects as a spreadsheet, for a report. The page has a row for each sum that the runs measure,
+// while this has a line for each effect, so a line has to say what its effect is mixed with.
+import csv
+import ./analysis { Analysis, Effect }
+import ./experiment { Experiment }
+import ./mixing { Blend }
+import ./numbers { Precision, weight_text }
+import ./plan { heading }
+import ./term { Term, all_terms }
+
+// `figure` is the page's row that the term leads. Any other term has none, since a row's figure
+// would be counted twice if it were on the line of each part.
+data Line { term: Term, figure: Effect?, mixed_with: List<Term> }
+
+// Returns none if no run has a result that counts.
+pub fn to_csv(experiment: Experiment) -> Text? {
+  (plan, sheet) = (experiment.plan, experiment.sheet)
+  found = try analysis.analyze(sheet.factor_count, sheet.observations())
+  headline = found.headline(sheet.has_several_batches())
+
+  var out = csv.Writer.for_people(',')
+  (size, margin) = (heading("Size", plan.unit), heading("Margin", plan.unit))
+  out.write_row(["Effect", "Name", size, margin, "Verdict", "Note"])
+  for line in lines_for(all_terms(sheet.factor_count), found) {
+    out.write_cell(label(line.term))
+    out.write_cell(plan.name_of(line.term))
+    out.write_cell(number_cell(line.figure?.size, found.precision()))
+    out.write_cell(number_cell(line.figure?.margin, found.precision()))
+    out.write_cell(line.verdict(found).label)
+    out.write_cell(line.note(found, headline))
+    out.end_row()
+  }
+
+  out.take_text()
+}
+
+// `terms` are the average and every effect, of which the average gets no line.
+fn lines_for(terms: [Term], found: Analysis) -> List<Line> {
+  named = terms + found.shifts.map(shift => shift.blend.lead)
+  named.filter(term => term is not :average).map(term => line_for(term, named, found))
+}
+
+fn line_for(term: Term, named: [Term], found: Analysis) -> Line {
+  rows = found.fit.blends.filter(blend => blend.has(term))
+  Line {
+    term,
+    figure: (found.effects + found.shifts).first_where(row => row.blend.lead == term),
+    mixed_with: named.filter(other => other != term and rows.any(blend => blend.has(other))),
+  }
+}
+
+fn label(term: Term) -> Text {
+  if term is :shift(batch) { "Batch {batch}" } else { term.letters() }
+}
+
+// A spreadsheet would take a number with the page's minus sign for text.
+fn number_cell(number: F64?, precision: Precision) -> Text {
+  precision.plain(number else return "").replace("−", "-")
+}
+
+table LineVerdict | label: Str {
+  stands_out      | "Stands out"
+  within_noise    | "Within noise"
+  cannot_tell     | "Can't tell"
+  not_an_effect   | ""
+}
+
+fn Line.verdict(self, found: Analysis) -> LineVerdict {
+  if not @term.is_effect() { return :not_an_effect }
+  if found.is_inconclusive() { return :cannot_tell }
+  match @figure?.verdict() else :unjudged {
+    :stands_out => :stands_out
+    :within_noise => :within_noise
+    :unjudged => :cannot_tell
+  }
+}
+
+fn Line.note(self, found: Analysis, headline: Str) -> Text {
+  var sentences = List<Text>()
+  if @verdict(found) is :cannot_tell { sentences.push(headline) }
+  if @term is :shift(_) and found.first_batch() != 1 {
+    sentences.push("Measured from batch {found.first_batch()}")
+  }
+
+  if not @mixed_with.is_empty() { sentences.push(@mixing_note()) }
+  sentences.join(". ")
+}
+
+fn Line.mixing_note(self) -> Text {
+  if @figure is some(row) {
+    return "This line is for the sum {sum_text(row.blend)}, whose parts the runs can't tell apart"
+  }
+
+  others = @mixed_with.map(term => mention(term)).join(", ")
+  "{label(@term)} has no figure of its own, since it's mixed with {others}"
+}
+
+fn sum_text(blend: Blend) -> Text {
+  others = blend.parts[1..].map(part => " {weight_text(part.weight)} {mention(part.term)}")
+  mention(blend.lead) + others.join("")
+}
+
+// What a note calls a term. An effect's letters lead to its line, which has its name.
+fn mention(term: Term) -> Text {
+  match term {
+    :average => "the overall level"
+    :shift(batch) => "batch {batch}'s shift"
+    else => term.letters()
+  }
+}

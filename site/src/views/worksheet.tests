@@ -1,0 +1,173 @@
+// The numbered cases are those of the ticket "Download the effects for a report".
+import csv
+import test_tabs { BrowserTab, css, open_tab }
+import ../rules/combination { FactorCount }
+import ../rules/design { Budget }
+import ../rules/experiment
+import ./helpers {
+  blank_filtration, blank_grinding, effect_rows, filtration, finish_sheet, folded_filtration,
+  open_with,
+}
+
+with test_tabs
+
+fn download_effects(tab: BrowserTab) -> List<List<Text>> {
+  before = tab.downloads().size
+  tab.click("Export")
+  tab.click("Download the effects")
+  expect tab.downloads().size == before + 1
+  csv.rows(tab.downloads()[before].text(), ',')
+}
+
+fn effect_lines(tab: BrowserTab) -> List<Text> {
+  download_effects(tab).map(cells => cells.join(","))
+}
+
+const case_1: List<Text> = [
+  "Effect,Name,Size (L/h),Margin (L/h),Verdict,Note",
+  "A,Heat,21.6,6.5,Stands out,",
+  "B,Pressure,3.1,6.5,Within noise,",
+  "C,Dose,9.9,6.5,Stands out,",
+  "D,Stirring,14.6,6.5,Stands out,",
+  "AB,Heat × Pressure,0.1,6.5,Within noise,",
+  "AC,Heat × Dose,-18.1,6.5,Stands out,",
+  "AD,Heat × Stirring,16.6,6.5,Stands out,",
+  "BC,Pressure × Dose,2.4,6.5,Within noise,",
+  "BD,Pressure × Stirring,-0.4,6.5,Within noise,",
+  "CD,Dose × Stirring,-1.1,6.5,Within noise,",
+]
+
+test "the effects' spreadsheet is the same whatever is showing, and however the sheet is sorted" {
+  tab = open_with(filtration(:sixteen))
+  tab.click(each("Effects", "Predict", "Follow up"))
+  if each(false, true) { tab.click(css(".run-sheet th button", text: "Rate (L/h)")) }
+  expect effect_lines(tab) == case_1
+  expect tab.downloads()[0].name == "Filtration effects.csv"
+}
+
+test "a download follows the sheet, and isn't a step for Undo" {
+  saved = filtration(:sixteen)
+  all_low = saved.sheet.runs.first_where(run => run.combination.highs == 0) else panic("it's full")
+  tab = open_with(saved)
+  tab.click("Leave out run {all_low.number}")
+  rows = download_effects(tab)
+  expect (rows[3][..3], rows[7][2]) == (["C", "Dose", "9.8"], "16.7")
+  expect rows[1..].map(cells => cells[3]) == List.filled(10, "8.6")
+  expect rows.map(cells => cells[4..].join(","))
+    == case_1.map(line => line.split(',').list()[4..].join(","))
+  tab.click("Undo")
+  expect effect_lines(tab) == case_1
+}
+
+test "a shift follows the effects, with no verdict" {
+  expect effect_lines(open_with(folded_filtration(20)))
+    == case_1.map(line => line.replace(",6.5,", ",7.6,")) + ["Batch 2,Batch 2's shift,18.6,7.6,,"]
+}
+
+// The results are in the textbooks' order: (1), a, b, ab, c and so on.
+fn open_with_results(factor_count: FactorCount, budget: Budget, results: [Str]) -> BrowserTab {
+  var saved = blank_grinding(factor_count, budget)
+  for run in copy saved.sheet.runs { saved.enter(run.number, results[run.combination.highs]) }
+
+  open_with(saved)
+}
+
+test "while noise isn't known, there's no margin and no verdict but that it can't tell" {
+  tab = open_with_results(2, :four, ["1000", "3000", "2000", "1600"])
+  unjudged = ",Can't tell,These effects can't be compared with noise yet"
+  expect effect_lines(tab) == [
+    "Effect,Name,Size,Margin,Verdict,Note",
+    "A,Speed,800,{unjudged}",
+    "B,Feed,-200,{unjudged}",
+    "AB,Speed × Feed,-1200,{unjudged}",
+  ]
+
+  // It has no title, so it goes by its result's name.
+  expect tab.downloads()[0].name == "Wear effects.csv"
+}
+
+test "runs that can't tell effects from noise get no line that says within noise" {
+  tab = open_with_results(3, :eight, [
+    "39.9", "40.1", "40.1", "59.9", "50.1", "49.9", "49.9", "70.1",
+  ])
+  unjudged = "56.5,Can't tell,These runs can't tell effects from noise"
+  expect effect_lines(tab)[1..] == [
+    "A,Speed,10.0,{unjudged}",
+    "B,Feed,10.0,{unjudged}",
+    "C,Depth,10.0,{unjudged}",
+    "AB,Speed × Feed,10.0,{unjudged}",
+    "AC,Speed × Depth,0.0,{unjudged}",
+    "BC,Feed × Depth,0.0,{unjudged}",
+  ]
+}
+
+test "a name with a comma and quotes stays in one cell, and both spreadsheets are marked as UTF-8" {
+  tab = open_with(filtration(:sixteen))
+  tab.click("Edit plan")
+  tab.type("Name of setting A", `Heat, "dry"`)
+  tab.press("enter")
+  tab.click("Keep the results")
+  expect download_effects(tab)
+    == case_1.map(line => line.split(',').list().map(cell => cell.replace("Heat", `Heat, "dry"`)))
+  tab.click("Export")
+  tab.click("Download for a spreadsheet")
+  expect tab.downloads().map(file => file.name) == ["Filtration effects.csv", "Filtration.csv"]
+  expect tab.downloads().all(file => file.body.starts_with("\u{feff}"))
+}
+
+fn can_download_effects(tab: BrowserTab) -> Bool {
+  tab.click("Export")
+  is_enabled = tab.is_enabled("Download the effects")
+  tab.press("escape")
+  is_enabled
+}
+
+test "the effects can't be downloaded until some run has a result that counts" {
+  tab = open_with(blank_filtration(:sixteen))
+  expect not can_download_effects(tab)
+  tab.type("Result of run 1", "oops")
+  expect not can_download_effects(tab)
+  tab.type("Result of run 2", "45")
+  expect can_download_effects(tab)
+  tab.click("Leave out run 2")
+  expect not can_download_effects(tab)
+}
+
+test "a mixed row's figure is given once, and each of its effects' lines names the others" {
+  tab = open_with(experiment.from_example(:helicopter))
+  expect effect_rows(tab)
+    .has("AB Body length × Body width + CE Wing length × Paper: +0.345 ±0.087 stands out")
+  expect effect_lines(tab).filter(line => line.cut(',').0 is "AB" | "CE") == [
+    "AB,Body length × Body width,0.345,0.087,Stands out,"
+      + "This line is for the sum AB + CE, whose parts the runs can't tell apart",
+    "CE,Wing length × Paper,,,Can't tell,4 effects stand out, and 1 of them is mixed. "
+      + "CE has no figure of its own, since it's mixed with AB",
+  ]
+}
+
+test "an effect that's mixed with a shift has no figure, and the shift's line names it" {
+  tab = open_tab("/")
+  tab.click("Start a batch at run 5")
+  lines = effect_lines(tab)
+  expect lines[4]
+    == "D,Nozzle size,,,Can't tell,These effects can't be compared with noise yet. "
+      + "D has no figure of its own, since it's mixed with the overall level, batch 2's shift"
+
+  // It's 0.055, which could round either way.
+  expect lines[11..].map(line => line.replace("0.06", "0.05")) == [
+    "Batch 2,Batch 2's shift,0.05,,,"
+      + "This line is for the sum batch 2's shift + D, whose parts the runs can't tell apart",
+  ]
+}
+
+test "a shift that isn't measured from batch 1 says which batch it's measured from" {
+  tab = open_tab("/")
+  finish_sheet(tab)
+  for run in [5, 9] { tab.click("Start a batch at run {run}") }
+  expect effect_lines(tab)[11..]
+    == ["Batch 2,Batch 2's shift,-0.025,0.114,,", "Batch 3,Batch 3's shift,0.010,0.080,,"]
+  for run in 1..=4 { tab.click("Leave out run {run}") }
+
+  expect download_effects(tab)[11..].map(cells => (cells[0], cells[5]))
+    == [("Batch 3", "Measured from batch 2")]
+}
