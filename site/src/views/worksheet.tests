@@ -1,12 +1,14 @@
 // The numbered cases are those of the ticket "Download the effects for a report".
 import csv
+import random
 import test_tabs { BrowserTab, css, open_tab }
 import ../rules/combination { FactorCount }
 import ../rules/design { Budget }
 import ../rules/experiment
+import ../rules/term { all_terms }
 import ./helpers {
   blank_filtration, blank_grinding, effect_rows, filtration, finish_sheet, folded_filtration,
-  open_with,
+  grinding, notebook_with, open_with, sheet_rows, shift_rows,
 }
 
 with test_tabs
@@ -170,4 +172,136 @@ test "a shift that isn't measured from batch 1 says which batch it's measured fr
 
   expect download_effects(tab)[11..].map(cells => (cells[0], cells[5]))
     == [("Batch 3", "Measured from batch 2")]
+}
+
+// A row of Effects as it's shown, such as "AB Speed × Feed + CD Depth × Angle: −1.0 ±9.3 stands
+// out". `parts` would be AB and CD, and `figure` is all that follows the colon, a word at a time.
+data ShownRow { parts: List<Text>, figure: List<Text> }
+
+fn words_in(text: Str) -> List<Text> { text.words().list().map(word => copy word) }
+
+fn is_letters(word: Str) -> Bool { word.bytes.all(byte => byte is 'A'..='H') }
+
+fn read_row(row: Str) -> ShownRow {
+  (name, figure) = row.cut(':')
+  first: List<Text> = if name.starts_with("Batch") {
+    [name.cut('\'').0]
+  } else if name.starts_with("The average") {
+    ["the overall level"]
+  } else {
+    []
+  }
+
+  ShownRow {
+    parts: first + words_in(name).filter(word => is_letters(word)),
+    figure: words_in((figure else "").replace("−", "-").replace("+", "").replace("±", "")),
+  }
+}
+
+// What a note names, written as in the Effect column.
+fn named_in(note: Str) -> List<Text> {
+  words = words_in(note.replace(",", ""))
+  var named: List<Text> = words.filter(word => is_letters(word))
+  if note.contains("the overall level") { named.push("the overall level") }
+  for word in words {
+    if word.strip_suffix("'s")?.to_int() is some(batch) { named.push("Batch {batch}") }
+  }
+
+  named.sorted()
+}
+
+// Works out each line from nothing but what Effects shows.
+fn expect_agreement(tab: BrowserTab, factor_count: FactorCount) {
+  headline = tab.texts(css(".findings .lead h2"))[0]
+  shifts = shift_rows(tab).map(read_row)
+  shown = effect_rows(tab).map(read_row) + shifts + tab.texts(css(".average .blend")).map(read_row)
+  lines = download_effects(tab)[1..].list()
+  expect lines.map(cells => cells[0])
+    == all_terms(factor_count)[1..].map(term => term.letters()) + shifts.map(row => row.parts[0])
+
+  for cells in lines {
+    figure = shown.first_where(row => row.parts[0] == cells[0])?.figure else []
+    expect cells[2] == (figure.get(0) else "") and cells[3] == (figure.get(1) else "")
+
+    verdict = if cells[0].starts_with("Batch") {
+      ""
+    } else if figure.size < 2 or headline == "These runs can't tell effects from noise" {
+      "Can't tell"
+    } else if figure[2] == "stands" {
+      "Stands out"
+    } else {
+      "Within noise"
+    }
+
+    expect cells[4] == verdict and cells[5].starts_with(headline) == (verdict == "Can't tell")
+
+    together = shown.filter(row => row.parts.has(cells[0])).flat_map(row => row.parts)
+    named = Set.of(together).keys().sorted()
+    expect named_in(cells[5]) == if named.size > 1 { named } else { [] }
+  }
+}
+
+test "whichever runs are done, in any batches, the file agrees with Effects and changes nothing" {
+  set_time_limit(2m)
+  (factor_count, done) = (each(3, 4, 7), each(1, 3, 8, 11, 14, 16))
+  var rng = random.stream(factor_count, done), saved = grinding(factor_count, :sixteen)
+  var numbers = List.filled_by(16, at => at + 1)
+  rng.shuffle(edit numbers)
+  for number in numbers[done..] { saved.enter(number, "") }
+  for _ in 0..each(0, 3) { saved.set_starts_batch(2 + rng.below(15), true) }
+
+  tab = open_with(saved)
+  before = (tab.stored(:unsent, "notebook"), sheet_rows(tab))
+  expect_agreement(tab, factor_count)
+  expect (tab.stored(:unsent, "notebook"), sheet_rows(tab)) == before and tab.is_disabled("Undo")
+}
+
+test "the file agrees with Effects on the largest sheet, even with a batch for each run" {
+  set_time_limit(2m)
+  var saved = grinding(8, :sixty_four)
+  for run in each(65, 60, 2)..=64 { saved.set_starts_batch(run, true) }
+
+  expect_agreement(open_with(saved), 8)
+}
+
+test "very large and very small figures are still numbers to a spreadsheet" {
+  power = each("e-90", "e-12", "e6", "e20", "e90")
+  var saved = filtration(:sixteen)
+  for run in copy saved.sheet.runs { saved.enter(run.number, run.entry + power) }
+
+  tab = open_with(saved)
+  expect_agreement(tab, 4)
+  size = download_effects(tab)[6][2].to_float() else panic("it isn't a number")
+  expect (size / ("-18.125{power}".to_float() else 1.0)).is_near(1.0, 0.01)
+}
+
+test "a note gives the weights of a row that's only partly mixed" {
+  var saved = filtration(:sixteen)
+  for run in copy saved.sheet.runs {
+    if run.combination.highs is not 1 | 2 | 4 | 8 | 15 { saved.enter(run.number, "") }
+  }
+
+  notes = download_effects(open_with(saved)).map(cells => "{cells[5].cut_text("yet. ").1 else ""}")
+  expect notes[1]
+    == "This line is for the sum A −0.33 AB −0.33 AC −0.33 AD +0.67 BC +0.67 BD "
+      + "+0.67 CD, whose parts the runs can't tell apart"
+  expect notes[5]
+    == "AB has no figure of its own, since it's mixed with the overall level, "
+      + "A, B, C, D, AC, AD, BC, BD, CD"
+}
+
+test "a name can't run as a formula" {
+  var saved = filtration(:sixteen)
+  var draft = copy saved.plan
+  draft.settings[0].name = "=1+1"
+  expect saved.reword(draft, copy saved.plan, agreed: saved.relabeling(draft))
+  expect download_effects(open_with(saved))[1][..2] == ["A", "'=1+1"]
+}
+
+test "a result from another tab is in the file, even if it comes while the menu is open" {
+  tab = open_with(filtration(:eight))
+  tab.click("Export")
+  tab.store(:unsent, "notebook", notebook_with(folded_filtration(20)))
+  tab.click("Download the effects")
+  expect csv.rows(tab.downloads()[0].text(), ',')[1].join(",") == "A,Heat,21.6,7.6,Stands out,"
 }
