@@ -17,6 +17,8 @@
   --mixed-soft: light-dark(#f3ecfd, #2c2340);
   --paper: light-dark(#f6f4ef, #141312);
 
+  --page-margin: clamp(0.6rem, 2.2vw, 2rem);
+
   /* This is 1 where a table of runs is short of room. */
   --tight: 0;
 }
@@ -29,7 +31,7 @@ h2 { font-size: 1.3rem }
 h3 { font-family: var(--font-sans); font-size: 1rem }
 h1, h2, h3, p { margin: 0 }
 
-.app { max-width: 96rem; margin-inline: auto; padding: 0 clamp(0.6rem, 2.2vw, 2rem) 2rem }
+.app { max-width: 96rem; margin-inline: auto; padding: 0 var(--page-margin) 2rem }
 .app > .alert { margin-bottom: 1rem }
 .app > main { margin-inline: auto; padding: 0 }
 

@@ -1,4 +1,4 @@
-import test_tabs { css, open_tab, role }
+import test_tabs { css, open_blank_tab, open_tab, role }
 
 with test_tabs
 
@@ -61,6 +61,24 @@ test "a sheet with batches fits a phone and the paper" {
   tab.set_printing(true)
   expect not tab.overflows_horizontally(css("html"))
   expect not tab.overflows_horizontally(css(".run-sheet"))
+}
+
+test "on a phone, the inkjet example's sheet can be read in full with its Batch column" {
+  set_time_limit(2m)
+  tab = open_blank_tab()
+  if each(true, false) { tab.add_touch_screen() }
+  tab.visit("/")
+  tab.resize(390, 800)
+  for run in 5..=each(5, 16) { tab.click("Start a batch at run {run}") }
+  sorted_by = each("Run", "Nozzle size (µm)", "Droplet speed (m/s)")
+  tab.click(css(".run-sheet th button", text: sorted_by))
+  expect not tab.overflows_horizontally(css("html, .run-sheet, .run-sheet :is(td, input)"))
+
+  // The results are pinned to the edge, so they would cover a level that didn't fit.
+  results = tab.bounding_boxes(css(".run-sheet td:last-child"))
+  others = tab.bounding_boxes(css(".run-sheet :is(.run-number, .batch, .level)"))
+  expect others.size == 16 * 6 and results.all(cell => cell.x + cell.width <= 390.0)
+  expect others.all(box => box.x >= 0.0 and box.x + box.width <= results[0].x)
 }
 
 test "a mixed effect leads to the runs that would separate it" {

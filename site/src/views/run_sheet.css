@@ -5,6 +5,13 @@
   .result-field { --field-width: 4.2rem }
 }
 
+@media screen and (max-width: 40rem) {
+  .run-sheet :global(:is(th, td):not(:first-child)) { padding-inline: 0.125rem }
+
+  /* A touch screen would widen this, at the cost of the last setting's column. */
+  .result-field button { min-width: 0; max-width: 1.8rem }
+}
+
 @media screen {
   /* The results stay in view while a wide sheet scrolls sideways. */
   .run-sheet :global(:is(th, td):last-child) {

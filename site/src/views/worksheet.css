@@ -37,6 +37,11 @@ hgroup b { color: var(--foreground); font-weight: 500 }
   .sheet { position: static; min-width: 0 }
 }
 
+/* On a phone the sheet takes the page's margins too, so that its columns fit. */
+@media screen and (max-width: 40rem) {
+  .sheet { margin-inline: calc(-1 * var(--page-margin)); border-inline: 0; border-radius: 0 }
+}
+
 @media print {
   .worksheet { display: block }
   .sheet { position: static; min-width: 0; overflow: visible; margin-top: 1rem; border: 0 }
