@@ -58,6 +58,12 @@ pub fn analyze(factor_count: FactorCount, observations: [Observation]) -> Analys
       and every effect in found.effects { effect.is_from(found.fit) }
   }
 
+  // The fit has the same rows, in the order that they were found.
+  claim if result is some(found) {
+    identical(found.fit.blends, mixing.blends(factor_count, runs))
+      and mixing.report_truly(found.fit.blends, terms_for(factor_count, runs), runs)
+  }
+
   // A shift is never counted among the effects, or hidden in one's row.
   claim if result is some(found) {
     every effect in found.effects {

@@ -1,19 +1,43 @@
-// The effects as a spreadsheet, for a report. The page has a row for each sum that the runs measure,
-// while this has a line for each effect, so a line has to say what its effect is mixed with.
+// The effects as a spreadsheet, for a report. The page has a row for each sum that the runs
+// measure, while this has a line for each effect, so a line has to say what its effect is mixed
+// with.
 import csv
 import ./analysis { Analysis, Effect }
+import ./combination { FactorCount }
 import ./experiment { Experiment }
 import ./mixing { Blend }
 import ./numbers { Precision, weight_text }
 import ./plan { heading }
-import ./term { Term, all_terms }
+import ./sheet { trials }
+import ./term { Term, all_terms, terms_for }
 
 // `figure` is the page's row that the term leads. Any other term has none, since a row's figure
 // would be counted twice if it were on the line of each part.
 data Line { term: Term, figure: Effect?, mixed_with: List<Term> }
 
+// The line has the figure of the page's row that its term leads, and no other.
+spec fn Line.agrees_with(self, found: Analysis) -> Bool {
+  rows = found.effects + found.shifts
+  if @figure is some(figure) {
+    figure.blend.lead == @term and any row in rows { identical(row, figure) }
+  } else {
+    every row in rows { row.blend.lead != @term }
+  }
+}
+
+// It names all that shares a row with its term, and nothing else.
+spec fn Line.names_its_mixing(self, found: Analysis) -> Bool {
+  every other: Term {
+    @mixed_with.has(other)
+      == (other != @term
+        and any blend in found.fit.blends { blend.has(@term) and blend.has(other) })
+  }
+}
+
 // Returns none if no run has a result that counts.
 pub fn to_csv(experiment: Experiment) -> Text? {
+  claim (result is none) == experiment.sheet.observations().is_empty()
+
   (plan, sheet) = (experiment.plan, experiment.sheet)
   found = try analysis.analyze(sheet.factor_count, sheet.observations())
   headline = found.headline(sheet.has_several_batches())
@@ -21,7 +45,7 @@ pub fn to_csv(experiment: Experiment) -> Text? {
   var out = csv.Writer.for_people(',')
   (size, margin) = (heading("Size", plan.unit), heading("Margin", plan.unit))
   out.write_row(["Effect", "Name", size, margin, "Verdict", "Note"])
-  for line in lines_for(all_terms(sheet.factor_count), found) {
+  for line in lines_for(sheet.factor_count, found) {
     out.write_cell(label(line.term))
     out.write_cell(plan.name_of(line.term))
     out.write_cell(number_cell(line.figure?.size, found.precision()))
@@ -34,18 +58,35 @@ pub fn to_csv(experiment: Experiment) -> Text? {
   out.take_text()
 }
 
-// `terms` are the average and every effect, of which the average gets no line.
-fn lines_for(terms: [Term], found: Analysis) -> List<Line> {
-  named = terms + found.shifts.map(shift => shift.blend.lead)
-  named.filter(term => term is not :average).map(term => line_for(term, named, found))
+fn lines_for(factor_count: FactorCount, found: Analysis) -> List<Line> {
+  spec runs = trials(found.observations)
+  proved require not runs.is_empty()
+  proved require mixing.report_truly(found.fit.blends, terms_for(factor_count, runs), runs)
+  claim result.map(line => line.term)
+    == all_terms(factor_count)[1..] + found.shifts.map(shift => shift.blend.lead)
+  claim every line in result { line.agrees_with(found) and line.names_its_mixing(found) }
+
+  // No line passes for measured on its own if other effects or shifts could stand in for it.
+  claim every line in result {
+    if line.mixed_with.is_empty() {
+      mixing.is_pinned_down(line.term, terms_for(factor_count, runs), runs)
+    }
+  }
+
+  terms = terms_for(factor_count, trials(found.observations))
+  listed = all_terms(factor_count)[1..] + found.shifts.map(shift => shift.blend.lead)
+  listed.map(term => line_for(term, terms, found))
 }
 
-fn line_for(term: Term, named: [Term], found: Analysis) -> Line {
+fn line_for(term: Term, terms: [Term], found: Analysis) -> Line {
+  proved require every blend in found.fit.blends { blend.lies_within(terms) }
+  claim result.term == term and result.agrees_with(found) and result.names_its_mixing(found)
+
   rows = found.fit.blends.filter(blend => blend.has(term))
   Line {
     term,
     figure: (found.effects + found.shifts).first_where(row => row.blend.lead == term),
-    mixed_with: named.filter(other => other != term and rows.any(blend => blend.has(other))),
+    mixed_with: terms.filter(other => other != term and rows.any(blend => blend.has(other))),
   }
 }
 
@@ -55,6 +96,8 @@ fn label(term: Term) -> Text {
 
 // A spreadsheet would take a number with the page's minus sign for text.
 fn number_cell(number: F64?, precision: Precision) -> Text {
+  claim number is not none or result.is_empty()
+
   precision.plain(number else return "").replace("−", "-")
 }
 
@@ -66,6 +109,17 @@ table LineVerdict | label: Str {
 }
 
 fn Line.verdict(self, found: Analysis) -> LineVerdict {
+  claim (result is :not_an_effect) == not @term.is_effect()
+
+  // No line gets a finding or an all clear that the runs can't back.
+  claim (result is :stands_out | :within_noise)
+    == (@term.is_effect() and @figure?.margin is not none and not found.is_inconclusive())
+  claim if @figure is some(row) and row.margin is some(margin) {
+    if result is :stands_out | :within_noise {
+      (result is :stands_out) == (row.size.abs() > margin)
+    }
+  }
+
   if not @term.is_effect() { return :not_an_effect }
   if found.is_inconclusive() { return :cannot_tell }
   match @figure?.verdict() else :unjudged {
@@ -76,6 +130,8 @@ fn Line.verdict(self, found: Analysis) -> LineVerdict {
 }
 
 fn Line.note(self, found: Analysis, headline: Str) -> Text {
+  claim @mixed_with.is_empty() or result.ends_with(@mixing_note())
+
   var sentences = List<Text>()
   if @verdict(found) is :cannot_tell { sentences.push(headline) }
   if @term is :shift(_) and found.first_batch() != 1 {
