@@ -104,11 +104,26 @@ at once.
 - **Proved,** of the follow-up. An effect is counted as mixed just when it is, and a proposal
   separates every effect that it says it will, whatever the shifts are. On a map, each mixed row
   lies within one group, and only mixed effects are in any.
+- **Proved,** of the effects' spreadsheet. Each line lists as mixed with it just those that share a
+  row with it. If it lists none, the runs do measure its effect or shift on its own. Otherwise it
+  has a note about the mixing.
 - **Only tested.** The weights and signs within a row, and its figure. That each shift leads a row
   of its own. That a map doesn't join groups needlessly, that the follow-up counts on just the runs
   that aren't left out, each in its batch and with the proposed ones in a new batch, and that the
   choice called "Separates every effect" leaves none out. The other readings of a prediction, and
-  the effects that it takes to be absent.
+  the effects that it takes to be absent. The words of the spreadsheet's notes, and so that they
+  name all that their lines list.
+
+### The effects' spreadsheet agrees with Effects, and changes nothing
+
+- **Proved,** of its lines before they're written as text. There's one for each setting and pair,
+  and then one for each listed shift. A line has the figure of the row that it leads, and none if it
+  leads no row. It stands out or is within noise just when it's an effect with a margin and the runs
+  can tell effects from noise, and then it stands out just when its size is beyond that margin. A
+  missing figure is an empty cell. There's a file just when some run has a result that counts.
+- **Only tested.** The order of the letters, the digits, the names and which cell each goes in. That
+  the file is made from the sheet as it is at that moment, and that downloading saves nothing and
+  isn't a step for Undo.
 
 ### A shift between batches changes no effect
 
@@ -163,6 +178,8 @@ title, aim, budget and stray spaces don't count.
 
 - **Only tested.** On a finished sheet, Follow up never says that no runs are needed while Effects
   says that they can't tell.
+- **Proved.** The effects' spreadsheet then has no line that's within noise. When it is that the
+  runs can't tell is only tested.
 
 The statistics are only tested: against a textbook's worked example, printed t tables, and generated
 experiments whose true effects are known.
