@@ -1,0 +1,63 @@
+# Reviews
+
+## 2027-01-09, of c36753d
+
+I drove the built site in Chromium. On some 500 generated sheets of two to eight settings, with
+gaps, left-out runs and batches, I compared the effects' spreadsheet and the top eight predictions
+with a separate model in exact fractions. All agreed, and Effects showed the file's figures. I also
+tried odd numbers, names and titles, pasting, double clicks, Undo, two tabs, reloading, opening a
+file twice and one cut short, the print layout and a phone. The slowest sheet, with eight settings
+in 64 batches and Follow up open, took 0.4 seconds a key. There's no Excel here to open the files.
+
+### Bug: adding the same amount to a batch's results can double the noise and change a verdict
+
+**Input.** On the opening inkjet example, type the first line below over runs 1 to 8, and then the
+second, which is the same with 1 added to each. Leave runs 9 to 16 blank.
+
+    7.3  6.3   9.0  5.7  5.9  5.7   9.0  6.9
+    8.3  7.3  10.0  6.7  6.9  6.7  10.0  7.9
+
+**Right answer.** Both give the same findings. README.md says that this "changes no effect, no
+margin and not the noise, beyond rounding". The seven effects' sizes are 2.15, 1.15, 0.75, 0.2, 0.2,
+0 and 0 both times. Lenth's method keeps those below 3.75 times the median, which leaves out 0.75,
+so the margin is 0.56 and AB + CD stands out.
+
+**What it did.** The second line loses a finding, on the page and in the effects' spreadsheet.
+
+| Results | Noise | Margin | AB + CD, 0.75 | Headline |
+|-|-|-|-|-|
+| First line | 0.21 | 0.56 | Stands out | 3 effects stand out, and 1 of them is mixed |
+| With 1 added | 0.42 | 1.13 | Within noise | 2 effects stand out from the noise |
+
+It happens between batches too. Take five settings, with the runs in this order, each named by the
+settings that are high in it. I opened this sheet from a file.
+
+    Batch 1   c     abc   d     abd   e     abe   cde   abcde
+              18.2  22.1  18.2  21.8  18.7  21.9  18.3  21.7
+    Batch 2   a     b     acd   bcd   ace   bce   ade   bde
+              22.2  17.6  21.6  17.4  22.0  18.3  22.1  17.5
+
+B is −0.38 ±0.39 and within noise. With 10 added to batch 2, it's −0.38 ±0.34 and stands out, which
+is the right answer for both. Such a tie is rare, but ordinary results have it: about 1 in 130
+simulated sheets of this design, with results to one decimal place, had one that decides the margin.
+
+### For the owner to decide
+
+These may be deliberate, but each could hurt a user.
+
+1. **One large effect gets other real ones an all clear.** Take the ticket's case 5, and add 100 to
+   each result where A is high. A stands out, so the page no longer says that it can't tell. B, C
+   and AB are still 10, with results good to about 0.1, but each is "Within noise" with a margin of
+   29, and Follow up says "No follow-up runs are needed". Effects warns that noise may be
+   overstated. The spreadsheet doesn't, and those lines have an empty Note.
+2. **A wide sheet still cuts levels short under the results.** At 390 pixels, start a batch in the
+   helicopter example. Paper's 100 and 60 read as 1 and 6, as the ticket's 30 read as 3. At 1366
+   pixels, eight settings with long names can hide the last one altogether. Scrolling sideways shows
+   them.
+3. **A mixed row's verdict is on one effect's line.** The cookies example's spreadsheet has
+   `D,Sugar,-7.90,1.13,Stands out`, though sugar does nothing there and AB is the cause. Only the
+   Note says that it's a sum, so a chart or a report without that column blames the sugar.
+4. **An example's spreadsheets don't say that its results may be made up.**
+5. **Looking at another experiment ends Undo.** Paste a column over some results, open another
+   experiment and come back. Undo is disabled, and the old results are gone. README.md names only a
+   reload and another tab's save as ending it.
