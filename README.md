@@ -69,9 +69,14 @@ Note.
 ## The rules that it keeps
 
 The proofs are about the code in site/src/rules, and the table's sort keys in views/levels.stet.
-They cover calls that return, so they don't rule out a panic, such as an overflow in the exact
-arithmetic. They stop at the values that a view is given. Which runs the page passes in, what it
-draws and what it saves are only tested, by page tests that read it back.
+These gaps apply to every rule below.
+
+- **The statistics are only tested.** No proof says that an effect's size, a margin, the noise or a
+  prediction is right. They're tested against a textbook's worked example, printed t tables, and
+  generated experiments whose true effects are known.
+- **The page and its files are only tested.** That covers which runs the page hands to the proved
+  code, and what it then draws, saves or puts in a download.
+- **The proofs don't rule out a crash,** such as an overflow in the exact arithmetic.
 
 ### Every setting is high and low equally often
 
@@ -93,96 +98,102 @@ Some effects are *mixed* if they could all change and leave every run's result a
 covers settings, pairs and the shifts between batches, and not the effects of three or more settings
 at once.
 
-- **Proved,** of the rows that `analyze` returns, for any runs:
+- **Proved,** of the rows that are worked out for Effects, for any runs:
   - The average, every setting, every pair and every shift are each in some row.
   - An effect that's mixed, even in part, is never shown alone. However other effects or shifts
     could make up for a change in it, each of its rows has one of those others.
   - No row that's listed as an effect holds a shift.
   - Two effects that move together, or oppositely, in every run are in all the same rows.
   - Effects only share a row if they're mixed.
-  - Ranking the rows loses none, and leaves each figure with its row.
-- **Proved,** of the follow-up. An effect is counted as mixed just when it is, and a proposal
-  separates every effect that it says it will, whatever the shifts are. On a map, each mixed row
-  lies within one group, and only mixed effects are in any.
-- **Proved,** of the effects' spreadsheet. Each line lists as mixed with it just those that share a
-  row with it. If it lists none, the runs do measure its effect or shift on its own. Otherwise it
-  has a note about the mixing.
-- **Only tested.** The weights and signs within a row, and its figure. That each shift leads a row
-  of its own. That a map doesn't join groups needlessly, that the follow-up counts on just the runs
-  that aren't left out, each in its batch and with the proposed ones in a new batch, and that the
-  choice called "Separates every effect" leaves none out. The other readings of a prediction, and
-  the effects that it takes to be absent. The words of the spreadsheet's notes, and so that they
-  name all that their lines list.
+  - Ranking the rows loses none, and leaves each size with its row.
+- **Proved,** of Follow up. An effect is counted as mixed just when it is, and a proposal separates
+  every effect whose letters it lists, whatever the shifts are. On a map, each mixed row lies within
+  one group, and only mixed effects are in any.
+- **Proved,** of the effects' spreadsheet. For each line, it finds exactly what shares a row with
+  that effect or shift. If it finds nothing, the runs do measure that one on its own.
+- **Only tested.**
+  - The weights and signs within a row, that each row gets its own margin, and that each shift leads
+    a row of its own.
+  - That Follow up counts just the runs that aren't left out, each in its batch, and puts the
+    proposed ones in a new batch.
+  - That "Separates every effect" and "Separates the effects that stand out" do all that they say,
+    and that a map doesn't join groups needlessly.
+  - The other readings of a prediction, and the effects that it takes to be absent.
+  - That a mixed line in the spreadsheet has a Note which says so, and names the others.
 
 ### The effects' spreadsheet agrees with Effects, and changes nothing
 
-- **Proved,** of its lines before they're written as text. There's one for each setting and pair,
-  and then one for each listed shift. A line has the figure of the row that it leads, and none if it
-  leads no row. It stands out or is within noise just when it's an effect with a margin and the runs
-  can tell effects from noise, and then it stands out just when its size is beyond that margin. A
-  missing figure is an empty cell. There's a file just when some run has a result that counts.
-- **Only tested.** The order of the letters, the digits, the names and which cell each goes in. That
-  the file is made from the sheet as it is at that moment, and that downloading saves nothing and
-  isn't a step for Undo.
+- **Proved,** of its lines before they're written to the file:
+  - There's one for each setting and pair, and then one for each listed shift.
+  - A line has the size and margin of the row that names it first, and none if no row does.
+  - An effect with a margin stands out if its size is beyond that margin, and is otherwise within
+    noise. Other lines get neither verdict, and nor does any while the runs can't tell effects from
+    noise.
+- **Proved.** There's a file just when some run has a result that counts.
+- **Only tested.** That the file holds those lines, in the order of their letters, with the right
+  digits and words in each cell and no zero for a missing figure. That it's made from the sheet as
+  it is at that moment, and that downloading saves nothing and isn't a step for Undo.
 
 ### A shift between batches changes no effect
 
 - **Only tested.** Adding the same amount to every result of one batch changes no effect, no margin
-  and not the noise, beyond rounding.
+  and not the noise, beyond rounding. REVIEWS.md has a case where the noise and margins do change.
 
 ### A missing result is never a zero
 
 - **Proved.** The runs that count are exactly those that have a readable number and aren't left out,
   each with its own combination, its batch and that number. A blank is never readable, and no text
   can crash the reader. The analysis keeps just the results that it's given, and each of a plot's
-  dots stands for one of those. In the spreadsheet, the cell for a missing result is empty.
-- **Only tested.** Reading the digits, and that only zeros are read as zero. The arithmetic that
-  turns the results into effects and takes a shift off a dot, how the spreadsheet's cells are laid
-  out, and that a missing result sorts last.
+  dots stands for one of those. In the runs' spreadsheet, the cell for a missing result is empty.
+- **Only tested.** Reading the digits, and that only zeros are read as zero. Taking a shift off a
+  dot, which column of the spreadsheet each cell goes in, and that a missing result sorts last.
 
 ### Sorting never detaches a result from its run
 
-- **Proved,** of the `Experiment` methods that the page calls. A run's number is always its place on
-  the sheet. Entering a result, or leaving a run out, changes that run and no other. Follow-up runs
-  go at the end, blank, and only blank runs are ever removed. No method changes which settings are
-  high in a run, and none but `enter` alters a typed result. A row's sort key for each setting is
-  that setting's level. An edited plan only replaces the plan that it began from. Batches are
-  unbroken stretches, numbered from 1. Starting or joining one changes nothing in any run but its
-  batch, and no other place where a batch starts. No other method moves a run to another batch.
-- **Only tested.** That each row of the sorted table shows, and writes to, its own run, and doesn't
-  move from under the pointer. That each column sorts by its own key. That a round can be removed.
-  Undo, and that two tabs don't erase each other's results or swap each other's sheets.
+- **Proved,** of every edit to an experiment, apart from Undo and Redo:
+  - A run keeps its number, and which settings are high in it.
+  - Entering a result, or leaving a run out, changes that run and no other. A typed result only
+    changes when another is entered for its run.
+  - Follow-up runs go at the end, blank, and only blank runs are ever removed.
+  - An edited plan only replaces the plan that it began from.
+  - Batches are unbroken stretches, numbered from 1. Starting or joining one adds or removes just
+    that break between batches, and nothing else moves a run to another batch.
+- **Proved.** A row's sort key for each setting is that setting's level.
+- **Only tested.** The sorting itself: that each column sorts by its own key, and that each row
+  shows its own run, sends what's typed or pasted to that run, and doesn't move from under the
+  pointer. That a round can be removed. Undo, and that two tabs don't erase each other's results or
+  swap each other's sheets.
 
 ### A result only gets other wording if you choose that
 
 A plan's *wording* is the result's name and unit, and each setting's name, low, high and unit. The
 title, aim, budget and stray spaces don't count.
 
-- **Proved.** Only `reword` changes an experiment's wording. If any run has something typed in it,
-  even a result that's unreadable or left out, it only does so when it's given the old and the new
-  text of every change as agreed to.
+- **Proved.** No edit but saving the plan changes an experiment's wording. If any run has something
+  typed in it, even a result that's unreadable or left out, the save is refused unless the old and
+  the new text of every change were agreed to.
 - **Only tested.** Which of a plan's fields make up its wording, and that a save is ever accepted.
   That the page lists those changes, and passes them on only at **Keep the results**, which Enter
   alone never picks. That a result from another tab counts, and Undo.
 
 ### Made-up results stay in examples
 
-- **Proved.** Only an example can be simulated. No method makes an experiment an example or stops
-  it being one, or changes an example's wording. A new sheet is blank, and `example_for` only lets
-  it be an example if its wording is that of the example that it came from.
-- **Only tested.** That the form lays out a new sheet as `example_for` says, and warns of it
-  beforehand. That an example is shown as one, and stays one under a new title, aim, budget or
+- **Proved.** Only an example can be simulated. No edit makes an experiment an example or stops it
+  being one, or changes an example's wording. A new sheet is blank, and only qualifies as an example
+  if it has the wording of the example that it came from.
+- **Only tested.** That the form only makes a new sheet an example if it qualifies, and warns of
+  that beforehand. That an example is shown as one, and stays one under a new title, aim, budget or
   number of batches.
+- **Not covered.** An example's spreadsheets don't say that its results may be made up.
 
 ### Runs that can't tell effects from noise get no all clear
 
-- **Only tested.** On a finished sheet, Follow up never says that no runs are needed while Effects
-  says that they can't tell.
-- **Proved.** The effects' spreadsheet then has no line that's within noise. When it is that the
-  runs can't tell is only tested.
+Effects says that the runs can't tell when noise is judged from the smaller effects and none stands
+out. If even one does, the rest count as within noise, even if they're real.
 
-The statistics are only tested: against a textbook's worked example, printed t tables, and generated
-experiments whose true effects are known.
+- **Proved.** While the runs can't tell, the effects' spreadsheet judges no line to be within noise.
+- **Only tested.** Deciding that they can't tell. That on a finished sheet, Follow up then never
+  says that no runs are needed.
 
 ## What it assumes
 
