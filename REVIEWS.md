@@ -61,3 +61,78 @@ These may be deliberate, but each could hurt a user.
 5. **Looking at another experiment ends Undo.** Paste a column over some results, open another
    experiment and come back. Undo is disabled, and the old results are gone. README.md names only a
    reload and another tab's save as ending it.
+
+## 2027-01-09, of 25fced2
+
+I looked where the review above didn't. In Chromium I printed to PDF on A4 and Letter, and read the
+pages. I also tried the form, real keys and the real clipboard, typing down a sheet sorted by result,
+killing the browser just after typing, the Back button and blocked storage. No result was lost.
+
+I called the rules directly on some 5,000 generated sheets with left-out runs, batches and up to
+three rounds. Nothing crashed, and "Separates every effect" and "Separates the effects that stand
+out" did all that they say. Results with no noise never got a noise made of rounding errors. On
+part-done and followed-up sheets, pure noise stood out 1 to 6 times in 100.
+
+### Bug 1: a wide sheet is printed without its last setting and its results
+
+**Input.** Lay out this plan in 16 runs and 2 batches, with Strength as the result. Print the run
+sheet on upright A4, with Chromium's default margins and scale.
+
+| Setting | Low | High |
+|-|-|-|
+| Resin | Northfield Polymers | Castlegate Chemicals |
+| Mould temperature (°C) | 180 | 220 |
+| Gate | single edge gate | double submarine gate |
+| Release agent | silicone spray | water-based wax |
+| Filler | chopped glass fibre | chopped carbon fibre |
+| Cooling | air cooled on bench | quenched in water |
+| Drying | straight from the bag | dried overnight at 80 °C |
+| Regrind | virgin pellets only | 20% regrind added |
+
+**Right answer.** The paper has all eight levels of each run, and its result or a box for one. The
+form invites words as levels, and the printout is what the runs are done from.
+
+**What it did.** The table ends neatly after Drying. Regrind and Strength are on no page, and nothing
+says that they were cut off, though the subtitle still counts 8 settings. Runs done from that paper
+would never vary Regrind, while the page would analyze them as if they had. On Letter, Regrind's
+levels read "20" and "vir", and there's no Strength either.
+
+Typed results are dropped in the same way, and so are the marks on left-out runs. A like plan in one
+batch lost its results upright, and just fitted on A4 turned sideways.
+
+### Bug 2: after a printout's first page, the settings' columns have no headings
+
+**Input.** In the inkjet example, edit the plan, choose 32 runs and lay out the sheet. Print it on A4
+or Letter.
+
+**Right answer.** The second page's heading row names each setting and its unit, as the first's does.
+Whoever holds that page has to know which number is which setting.
+
+**What it did.** The heading row is repeated, but has only "Run" and "Droplet speed (m/s)". All four
+settings' letters, names and units are blank, so a run reads "4, 30, 25, 30" with nothing to say which
+is the voltage, the temperature or the nozzle. That's runs 26 to 32 on A4, and 24 to 32 on Letter. A
+sheet of eight settings in 64 runs lost its second page's headings too.
+
+### For the owner to decide
+
+These may be deliberate, but each could hurt a user.
+
+1. **Typing over results with Enter joins the new number to the old.** With 45 and 71 in runs 1 and
+   2, replace the 45, press Enter and type 72. Run 2 now holds 7172, which counts as a result. With
+   decimals it's easy to miss, as when 6 typed at 6.04 gives 6.046. Reaching the field by Tab does
+   replace it.
+2. **A double click on "Remove the last follow-up runs" removes two rounds.** In the cookies example,
+   add the first proposal twice, and double-click that button. The sheet goes from 24 runs to 8. They
+   were blank, but may be printed and under way, and only Undo brings back their order. Adding runs
+   does ignore a second click.
+3. **Follow up can find nothing where runs would help.** Take three settings in four runs, start a
+   batch at run 3 and leave out any run. It says that no balanced set was found. If the run left out
+   has only B high, ten runs separate everything: the other seven combinations, and then all low, A
+   and B high, and B and C high once more. The message also doesn't suggest putting the run back,
+   which is the only way on for two settings in four runs.
+4. **An untitled experiment stays named for its first result.** Plan one for Yield with no title, then
+   edit the result to Purity and lay out a new sheet. It's called "Yield (2)", and its effects are
+   saved as "Yield (2) effects.csv", which doesn't mention Purity.
+5. **With an empty row on the form, the map's letters aren't the form's.** Fill in rows A, C, D and E.
+   The map's C is then the form's D, so its "AB is mixed with CD" is about other settings than it
+   seems to be. Only the tooltips give names.
