@@ -80,7 +80,13 @@ function tabFor(send) {
     for (const key of text) await press({ key, text: key });
   }
 
-  return { send, run, drawn, press, type, click: (label) => use(label, "click") };
+  // Quicker than `type`, since the text goes in all at once.
+  async function fill(label, text) {
+    await use(label, "select");
+    await send("Input.insertText", { text });
+  }
+
+  return { send, run, drawn, press, type, fill, click: (label) => use(label, "click") };
 }
 
 // Runs `steps` in a new tab of a browser that has nothing saved.
