@@ -21,6 +21,33 @@ const moulding = {
   ],
 };
 
+// The same numbers come every time, so that a failure repeats.
+let seed = 1;
+const below = (count) => (seed = (seed * 48271) % 2147483647) % count;
+const oneOf = (choices) => choices[below(choices.length)];
+
+const words = "of the dry wax glass cooled pellets overnight (sieved) µm".split(" ");
+const phrase = (count) => Array.from({ length: count }, () => oneOf(words)).join(" ");
+const wordings = [
+  () => oneOf(words),
+  () => phrase(3),
+  () => phrase(9),
+  () => "polytetrafluoroethylene",
+  () => "W".repeat(1 + below(40)),
+];
+
+function anyPlan(settingCount) {
+  const setting = (_, at) => {
+    const wording = oneOf(wordings);
+    const levels = below(3) ? [`${wording()} a`, `${wording()} b`] : ["-0.125", `${1 + below(1e6)}`];
+    return [`${oneOf(wordings)()} ${at}`, ...levels, oneOf(["", "°C", "kg/m³"])];
+  };
+  const result = [oneOf([...wordings, () => "W".repeat(70)])(), oneOf(["", "m/s"])];
+  return { result, settings: Array.from({ length: settingCount }, setting) };
+}
+
+const entries = ["7", "41.5", "-0.000000012345678901234", "jammed, so do it again on Tuesday"];
+
 async function layOut(tab, { result, settings }, runs, batches) {
   await tab.click("New experiment");
   await tab.fill("Result", result[0]);
@@ -52,6 +79,28 @@ function runsOnScreen() {
 const squeezed = (text) => text.normalize("NFKC").replace(/\s/g, "");
 const textOf = (glyphs) => squeezed(glyphs.map(({ text }) => text).join(""));
 
+function overlap(a, b) {
+  const shared = Math.min(a.right, b.right) - Math.max(a.left, b.left);
+  return shared > 0.2 * a.size && Math.abs(a.baseline - b.baseline) < 0.7 * a.size;
+}
+
+// The glyphs start at the first run's first level.
+function checkLegible(glyphs, page) {
+  for (const [at, glyph] of glyphs.entries()) {
+    assert.ok(glyph.size >= 7, `${page} has ${glyph.text} in ${glyph.size} points`);
+    const near = glyphs.slice(at + 1, at + 200);
+    assert.ok(!near.some((other) => overlap(glyph, other)), `${page} prints over ${glyph.text}`);
+  }
+
+  // A level of 180 mustn't be 18 on one line and 0 on the next.
+  const gapBefore = ({ left, baseline }, last) => {
+    if (!last || left < glyphs[0].left || left > last.right + 2) return " ";
+    return baseline < last.baseline - 2 ? "\n" : "";
+  };
+  const cells = glyphs.map((glyph, at) => gapBefore(glyph, glyphs[at - 1]) + glyph.text).join("");
+  assert.doesNotMatch(cells, /[▽▲] ?[-.\d]+\n[.\d]/, `${page} breaks a number`);
+}
+
 // After its headings, each page has nothing but whole runs. They're all there, once and in order.
 async function checkPrintout(tab, runCount) {
   const runs = (await tab.run(runsOnScreen)).map(squeezed);
@@ -66,6 +115,7 @@ async function checkPrintout(tab, runCount) {
       let expected = text.slice(0, start);
       while (expected.length < text.length && toCome.length > 0) expected += toCome.shift();
       assert.equal(text, expected, `${page} doesn't hold whole runs`);
+      checkLegible(glyphs.slice(glyphs.findIndex(({ text }) => "▽▲".includes(text))), page);
     }
 
     assert.deepEqual(toCome, [], `${paper} lacks some runs`);
@@ -78,4 +128,12 @@ await withTab(async (tab) => {
   await tab.type("Result of run 2", "12");
   await tab.click("Leave out run 2");
   await checkPrintout(tab, 16);
+
+  for (const settingCount of [2, 3, 4, 5, 6, 7, 8, 8]) {
+    const runCount = oneOf([16, 32, 64]);
+    await layOut(tab, anyPlan(settingCount), runCount, oneOf([1, 2, 4]));
+    for (const run of [1, 5, 9, 16]) await tab.fill(`Result of run ${run}`, oneOf(entries));
+    for (const run of [5, 6]) await tab.click(`Leave out run ${run}`);
+    await checkPrintout(tab, runCount);
+  }
 });
