@@ -48,6 +48,14 @@ result.
   shift, and if it depends on that, it's unsure even for a combination that was tried.
 - **Follow up** allows for every shift, including that of the runs that it proposes.
 
+## The printout
+
+- **Each run** has its number, its batch if there are several, all of its levels, and its result or
+  a box for one. A left-out run says so. No run is split between pages.
+- **The sheet fits the paper's width.** Wording wraps, and a word that's too long for its column is
+  broken. More settings get smaller type, but on upright A4 and Letter, with the browser's default
+  margins and scale, levels and results are in at least 7 points.
+
 ## The effects' spreadsheet
 
 **Download the effects** saves what Effects says at that moment, and changes nothing. It's disabled
@@ -249,7 +257,7 @@ The brief leaves these open, and this is how the page settles them.
 - site/src/notebook.stet has what's saved, and screen.stet has which screen is showing.
 - site/src/views has the screens, each beside its styles and its tests.
 - test has scripts that drive the built site in Chromium, with node. They test what a page test
-  can't reach: the marks for low and high, and the browser's Undo menu.
+  can't reach: the marks for low and high, the browser's Undo menu and printed pages.
 
 `stet prove --thorough` and `stet test --thorough --scripts` check it all.
 

@@ -162,5 +162,6 @@ h1, h2, h3, p { margin: 0 }
 /* A printout is the run sheet alone, to take to the bench. */
 @media print {
   html, body { background: none }
+  .app { padding: 0 }
   .top { display: none }
 }

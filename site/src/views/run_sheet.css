@@ -23,6 +23,7 @@
 
   .run-sheet :global(th:last-child) { z-index: 3 }
   .run-sheet { max-height: calc(100dvh - 6.5rem) }
+  .printed-result { display: none }
 }
 
 .run { display: flex; align-items: center; justify-content: space-between; gap: 0.1rem }
@@ -72,10 +73,27 @@
 .left-out input { color: var(--muted-foreground); background: var(--secondary) }
 .left-out input:not(:placeholder-shown) { text-decoration: line-through }
 
+/* Paper can't be scrolled, so the sheet has to fit its width, whatever the wording. The type is as
+   large as leaves 7em for each setting and 12em for the other columns. For eight settings on A4,
+   that's nearly 8 points. */
 @media print {
-  .run button, .result-field button { display: none }
+  .run-sheet { margin: 0; padding: 0; font-size: min(1rem, 100vw / (7 * var(--settings) + 12)) }
+  .run-sheet :global(:is(th, td)), .run-sheet :global(:is(th, td):first-child) {
+    padding-inline: 0.25em;
+  }
 
-  /* A field can't be scrolled on paper, so it grows to fit its result. */
-  .result-field { --field-width: minmax(5.5rem, max-content) }
-  .result-field input { field-sizing: content; width: auto }
+  .run-sheet :global(th) { font-size: min(0.8rem, 1em) }
+  .run-sheet :global(.level), .run-sheet :global(.level::before) { font-size: 1em }
+  .run-sheet :global(th svg), .run button, .result-field button { display: none }
+
+  /* Any word can be broken, but each column has room for a number or a short word. */
+  .run-sheet :global(:is([data-letter], .level, th:last-child)) { overflow-wrap: anywhere }
+  .run-sheet :global(td:has(.level)) { min-width: 7em }
+  .run-sheet :global(.level) { gap: 0.2em; min-width: 0; padding-inline: 0; white-space: normal }
+
+  .result-field { grid-template-columns: minmax(5.5em, max-content); text-align: start }
+  .result-field input { width: 5.5em }
+  .result-field small { font-size: 1em }
+  .result-field:has(.printed-result) input { display: none }
+  .result-field :is(.printed-result, small) { white-space: normal; overflow-wrap: anywhere }
 }

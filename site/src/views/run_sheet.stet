@@ -99,6 +99,7 @@ pub view RunSheet(experiment: Experiment) {
     label="Run sheet"
     cards={false}
     class="runs run-sheet pin-first"
+    style.--settings={experiment.plan.settings.size}
     on.focusin={hold()}
     on.focusout={let_go()}
   >
@@ -217,6 +218,12 @@ view ResultField(run: Run, on.move: Int, on.fill: List<List<Text>>) {
     >
       <Icon name={if run.is_left_out { icons.rotate_ccw } else { icons.ban }}/>
     </button>
+    // A field can't wrap its text, so on paper it's only the box for a result that's to come.
+    if @status is not :waiting {
+      <span class="printed-result">
+        if run.is_left_out { <s>{run.entry}</s> " left out" } else { {run.entry} }
+      </span>
+    }
     if @status is :unreadable {
       <small class="danger">{numbers.problem_with(run.entry)}</small>
     }

@@ -44,6 +44,7 @@ hgroup b { color: var(--foreground); font-weight: 500 }
 
 @media print {
   .worksheet { display: block }
+  hgroup p { overflow-wrap: anywhere }
   .sheet { position: static; min-width: 0; overflow: visible; margin-top: 1rem; border: 0 }
   .sheet > header, .tools, .worksheet > :global(.findings) { display: none }
 }
