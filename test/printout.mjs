@@ -102,7 +102,7 @@ function checkLegible(glyphs, page) {
 }
 
 // After its headings, each page has nothing but whole runs. They're all there, once and in order.
-async function checkPrintout(tab, runCount) {
+async function checkPrintout(tab, runCount, headings = "") {
   const runs = (await tab.run(runsOnScreen)).map(squeezed);
   assert.equal(runs.length, runCount);
   for (const [paper, [paperWidth, paperHeight]] of Object.entries(papers)) {
@@ -113,6 +113,7 @@ async function checkPrintout(tab, runCount) {
       const start = text.indexOf(toCome[0]);
       assert.ok(start >= 0, `${page} lacks the run ${toCome[0]}`);
       let expected = text.slice(0, start);
+      assert.ok(expected.endsWith(squeezed(headings)), `${page} is headed ${expected}`);
       while (expected.length < text.length && toCome.length > 0) expected += toCome.shift();
       assert.equal(text, expected, `${page} doesn't hold whole runs`);
       checkLegible(glyphs.slice(glyphs.findIndex(({ text }) => "▽▲".includes(text))), page);
@@ -123,6 +124,12 @@ async function checkPrintout(tab, runCount) {
 }
 
 await withTab(async (tab) => {
+  await tab.click("Edit plan");
+  await tab.click("32 runs");
+  await tab.click("Lay out the run sheet");
+  const inkjet = "A Pulse length (µs) B Voltage (V) C Ink temperature (°C) D Nozzle size (µm)";
+  await checkPrintout(tab, 32, `Run ${inkjet} Droplet speed (m/s)`);
+
   await layOut(tab, moulding, 16, 2);
   await tab.type("Result of run 1", "41.5");
   await tab.type("Result of run 2", "12");
