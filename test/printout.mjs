@@ -5,6 +5,7 @@ import { withTab } from "./chromium.mjs";
 import { pagesOf } from "./pdf.mjs";
 
 const papers = { A4: [8.27, 11.69], Letter: [8.5, 11] };
+const letters = "ABCDEFGH";
 
 // Each setting has a name, a low, a high and perhaps a unit.
 const moulding = {
@@ -55,13 +56,19 @@ async function layOut(tab, { result, settings }, runs, batches) {
   for (const [at, setting] of settings.entries()) {
     if (at >= 4) await tab.click("Add a setting");
     for (const [place, field] of ["Name", "Low value", "High value", "Unit"].entries()) {
-      await tab.fill(`${field} of setting ${"ABCDEFGH"[at]}`, setting[place] ?? "");
+      await tab.fill(`${field} of setting ${letters[at]}`, setting[place] ?? "");
     }
   }
 
   await tab.click(`${runs} runs`);
   await tab.click(batches === 1 ? "1 batch" : `${batches} batches`);
   await tab.click("Lay out the run sheet");
+}
+
+function headingsFor({ result, settings }, batches) {
+  const heading = (name, unit) => (unit ? `${name} (${unit})` : name);
+  const columns = settings.map(([name, , , unit], at) => `${letters[at]} ${heading(name, unit)}`);
+  return ["Run", batches > 1 ? "Batch" : "", ...columns, heading(...result)].join(" ");
 }
 
 // What the paper has to say of each run. The page tests check that the screen has it right.
@@ -101,8 +108,8 @@ function checkLegible(glyphs, page) {
   assert.doesNotMatch(cells, /[▽▲] ?[-.\d]+\n[.\d]/, `${page} breaks a number`);
 }
 
-// After its headings, each page has nothing but whole runs. They're all there, once and in order.
-async function checkPrintout(tab, runCount, headings = "") {
+// Each page has the headings, and then nothing but whole runs. They're all there, once and in order.
+async function checkPrintout(tab, runCount, headings) {
   const runs = (await tab.run(runsOnScreen)).map(squeezed);
   assert.equal(runs.length, runCount);
   for (const [paper, [paperWidth, paperHeight]] of Object.entries(papers)) {
@@ -134,13 +141,16 @@ await withTab(async (tab) => {
   await tab.type("Result of run 1", "41.5");
   await tab.type("Result of run 2", "12");
   await tab.click("Leave out run 2");
-  await checkPrintout(tab, 16);
+  await checkPrintout(tab, 16, headingsFor(moulding, 2));
+
+  await layOut(tab, moulding, 64, 4);
+  await checkPrintout(tab, 64, headingsFor(moulding, 4));
 
   for (const settingCount of [2, 3, 4, 5, 6, 7, 8, 8]) {
-    const runCount = oneOf([16, 32, 64]);
-    await layOut(tab, anyPlan(settingCount), runCount, oneOf([1, 2, 4]));
+    const [runCount, plan, batches] = [oneOf([16, 32, 64]), anyPlan(settingCount), oneOf([1, 2, 4])];
+    await layOut(tab, plan, runCount, batches);
     for (const run of [1, 5, 9, 16]) await tab.fill(`Result of run ${run}`, oneOf(entries));
     for (const run of [5, 6]) await tab.click(`Leave out run ${run}`);
-    await checkPrintout(tab, runCount);
+    await checkPrintout(tab, runCount, headingsFor(plan, batches));
   }
 });
