@@ -82,6 +82,7 @@
     padding-inline: 0.25em;
   }
 
+  .run-sheet :global(tr) { break-inside: avoid }
   .run-sheet :global(th) { font-size: min(0.8rem, 1em) }
   .run-sheet :global(.level), .run-sheet :global(.level::before) { font-size: 1em }
   .run-sheet :global(th svg), .run button, .result-field button { display: none }
