@@ -50,6 +50,7 @@ result.
 
 ## The printout
 
+- **Every page** has the same headings, with each setting's letter, name and unit.
 - **Each run** has its number, its batch if there are several, all of its levels, and its result or
   a box for one. A left-out run says so. No run is split between pages.
 - **The sheet fits the paper's width.** Wording wraps, and a word that's too long for its column is

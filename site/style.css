@@ -97,15 +97,19 @@ h1, h2, h3, p { margin: 0 }
 .runs th, .runs th * { height: auto; overflow: visible; white-space: normal; text-align: start }
 .runs th button { gap: 0.2rem }
 
-.runs th [data-letter] {
-  display: grid;
-  grid-template-columns: auto 1fr;
-  justify-items: start;
-  width: min-content;
-  min-width: 100%;
-}
+/* On paper the data table does away with its buttons' boxes, since a browser wouldn't repeat them
+   on later pages. So a heading's button is only laid out on a screen. */
+@media screen {
+  .runs th [data-letter] {
+    display: grid;
+    grid-template-columns: auto 1fr;
+    justify-items: start;
+    width: min-content;
+    min-width: 100%;
+  }
 
-.runs th [data-letter] > :not(svg) { grid-area: 2 / 1 / 3 / 3; min-width: min-content }
+  .runs th [data-letter] > :not(svg) { grid-area: 2 / 1 / 3 / 3; min-width: min-content }
+}
 
 .letters, .runs [data-letter]::before {
   flex: none;
@@ -164,4 +168,5 @@ h1, h2, h3, p { margin: 0 }
   html, body { background: none }
   .app { padding: 0 }
   .top { display: none }
+  .runs [data-letter]::before { display: block; width: fit-content }
 }
