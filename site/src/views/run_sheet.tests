@@ -168,6 +168,23 @@ test "the keys move up and down the results, and stop at the ends" {
   expect tab.is_focused("Result of run 7")
 }
 
+fn results_in(tab: BrowserTab, runs: [Int]) -> List<Text> {
+  runs.map(run => tab.value("Result of run {run}"))
+}
+
+test "what's typed after Enter or an arrow key replaces the result that it reaches" {
+  tab = open_with(blank_filtration(:eight))
+  tab.paste("Result of run 1", "45\n71\n6.04\n65\n")
+  tab.type("Result of run 1", "46")
+  for key in ["enter", "7", "2", "down", "6"] { tab.press(key) }
+  expect results_in(tab, [1, 2, 3, 4]) == ["46", "72", "6", "65"]
+  tab.click("Undo")
+  expect results_in(tab, [1, 2, 3, 4]) == ["46", "72", "6.04", "65"]
+  tab.focus("Result of run 4")
+  for key in ["up", "up", "9"] { tab.press(key) }
+  expect results_in(tab, [1, 2, 3, 4]) == ["46", "9", "6.04", "65"]
+}
+
 test "text that isn't a number stays in its field, is flagged and isn't counted" {
   tab = open_with(filtration(:eight))
   tab.type("Result of run 2", "6o")
