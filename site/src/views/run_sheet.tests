@@ -1,4 +1,5 @@
 import csv
+import random
 import test_tabs { BrowserTab, css, open_tab, wait }
 import ./helpers {
   batches_shown, blank_filtration, filtration, grinding, notebook_with, open_with, run_order,
@@ -183,6 +184,48 @@ test "what's typed after Enter or an arrow key replaces the result that it reach
   tab.focus("Result of run 4")
   for key in ["up", "up", "9"] { tab.press(key) }
   expect results_in(tab, [1, 2, 3, 4]) == ["46", "9", "6.04", "65"]
+}
+
+test "however the sheet is sorted, each result is just what was typed since the keys reached it" {
+  set_time_limit(2m)
+  (sorted_by, seed) = (each("Run", "Stirring", "Rate (L/h)"), each(1, 2))
+  runs = List.filled_by(8, at => at + 1)
+  var entries: List<Text> = ["45", "−7,5", "", "6.04", "about 3 µs", "1e3", "65", "0"]
+  tab = open_with(blank_filtration(:eight))
+  tab.paste("Result of run 1", entries.join("\n"))
+  tab.click("Leave out run 7")
+  tab.click(css("th button", text: sorted_by))
+  tab.type("Result of run 1", "45")
+
+  var rng = random.new(seed), current = 1, has_just_come = false
+  for _ in 0..40 {
+    key = ["enter", "down", "up", "up", "3", "8"][rng.below(6)]
+    tab.press(key)
+    focused = runs.first_where(run => tab.is_focused("Result of run {run}")) else panic("it's lost")
+    if focused != current {
+      (current, has_just_come) = (focused, true)
+    } else if key is "3" | "8" and current != 7 {
+      entries[current - 1] = if has_just_come { key } else { entries[current - 1] + key }
+      has_just_come = false
+    }
+
+    expect results_in(tab, runs) == entries
+  }
+}
+
+test "pressing Enter down the whole sheet changes nothing, and a click can still mend one digit" {
+  tab = open_with(filtration(:eight))
+  before = sheet_rows(tab)
+  tab.focus("Result of run 1")
+  for _ in 0..8 { tab.press("enter") }
+  expect sheet_rows(tab) == before and tab.is_disabled("Undo")
+
+  // Run 4 holds 60. Its field is aligned to the right, so this is just after the last digit.
+  tab.point_at("Result of run 4", tab.bounding_box("Result of run 4").width - 5.0, 10.0)
+  tab.pointer_down()
+  tab.pointer_up()
+  for key in ["backspace", "7"] { tab.press(key) }
+  expect tab.value("Result of run 4") == "67"
 }
 
 test "text that isn't a number stays in its field, is flagged and isn't counted" {
