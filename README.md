@@ -235,6 +235,8 @@ The brief leaves these open, and this is how the page settles them.
   needs redoing has to be put back and typed over.
 - **A result** can have a point or a comma as its decimal mark. "1,250" is refused, since it could
   be either of two numbers. So is a size above 1e100, or below 1e-100 unless it's zero.
+- **Enter and the up and down arrows** select the result that they reach, as Tab does, so what's
+  typed next replaces it. At either end of the sheet they do nothing.
 - **A pasted column** replaces the results in its rows, even with a blank or in a run that's left
   out.
 - **A sheet that's sorted by result** keeps its rows still while you work in it. It's sorted again

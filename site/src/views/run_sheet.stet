@@ -1,4 +1,5 @@
 // The run sheet, where results are typed.
+import browser
 import fields
 import icons { Icon }
 import extra/data_table
@@ -91,6 +92,11 @@ pub view RunSheet(experiment: Experiment) {
     shown = @table.matching_rows().map(keys => keys.number)
     next = shown.get((shown.find(number) else return) + rows) else return
     sort_again()
+
+    // What's typed next replaces the result, as it does after Tab.
+    field = document.get_element_by_id("result-{next}")?.as<HTMLInputElement>()
+      else panic("every run is drawn")
+    field.set_selection_range(0, field.value.utf16_size())
     Window.focus("result-{next}")
   }
 
