@@ -147,6 +147,29 @@ test "a mixed row's figure is given once, and each of its effects' lines names t
   ]
 }
 
+test "a sum that stands out isn't put under the name of a setting that does nothing" {
+  lines = effect_lines(open_with(experiment.from_example(:cookies)))[1..].list()
+  expect lines.size == 28
+  expect lines[3]
+    == "D + AB + CG + EF,Sugar + Butter × Chilling + Oven × Soda + Flour × Tray,-7.90,1.13,Stands out,"
+      + "This line is for the sum D + AB + CG + EF, whose parts the runs can't tell apart"
+  expect lines[7].starts_with("AB,Butter × Chilling,,,Can't tell,")
+  expect lines[7].ends_with("AB has no figure of its own, since it's mixed with D, CG, EF")
+}
+
+test "a line names a whole row, with its signs, just while the runs leave its effect mixed" {
+  tab = open_tab("/")
+  lines = effect_lines(tab)
+  expect lines[1] == "A,Pulse length,1.34,0.51,Stands out,"
+  expect lines[5].starts_with(
+    "AB + CD,Pulse length × Voltage + Ink temperature × Nozzle size,0.97,0.51,Stands out"
+  )
+  tab.click("Leave out run 8")
+  expect effect_lines(tab)[1].starts_with(
+    "A − AD − BC,Pulse length − Pulse length × Nozzle size − Voltage × Ink temperature,1.41,,Can't tell"
+  )
+}
+
 test "an effect that's mixed with a shift has no figure, and the shift's line names it" {
   tab = open_tab("/")
   tab.click("Start a batch at run 5")
