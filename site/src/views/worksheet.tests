@@ -5,6 +5,7 @@ import test_tabs { BrowserTab, css, open_tab }
 import ../rules/combination { FactorCount }
 import ../rules/design { Budget }
 import ../rules/experiment
+import ../rules/plan { Plan }
 import ../rules/term { all_terms }
 import ./helpers {
   blank_filtration, blank_grinding, effect_rows, filtration, finish_sheet, folded_filtration,
@@ -198,8 +199,9 @@ test "a shift that isn't measured from batch 1 says which batch it's measured fr
 }
 
 // A row of Effects as it's shown, such as "AB Speed × Feed + CD Depth × Angle: −1.0 ±9.3 stands
-// out". `parts` would be AB and CD, and `figure` is all that follows the colon, a word at a time.
-data ShownRow { parts: List<Text>, figure: List<Text> }
+// out". `parts` would be AB and CD, `weights` has what comes before each part but the first, and
+// `figure` is all that follows the colon, a word at a time.
+data ShownRow { parts: List<Text>, weights: List<Text>, figure: List<Text> }
 
 fn words_in(text: Str) -> List<Text> { text.words().list().map(word => copy word) }
 
@@ -217,6 +219,7 @@ fn read_row(row: Str) -> ShownRow {
 
   ShownRow {
     parts: first + words_in(name).filter(word => is_letters(word)),
+    weights: words_in(name).filter(word => word.starts_with("+") or word.starts_with("−")),
     figure: words_in((figure else "").replace("−", "-").replace("+", "").replace("±", "")),
   }
 }
@@ -233,20 +236,41 @@ fn named_in(note: Str) -> List<Text> {
   named.sorted()
 }
 
+fn in_names(part: Str, plan: Plan) -> Text {
+  if part.starts_with("Batch") { return "{part}'s shift" }
+  part.bytes.map(letter => plan.settings[letter - 'A'].name).join(" × ")
+}
+
+// The Effect and the Name of a line that has this row's figure.
+fn ShownRow.labels(self, plan: Plan) -> List<Text> {
+  var letters = @parts[0], names = in_names(@parts[0], plan)
+  for at, part in @parts[1..] {
+    letters += " {@weights[at]} {part}"
+    names += " {@weights[at]} {in_names(part, plan)}"
+  }
+
+  [letters, names]
+}
+
 // Works out each line from nothing but what Effects shows.
-fn expect_agreement(tab: BrowserTab, factor_count: FactorCount) {
+fn expect_agreement(tab: BrowserTab, plan: Plan) {
   headline = tab.texts(css(".findings .lead h2"))[0]
   shifts = shift_rows(tab).map(read_row)
   shown = effect_rows(tab).map(read_row) + shifts + tab.texts(css(".average .blend")).map(read_row)
   lines = download_effects(tab)[1..].list()
-  expect lines.map(cells => cells[0])
-    == all_terms(factor_count)[1..].map(term => term.letters()) + shifts.map(row => row.parts[0])
+  listed =
+    all_terms(plan.settings.size)[1..].map(term => term.letters()) + shifts.map(row => row.parts[0])
+  expect lines.size == listed.size
 
-  for cells in lines {
-    figure = shown.first_where(row => row.parts[0] == cells[0])?.figure else []
+  for at, cells in lines {
+    lead = listed[at]
+    led = shown.first_where(row => row.parts[0] == lead)
+    expect cells[..2] == (led?.labels(plan) else [lead, in_names(lead, plan)])
+
+    figure = led?.figure else []
     expect cells[2] == (figure.get(0) else "") and cells[3] == (figure.get(1) else "")
 
-    verdict = if cells[0].starts_with("Batch") {
+    verdict = if lead.starts_with("Batch") {
       ""
     } else if figure.size < 2 or headline == "These runs can't tell effects from noise" {
       "Can't tell"
@@ -258,7 +282,7 @@ fn expect_agreement(tab: BrowserTab, factor_count: FactorCount) {
 
     expect cells[4] == verdict and cells[5].starts_with(headline) == (verdict == "Can't tell")
 
-    together = shown.filter(row => row.parts.has(cells[0])).flat_map(row => row.parts)
+    together = shown.filter(row => row.parts.has(lead)).flat_map(row => row.parts)
     named = Set.of(together).keys().sorted()
     expect named_in(cells[5]) == if named.size > 1 { named } else { [] }
   }
@@ -275,7 +299,7 @@ test "whichever runs are done, in any batches, the file agrees with Effects and 
 
   tab = open_with(saved)
   before = (tab.stored(:unsent, "notebook"), sheet_rows(tab))
-  expect_agreement(tab, factor_count)
+  expect_agreement(tab, saved.plan)
   expect (tab.stored(:unsent, "notebook"), sheet_rows(tab)) == before and tab.is_disabled("Undo")
 }
 
@@ -284,7 +308,7 @@ test "the file agrees with Effects on the largest sheet, even with a batch for e
   var saved = grinding(8, :sixty_four)
   for run in each(65, 60, 2)..=64 { saved.set_starts_batch(run, true) }
 
-  expect_agreement(open_with(saved), 8)
+  expect_agreement(open_with(saved), saved.plan)
 }
 
 test "very large and very small figures are still numbers to a spreadsheet" {
@@ -293,7 +317,7 @@ test "very large and very small figures are still numbers to a spreadsheet" {
   for run in copy saved.sheet.runs { saved.enter(run.number, run.entry + power) }
 
   tab = open_with(saved)
-  expect_agreement(tab, 4)
+  expect_agreement(tab, saved.plan)
   size = download_effects(tab)[6][2].to_float() else panic("it isn't a number")
   expect (size / ("-18.125{power}".to_float() else 1.0)).is_near(1.0, 0.01)
 }
