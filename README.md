@@ -70,7 +70,9 @@ Note.
 - **Verdict** is "Stands out" or "Within noise". It's "Can't tell" if noise isn't known, or the runs
   can't tell effects from noise, and Note then starts with the page's headline. A shift has none.
 - **A mixed row's figure** is given once, on the line of the effect or shift that the page names
-  first. That line's verdict is the whole row's, and its Note gives the row, as in AB + CD.
+  first. That line's Effect gives the whole row in letters, as in AB + CD or Batch 2 − AB, and its
+  Name gives it in names, with the page's order, signs and weights. Its verdict is the whole row's,
+  and its Note says that it's a sum.
 - **An effect that leads no row** has no figure of its own. Its Size and Margin are empty, its
   verdict is "Can't tell", and its Note names all that it shares a row with.
 - **A shift's Note** names the batch that it's measured from, unless that's batch 1.
@@ -128,7 +130,8 @@ at once.
   - That "Separates every effect" and "Separates the effects that stand out" do all that they say,
     and that a map doesn't join groups needlessly.
   - The other readings of a prediction, and the effects that it takes to be absent.
-  - That a mixed line in the spreadsheet has a Note which says so, and names the others.
+  - That a mixed line in the spreadsheet has a Note which says so, and names the others. That a
+    mixed row's figure has the whole row as its Effect and its Name, and never one effect alone.
 
 ### The effects' spreadsheet agrees with Effects, and changes nothing
 

@@ -46,8 +46,8 @@ pub fn to_csv(experiment: Experiment) -> Text? {
   (size, margin) = (heading("Size", plan.unit), heading("Margin", plan.unit))
   out.write_row(["Effect", "Name", size, margin, "Verdict", "Note"])
   for line in lines_for(sheet.factor_count, found) {
-    out.write_cell(label(line.term))
-    out.write_cell(plan.name_of(line.term))
+    out.write_cell(line.subject(label))
+    out.write_cell(line.subject(term => plan.name_of(term)))
     out.write_cell(number_cell(line.figure?.size, found.precision()))
     out.write_cell(number_cell(line.figure?.margin, found.precision()))
     out.write_cell(line.verdict(found).label)
@@ -88,6 +88,11 @@ fn line_for(term: Term, terms: [Term], found: Analysis) -> Line {
     figure: (found.effects + found.shifts).first_where(row => row.blend.lead == term),
     mixed_with: terms.filter(other => other != term and rows.any(blend => blend.has(other))),
   }
+}
+
+// What the line's figure is for. That's the whole of its row, or a sum would pass for one effect.
+fn Line.subject(self, name_of: fn(Term) -> Text) -> Text {
+  if @figure is some(row) { sum_text(row.blend, name_of) } else { name_of(@term) }
 }
 
 fn label(term: Term) -> Text {
@@ -144,16 +149,17 @@ fn Line.note(self, found: Analysis, headline: Str) -> Text {
 
 fn Line.mixing_note(self) -> Text {
   if @figure is some(row) {
-    return "This line is for the sum {sum_text(row.blend)}, whose parts the runs can't tell apart"
+    sum = sum_text(row.blend, mention)
+    return "This line is for the sum {sum}, whose parts the runs can't tell apart"
   }
 
   others = @mixed_with.map(term => mention(term)).join(", ")
   "{label(@term)} has no figure of its own, since it's mixed with {others}"
 }
 
-fn sum_text(blend: Blend) -> Text {
-  others = blend.parts[1..].map(part => " {weight_text(part.weight)} {mention(part.term)}")
-  mention(blend.lead) + others.join("")
+fn sum_text(blend: Blend, name_of: fn(Term) -> Text) -> Text {
+  others = blend.parts[1..].map(part => " {weight_text(part.weight)} {name_of(part.term)}")
+  name_of(blend.lead) + others.join("")
 }
 
 // What a note calls a term. An effect's letters lead to its line, which has its name.

@@ -140,8 +140,8 @@ test "a mixed row's figure is given once, and each of its effects' lines names t
   tab = open_with(experiment.from_example(:helicopter))
   expect effect_rows(tab)
     .has("AB Body length × Body width + CE Wing length × Paper: +0.345 ±0.087 stands out")
-  expect effect_lines(tab).filter(line => line.cut(',').0 is "AB" | "CE") == [
-    "AB,Body length × Body width,0.345,0.087,Stands out,"
+  expect effect_lines(tab).filter(line => line.cut(',').0 is "AB" | "AB + CE" | "CE") == [
+    "AB + CE,Body length × Body width + Wing length × Paper,0.345,0.087,Stands out,"
       + "This line is for the sum AB + CE, whose parts the runs can't tell apart",
     "CE,Wing length × Paper,,,Can't tell,4 effects stand out, and 1 of them is mixed. "
       + "CE has no figure of its own, since it's mixed with AB",
@@ -181,7 +181,7 @@ test "an effect that's mixed with a shift has no figure, and the shift's line na
 
   // It's 0.055, which could round either way.
   expect lines[11..].map(line => line.replace("0.06", "0.05")) == [
-    "Batch 2,Batch 2's shift,0.05,,,"
+    "Batch 2 + D,Batch 2's shift + Nozzle size,0.05,,,"
       + "This line is for the sum batch 2's shift + D, whose parts the runs can't tell apart",
   ]
 }
