@@ -163,3 +163,92 @@ test "results that are all alike once their shifts are taken off don't call for 
   expect found.shifts.map(shift => found.precision().signed(shift.size))
     == ["−1.16", "+2.09", "−7.10"]
 }
+
+// A result as it's typed, given in units of its last decimal place.
+fn typed_result(units: Int, places: Int) -> F64 {
+  numbers.read("{units}e-{places}") else panic("it's a number")
+}
+
+// In the same units. The largest leave a result with 15 digits.
+const amounts_added = [0, 10, -730, 100_000, 1_000_000_007, 7_300_000_000_000, -999_999_999_000_000]
+
+fn twice_median(sizes: [Int]) -> Int {
+  sorted = sizes.sorted()
+  sorted[(sorted.size - 1) / 2] + sorted[sorted.size / 2]
+}
+
+// Whether an odd number of the settings in `term` are high in the run.
+fn is_odd(term: Int, run: Int) -> Bool { u8(term & run).count_ones() % 2 == 1 }
+
+test "noise is what Lenth's method gives in whole numbers, whatever is added to a batch" {
+  // The settings in `split` decide the batch. A setting beyond those that the runs vary
+  // in full follows their product.
+  (factor_count, runs, split) = each((3, 8, 0), (4, 8, 0), (5, 16, 0), (5, 16, 3))
+  added = each(amounts_added)
+  var rng = random.new(factor_count + split), ties = 0
+  for _ in 0..60 {
+    // Each term's coefficient. With a median of 4 or 8, the cutoff is just 15 or 30.
+    truth = List.filled_by(runs, _ => [1, -2, 4, -4, 4, 8, -8, 14, 15, -15, 30, 99][rng.below(12)])
+    terms = List.filled_by(runs, term => term).filter(term => term != 0 and term != split)
+    sizes = terms.map(term => truth[term].abs())
+    kept = sizes.filter(size => 8 * size < 15 * twice_median(sizes))
+    ties += sizes.count(size => 8 * size == 15 * twice_median(sizes))
+
+    places = rng.below(4)
+    results = List.filled_by(runs, run => {
+      batch = 1 + Int(is_odd(split, run))
+      units = terms.sum(term => if is_odd(term, run) { truth[term] } else { -truth[term] })
+      Observation {
+        combination: Combination { highs: u8(run + runs * Int(is_odd(runs - 1, run))) },
+        batch,
+        value: typed_result(units + if split == 0 or batch == 2 { added } else { 0 }, places),
+      }
+    })
+
+    :known(found) =
+      analyzed(factor_count, results.sorted_by(seen => seen.batch)).noise else panic("it has noise")
+    expected = 0.75 * typed_result(twice_median(kept), places) * F64(runs).sqrt()
+    expect (found.deviation / expected).is_near(1.0, 1e-9)
+  }
+
+  expect ties >= 5
+}
+
+test "with any runs missing, adding to a batch of decimals changes no noise, margin or verdict" (
+  factor_count: FactorCount,
+  typed: List<(u8, u8)>,
+  starts: [u8; 2],
+  chosen: u8,
+) {
+  if typed.is_empty() { return }
+  pooled = typed.map(((highs, units)) => {
+    Observation { combination: Combination { highs }, batch: 1, value: F64(units) }
+  })
+
+  in_units = shifted(pooled, starts, [0, 0, 0])
+  batch = in_units[Int(chosen) % in_units.size].batch
+  (before, after) = (
+    with_added(factor_count, in_units, batch, 0),
+    with_added(factor_count, in_units, batch, each(amounts_added[1..])),
+  )
+  expect after.headline(true) == before.headline(true)
+  expect (after.noise is :exact_fit) == (before.noise is :exact_fit)
+  for effect in before.effects {
+    now = after.effects.first_where(row => row.blend == effect.blend) else panic("a row is lost")
+    expect now.verdict() == effect.verdict() and now.size.is_near(effect.size, 1e-7)
+    expect (now.margin else -1.0).is_near(effect.margin else -1.0, 1e-7)
+  }
+}
+
+// `in_units` has each result in hundredths.
+fn with_added(
+  factor_count: FactorCount,
+  in_units: [Observation],
+  batch: Int,
+  added: Int,
+) -> Analysis {
+  analyzed(factor_count, in_units.map(seen => {
+    units = seen.value.to_int() else panic("it's a whole number")
+    Observation { ..seen, value: typed_result(units + added * Int(seen.batch == batch), 2) }
+  }))
+}
