@@ -7,7 +7,7 @@ import ./sheet { Observation, trials }
 // The first blend is the average's. `covariance` is that of the coefficients, if a run's noise has
 // a variance of 1. `spare_runs` are those beyond the one that each coefficient uses up, and
 // `scatter` is the standard deviation of the results around the fit, if there are any. `leveled`
-// has each result less its batch's shift.
+// has each result less its batch's shift. Figures that differ by less than `rounding` are equal.
 pub data Fit {
   blends: List<Blend>,
   coefficients: List<F64>,
@@ -15,6 +15,7 @@ pub data Fit {
   spare_runs: Int,
   scatter: F64,
   leveled: List<Observation>,
+  rounding: F64,
 }
 
 // Each stands for the result in the same place, and those of the first batch are as they were
@@ -69,6 +70,7 @@ pub fn fit(factor_count: FactorCount, observations: [Observation]) -> Fit? {
     spare_runs,
     scatter: if scatter <= rounding { 0.0 } else { scatter },
     leveled,
+    rounding,
   }
 }
 
