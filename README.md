@@ -148,8 +148,9 @@ at once.
 
 ### A shift between batches changes no effect
 
-- **Only tested.** Adding the same amount to every result of one batch changes no effect, no margin
-  and not the noise, beyond rounding. REVIEWS.md has a case where the noise and margins do change.
+- **Only tested.** Adding the same amount to every result of one batch changes no effect, noise,
+  margin or verdict, beyond rounding in a figure's last digit. That's for results of up to 15
+  significant digits, which is all that the page keeps for sure.
 
 ### A missing result is never a zero
 
@@ -217,11 +218,12 @@ The brief leaves these open, and this is how the page settles them.
 - **Mixing** is worked out from the runs that have results. A missing run can mix effects partly,
   so a row may have weights, as in A − 0.5 BC, and one effect may be in several rows.
 - **Noise** comes from spare runs if there are three or more. Otherwise it comes from the smaller
-  effects, by Lenth's method, or failing that from one or two spare runs. Margins are at 95% for
-  each effect, so among many, one may stand out by chance. Lenth's are approximate, and too wide if
-  most effects are real. So if no effect stands out by them, the page says that the runs can't tell
-  effects from noise. Once the sheet is finished with nothing mixed, Follow up then offers the first
-  sheet again, or says to put back the left-out run that rules that out.
+  effects, by Lenth's method, or failing that from one or two spare runs. As in his paper, only
+  sizes strictly below 3.75 times the median are kept for that. Margins are at 95% for each effect,
+  so among many, one may stand out by chance. Lenth's are approximate, and too wide if most effects
+  are real. So if no effect stands out by them, the page says that the runs can't tell effects from
+  noise. Once the sheet is finished with nothing mixed, Follow up then offers the first sheet again,
+  or says to put back the left-out run that rules that out.
 - **Predictions** follow straight lines between the levels. They credit a mixed effect to a setting
   before a pair, split it evenly among equals, and show the other readings beside it. Their range
   supposes that each mixed effect has one cause, and says that effects which cancel could put the

@@ -252,3 +252,8 @@ fn with_added(
     Observation { ..seen, value: typed_result(units + added * Int(seen.batch == batch), 2) }
   }))
 }
+
+test "a program's rounding in the 17th digit of its results doesn't pass for noise" {
+  results = in_standard_order(List.filled_by(8, at => 1e9 + F64(at) / 3.0))
+  expect analyzed(3, results).noise is :exact_fit
+}

@@ -2,6 +2,7 @@
 import ./combination { FactorCount }
 import ./matrix { Matrix, dot }
 import ./mixing { Blend }
+import ./numbers
 import ./sheet { Observation, trials }
 
 // The first blend is the average's. `covariance` is that of the coefficients, if a run's noise has
@@ -37,7 +38,7 @@ pub fn fit(factor_count: FactorCount, observations: [Observation]) -> Fit? {
   // Measuring from each batch's first result keeps the digits of small changes in a large number,
   // and beside a large shift.
   origin = (try observations.first()).value
-  values = observations.map(seen => seen.value - first_in(observations, seen.batch))
+  values = observations.map(seen => numbers.difference(seen.value, first_in(observations, seen.batch)))
   rounding = rounding_error(observations, values)
 
   runs = trials(observations)
@@ -59,7 +60,7 @@ pub fn fit(factor_count: FactorCount, observations: [Observation]) -> Fit? {
   coefficients[0] += origin
   for at, blend in blends {
     if blend.lead is :shift(batch) {
-      coefficients[at] += (first_in(observations, batch) - origin) / 2.0
+      coefficients[at] += numbers.difference(first_in(observations, batch), origin) / 2.0
     }
   }
 
@@ -79,12 +80,14 @@ fn first_in(observations: [Observation], batch: Int) -> F64 {
 }
 
 // Anything smaller than this comes from the arithmetic, and mustn't pass for an effect or for
-// noise. A result that equals its batch's first brings no error, however large it is.
+// noise. It goes by the differences alone, so that adding to a batch can't change it, unless some
+// result has more digits than can be trusted. One that equals its batch's first brings no error.
 fn rounding_error(observations: [Observation], values: [F64]) -> F64 {
+  doubt = if observations.all(seen => numbers.is_as_typed(seen.value)) { 0.0 } else { 1e-14 }
   var error = 0.0
   for at, value in values {
     if value != 0.0 {
-      error = max(error, 1e-14 * observations[at].value.abs() + 1e-10 * value.abs())
+      error = max(error, doubt * observations[at].value.abs() + 1e-10 * value.abs())
     }
   }
 
