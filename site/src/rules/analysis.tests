@@ -257,3 +257,9 @@ test "a program's rounding in the 17th digit of its results doesn't pass for noi
   results = in_standard_order(List.filled_by(8, at => 1e9 + F64(at) / 3.0))
   expect analyzed(3, results).noise is :exact_fit
 }
+
+test "figures keep their digits when the results span just a power of ten, whatever is added" {
+  (added, places) = (each(amounts_added), each(0..4))
+  results = [51, 151, 97, 60].map(units => typed_result(units + added, places))
+  expect analyzed(2, in_standard_order(results)).precision().places == places
+}
