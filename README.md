@@ -208,6 +208,11 @@ out. If even one does, the rest count as within noise, even if they're real.
 - **Only tested.** Deciding that they can't tell. That on a finished sheet, Follow up then never
   says that no runs are needed.
 
+### Every printed page has all that's needed to do its runs
+
+- **Only tested,** by reading back Chromium's PDFs of plans with two to eight settings, on A4 and
+  Letter.
+
 ## What it assumes
 
 The brief leaves these open, and this is how the page settles them.
@@ -254,9 +259,28 @@ The brief leaves these open, and this is how the page settles them.
 - **An example** that's given other wording becomes a new, blank experiment that isn't an example,
   and the example stays. One that was saved with other wording opens as it is, and is still an
   example.
-- **Undo** covers the open experiment, until the page is reloaded or another tab saves. Ctrl+Z and
-  the browser's own Undo menu do the same as its button, even in a result's field.
+- **Undo** covers the open experiment, until the page is reloaded, another experiment is opened or
+  another tab saves. Ctrl+Z and the browser's own Undo menu do the same as its button, even in a
+  result's field.
 - **Each tab** keeps its own experiment open, and a new tab starts on the last that any opened.
+
+## Known limits
+
+- **One large effect can get other real ones an all clear.** With noise judged from the smaller
+  effects, Effects warns that it may be overstated, but the spreadsheet and Follow up don't.
+- **On a screen, a wide sheet's levels can be cut short** or hidden under the results, until it's
+  scrolled sideways.
+- **Opening another experiment ends Undo,** even if you come back.
+- **A double click on "Remove the last follow-up runs"** removes two blank rounds. Undo brings them
+  back.
+- **Follow up can find no runs where some would help,** as with three settings in four runs, two
+  batches and a run left out. It doesn't then suggest putting that run back.
+- **An untitled experiment stays named for its first result,** and so do its downloads, even after
+  the plan is edited to measure something else.
+- **With an empty row on the form, the map's letters aren't the form's.** Its tooltips give names.
+- **Very long wording can outgrow the paper.** With eight settings, a name of over about 150
+  characters makes the headings too tall for Chromium to repeat, and a level of over about 600 makes
+  its run taller than a page.
 
 ## The code
 
