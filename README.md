@@ -53,9 +53,9 @@ result.
 - **Every page** has the same headings, with each setting's letter, name and unit.
 - **Each run** has its number, its batch if there are several, all of its levels, and its result or
   a box for one. A left-out run says so. No run is split between pages.
-- **The sheet fits the paper's width.** Wording wraps, and a word that's too long for its column is
-  broken. More settings get smaller type, but on upright A4 and Letter, with the browser's default
-  margins and scale, levels and results are in at least 7 points.
+- **The sheet fits the paper's width.** Wording wraps, and a word or a number that's too long for
+  its column is broken. More settings get smaller type, but on upright A4 and Letter, with the
+  browser's default margins and scale, levels and results are in at least 7 points.
 
 ## The effects' spreadsheet
 
@@ -278,7 +278,7 @@ The brief leaves these open, and this is how the page settles them.
 - **An untitled experiment stays named for its first result,** and so do its downloads, even after
   the plan is edited to measure something else.
 - **With an empty row on the form, the map's letters aren't the form's.** Its tooltips give names.
-- **Very long wording can outgrow the paper.** With eight settings, a name of over about 150
+- **Very long wording can outgrow the paper.** With eight settings, a name of over about 140
   characters makes the headings too tall for Chromium to repeat, and a level of over about 600 makes
   its run taller than a page.
 

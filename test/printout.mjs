@@ -147,7 +147,8 @@ await withTab(async (tab) => {
   await checkPrintout(tab, 64, headingsFor(moulding, 4));
 
   for (const settingCount of [2, 3, 4, 5, 6, 7, 8, 8]) {
-    const [runCount, plan, batches] = [oneOf([16, 32, 64]), anyPlan(settingCount), oneOf([1, 2, 4])];
+    const runCount = oneOf([16, 32, 64]);
+    const [plan, batches] = [anyPlan(settingCount), oneOf([1, 2, 4])];
     await layOut(tab, plan, runCount, batches);
     for (const run of [1, 5, 9, 16]) await tab.fill(`Result of run ${run}`, oneOf(entries));
     for (const run of [5, 6]) await tab.click(`Leave out run ${run}`);

@@ -38,7 +38,8 @@ pub fn fit(factor_count: FactorCount, observations: [Observation]) -> Fit? {
   // Measuring from each batch's first result keeps the digits of small changes in a large number,
   // and beside a large shift.
   origin = (try observations.first()).value
-  values = observations.map(seen => numbers.difference(seen.value, first_in(observations, seen.batch)))
+  values =
+    observations.map(seen => numbers.difference(seen.value, first_in(observations, seen.batch)))
   rounding = rounding_error(observations, values)
 
   runs = trials(observations)
