@@ -1,5 +1,5 @@
 import test_tabs { BrowserTab, css }
-import ./helpers { filtration, folded_filtration, grinding, open_with }
+import ./helpers { filled, filtration, folded_filtration, grinding, open_with }
 
 with test_tabs
 
@@ -50,10 +50,9 @@ test "a mixed effect is credited to neither twin, and both are plotted" {
 }
 
 test "a level with no results leaves a gap, and no line to zero" {
-  var saved = filtration(:sixteen)
-  for run in copy saved.sheet.runs {
-    if run.combination.is_high(0) and run.combination.is_high(2) { saved.enter(run.number, "") }
-  }
+  saved = filled(filtration(:sixteen), run => {
+    if run.combination.is_high(0) and run.combination.is_high(2) { "" } else { run.entry }
+  })
 
   // The three corners that are left mix AC with A, and that row starts open.
   tab = open_with(saved)
@@ -63,10 +62,7 @@ test "a level with no results leaves a gap, and no line to zero" {
 }
 
 test "a setting that brings the result down says so" {
-  var saved = filtration(:sixteen)
-  for run in copy saved.sheet.runs { saved.enter(run.number, "-{run.entry}") }
-
-  tab = open_with(saved)
+  tab = open_with(filled(filtration(:sixteen), run => "-{run.entry}"))
   open_effect(tab, 1)
   expect tab.is_visible("Changing Heat from 24 to 36 °C lowers Rate by 21.6 L/h, on average.")
 }

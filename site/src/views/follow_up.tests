@@ -9,8 +9,8 @@ import ../rules/mixing
 import ../rules/plan { Plan }
 import ../rules/term { all_terms }
 import ./helpers {
-  batches_shown, blank_filtration, blank_grinding, combinations_in, effect_rows, filtration,
-  finish_sheet, grinding, open_with, run_order, sheet_rows,
+  batches_shown, blank_filtration, blank_grinding, combinations_in, effect_rows, filled, filtration,
+  finish_sheet, four_real_effects, grinding, laid_out, open_with, run_order, sheet_rows,
 }
 
 with test_tabs
@@ -80,7 +80,7 @@ test "when only runs that were left out would help, it says so" {
 test "a sheet with no run to spare can be repeated, which shows its noise" {
   plan = blank_filtration(:eight).plan
   two_settings = Plan { ..plan, settings: plan.settings[..2].list(), budget: :four }
-  tab = open_with(experiment.lay_out(two_settings, 1) else panic("the plan has a problem"))
+  tab = open_with(laid_out(two_settings))
   tab.paste("Result of run 1", "10\n10\n10\n10")
   tab.click("Follow up")
   tab.click("Add 4 runs to the sheet")
@@ -130,18 +130,10 @@ test "no runs are said to be needed just when the sheet mixes nothing, has one s
   expect tab.has_text(css(".findings .lead"), all_clear) == (is_enough and not ended_inconclusive)
 }
 
-// A, B, C and AB are each 10, and the noise is under 0.3. They're in the order (1), a, b, ab, c.
-const four_real_effects: List<Text> = [
-  "39.9", "40.1", "40.1", "59.9", "50.1", "49.9", "49.9", "70.1",
-]
-
 test "when most effects are real, it says that the runs can't tell, and a repeat then does" {
-  var saved = blank_grinding(3, :eight)
-  for run in copy saved.sheet.runs {
-    saved.enter(run.number, four_real_effects[run.combination.highs])
-  }
-
-  tab = open_with(saved)
+  tab = open_with(
+    filled(blank_grinding(3, :eight), run => four_real_effects[run.combination.highs])
+  )
   expect effect_rows(tab)[..4].sorted() == ["A Speed", "AB Speed × Feed", "B Feed", "C Depth"].map(
     name => "{name}: +10.0 ±56.5 within noise"
   )
@@ -163,14 +155,12 @@ test "when most effects are real, it says that the runs can't tell, and a repeat
 
 // The first `real` effects are each 10, and the noise is about 0.2.
 fn with_real_effects(factor_count: FactorCount, budget: Budget, real: Size) -> Experiment {
-  var saved = blank_grinding(factor_count, budget), rng = random.new(1)
-  for run in copy saved.sheet.runs {
-    terms = all_terms(factor_count)[1..].first_items(real)
+  terms = all_terms(factor_count)[1..].first_items(real)
+  var rng = random.new(1)
+  filled(blank_grinding(factor_count, budget), run => {
     signal = terms.sum(term => 5.0 * F64(term.sign_in(run.combination)))
-    saved.enter(run.number, (signal + 0.2 * rng.normal()).to_fixed(2))
-  }
-
-  saved
+    (signal + 0.2 * rng.normal()).to_fixed(2)
+  })
 }
 
 test "Effects says just when the runs can't tell, and a finished sheet then gets a way to find out" {
@@ -319,8 +309,7 @@ test "proposed runs are said to be a new batch, with no warning about pooling" {
 }
 
 test "a pair that a split mixes with its shift is separated by a third batch" {
-  plan = Plan { ..blank_grinding(5, :sixteen).plan, split: :two }
-  tab = open_with(experiment.lay_out(plan, 1) else panic("the plan has a problem"))
+  tab = open_with(laid_out(Plan { ..blank_grinding(5, :sixteen).plan, split: :two }))
   tab.click("Follow up")
   expect tab.is_visible("The finished sheet will leave 1 effect mixed")
   expect mixed_in(tab, 1) == "AB1" and with_shifts(tab, 1) == ["Mixed with a shift: AB"]

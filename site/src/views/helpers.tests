@@ -1,9 +1,28 @@
+import csv
 import json
-import test_tabs { BrowserTab, css, open_tab }
+import test_tabs { BrowserTab, TestFile, css, open_tab }
 import ../rules/combination { Combination, FactorCount }
 import ../rules/design { Budget }
 import ../rules/experiment { Experiment }
 import ../rules/plan { Plan, Setting }
+import ../rules/sheet { Run }
+
+pub fn laid_out(plan: Plan) -> Experiment {
+  experiment.lay_out(plan, 1) else panic("the plan has a problem")
+}
+
+// Types what `entry_for` gives into each run. A combination's `highs` is also its place in the
+// textbooks' order: (1), a, b, ab, c and so on.
+pub fn filled(take saved: Experiment, entry_for: fn(Run) -> Text) -> Experiment {
+  for run in copy saved.sheet.runs { saved.enter(run.number, entry_for(run)) }
+
+  saved
+}
+
+// Blanks every result but those of these combinations.
+pub fn only_with(saved: Experiment, highs: [u8]) -> Experiment {
+  filled(saved, run => if highs.has(run.combination.highs) { run.entry } else { "" })
+}
 
 // The filtration rates of Montgomery's example 6.2, by combination. rules/analysis.tests has the
 // book's answers.
@@ -17,15 +36,18 @@ pub fn blank_filtration(budget: Budget) -> Experiment {
     Setting { id: 3, name: "Stirring", low: "slow", high: "fast" },
   ]
 
-  plan = Plan { title: "Filtration", response: "Rate", unit: "L/h", settings, budget }
-  experiment.lay_out(plan, 1) else panic("the plan has a problem")
+  laid_out(Plan { title: "Filtration", response: "Rate", unit: "L/h", settings, budget })
 }
 
 pub fn filtration(budget: Budget) -> Experiment {
-  var filled = blank_filtration(budget)
-  for run in copy filled.sheet.runs { filled.enter(run.number, "{rates[run.combination.highs]}") }
+  filled(blank_filtration(budget), run => "{rates[run.combination.highs]}")
+}
 
-  filled
+// Filtration in eight runs, and then its fold-over, whose results are too high by `shift`.
+pub fn folded_filtration(shift: Int) -> Experiment {
+  var folded = blank_filtration(:eight)
+  folded.add_round(folded.sheet.runs.map(run => run.combination.flipped(1)), 1)
+  filled(folded, run => "{rates[run.combination.highs] + shift * (run.batch - 1)}")
 }
 
 pub const setting_names: List<Text> = [
@@ -38,20 +60,20 @@ pub fn blank_grinding(factor_count: FactorCount, budget: Budget) -> Experiment {
     Setting { id, name: setting_names[id], low: "{id + 1}0", high: "{id + 1}5" }
   })
 
-  experiment.lay_out(Plan { response: "Wear", settings, budget }, 1)
-    else panic("the plan has a problem")
+  laid_out(Plan { response: "Wear", settings, budget })
 }
 
 // Each combination has a result that no other has. They're multiples of 4, so that the effects of
 // sixteen runs aren't on the edge of being rounded up.
 pub fn grinding(factor_count: FactorCount, budget: Budget) -> Experiment {
-  var filled = blank_grinding(factor_count, budget)
-  for run in copy filled.sheet.runs {
-    filled.enter(run.number, "{Int(run.combination.highs).pow(3) % 257 * 4}")
-  }
-
-  filled
+  blank = blank_grinding(factor_count, budget)
+  filled(blank, run => "{Int(run.combination.highs).pow(3) % 257 * 4}")
 }
+
+// With these results for three settings, A, B, C and AB are each 10, and the noise is under 0.3.
+pub const four_real_effects: List<Text> = [
+  "39.9", "40.1", "40.1", "59.9", "50.1", "49.9", "49.9", "70.1",
+]
 
 // What the browser holds if this is its only experiment.
 pub fn notebook_with(saved: Experiment) -> Text {
@@ -63,6 +85,37 @@ pub fn open_with(saved: Experiment) -> BrowserTab {
   tab.store(:unsent, "notebook", notebook_with(saved))
   tab.reload()
   tab
+}
+
+pub fn open_file(tab: BrowserTab, name: Str, contents: [u8]) {
+  tab.click("Experiments")
+  tab.add_file(name, "application/json", contents)
+  tab.type(css("input[type=file]"), name)
+}
+
+// Chooses an item of the Export menu, which has to give just one file.
+pub fn download(tab: BrowserTab, item: Str) -> TestFile {
+  before = tab.downloads().size
+  tab.click("Export")
+  tab.click(item)
+  expect tab.downloads().size == before + 1
+  tab.downloads()[before]
+}
+
+pub fn download_runs(tab: BrowserTab) -> List<List<Text>> {
+  csv.rows(download(tab, "Download for a spreadsheet").text(), ',')
+}
+
+pub fn download_effects(tab: BrowserTab) -> List<List<Text>> {
+  csv.rows(download(tab, "Download the effects").text(), ',')
+}
+
+// Downloads the open experiment, and opens the file in a browser that has never seen it.
+pub fn send_to_colleague(tab: BrowserTab) -> BrowserTab {
+  file = download(tab, "Download to open again")
+  other = open_tab("/", browser: "colleague")
+  open_file(other, file.name, file.body)
+  other
 }
 
 pub fn run_order(tab: BrowserTab) -> List<Text> { tab.texts(css(".run-number")) }
@@ -105,17 +158,6 @@ pub fn effect_rows(tab: BrowserTab) -> List<Text> {
 pub fn shift_rows(tab: BrowserTab) -> List<Text> {
   (names, figures) = (tab.texts(css(".shift .blend")), tab.texts(css(".shift .figure")))
   List.filled_by(names.size, at => "{names[at]}: {figures[at]}")
-}
-
-// Filtration in eight runs, and then its fold-over, whose results are too high by `shift`.
-pub fn folded_filtration(shift: Int) -> Experiment {
-  var folded = filtration(:eight)
-  folded.add_round(folded.sheet.runs.map(run => run.combination.flipped(1)), 1)
-  for run in copy folded.sheet.runs[8..] {
-    folded.enter(run.number, "{rates[run.combination.highs] + shift}")
-  }
-
-  folded
 }
 
 pub fn finish_sheet(tab: BrowserTab) {

@@ -1,7 +1,8 @@
-import csv
 import test_tabs { css, open_tab }
 import ../rules/export
-import ./helpers { filtration, grinding, open_with, sheet_rows }
+import ./helpers {
+  download_runs, filtration, grinding, open_file, open_with, send_to_colleague, sheet_rows,
+}
 
 with test_tabs
 
@@ -74,13 +75,8 @@ test "each tab keeps what was last opened in it, and a new one shows what was la
 
 test "a downloaded experiment opens in another browser" {
   tab = open_with(filtration(:eight))
-  tab.click("Export")
-  tab.click("Download to open again")
-  file = tab.downloads()[0]
-  other = open_tab("/", browser: "colleague")
-  other.click("Experiments")
-  other.add_file(file.name, "application/json", file.body)
-  other.type(css("input[type=file]"), "Filtration.json")
+  other = send_to_colleague(tab)
+  expect tab.downloads()[0].name == "Filtration.json"
   expect other.texts(css("h1")) == ["Filtration"] and sheet_rows(other) == sheet_rows(tab)
 }
 
@@ -92,13 +88,7 @@ test "a damaged file is refused" {
     ("plan", "x"),
   )
   tab = open_tab("/")
-  tab.click("Experiments")
-  tab.add_file(
-    "bad.json",
-    "application/json",
-    export.to_file(filtration(:eight)).replace(from, to).bytes,
-  )
-  tab.type(css("input[type=file]"), "bad.json")
+  open_file(tab, "bad.json", export.to_file(filtration(:eight)).replace(from, to).bytes)
   expect tab.is_visible("That file isn't an experiment from this page, or it has been damaged.")
 }
 
@@ -119,9 +109,7 @@ test "the spreadsheet has a row for each run, and no number where a result is mi
   tab.click("Leave out run 4")
   tab.type("Result of run 5", "−1,5")
   tab.click(css("th button", text: "Rate (L/h)"))
-  tab.click("Export")
-  tab.click("Download for a spreadsheet")
-  expect csv.rows(tab.downloads()[0].text(), ',')[..6].map(cells => cells.join("|")) == [
+  expect download_runs(tab)[..6].map(cells => cells.join("|")) == [
     "Run|Heat (°C)|Pressure|Dose (%)|Stirring|Rate (L/h)|Note",
     "1|36|15|2|slow|65|",
     "2|24|10|2|slow||",
@@ -134,8 +122,6 @@ test "the spreadsheet has a row for each run, and no number where a result is mi
 test "the spreadsheet has each result beside all eight of its own levels" {
   saved = grinding(8, :sixteen)
   tab = open_with(saved)
-  tab.click("Export")
-  tab.click("Download for a spreadsheet")
-  rows = csv.rows(tab.downloads()[0].text(), ',')[1..]
+  rows = download_runs(tab)[1..]
   expect rows.map(cells => "{cells[0]}: {cells[1..9].join(" ")} = {cells[9]}") == sheet_rows(tab)
 }

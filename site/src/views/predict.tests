@@ -5,7 +5,7 @@ import ../rules/plan { Plan }
 import ../rules/prediction { Predictor }
 import ../rules/term { all_terms }
 import ./helpers {
-  blank_filtration, combinations_in, filtration, folded_filtration, grinding, open_with,
+  blank_filtration, combinations_in, filled, filtration, folded_filtration, grinding, open_with,
   setting_names,
 }
 
@@ -107,10 +107,7 @@ fn mixed_range(tab: BrowserTab) -> List<Text> { tab.texts(css(".ranges li:has(.d
 
 test "a range of no width doesn't pass for a limit" {
   // These results would also come of AB = 10 and CD = -10, which makes an untried run 42 or 62.
-  var saved = blank_filtration(:eight)
-  for run in 1..=8 { saved.enter(run, "52") }
-
-  tab = open_with(saved)
+  tab = open_with(filled(blank_filtration(:eight), _ => "52"))
   tab.click("Predict")
   set_dials(tab, 20, 0, 0, "slow")
   expect tab.texts(css("output")) == ["52.0 L/h"] and tab.is_visible("Untried")

@@ -1,9 +1,8 @@
-import csv
 import random
 import test_tabs { BrowserTab, css, open_tab, wait }
 import ./helpers {
-  batches_shown, blank_filtration, filtration, grinding, notebook_with, open_with, run_order,
-  setting_names, sheet_rows,
+  batches_shown, blank_filtration, download_runs, filtration, grinding, notebook_with, open_with,
+  run_order, send_to_colleague, setting_names, sheet_rows,
 }
 
 with test_tabs
@@ -363,9 +362,7 @@ test "a sorted sheet shows each run's batch, on screen and on paper" {
 
 test "the spreadsheet has each run's batch after its number" {
   tab = sorted_with_a_batch_at_5()
-  tab.click("Export")
-  tab.click("Download for a spreadsheet")
-  rows = csv.rows(tab.downloads()[0].text(), ',')
+  rows = download_runs(tab)
   expect rows[0][..3] == ["Run", "Batch", "Pulse length (µs)"]
   expect rows[4..6].map(cells => cells.join("|"))
     == ["4|1|4|22|25|20|5.31|", "5|2|8|22|25|30|5.83|"]
@@ -380,14 +377,8 @@ test "the batches outlast a reload, a new title, and saving a file and opening i
   tab.type("Title", "Second lot")
   tab.press("enter")
   expect_a_batch_at_5(tab)
-  tab.click("Export")
-  tab.click("Download to open again")
-  file = tab.downloads()[0]
-  other = open_tab("/", browser: "colleague")
-  other.click("Experiments")
-  other.add_file(file.name, "application/json", file.body)
-  other.type(css("input[type=file]"), "Second lot.json")
-  expect_a_batch_at_5(other)
+  expect_a_batch_at_5(send_to_colleague(tab))
+  expect tab.downloads()[0].name == "Second lot.json"
 }
 
 test "two tabs that start a batch at the same run make one, and erase nothing of each other's" {

@@ -3,7 +3,7 @@ import test_tabs { BrowserTab, css, open_tab }
 import ../rules/experiment
 import ./helpers {
   batches_shown, blank_filtration, effect_rows, filtration, finish_sheet, folded_filtration,
-  grinding, open_with, rates, sheet_rows, shift_rows,
+  grinding, open_file, open_with, rates, sheet_rows, shift_rows,
 }
 
 with test_tabs
@@ -91,9 +91,7 @@ test "what was saved before there were batches opens as one, from the browser or
     tab.store(:unsent, "notebook", "\{\"entries\":[{entry}],\"next_id\":2}")
     tab.reload()
   } else {
-    tab.click("Experiments")
-    tab.add_file("old.json", "application/json", before_batches)
-    tab.type(css("input[type=file]"), "old.json")
+    open_file(tab, "old.json", before_batches)
   }
 
   expect_pooled(tab)

@@ -2,19 +2,10 @@
 import test_tabs { BrowserTab, css }
 import ../rules/combination { in_batch }
 import ../rules/design { Budget }
-import ../rules/experiment { Experiment }
 import ../rules/mixing { Blend }
-import ./helpers { blank_grinding, effect_rows, filtration, grinding, open_with }
+import ./helpers { blank_grinding, effect_rows, filtration, grinding, only_with, open_with }
 
 with test_tabs
-
-fn only_with(take saved: Experiment, highs: [u8]) -> Experiment {
-  for run in copy saved.sheet.runs {
-    if not highs.has(run.combination.highs) { saved.enter(run.number, "") }
-  }
-
-  saved
-}
 
 fn row_names(tab: BrowserTab) -> List<Text> { tab.texts(css(".effect .blend, .average .blend")) }
 

@@ -2,25 +2,16 @@
 import csv
 import random
 import test_tabs { BrowserTab, css, open_tab }
-import ../rules/combination { FactorCount }
-import ../rules/design { Budget }
 import ../rules/experiment
 import ../rules/plan { Plan }
 import ../rules/term { all_terms }
 import ./helpers {
-  blank_filtration, blank_grinding, effect_rows, filtration, finish_sheet, folded_filtration,
-  grinding, notebook_with, open_with, sheet_rows, shift_rows,
+  blank_filtration, blank_grinding, download_effects, download_runs, effect_rows, filled,
+  filtration, finish_sheet, folded_filtration, four_real_effects, grinding, laid_out, notebook_with,
+  only_with, open_with, sheet_rows, shift_rows,
 }
 
 with test_tabs
-
-fn download_effects(tab: BrowserTab) -> List<List<Text>> {
-  before = tab.downloads().size
-  tab.click("Export")
-  tab.click("Download the effects")
-  expect tab.downloads().size == before + 1
-  csv.rows(tab.downloads()[before].text(), ',')
-}
 
 fn effect_lines(tab: BrowserTab) -> List<Text> {
   download_effects(tab).map(cells => cells.join(","))
@@ -67,16 +58,9 @@ test "a shift follows the effects, with no verdict" {
     == case_1.map(line => line.replace(",6.5,", ",7.6,")) + ["Batch 2,Batch 2's shift,18.6,7.6,,"]
 }
 
-// The results are in the textbooks' order: (1), a, b, ab, c and so on.
-fn open_with_results(factor_count: FactorCount, budget: Budget, results: [Str]) -> BrowserTab {
-  var saved = blank_grinding(factor_count, budget)
-  for run in copy saved.sheet.runs { saved.enter(run.number, results[run.combination.highs]) }
-
-  open_with(saved)
-}
-
 test "while noise isn't known, there's no margin and no verdict but that it can't tell" {
-  tab = open_with_results(2, :four, ["1000", "3000", "2000", "1600"])
+  results: List<Text> = ["1000", "3000", "2000", "1600"]
+  tab = open_with(filled(blank_grinding(2, :four), run => results[run.combination.highs]))
   unjudged = ",Can't tell,These effects can't be compared with noise yet"
   expect effect_lines(tab) == [
     "Effect,Name,Size,Margin,Verdict,Note",
@@ -90,9 +74,9 @@ test "while noise isn't known, there's no margin and no verdict but that it can'
 }
 
 test "runs that can't tell effects from noise get no line that says within noise" {
-  tab = open_with_results(3, :eight, [
-    "39.9", "40.1", "40.1", "59.9", "50.1", "49.9", "49.9", "70.1",
-  ])
+  tab = open_with(
+    filled(blank_grinding(3, :eight), run => four_real_effects[run.combination.highs])
+  )
   unjudged = "56.5,Can't tell,These runs can't tell effects from noise"
   expect effect_lines(tab)[1..] == [
     "A,Speed,10.0,{unjudged}",
@@ -112,8 +96,7 @@ test "a name with a comma and quotes stays in one cell, and both spreadsheets ar
   tab.click("Keep the results")
   expect download_effects(tab)
     == case_1.map(line => line.split(',').list().map(cell => cell.replace("Heat", `Heat, "dry"`)))
-  tab.click("Export")
-  tab.click("Download for a spreadsheet")
+  _ = download_runs(tab)
   expect tab.downloads().map(file => file.name) == ["Filtration effects.csv", "Filtration.csv"]
   expect tab.downloads().all(file => file.body.starts_with("\u{feff}"))
 }
@@ -239,7 +222,7 @@ test "adding to a second batch changes no verdict, even with an effect at Lenth'
   added = each(0.0, 1.0, 10.0, 100.0)
   var draft = Plan { ..blank_grinding(5, :sixteen).plan, split: :two }
   (draft.settings[0].name, draft.settings[1].name) = ("Heat", "Dose")
-  var saved = experiment.lay_out(draft, 1) else panic("the plan has a problem")
+  var saved = laid_out(draft)
   for at, (name, result) in two_batches {
     highs = name.bytes.sum(letter => 1 << Int(letter - 'a'))
     run = copy saved.sheet.runs.first_where(it => it.combination.highs == highs)
@@ -372,9 +355,7 @@ test "the file agrees with Effects on the largest sheet, even with a batch for e
 
 test "very large and very small figures are still numbers to a spreadsheet" {
   power = each("e-90", "e-12", "e6", "e20", "e90")
-  var saved = filtration(:sixteen)
-  for run in copy saved.sheet.runs { saved.enter(run.number, run.entry + power) }
-
+  saved = filled(filtration(:sixteen), run => run.entry + power)
   tab = open_with(saved)
   expect_agreement(tab, saved.plan)
   size = download_effects(tab)[6][2].to_float() else panic("it isn't a number")
@@ -382,11 +363,7 @@ test "very large and very small figures are still numbers to a spreadsheet" {
 }
 
 test "a note gives the weights of a row that's only partly mixed" {
-  var saved = filtration(:sixteen)
-  for run in copy saved.sheet.runs {
-    if run.combination.highs is not 1 | 2 | 4 | 8 | 15 { saved.enter(run.number, "") }
-  }
-
+  saved = only_with(filtration(:sixteen), [1, 2, 4, 8, 15])
   notes = download_effects(open_with(saved)).map(cells => "{cells[5].cut_text("yet. ").1 else ""}")
   expect notes[1]
     == "This line is for the sum A −0.33 AB −0.33 AC −0.33 AD +0.67 BC +0.67 BD "
