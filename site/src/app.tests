@@ -1,4 +1,5 @@
 import test_tabs { css, open_blank_tab, open_tab, role }
+import ./views/helpers { results_in }
 
 with test_tabs
 
@@ -119,7 +120,7 @@ test "Ctrl+Z after a paste takes back the paste, and not a digit of another resu
   tab.press("enter")
   tab.paste("Result of run 10", "1\n2\n")
   tab.press("control+z")
-  expect [9, 10, 11].map(run => tab.value("Result of run {run}")) == ["51", "", ""]
+  expect results_in(tab, [9, 10, 11]) == ["51", "", ""]
 }
 
 type Change = typing | pasting | leaving_out | simulating

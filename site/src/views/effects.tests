@@ -1,13 +1,8 @@
 import test_tabs { BrowserTab, css }
 import ../rules/experiment
-import ./helpers { blank_filtration, effect_rows, filtration, open_with }
+import ./helpers { blank_filtration, effect_rows, filtration, open_with, percent }
 
 with test_tabs
-
-fn percent(tab: BrowserTab, row: Int, shape: Str, attribute: Str) -> Text {
-  text = tab.attribute(css(".effects > li:nth-child({row}) .{shape}"), attribute) else ""
-  (text.replace("%", "").to_float() else -1.0).to_fixed(1)
-}
 
 test "a full design shows the textbook's effects, each on its own" {
   tab = open_with(filtration(:sixteen))
@@ -24,11 +19,17 @@ test "a full design shows the textbook's effects, each on its own" {
   expect effect_rows(tab).size == 10
 }
 
+// Where one of a row's rectangles starts, and how wide it is.
+fn span_of(tab: BrowserTab, row: Int, shape: Str) -> List<Text> {
+  rectangle = ".effects > li:nth-child({row}) .{shape}"
+  ["x", "width"].map(attribute => percent(tab, rectangle, attribute, places: 1))
+}
+
 test "a bar runs from zero toward its sign, against a band as wide as the margin" {
   tab = open_with(filtration(:sixteen))
-  expect (percent(tab, 1, "size", "x"), percent(tab, 1, "size", "width")) == ("50.0", "50.0")
-  expect (percent(tab, 2, "size", "x"), percent(tab, 2, "size", "width")) == ("8.1", "41.9")
-  expect (percent(tab, 2, "band", "x"), percent(tab, 2, "band", "width")) == ("35.0", "30.1")
+  expect span_of(tab, 1, "size") == ["50.0", "50.0"]
+  expect span_of(tab, 2, "size") == ["8.1", "41.9"]
+  expect span_of(tab, 2, "band") == ["35.0", "30.1"]
 }
 
 test "half a design shows each mixed pair in one row" {

@@ -122,6 +122,10 @@ pub fn run_order(tab: BrowserTab) -> List<Text> { tab.texts(css(".run-number")) 
 
 pub fn batches_shown(tab: BrowserTab) -> Text { tab.texts(css(".run-sheet .batch")).join("") }
 
+pub fn results_in(tab: BrowserTab, runs: [Int]) -> List<Text> {
+  runs.map(run => tab.value("Result of run {run}"))
+}
+
 // Each row of the sheet from the top, as in "3: 24 10 2 slow = 45".
 pub fn sheet_rows(tab: BrowserTab) -> List<Text> {
   run_numbers = run_order(tab)
@@ -148,16 +152,53 @@ pub fn combinations_in(
   })
 }
 
-// Each effect from the top, as in "A Heat: +21.6 ±6.5 stands out".
-pub fn effect_rows(tab: BrowserTab) -> List<Text> {
-  (names, figures) = (tab.texts(css(".effect .blend")), tab.texts(css(".effect .figure")))
+fn rows_in(tab: BrowserTab, selector: Str) -> List<Text> {
+  (names, figures) = (tab.texts(css("{selector} .blend")), tab.texts(css("{selector} .figure")))
   List.filled_by(names.size, at => "{names[at]}: {figures[at]}")
 }
 
+// Each effect from the top, as in "A Heat: +21.6 ±6.5 stands out".
+pub fn effect_rows(tab: BrowserTab) -> List<Text> { rows_in(tab, ".effect") }
+
 // Each shift from the top, as in "Batch 2's shift: +18.6 ±7.6".
-pub fn shift_rows(tab: BrowserTab) -> List<Text> {
-  (names, figures) = (tab.texts(css(".shift .blend")), tab.texts(css(".shift .figure")))
-  List.filled_by(names.size, at => "{names[at]}: {figures[at]}")
+pub fn shift_rows(tab: BrowserTab) -> List<Text> { rows_in(tab, ".shift") }
+
+// `name` is like "AB", "Batch 2" or "average". `weight` is what's written before it, such as "+" or
+// "−0.33", and is empty for a row's first part.
+pub data ShownPart { name: Text, weight: Text = "" }
+
+// `figure` is all that follows the row's name, a word at a time, with plain numbers.
+pub data ShownRow { parts: List<ShownPart>, figure: List<Text> }
+
+// Reads a row such as "AB Speed × Feed − CD Depth × Angle: −1.0 ±9.3 stands out" as a person would,
+// so each weight goes with the letters that follow it. The figure may be left off.
+pub fn read_row(row: Str) -> ShownRow {
+  (name, figure) = row.cut(':')
+  var parts = List<ShownPart>(), weight = ""
+  if name.starts_with("Batch") { parts.push(ShownPart { name: name.cut('\'').0 }) }
+  for word in name.words() {
+    if word == "average" or is_letters(word) {
+      parts.push(ShownPart { name: word, weight })
+      weight = ""
+    } else if word.starts_with("+") or word.starts_with("−") {
+      weight = word
+    }
+  }
+
+  plain = (figure else "").replace("−", "-").replace("+", "").replace("±", "")
+  ShownRow { parts, figure: words_in(plain) }
+}
+
+pub fn ShownRow.names(self) -> List<Text> { @parts.map(part => part.name) }
+
+pub fn words_in(text: Str) -> List<Text> { text.words().list().map(word => copy word) }
+
+pub fn is_letters(word: Str) -> Bool { word.bytes.all(byte => byte is 'A'..='H') }
+
+// An attribute of a chart's shape that's given as a percentage, such as a bar's width.
+pub fn percent(tab: BrowserTab, shape: Str, attribute: Str, places: Int = 0) -> Text {
+  text = tab.attribute(css(shape), attribute) else panic("{shape} has no {attribute}")
+  (text.replace("%", "").to_float() else panic("{text} isn't a percentage")).to_fixed(places)
 }
 
 pub fn finish_sheet(tab: BrowserTab) {

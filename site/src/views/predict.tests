@@ -6,7 +6,7 @@ import ../rules/prediction { Predictor }
 import ../rules/term { all_terms }
 import ./helpers {
   blank_filtration, combinations_in, filled, filtration, folded_filtration, grinding, open_with,
-  setting_names,
+  percent, setting_names,
 }
 
 with test_tabs
@@ -27,11 +27,6 @@ fn set_dials(tab: BrowserTab, heat: Int, pressure: Int, dose: Int, stirring: Str
   tab.click(css(".dial button", text: stirring))
 }
 
-fn gauge_at(tab: BrowserTab, shape: Str, attribute: Str) -> Text {
-  text = tab.attribute(css(".gauge {shape}"), attribute) else ""
-  (text.replace("%", "").to_float() else -1.0).to_fixed(0)
-}
-
 test "a point between the levels is predicted from the effects" {
   // With Heat halfway up from its middle and fast Stirring, that's
   // 70.0625 + (21.625 / 2 + 14.625 + 16.625 / 2) / 2.
@@ -44,9 +39,9 @@ test "a point between the levels is predicted from the effects" {
   // The margin is 2.571 * 5.056 * sqrt(1 + 2.5 / 16), and the gauge runs from 43 to 104.
   expect tab.is_visible("±14.0 for noise, in a single new run")
   expect [
-    gauge_at(tab, "circle", "cx"),
-    gauge_at(tab, ".noise", "x1"),
-    gauge_at(tab, ".noise", "x2"),
+    percent(tab, ".gauge circle", "cx"),
+    percent(tab, ".gauge .noise", "x1"),
+    percent(tab, ".gauge .noise", "x2"),
   ] == ["72", "49", "95"]
 }
 
@@ -93,8 +88,8 @@ test "an untried combination shows what each twin would make it" {
   expect tab.is_visible("45.0 to 83.5 {caveat}")
 
   // A margin of 168 on each side takes the gauge from -123 to 251.5. The third result is 96.
-  expect [gauge_at(tab, ".doubt", "x1"), gauge_at(tab, ".doubt", "x2")] == ["45", "55"]
-  expect gauge_at(tab, ".seen:nth-of-type(4)", "x1") == "58"
+  expect [percent(tab, ".gauge .doubt", "x1"), percent(tab, ".gauge .doubt", "x2")] == ["45", "55"]
+  expect percent(tab, ".gauge .seen:nth-of-type(4)", "x1") == "58"
   expect tab.texts(css(".doubts li"))[2..4]
     == ["73.5 if it's all AC Heat × Dose", "55.0 if it's all BD Pressure × Stirring"]
 
@@ -217,8 +212,8 @@ test "a prediction is for the first batch, whatever the second's shift, and says
     == ["±20.1 for noise, in a single new run", "Your results so far, each less its batch's shift"]
 
   // The gauge runs from 44.4 to 122.2, and run 13's 71 is 72.4 without its shift.
-  expect gauge_at(tab, "circle", "cx") == "74"
-    and gauge_at(tab, ".seen:nth-of-type(14)", "x1") == "36"
+  expect percent(tab, ".gauge circle", "cx") == "74"
+    and percent(tab, ".gauge .seen:nth-of-type(14)", "x1") == "36"
   for run in 1..=8 { tab.click("Leave out run {run}") }
 
   expect tab.texts(css(".forecast > p")) == ["Predicted Rate for batch 2 Tried"]

@@ -2,7 +2,7 @@ import random
 import test_tabs { BrowserTab, css, open_tab, wait }
 import ./helpers {
   batches_shown, blank_filtration, download_runs, filtration, grinding, notebook_with, open_with,
-  run_order, send_to_colleague, setting_names, sheet_rows,
+  results_in, run_order, send_to_colleague, setting_names, sheet_rows,
 }
 
 with test_tabs
@@ -99,7 +99,7 @@ test "a double click in a sorted sheet reaches the result that it's aimed at, af
   tab.type("Result of run 2", "999")
   tab.double_click("Result of run 4")
   tab.press("7")
-  expect [1, 2, 4].map(run => tab.value("Result of run {run}")) == ["65", "999", "7"]
+  expect results_in(tab, [1, 2, 4]) == ["65", "999", "7"]
 }
 
 type Gesture = typing | pasting | leaving_out | tabbing
@@ -166,10 +166,6 @@ test "the keys move up and down the results, and stop at the ends" {
   expect tab.is_focused("Result of run 8")
   tab.press("up")
   expect tab.is_focused("Result of run 7")
-}
-
-fn results_in(tab: BrowserTab, runs: [Int]) -> List<Text> {
-  runs.map(run => tab.value("Result of run {run}"))
 }
 
 test "what's typed after Enter or an arrow key replaces the result that it reaches" {
@@ -248,7 +244,7 @@ test "a pasted column goes in as the rows are shown, and its gaps stay missing" 
   tab = open_with(blank_filtration(:eight))
   tab.click(css("th button", text: "Run"))
   tab.paste("Result of run 8", "1.5\r\n\r\n2.5\r\n")
-  expect [8, 7, 6, 5].map(run => tab.value("Result of run {run}")) == ["1.5", "", "2.5", ""]
+  expect results_in(tab, [8, 7, 6, 5]) == ["1.5", "", "2.5", ""]
   tab.click("Undo")
   expect tab.texts(css(".progress")) == ["0 of 8 results in"]
 }
@@ -296,7 +292,7 @@ test "nothing erases a result from another tab that this one hasn't heard of yet
   tab.store(:unsent, "notebook", notebook_with(saved), is_heard: false)
   if button.is_empty() { tab.type("Result of run 1", "8") } else { tab.click(button) }
   tab.reload()
-  expect [1, 2, 3].map(run => tab.value("Result of run {run}")) == [first_result, "", "6"]
+  expect results_in(tab, [1, 2, 3]) == [first_result, "", "6"]
 }
 
 test "a sheet of 64 runs draws them all" {

@@ -3,7 +3,9 @@ import test_tabs { BrowserTab, css }
 import ../rules/combination { in_batch }
 import ../rules/design { Budget }
 import ../rules/mixing { Blend }
-import ./helpers { blank_grinding, effect_rows, filtration, grinding, only_with, open_with }
+import ./helpers {
+  ShownPart, blank_grinding, effect_rows, filtration, grinding, only_with, open_with, read_row,
+}
 
 with test_tabs
 
@@ -56,18 +58,10 @@ test "a part that's given by its letters alone has its name in a tooltip" {
   expect tab.attribute(css(".average .letters", text: "BD"), "data-tip") == "Pressure × Stirring"
 }
 
-// Reads a row as a person would, so each weight goes with the letters that follow it.
-fn read_row(name: Str) -> List<(Text, F64)> {
-  var parts = List<(Text, F64)>(), weight = 1.0
-  for word in name.replace("−", "-").words() {
-    if word == "average" or word.bytes.all(byte => byte is 'A'..='H') {
-      parts.push((word, weight))
-    } else if word[0] is '+' | '-' {
-      weight = word.to_float() else if word == "-" { -1.0 } else { 1.0 }
-    }
-  }
-
-  parts
+// The number that's written before a part, where a sign alone stands for 1.
+fn weight_of(part: ShownPart) -> F64 {
+  written = part.weight.replace("−", "-")
+  (if written is "+" | "-" { "{written}1" } else { written }).to_float() else panic("it has none")
 }
 
 fn expect_rows(tab: BrowserTab, blends: [Blend]) {
@@ -75,11 +69,13 @@ fn expect_rows(tab: BrowserTab, blends: [Blend]) {
   wanted = blends.filter(blend => blend.is_mixed() or blend.lead != :average)
   expect shown.size == wanted.size
   for blend in wanted {
-    row = shown.first_where(parts => parts[0].0 == blend.lead.letters()) else []
-    expect row.map(part => part.0) == blend.parts.map(part => part.term.letters())
+    lead = ShownPart { name: blend.lead.letters() }
+    row = shown.first_where(it => it.parts[0] == lead) else panic("{lead.name} leads no row")
+    expect row.names() == blend.parts.map(part => part.term.letters())
 
-    // A weight is written to two digits.
-    for at, part in blend.parts { expect (row[at].1 / part.weight).is_near(1.0, 0.05) }
+    // A weight is written to two digits, and the lead's is 1.
+    weights = [1.0] + row.parts[1..].map(part => weight_of(part))
+    for at, part in blend.parts { expect (weights[at] / part.weight).is_near(1.0, 0.05) }
   }
 }
 

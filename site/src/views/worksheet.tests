@@ -6,9 +6,9 @@ import ../rules/experiment
 import ../rules/plan { Plan }
 import ../rules/term { all_terms }
 import ./helpers {
-  blank_filtration, blank_grinding, download_effects, download_runs, effect_rows, filled,
-  filtration, finish_sheet, folded_filtration, four_real_effects, grinding, laid_out, notebook_with,
-  only_with, open_with, sheet_rows, shift_rows,
+  ShownRow, blank_filtration, blank_grinding, download_effects, download_runs, effect_rows, filled,
+  filtration, finish_sheet, folded_filtration, four_real_effects, grinding, is_letters, laid_out,
+  notebook_with, only_with, open_with, read_row, sheet_rows, shift_rows, words_in,
 }
 
 with test_tabs
@@ -240,37 +240,11 @@ test "adding to a second batch changes no verdict, even with an effect at Lenth'
     == ["Batch 2 − AB,Batch 2's shift − Heat × Dose"]
 }
 
-// A row of Effects as it's shown, such as "AB Speed × Feed + CD Depth × Angle: −1.0 ±9.3 stands
-// out". `parts` would be AB and CD, `weights` has what comes before each part but the first, and
-// `figure` is all that follows the colon, a word at a time.
-data ShownRow { parts: List<Text>, weights: List<Text>, figure: List<Text> }
-
-fn words_in(text: Str) -> List<Text> { text.words().list().map(word => copy word) }
-
-fn is_letters(word: Str) -> Bool { word.bytes.all(byte => byte is 'A'..='H') }
-
-fn read_row(row: Str) -> ShownRow {
-  (name, figure) = row.cut(':')
-  first: List<Text> = if name.starts_with("Batch") {
-    [name.cut('\'').0]
-  } else if name.starts_with("The average") {
-    ["the overall level"]
-  } else {
-    []
-  }
-
-  ShownRow {
-    parts: first + words_in(name).filter(word => is_letters(word)),
-    weights: words_in(name).filter(word => word.starts_with("+") or word.starts_with("−")),
-    figure: words_in((figure else "").replace("−", "-").replace("+", "").replace("±", "")),
-  }
-}
-
-// What a note names, written as in the Effect column.
+// What a note names, written as `read_row` would.
 fn named_in(note: Str) -> List<Text> {
   words = words_in(note.replace(",", ""))
   var named: List<Text> = words.filter(word => is_letters(word))
-  if note.contains("the overall level") { named.push("the overall level") }
+  if note.contains("the overall level") { named.push("average") }
   for word in words {
     if word.strip_suffix("'s")?.to_int() is some(batch) { named.push("Batch {batch}") }
   }
@@ -284,11 +258,11 @@ fn in_names(part: Str, plan: Plan) -> Text {
 }
 
 // The Effect and the Name of a line that has this row's figure.
-fn ShownRow.labels(self, plan: Plan) -> List<Text> {
-  var letters = @parts[0], names = in_names(@parts[0], plan)
-  for at, part in @parts[1..] {
-    letters += " {@weights[at]} {part}"
-    names += " {@weights[at]} {in_names(part, plan)}"
+fn labels_for(row: ShownRow, plan: Plan) -> List<Text> {
+  var letters = row.parts[0].name, names = in_names(row.parts[0].name, plan)
+  for part in row.parts[1..] {
+    letters += " {part.weight} {part.name}"
+    names += " {part.weight} {in_names(part.name, plan)}"
   }
 
   [letters, names]
@@ -300,14 +274,14 @@ fn expect_agreement(tab: BrowserTab, plan: Plan) {
   shifts = shift_rows(tab).map(read_row)
   shown = effect_rows(tab).map(read_row) + shifts + tab.texts(css(".average .blend")).map(read_row)
   lines = download_effects(tab)[1..].list()
-  listed =
-    all_terms(plan.settings.size)[1..].map(term => term.letters()) + shifts.map(row => row.parts[0])
+  listed = all_terms(plan.settings.size)[1..].map(term => term.letters())
+    + shifts.map(row => row.parts[0].name)
   expect lines.size == listed.size
 
   for at, cells in lines {
     lead = listed[at]
-    led = shown.first_where(row => row.parts[0] == lead)
-    expect cells[..2] == (led?.labels(plan) else [lead, in_names(lead, plan)])
+    led = shown.first_where(row => row.parts[0].name == lead)
+    expect cells[..2] == (led.map(row => labels_for(row, plan)) else [lead, in_names(lead, plan)])
 
     figure = led?.figure else []
     expect cells[2] == (figure.get(0) else "") and cells[3] == (figure.get(1) else "")
@@ -324,7 +298,7 @@ fn expect_agreement(tab: BrowserTab, plan: Plan) {
 
     expect cells[4] == verdict and cells[5].starts_with(headline) == (verdict == "Can't tell")
 
-    together = shown.filter(row => row.parts.has(lead)).flat_map(row => row.parts)
+    together = shown.filter(row => row.names().has(lead)).flat_map(row => row.names())
     named = Set.of(together).keys().sorted()
     expect named_in(cells[5]) == if named.size > 1 { named } else { [] }
   }
