@@ -16,7 +16,7 @@ fn mixed_by(factor_count: FactorCount, budget: Budget) -> List<Int?> {
   })
 }
 
-// These are the ticket's.
+// The pairs that are mixed by two batches and by four, or none where that split isn't offered.
 test mixed_by {
   3, :sixteen    => [0, 0]
   4, :sixteen    => [0, 1]

@@ -204,3 +204,17 @@ pub fn percent(tab: BrowserTab, shape: Str, attribute: Str, places: Int = 0) -> 
 pub fn finish_sheet(tab: BrowserTab) {
   while tab.is_enabled("Simulate next run") { tab.click("Simulate next run") }
 }
+
+// The inkjet example, sorted by result so that its two batches are interleaved.
+pub fn sorted_with_a_batch_at_5() -> BrowserTab {
+  tab = open_tab("/")
+  tab.click(css("th button", text: "Droplet speed (m/s)"))
+  tab.click("Start a batch at run 5")
+  tab
+}
+
+pub fn expect_a_batch_at_5(tab: BrowserTab) {
+  expect run_order(tab).size == 16 and tab.is_visible("Batch")
+  expect batches_shown(tab)
+    == run_order(tab).map(run => if run is "1" | "2" | "3" | "4" { "1" } else { "2" }).join("")
+}

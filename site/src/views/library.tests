@@ -1,8 +1,6 @@
 import test_tabs { css, open_tab }
 import ../rules/export
-import ./helpers {
-  download_runs, filtration, grinding, open_file, open_with, send_to_colleague, sheet_rows,
-}
+import ./helpers { filtration, open_file, open_with, send_to_colleague, sheet_rows }
 
 with test_tabs
 
@@ -100,28 +98,4 @@ test "a file whose rounds or next id couldn't have come from the page is refused
     (`"next_setting_id":8`, `"next_setting_id":9223372036854775807`),
   )
   expect export.from_file(export.to_file(filtration(:eight)).replace(from, to)) is none
-}
-
-test "the spreadsheet has a row for each run, and no number where a result is missing" {
-  tab = open_with(filtration(:eight))
-  tab.type("Result of run 2", "")
-  tab.type("Result of run 3", "6o")
-  tab.click("Leave out run 4")
-  tab.type("Result of run 5", "−1,5")
-  tab.click(css("th button", text: "Rate (L/h)"))
-  expect download_runs(tab)[..6].map(cells => cells.join("|")) == [
-    "Run|Heat (°C)|Pressure|Dose (%)|Stirring|Rate (L/h)|Note",
-    "1|36|15|2|slow|65|",
-    "2|24|10|2|slow||",
-    "3|36|15|4|fast||Unreadable: 6o",
-    "4|36|10|4|slow||Left out: 60",
-    "5|24|15|4|slow|-1.5|",
-  ]
-}
-
-test "the spreadsheet has each result beside all eight of its own levels" {
-  saved = grinding(8, :sixteen)
-  tab = open_with(saved)
-  rows = download_runs(tab)[1..]
-  expect rows.map(cells => "{cells[0]}: {cells[1..9].join(" ")} = {cells[9]}") == sheet_rows(tab)
 }

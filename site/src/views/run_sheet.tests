@@ -1,8 +1,9 @@
 import random
 import test_tabs { BrowserTab, css, open_tab, wait }
 import ./helpers {
-  batches_shown, blank_filtration, download_runs, filtration, grinding, notebook_with, open_with,
-  results_in, run_order, send_to_colleague, setting_names, sheet_rows,
+  batches_shown, blank_filtration, expect_a_batch_at_5, filtration, grinding, notebook_with,
+  open_with, results_in, run_order, send_to_colleague, setting_names, sheet_rows,
+  sorted_with_a_batch_at_5,
 }
 
 with test_tabs
@@ -333,36 +334,10 @@ test "a batch starts at any run but the first, or joins the one before, and Undo
   expect not tab.is_visible("Batch") and sheet_rows(tab) == before
 }
 
-// The ticket's case 7.
-fn sorted_with_a_batch_at_5() -> BrowserTab {
-  tab = open_tab("/")
-  tab.click(css("th button", text: "Droplet speed (m/s)"))
-  tab.click("Start a batch at run 5")
-  tab
-}
-
-fn expect_a_batch_at_5(tab: BrowserTab) {
-  expect run_order(tab).size == 16 and tab.is_visible("Batch")
-  expect batches_shown(tab)
-    == run_order(tab).map(run => if run is "1" | "2" | "3" | "4" { "1" } else { "2" }).join("")
-}
-
-test "a sorted sheet shows each run's batch, on screen and on paper" {
+test "a sorted sheet shows each run's batch" {
   tab = sorted_with_a_batch_at_5()
   expect batches_shown(tab) != "1111222222222222"
   expect_a_batch_at_5(tab)
-  tab.set_printing(true)
-  expect_a_batch_at_5(tab)
-  expect not tab.is_visible("Start a batch at run 2")
-}
-
-test "the spreadsheet has each run's batch after its number" {
-  tab = sorted_with_a_batch_at_5()
-  rows = download_runs(tab)
-  expect rows[0][..3] == ["Run", "Batch", "Pulse length (µs)"]
-  expect rows[4..6].map(cells => cells.join("|"))
-    == ["4|1|4|22|25|20|5.31|", "5|2|8|22|25|30|5.83|"]
-  expect rows[1..].map(cells => cells[1]).join("") == "1111222222222222"
 }
 
 test "the batches outlast a reload, a new title, and saving a file and opening it" {

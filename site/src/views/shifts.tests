@@ -1,4 +1,3 @@
-// The cases are those of the ticket "Allow for a shift between batches of runs".
 import test_tabs { BrowserTab, css, open_tab }
 import ../rules/experiment
 import ./helpers {
@@ -10,7 +9,8 @@ with test_tabs
 
 const mixed_with_shifts = "The completed runs can't tell these from a shift between batches:"
 
-fn expect_case_1(tab: BrowserTab, shift: Str = "+18.6") {
+// What Effects shows for `folded_filtration`: the textbook's effects, with the shift kept apart.
+fn expect_shift_allowed_for(tab: BrowserTab, shift: Str = "+18.6") {
   expect batches_shown(tab) == "1111111122222222"
   expect tab.texts(css(".findings .lead > *")) == [
     "5 effects stand out from the noise",
@@ -47,7 +47,7 @@ test "follow-up results that all come in higher leave the effects standing" {
   tab.click("Effects")
   typed = sheet_rows(tab)[8..].map(row => "{rate_in(row) + added}")
   tab.paste("Result of run 9", typed.join("\n"))
-  expect_case_1(tab, shift: shift)
+  expect_shift_allowed_for(tab, shift: shift)
   expect List.filled_by(8, at => tab.value("Result of run {at + 9}")) == typed
 }
 
@@ -78,7 +78,7 @@ test "joining the batches pools their results, and one Undo parts them again" {
   tab.click("Join batch 2 to batch 1")
   expect_pooled(tab)
   tab.click("Undo")
-  expect_case_1(tab)
+  expect_shift_allowed_for(tab)
 }
 
 // The page wrote this before it had batches. It's `folded_filtration(20)`.
@@ -96,7 +96,7 @@ test "what was saved before there were batches opens as one, from the browser or
 
   expect_pooled(tab)
   tab.click("Start a batch at run 9")
-  expect_case_1(tab)
+  expect_shift_allowed_for(tab)
 }
 
 test "a setting that changed with the batch is named in the shift's row, and has none of its own" {
