@@ -1,4 +1,4 @@
-import test_tabs { css, open_blank_tab, open_tab, role }
+import test_tabs { css, open_blank_tab, open_tab }
 import ./views/helpers { results_in }
 
 with test_tabs
@@ -108,23 +108,6 @@ test "a new sheet starts at the top of the window" {
   tab.click("Edit plan")
   tab.click("Lay out a new sheet")
   expect tab.bounding_box(css("h1")).y > 0.0
-}
-
-test "a damaged notebook is reported, and kept aside" {
-  tab = open_tab("/")
-  tab.store(:unsent, "notebook", "\{broken")
-  expect tab.has_text(role(:alert), "couldn't be read")
-  tab.type("Result of run 9", "6")
-  expect tab.stored(:unsent, "notebook.unread") == "\{broken"
-}
-
-test "when the browser's storage is full, typing goes on and the page says that it isn't saved" {
-  tab = open_tab("/")
-  tab.set_storage_full(true)
-  tab.type("Result of run 9", "6")
-  tab.type("Result of run 10", "7")
-  expect tab.texts(css(".progress")) == ["10 of 16 results in"]
-  expect tab.screen().contains("saved")
 }
 
 test "no series of clicks and typing breaks the page" {

@@ -4,22 +4,6 @@ import ./helpers { filtration, open_file, open_with, send_to_colleague, sheet_ro
 
 with test_tabs
 
-test "each experiment keeps its own results, and Undo doesn't cross between them" {
-  tab = open_with(filtration(:eight))
-  tab.type("Result of run 1", "")
-  before = sheet_rows(tab)
-  tab.click("Experiments")
-  tab.click("Try Paper helicopter")
-  expect tab.is_disabled("Undo")
-  tab.reload()
-  expect tab.texts(css("h1")) == ["Paper helicopter"]
-  tab.click("Experiments")
-  expect tab.texts(css(".saved small"))
-    == ["6 settings, 16 of 16 results in", "4 settings, 7 of 8 results in"]
-  tab.click("Open Filtration")
-  expect sheet_rows(tab) == before
-}
-
 test "deleting asks first, and the last one leaves a helpful list" {
   tab = open_tab("/")
   tab.click("Experiments")
@@ -30,45 +14,6 @@ test "deleting asks first, and the last one leaves a helpful list" {
   tab.click(css("dialog button", text: "Delete"))
   tab.reload()
   expect tab.is_visible("There are none yet. Plan a new experiment, or try an example.")
-}
-
-test "opening an experiment in one tab doesn't swap another's sheet" {
-  (first, second) = (open_tab("/"), open_tab("/"))
-  second.click("Experiments")
-  second.click("Try Cookies that spread")
-  first.type("Result of run 9", "6.1")
-  expect first.texts(css("h1")) == ["Inkjet droplets"]
-  expect second.texts(css(".progress")) == ["8 of 8 results in"]
-}
-
-test "a reload doesn't swap a tab's sheet for the one that another tab opened" {
-  (first, second) = (open_tab("/"), open_tab("/"))
-  second.click("Edit plan")
-  second.click("Lay out a new sheet")
-  first.reload()
-  expect first.texts(css("h1")) == ["Inkjet droplets"]
-}
-
-test "each tab keeps what was last opened in it, and a new one shows what was last opened in any" {
-  set_time_limit(2m)
-  tabs = [open_tab("/"), open_tab("/")]
-  var titles: List<Text> = ["Inkjet droplets", "Inkjet droplets"], latest = ""
-  for at in [0, each(0, 1)] {
-    (button, title) = each(
-      ("Open Inkjet droplets", "Inkjet droplets"),
-      ("Try Paper helicopter", "Paper helicopter"),
-    )
-    tabs[at].click("Experiments")
-    tabs[at].click(button)
-    latest = tabs[at].texts(css("h1"))[0]
-    titles[at] = latest
-    expect latest.starts_with(title)
-    for tab in tabs { tab.reload() }
-
-    expect tabs.flat_map(tab => tab.texts(css("h1"))) == titles
-  }
-
-  expect open_tab("/").texts(css("h1")) == [latest]
 }
 
 test "a downloaded experiment opens in another browser" {

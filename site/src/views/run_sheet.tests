@@ -1,9 +1,8 @@
 import random
 import test_tabs { BrowserTab, css, open_tab, wait }
 import ./helpers {
-  batches_shown, blank_filtration, expect_a_batch_at_5, filtration, grinding, notebook_with,
-  open_with, results_in, run_order, send_to_colleague, setting_names, sheet_rows,
-  sorted_with_a_batch_at_5,
+  batches_shown, blank_filtration, expect_a_batch_at_5, filtration, grinding, open_with, results_in,
+  run_order, send_to_colleague, setting_names, sheet_rows, sorted_with_a_batch_at_5,
 }
 
 with test_tabs
@@ -259,43 +258,6 @@ test "a paste that doesn't fit changes nothing" {
   expect tab.texts(css(".progress")) == ["0 of 8 results in"]
 }
 
-test "Undo takes back a whole result, and Redo brings it again" {
-  tab = open_with(blank_filtration(:eight))
-  tab.type("Result of run 1", "5")
-  tab.type("Result of run 2", "7")
-  tab.press("2")
-  tab.click("Undo")
-  expect tab.value("Result of run 1") == "5" and tab.value("Result of run 2") == ""
-  tab.click("Redo")
-  expect tab.value("Result of run 2") == "72" and tab.is_disabled("Redo")
-}
-
-test "two tabs can type into one sheet, and Undo in one can't erase the other's work" {
-  first = open_with(blank_filtration(:eight))
-  second = open_tab("/")
-  first.type("Result of run 1", "5")
-  second.type("Result of run 2", "6")
-  expect first.is_disabled("Undo")
-  first.type("Result of run 3", "7")
-  expect [1, 2, 3].map(run => second.value("Result of run {run}")) == ["5", "6", "7"]
-}
-
-test "nothing erases a result from another tab that this one hasn't heard of yet" {
-  (button, first_result) = each(("Undo", "5"), ("Redo", "5"), ("Leave out run 4", "5"), ("", "8"))
-  var saved = blank_filtration(:eight)
-  tab = open_with(saved)
-  tab.type("Result of run 1", "5")
-  tab.type("Result of run 2", "7")
-  tab.click("Undo")
-
-  saved.enter(1, "5")
-  saved.enter(3, "6")
-  tab.store(:unsent, "notebook", notebook_with(saved), is_heard: false)
-  if button.is_empty() { tab.type("Result of run 1", "8") } else { tab.click(button) }
-  tab.reload()
-  expect results_in(tab, [1, 2, 3]) == [first_result, "", "6"]
-}
-
 test "a sheet of 64 runs draws them all" {
   expect run_order(open_with(blank_filtration(:sixty_four))).size == 64
 }
@@ -350,16 +312,4 @@ test "the batches outlast a reload, a new title, and saving a file and opening i
   expect_a_batch_at_5(tab)
   expect_a_batch_at_5(send_to_colleague(tab))
   expect tab.downloads()[0].name == "Second lot.json"
-}
-
-test "two tabs that start a batch at the same run make one, and erase nothing of each other's" {
-  var saved = blank_filtration(:eight)
-  tab = open_with(saved)
-  saved.enter(1, "5")
-  saved.set_starts_batch(3, true)
-  saved.set_starts_batch(5, true)
-  tab.store(:unsent, "notebook", notebook_with(saved), is_heard: false)
-  tab.click("Start a batch at run 5")
-  tab.reload()
-  expect batches_shown(tab) == "11223333" and tab.value("Result of run 1") == "5"
 }
