@@ -17,6 +17,17 @@ test "Undo takes back a whole result, and Redo brings it again" {
   expect tab.value("Result of run 2") == "72" and tab.is_disabled("Redo")
 }
 
+test "typing after Undo is a new step, even without leaving the field" {
+  tab = open_tab("/")
+  tab.focus("Result of run 9")
+  for key in ["5", "1", "control+z"] { tab.press(key) }
+  expect tab.value("Result of run 9") == "" and tab.is_enabled("Redo")
+  for key in ["7", "2"] { tab.press(key) }
+  expect tab.value("Result of run 9") == "72" and tab.is_disabled("Redo")
+  tab.press("control+z")
+  expect tab.value("Result of run 9") == "" and tab.is_disabled("Undo")
+}
+
 test "each experiment keeps its own results, and Undo doesn't cross between them" {
   tab = open_with(filtration(:eight))
   tab.type("Result of run 1", "")

@@ -1,11 +1,7 @@
 import test_tabs { BrowserTab, css }
-import ./helpers { filled, filtration, folded_filtration, grinding, open_with }
+import ./helpers { filled, filtration, folded_filtration, grinding, open_effect, open_with }
 
 with test_tabs
-
-fn open_effect(tab: BrowserTab, row: Int) {
-  tab.click(css(".effects > li:nth-child({row}) .effect"))
-}
 
 // The result that a height stands for, given that the scale runs from 43 at 110 to 104 at 10.
 fn result_at(tab: BrowserTab, shape: Str, attribute: Str) -> Text {

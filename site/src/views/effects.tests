@@ -1,6 +1,8 @@
 import test_tabs { BrowserTab, css }
 import ../rules/experiment
-import ./helpers { blank_filtration, effect_rows, filtration, open_with, percent }
+import ./helpers {
+  blank_filtration, effect_rows, filtration, inkjet_with, open_effect, open_with, percent,
+}
 
 with test_tabs
 
@@ -67,4 +69,38 @@ test "a mixed effect that stands out is counted and colored as one" {
   tab = open_with(experiment.from_example(:helicopter))
   expect tab.is_visible("4 effects stand out, and 1 of them is mixed")
   expect tab.texts(css("li.mixed[data-verdict=stands_out] > .effect .letters")) == ["AB", "CE"]
+}
+
+test "a pasted column with one large effect has it stand out, and puts a small one down to noise" {
+  tab = inkjet_with("8.0 12.2 11.8 7.2 12.0 8.6 12.4 7.8")
+  expect tab.is_visible("Pasted into 8 runs, in the order that they were shown.")
+  expect tab.texts(css(".findings h2")) == ["1 effect stands out from the noise"]
+  expect effect_rows(tab)[..2]
+    == ["A Pulse length: +4.20 ±1.13 stands out", "C Ink temperature: +0.60 ±1.13 within noise"]
+  open_effect(tab, 2)
+  expect tab.texts(css(".meaning")) == [
+    "Changing Ink temperature from 25 to 40 °C raises Droplet speed by 0.60 m/s, on average. "
+      + "Noise alone could have done that.",
+  ]
+}
+
+fn standouts(tab: BrowserTab) -> List<Text> {
+  effect_rows(tab).filter_map(row => row.strip_suffix(" stands out").map(rest => "{rest}"))
+}
+
+test "the headline says when the only effect that stands out is mixed" {
+  tab = inkjet_with("8.0 8.2 11.8 11.2 8.0 12.6 12.4 7.8")
+  expect tab.texts(css(".findings h2")) == ["1 effect stands out, but it's mixed"]
+  expect standouts(tab)
+    == ["AB Pulse length × Voltage + CD Ink temperature × Nozzle size: +4.00 ±1.13"]
+}
+
+test "the headline counts how many of those that stand out are mixed" {
+  tab = inkjet_with("4.0 12.2 11.8 11.2 8.0 8.6 16.4 7.8")
+  expect tab.texts(css(".findings h2")) == ["3 effects stand out, and 2 of them are mixed"]
+  expect standouts(tab) == [
+    "A Pulse length: +4.20 ±1.69",
+    "AB Pulse length × Voltage + CD Ink temperature × Nozzle size: +4.00 ±1.69",
+    "AC Pulse length × Ink temperature + BD Voltage × Nozzle size: +3.80 ±1.69",
+  ]
 }

@@ -214,6 +214,22 @@ test "a fold-over clears the sugar's name, as the cookies' card promises" {
   expect tab.texts(css("[data-verdict=within_noise] > .effect .blend")).has("D Sugar")
 }
 
+test "the cookies' first choice reverses every setting, which leaves only the pairs mixed" {
+  tab = open_tab("/")
+  tab.click("Experiments")
+  tab.click("Try Cookies that spread")
+  tab.click("Follow up")
+  expect tab.is_visible(
+    "More runs can separate them. Each choice keeps every setting high and low equally often."
+  )
+  expect tab.texts(css(".choice"))[0]
+    == "8 more runs The first sheet again, with every setting reversed"
+  expect tab.texts(css(".freed")) == ["Separates A B C D E F G"]
+  tab.click("Add 8 runs to the sheet")
+  expect tab.is_visible("Added 8 runs to the end of the sheet, in a shuffled order.")
+  expect tab.texts(css(".findings h2")) == ["The finished sheet will leave 21 effects mixed"]
+}
+
 test "a first round that isn't balanced by itself is never offered again" {
   (factor_count, offers) = each((2, ""), (3, "Separates every effect"))
 

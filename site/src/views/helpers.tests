@@ -87,6 +87,13 @@ pub fn open_with(saved: Experiment) -> BrowserTab {
   tab
 }
 
+// The page as it first opens, with these results pasted over the inkjet example's from run 1 down.
+pub fn inkjet_with(results: Str) -> BrowserTab {
+  tab = open_tab("/")
+  tab.paste("Result of run 1", words_in(results).join("\n"))
+  tab
+}
+
 pub fn open_file(tab: BrowserTab, name: Str, contents: [u8]) {
   tab.click("Experiments")
   tab.add_file(name, "application/json", contents)
@@ -203,6 +210,10 @@ pub fn percent(tab: BrowserTab, shape: Str, attribute: Str, places: Int = 0) -> 
 
 pub fn finish_sheet(tab: BrowserTab) {
   while tab.is_enabled("Simulate next run") { tab.click("Simulate next run") }
+}
+
+pub fn open_effect(tab: BrowserTab, row: Int) {
+  tab.click(css(".effects > li:nth-child({row}) .effect"))
 }
 
 // The inkjet example, sorted by result so that its two batches are interleaved.

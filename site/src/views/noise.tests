@@ -1,21 +1,28 @@
-// Noise that's judged from the smaller effects, where one of them is at or near Lenth's cutoff.
-import test_tabs { BrowserTab, css, open_tab }
+// Noise at its edges: results that fit exactly, and an effect at or near Lenth's cutoff.
+import test_tabs { BrowserTab, css }
 import ../rules/plan { Plan }
-import ./helpers { blank_grinding, download_effects, effect_rows, laid_out, open_with }
+import ./helpers { blank_grinding, download_effects, effect_rows, inkjet_with, laid_out, open_with }
 
 with test_tabs
 
+test "results that fit exactly get no margins, and a call for more digits" {
+  tab = inkjet_with("5 7 7 5 7 5 7 5")
+  expect effect_rows(tab)[0] == "A Pulse length: +2.00"
+  expect tab.texts(css(".effect .figure"))[1..] == List.filled(6, "0.00")
+  expect tab.texts(css(".findings .lead > *")) == [
+    "These effects can't be compared with noise yet",
+    "The results fit too exactly to show any noise. More digits would help.",
+  ]
+}
+
 fn noise_shown(tab: BrowserTab) -> Text { tab.texts(css(".noise"))[0].cut_text(" a run").0 }
 
-// Types these over the inkjet example's first eight runs, with `added` added to each.
-fn inkjet_with(results: [F64], added: F64) -> BrowserTab {
-  tab = open_tab("/")
-  tab.paste("Result of run 1", results.map(result => (result + added).to_fixed(3)).join("\n"))
-  tab
+fn inkjet_raised(results: [F64], added: F64) -> BrowserTab {
+  inkjet_with(results.map(result => (result + added).to_fixed(3)).join(" "))
 }
 
 test "an effect that's just at Lenth's cutoff isn't taken for noise, whatever is added to the results" {
-  tab = inkjet_with([7.3, 6.3, 9.0, 5.7, 5.9, 5.7, 9.0, 6.9], each(0.0, 1.0, 1000.0))
+  tab = inkjet_raised([7.3, 6.3, 9.0, 5.7, 5.9, 5.7, 9.0, 6.9], each(0.0, 1.0, 1000.0))
   expect tab.is_visible("3 effects stand out, and 1 of them is mixed")
   expect noise_shown(tab) == "Noise is about 0.21 m/s"
   expect effect_rows(tab).all(row => row.contains("±0.56 "))
@@ -25,7 +32,7 @@ test "an effect that's just at Lenth's cutoff isn't taken for noise, whatever is
 }
 
 test "an effect that's just below Lenth's cutoff is taken for noise" {
-  tab = inkjet_with(
+  tab = inkjet_raised(
     [7.305, 6.305, 8.995, 5.695, 5.905, 5.695, 8.995, 6.905],
     each(0.0, 1.0, 1000.0),
   )

@@ -415,3 +415,17 @@ test "an example can be tried in batches, and is still simulated" {
   expect tab.texts(css(".progress")) == ["1 of 16 results in"]
   expect batches_shown(tab) == "1111222233334444"
 }
+
+test "the form says what saving an example would do, and what a smaller sheet in batches would mix" {
+  tab = open_tab("/")
+  tab.click("Edit plan")
+  foot = css("footer .footnote")
+  expect tab.texts(foot) == ["Saving keeps the example's runs and their results."]
+  tab.click("8 runs")
+  tab.click("2 batches")
+  expect tab.texts(foot) == ["This makes a new, blank experiment, and keeps the example as it is."]
+  expect tab.texts(css("[aria-label=Batches] .choice"))[2].ends_with("Needs more runs")
+  expect tab.texts(css(".with-shifts")) == ["Mixed with a shift: AB, CD"]
+  expect tab.attribute(css(".cells:nth-child(3) .cell:first-child"), "data-tip")
+    == "Pulse length × Voltage is mixed with a shift, and with CD"
+}

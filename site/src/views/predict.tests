@@ -141,6 +141,19 @@ test "the combinations are ranked best first, and one can be put on the dials" {
   expect tab.texts(css("output")) == ["96.0 L/h"]
 }
 
+test "the ranking goes on to a second page, whose combinations can be put on the dials too" {
+  tab = open_tab("/")
+  tab.click("Predict")
+  tab.click("Page 2")
+  expect tab.texts(css(".predicted")) == [
+    "6.59 unsure", "6.25 unsure", "6.04 tried", "5.83 tried", "5.81 tried", "5.31 tried",
+    "5.19 unsure", "4.96 unsure",
+  ]
+  tab.click(css(".predicted button", text: "4.96"))
+  expect tab.texts(css(".dial b")) == ["4 µs", "22 V", "25 °C", "30 µm"]
+  expect tab.texts(css("output")) == ["4.96 m/s"]
+}
+
 test "if lower is better, the lowest comes first" {
   var saved = filtration(:eight)
   expect saved.reword(Plan { ..saved.plan, goal: :lowest }, copy saved.plan)

@@ -1,7 +1,7 @@
 // The file that "Download for a spreadsheet" gives.
-import test_tabs { css }
+import test_tabs { css, open_tab }
 import ./helpers {
-  download_runs, filtration, grinding, open_with, sheet_rows, sorted_with_a_batch_at_5,
+  download, download_runs, filtration, grinding, open_with, sheet_rows, sorted_with_a_batch_at_5,
 }
 
 with test_tabs
@@ -20,6 +20,20 @@ test "the spreadsheet has a row for each run, and no number where a result is mi
     "3|36|15|4|fast||Unreadable: 6o",
     "4|36|10|4|slow||Left out: 60",
     "5|24|15|4|slow|-1.5|",
+  ]
+}
+
+test "the sheet and the spreadsheet both say why a result doesn't count" {
+  tab = open_tab("/")
+  tab.type("Result of run 9", "1,250")
+  tab.type("Result of run 10", "1e200")
+  tab.click("Leave out run 11")
+  expect tab.texts(css(".result-field .danger")) == ["Write 1250 or 1.250", "Out of range"]
+  expect tab.texts(css(".progress")) == ["8 of 16 results in, 1 left out, 2 unreadable"]
+  expect download(tab, "Download for a spreadsheet").text().lines()[9..12] == [
+    `9,8,22,40,30,,"Unreadable: 1,250"`,
+    "10,8,22,25,20,,Unreadable: 1e200",
+    "11,8,30,25,30,,Left out",
   ]
 }
 
