@@ -4,6 +4,7 @@ import ./fit { Fit }
 import ./mixing { Blend }
 import ./noise { NoiseEstimate }
 import ./numbers { Precision }
+import ./rounding
 import ./sheet { Observation, trials }
 import ./term { Term, terms_for }
 
@@ -156,9 +157,7 @@ pub fn Analysis.headline(self, has_batches: Bool) -> Text {
 // Every figure is written to suit the spread of the results, with more places if that's what it
 // takes to show two digits of the noise.
 pub fn Analysis.precision(self) -> Precision {
-  spread = if @highest > @lowest { numbers.difference(@highest, @lowest) } else { @highest }
+  spread = if @highest > @lowest { rounding.difference(@highest, @lowest) } else { @highest }
   size = if @noise is :known(found) { min(spread, 10.0 * found.deviation) } else { spread }
-
-  // Rounding may have left a size of just 1 at 0.9999999, which would get another place.
-  numbers.precision_for(1.000001 * size)
+  numbers.precision_for(rounding.nudged_up(size))
 }

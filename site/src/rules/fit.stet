@@ -2,13 +2,13 @@
 import ./combination { FactorCount }
 import ./matrix { Matrix, dot }
 import ./mixing { Blend }
-import ./numbers
+import ./rounding
 import ./sheet { Observation, trials }
 
 // The first blend is the average's. `covariance` is that of the coefficients, if a run's noise has
 // a variance of 1. `spare_runs` are those beyond the one that each coefficient uses up, and
 // `scatter` is the standard deviation of the results around the fit, if there are any. `leveled`
-// has each result less its batch's shift. Figures that differ by less than `rounding` are equal.
+// has each result less its batch's shift. Figures that differ by less than `tolerance` are equal.
 pub data Fit {
   blends: List<Blend>,
   coefficients: List<F64>,
@@ -16,7 +16,7 @@ pub data Fit {
   spare_runs: Int,
   scatter: F64,
   leveled: List<Observation>,
-  rounding: F64,
+  tolerance: F64,
 }
 
 // Each stands for the result in the same place, and those of the first batch are as they were
@@ -39,8 +39,8 @@ pub fn fit(factor_count: FactorCount, observations: [Observation]) -> Fit? {
   // and beside a large shift.
   origin = (try observations.first()).value
   values =
-    observations.map(seen => numbers.difference(seen.value, first_in(observations, seen.batch)))
-  rounding = rounding_error(observations, values)
+    observations.map(seen => rounding.difference(seen.value, first_in(observations, seen.batch)))
+  tolerance = rounding.tolerance(observations, values)
 
   runs = trials(observations)
   blends = mixing.blends(factor_count, runs)
@@ -61,38 +61,23 @@ pub fn fit(factor_count: FactorCount, observations: [Observation]) -> Fit? {
   coefficients[0] += origin
   for at, blend in blends {
     if blend.lead is :shift(batch) {
-      coefficients[at] += numbers.difference(first_in(observations, batch), origin) / 2.0
+      coefficients[at] += rounding.difference(first_in(observations, batch), origin) / 2.0
     }
   }
 
   Fit {
     blends,
-    coefficients: coefficients.map(size => if size.abs() <= rounding { 0.0 } else { size }),
+    coefficients: coefficients.map(size => rounding.zero_if_within(size, tolerance)),
     covariance,
     spare_runs,
-    scatter: if scatter <= rounding { 0.0 } else { scatter },
+    scatter: rounding.zero_if_within(scatter, tolerance),
     leveled,
-    rounding,
+    tolerance,
   }
 }
 
 fn first_in(observations: [Observation], batch: Int) -> F64 {
   observations.first_where(seen => seen.batch == batch)?.value else panic("the batch has no result")
-}
-
-// Anything smaller than this comes from the arithmetic, and mustn't pass for an effect or for
-// noise. It goes by the differences alone, so that adding to a batch can't change it, unless some
-// result has more digits than can be trusted. One that equals its batch's first brings no error.
-fn rounding_error(observations: [Observation], values: [F64]) -> F64 {
-  doubt = if observations.all(seen => numbers.is_as_typed(seen.value)) { 0.0 } else { 1e-14 }
-  var error = 0.0
-  for at, value in values {
-    if value != 0.0 {
-      error = max(error, doubt * observations[at].value.abs() + 1e-10 * value.abs())
-    }
-  }
-
-  error
 }
 
 fn scatter_around(

@@ -20,7 +20,7 @@ pub type NoiseEstimate = known(Noise) | too_few_runs | exact_fit
 pub fn estimate(fit: Fit) -> NoiseEstimate {
   contrasts = contrasts_of(fit)
   if fit.spare_runs < enough_spare_runs and contrasts.size >= enough_for_lenth {
-    deviation = pseudo_standard_error(contrasts, fit.rounding)
+    deviation = pseudo_standard_error(contrasts, fit.tolerance)
     if deviation > 0.0 {
       return known(deviation, F64(contrasts.size) / 3.0, :small_effects)
     }
@@ -50,11 +50,11 @@ fn contrasts_of(fit: Fit) -> List<F64> {
 }
 
 // From R. V. Lenth, "Quick and easy analysis of unreplicated factorials" (1989). Only sizes
-// strictly below the cutoff are kept, and one that's within `rounding` of it is really at it.
-fn pseudo_standard_error(sizes: [F64], rounding: F64) -> F64 {
+// strictly below the cutoff are kept, and one that's within `tolerance` of it is really at it.
+fn pseudo_standard_error(sizes: [F64], tolerance: F64) -> F64 {
   first_guess = 1.5 * median(sizes)
-  if first_guess <= rounding { return 0.0 }
-  1.5 * median(sizes.filter(size => size < 2.5 * first_guess - rounding))
+  if first_guess <= tolerance { return 0.0 }
+  1.5 * median(sizes.filter(size => size < 2.5 * first_guess - tolerance))
 }
 
 fn median(values: [F64]) -> F64 {

@@ -43,21 +43,6 @@ pub fn problem_with(typed: Str) -> Text {
   }
 }
 
-// A float can give back any decimal of up to 15 digits. A longer one may have been rounded.
-pub fn is_as_typed(number: F64) -> Bool { decimal(number).0.abs() < 1_000_000_000_000_000 }
-
-// A float is only near the decimal that was typed. That shows once the leading digits of two
-// cancel, so those are subtracted as decimals.
-pub fn difference(a: F64, b: F64) -> F64 {
-  if (a - b).abs() >= 1e-4 * a.abs() { return a - b }
-  ((a_digits, a_power), (b_digits, b_power)) = (decimal(a), decimal(b))
-  power = min(a_power, b_power)
-  F64.from_decimal(a_digits * 10.pow(a_power - power) - b_digits * 10.pow(b_power - power), power)
-}
-
-// Its digits, and the power of ten that they're multiplied by.
-fn decimal(number: F64) -> (Int, Int) { number.decimal_digits() else panic("a result is finite") }
-
 // Writes a set of related numbers to the same decimal place.
 pub data Precision { places: Int }
 

@@ -70,17 +70,3 @@ test "a comma is read as a point is, unless it could be marking thousands" (
     expect not problem_with(typed).starts_with("Write")
   }
 }
-
-test "a small difference between large numbers is the one between their decimals" {
-  expect difference(9192631770.003, 9192631770.001) == 0.002
-  expect difference(-1e15, -999999999999999.0) == -1.0
-  expect difference(1e100, 9.9999999999999e99) == 1e86
-  expect difference(1e-100, 1.00000000000001e-100) == -1e-114
-  expect difference(7.3, 7.3) == 0.0 and difference(0.0, 0.0) == 0.0
-}
-
-test "any two results have a difference, which is near that of their floats" (a: F64, step: i16) {
-  if not (smallest <= a.abs() <= largest) { return }
-  b = a * (1.0 + F64(step) * each(1e-16, 1e-8, 1.0))
-  expect difference(a, b).is_near(a - b, 1e-15 * a.abs())
-}
