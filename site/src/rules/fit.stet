@@ -1,6 +1,7 @@
 // Fits the completed runs by least squares, with one coefficient for each blend that they measure.
 import ./combination { FactorCount }
-import ./matrix { Matrix, dot }
+import ./least_squares
+import ./matrix { Matrix }
 import ./mixing { Blend }
 import ./rounding
 import ./sheet { Observation, trials }
@@ -35,62 +36,63 @@ pub fn fit(factor_count: FactorCount, observations: [Observation]) -> Fit? {
       and are_leveled(fitted.leveled, observations)
   }
 
-  // Measuring from each batch's first result keeps the digits of small changes in a large number,
-  // and beside a large shift.
-  origin = (try observations.first()).value
-  values =
-    observations.map(seen => rounding.difference(seen.value, first_in(observations, seen.batch)))
-  tolerance = rounding.tolerance(observations, values)
-
+  if observations.is_empty() { return none }
   runs = trials(observations)
   blends = mixing.blends(factor_count, runs)
   columns = blends.map(blend => runs.map(run => F64(blend.lead.weight_in(run))))
-  covariance = matrix.inverse(columns.map(column => matrix.times(columns, column)))
-  var coefficients = matrix.times(covariance, matrix.times(columns, values))
 
-  spare_runs = observations.size - blends.size
-  scatter = scatter_around(columns, coefficients, values, spare_runs)
-  leveled = List.filled_by(observations.size, at => {
-    seen = observations[at]
-    if seen.batch == observations[0].batch { return seen }
-    row = blends.find_where(blend => blend.lead == :shift(seen.batch)) else panic("it has no shift")
-    Observation { ..seen, value: origin + (values[at] - 2.0 * coefficients[row]) }
-  })
-
-  // The average and the shifts now get back what the results were measured from.
-  coefficients[0] += origin
-  for at, blend in blends {
-    if blend.lead is :shift(batch) {
-      coefficients[at] += rounding.difference(first_in(observations, batch), origin) / 2.0
-    }
-  }
-
+  differences = from_origins(observations)
+  solution = least_squares.solve(columns, differences)
+  tolerance = rounding.tolerance(observations, differences)
+  coefficients = with_origins(solution.amounts, blends, observations)
   Fit {
     blends,
     coefficients: coefficients.map(size => rounding.zero_if_within(size, tolerance)),
-    covariance,
-    spare_runs,
-    scatter: rounding.zero_if_within(scatter, tolerance),
-    leveled,
+    covariance: solution.covariance,
+    spare_runs: solution.spare_values,
+    scatter: rounding.zero_if_within(solution.scatter, tolerance),
+    leveled: less_shifts(observations, differences, blends, solution.amounts),
     tolerance,
   }
 }
 
-fn first_in(observations: [Observation], batch: Int) -> F64 {
+// A batch's origin is its first result.
+fn origin_of(batch: Int, observations: [Observation]) -> F64 {
   observations.first_where(seen => seen.batch == batch)?.value else panic("the batch has no result")
 }
 
-fn scatter_around(
-  columns: [List<F64>],
-  coefficients: [F64],
-  values: [F64],
-  spare_runs: Int,
-) -> F64 {
-  if spare_runs == 0 { return 0.0 }
-  var residuals = values.list()
-  for at, column in columns { matrix.subtract(edit residuals, coefficients[at], column) }
+// What's solved for is each result's difference from its batch's origin. That keeps the digits of
+// small changes in a large number, and beside a large shift.
+fn from_origins(observations: [Observation]) -> List<F64> {
+  observations.map(seen => rounding.difference(seen.value, origin_of(seen.batch, observations)))
+}
 
-  (dot(residuals, residuals) / F64(spare_runs)).sqrt()
+// Turns the `amounts` that fit the differences into the coefficients that fit the results. The
+// origins only bear on the average and the shifts, and a shift is twice its coefficient.
+fn with_origins(amounts: [F64], blends: [Blend], observations: [Observation]) -> List<F64> {
+  first = observations[0].value
+  List.filled_by(blends.size, at => match blends[at].lead {
+    :average => amounts[at] + first
+    :shift(batch) => amounts[at] + rounding.difference(origin_of(batch, observations), first) / 2.0
+    :single(_) | :pair(_, _) => amounts[at]
+  })
+}
+
+// Each result less its batch's shift. This goes by the `differences` and the `amounts` that fit
+// them, since taking a large shift off the result itself would lose its last digits.
+fn less_shifts(
+  observations: [Observation],
+  differences: [F64],
+  blends: [Blend],
+  amounts: [F64],
+) -> List<Observation> {
+  first = observations[0]
+  List.filled_by(observations.size, at => {
+    seen = observations[at]
+    if seen.batch == first.batch { return seen }
+    row = blends.find_where(blend => blend.lead == :shift(seen.batch)) else panic("it has no shift")
+    Observation { ..seen, value: first.value + (differences[at] - 2.0 * amounts[row]) }
+  })
 }
 
 // A coefficient's standard error, if a run's noise has a standard deviation of 1.
