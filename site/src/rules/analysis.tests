@@ -1,9 +1,10 @@
 import random
 import ./combination { Combination }
 import ./helpers { analyzed, filtration, half_of_filtration, in_standard_order, made_up, shifted }
+import ./naming
 import ./term { all_terms }
 
-fn Effect.letters(self) -> Text { @blend.parts.map(part => part.term.letters()).join("+") }
+fn Effect.letters(self) -> Text { @blend.parts.map(part => naming.short(part.term)).join("+") }
 
 fn Analysis.written(self) -> List<Text> {
   @effects.map(effect => "{effect.letters()} {effect.size.round_to(3)}")
@@ -154,7 +155,7 @@ test "a lone result in a new batch changes nothing but its shift, however large 
   lone = Observation { combination: Combination { highs: 1 }, batch: 2, value: each(91.0, 1e99) }
   (before, after) = (analyzed(4, half_of_filtration()), analyzed(4, half_of_filtration() + [lone]))
   expect after.written().sorted() == before.written().sorted() and after.margin() == "93.16"
-  expect after.shifts.map(shift => shift.letters()) == ["shift 2+BC+BD+CD"]
+  expect after.shifts.map(shift => shift.letters()) == ["Batch 2+BC+BD+CD"]
 }
 
 test "results that are all alike once their shifts are taken off don't call for endless digits" {

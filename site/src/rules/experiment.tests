@@ -1,4 +1,5 @@
 import ./analysis
+import ./naming
 import ./plan { Problem, Setting }
 
 fn two_settings(second: Setting) -> Plan {
@@ -59,7 +60,8 @@ test "settings can't change places under the same results" {
 fn standouts(example: Example) -> List<Text> {
   sheet = from_example(example).sheet
   found = analysis.analyze(sheet.factor_count, sheet.observations()) else return []
-  found.standing_out().map(effect => effect.blend.parts.map(part => part.term.letters()).join("+"))
+  found.standing_out()
+    .map(effect => effect.blend.parts.map(part => naming.short(part.term)).join("+"))
 }
 
 test "each example opens on a mixed effect that stands out" {

@@ -1,8 +1,9 @@
 import ./combination { FactorCount }
 import ./design { Budget }
+import ./naming
 import ./splits { Split }
 
-fn written(terms: [Term]) -> Text { terms.map(term => term.letters()).join(" ") }
+fn written(terms: [Term]) -> Text { terms.map(naming.short).join(" ") }
 
 fn summary(sheet: Sheet, standouts: [Term]) -> List<Text> {
   proposals(sheet, standouts).map(offer => "{offer.runs.size}: {written(offer.freed)}")

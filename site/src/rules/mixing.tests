@@ -1,9 +1,10 @@
 import ./combination { Combination, in_batch }
 import ./design { standard_order }
+import ./naming
 import ./term { all_terms }
 
 fn written(found: [Blend]) -> List<Text> {
-  found.map(blend => blend.parts.map(part => "{part.weight} {part.term.letters()}").join(", "))
+  found.map(blend => blend.parts.map(part => "{part.weight} {naming.short(part.term)}").join(", "))
 }
 
 fn runs_of(highs: [u8]) -> List<Trial> {
@@ -45,7 +46,7 @@ test "a factor that hasn't been varied is mixed with the average" {
 
 test "a factor that changes only between batches is in the shift's row, and has none of its own" {
   runs = batched(runs_of([0b00, 0b01, 0b10, 0b11]), [2])
-  expect written(blends(2, runs)) == ["1 average, -1 B", "1 shift 2, 1 B", "1 A", "1 AB"]
+  expect written(blends(2, runs)) == ["1 average, -1 B", "1 Batch 2, 1 B", "1 A", "1 AB"]
   expect separate_terms(2, runs) == [:single(0), :pair(0, 1)]
 }
 

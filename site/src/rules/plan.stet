@@ -5,7 +5,6 @@ import ./combination { FactorCount, max_factors }
 import ./design { Budget }
 import ./numbers
 import ./splits { Split }
-import ./term { Term }
 
 // The levels are text, since they may be "matte" and "glossy". `id` outlasts a change of name.
 pub data Setting { key id: Int, name: Text = "", low: Text = "", high: Text = "", unit: Text = "" }
@@ -48,12 +47,6 @@ pub fn Setting.level_with_unit(self, is_high: Bool) -> Text { with_unit(@level(i
 
 // Only a setting whose levels are numbers has values between them.
 pub fn Setting.range(self) -> (F64, F64)? { (try numbers.read(@low), try numbers.read(@high)) }
-
-pub fn Plan.name_of(self, term: Term) -> Text {
-  if term is :average { return "The average" }
-  if term is :shift(batch) { return "Batch {batch}'s shift" }
-  term.factors().map(factor => @settings[factor].name).join(" × ")
-}
 
 // An id is never used again, or a new setting could inherit a removed one's results.
 pub fn Plan.add_setting(edit self) {

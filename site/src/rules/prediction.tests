@@ -1,5 +1,6 @@
 import ./design
 import ./helpers { analyzed, filtration, half_of_filtration, in_standard_order, made_up, shifted }
+import ./naming
 import ./sheet { Observation }
 
 fn predicted(observations: [Observation], point: [F64]) -> Prediction {
@@ -7,7 +8,7 @@ fn predicted(observations: [Observation], point: [F64]) -> Prediction {
 }
 
 fn Doubt.written(self) -> Text {
-  @readings.map(reading => "{reading.term.letters()} {reading.value.round_to(3)}").join(", ")
+  @readings.map(reading => "{naming.short(reading.term)} {reading.value.round_to(3)}").join(", ")
 }
 
 test "between the lows and highs, it follows straight lines" {

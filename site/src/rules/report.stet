@@ -6,6 +6,7 @@ import ./analysis { Analysis, Effect }
 import ./combination { FactorCount }
 import ./experiment { Experiment }
 import ./mixing { Blend }
+import ./naming
 import ./numbers { Precision, weight_text }
 import ./plan { heading }
 import ./sheet { trials }
@@ -46,8 +47,8 @@ pub fn to_csv(experiment: Experiment) -> Text? {
   (size, margin) = (heading("Size", plan.unit), heading("Margin", plan.unit))
   out.write_row(["Effect", "Name", size, margin, "Verdict", "Note"])
   for line in lines_for(sheet.factor_count, found) {
-    out.write_cell(line.subject(label))
-    out.write_cell(line.subject(term => plan.name_of(term)))
+    out.write_cell(line.subject(naming.short))
+    out.write_cell(line.subject(term => naming.full(term, plan)))
     out.write_cell(number_cell(line.figure?.size, found.precision()))
     out.write_cell(number_cell(line.figure?.margin, found.precision()))
     out.write_cell(line.verdict(found).label)
@@ -93,10 +94,6 @@ fn line_for(term: Term, terms: [Term], found: Analysis) -> Line {
 // What the line's figure is for. That's the whole of its row, or a sum would pass for one effect.
 fn Line.subject(self, name_of: fn(Term) -> Text) -> Text {
   if @figure is some(row) { sum_text(row.blend, name_of) } else { name_of(@term) }
-}
-
-fn label(term: Term) -> Text {
-  if term is :shift(batch) { "Batch {batch}" } else { term.letters() }
 }
 
 // A spreadsheet would take a number with the page's minus sign for text.
@@ -149,24 +146,15 @@ fn Line.note(self, found: Analysis, headline: Str) -> Text {
 
 fn Line.mixing_note(self) -> Text {
   if @figure is some(row) {
-    sum = sum_text(row.blend, mention)
+    sum = sum_text(row.blend, naming.in_note)
     return "This line is for the sum {sum}, whose parts the runs can't tell apart"
   }
 
-  others = @mixed_with.map(term => mention(term)).join(", ")
-  "{label(@term)} has no figure of its own, since it's mixed with {others}"
+  others = @mixed_with.map(naming.in_note).join(", ")
+  "{naming.short(@term)} has no figure of its own, since it's mixed with {others}"
 }
 
 fn sum_text(blend: Blend, name_of: fn(Term) -> Text) -> Text {
   others = blend.parts[1..].map(part => " {weight_text(part.weight)} {name_of(part.term)}")
   name_of(blend.lead) + others.join("")
-}
-
-// What a note calls a term. An effect's letters lead to its line, which has its name.
-fn mention(term: Term) -> Text {
-  match term {
-    :average => "the overall level"
-    :shift(batch) => "batch {batch}'s shift"
-    else => term.letters()
-  }
 }

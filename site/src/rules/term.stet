@@ -1,7 +1,7 @@
 // What a result is made of: the average, its batch's shift, and the effects that the worksheet
 // looks for. Those of three or more factors at once are taken to be too small to matter, as is
 // usual in a screening experiment.
-import ./combination { Combination, Factor, FactorCount, Trial, letter }
+import ./combination { Combination, Factor, FactorCount, Trial }
 
 pub type Term = average | shift(batch: Int) | single(Factor) | pair(Factor, Factor)
 
@@ -116,13 +116,3 @@ pub fn Term.value_at(self, point: [F64]) -> F64 {
     :pair(first, second) => point[first] * point[second]
   }
 }
-
-pub fn Term.letters(self) -> Text {
-  match self {
-    :average => "average"
-    :shift(batch) => "shift {batch}"
-    else => @factors().map(factor => "{letter(factor)}").join("")
-  }
-}
-
-expect all_terms(3).map(term => term.letters()).join(" ") == "average A B C AB AC BC"

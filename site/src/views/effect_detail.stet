@@ -16,7 +16,7 @@ pub view EffectDetail(effect: Effect, analysis: Analysis, plan: Plan, on.separat
       }
     </p>
     <div class="plots">
-      for part in plotted_parts(effect.blend, analysis) key part.term.letters() {
+      for part in plotted_parts(effect.blend, analysis) key part.term {
         <Plot term={part.term} analysis={analysis} plan={plan}/>
       }
     </div>

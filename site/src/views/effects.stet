@@ -28,7 +28,7 @@ pub view Effects(analysis: Analysis, plan: Plan, has_batches: Bool, on.follow_up
     <p class="noise muted">{noise_sentence(analysis, plan, has_batches)}</p>
   </div>
   <ol class="effects">
-    for effect in analysis.effects key effect.blend.lead.letters() {
+    for effect in analysis.effects key effect.blend.lead {
       is_open = @opened == effect.blend.lead
       <li
         data-verdict={effect.verdict()}

@@ -3,6 +3,7 @@ import csv
 import random
 import test_tabs { BrowserTab, css, open_tab }
 import ../rules/experiment
+import ../rules/naming
 import ../rules/plan { Plan }
 import ../rules/term { all_terms }
 import ./helpers {
@@ -218,8 +219,8 @@ fn expect_agreement(tab: BrowserTab, plan: Plan) {
   shifts = shift_rows(tab).map(read_row)
   shown = effect_rows(tab).map(read_row) + shifts + tab.texts(css(".average .blend")).map(read_row)
   lines = download_effects(tab)[1..].list()
-  listed = all_terms(plan.settings.size)[1..].map(term => term.letters())
-    + shifts.map(row => row.parts[0].name)
+  listed =
+    all_terms(plan.settings.size)[1..].map(naming.short) + shifts.map(row => row.parts[0].name)
   expect lines.size == listed.size
 
   for at, cells in lines {

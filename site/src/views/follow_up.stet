@@ -156,7 +156,7 @@ view Offer(offer: Proposal, plan: Plan) {
   <div class="offer">
     <p class="freed">
       if offer.freed.is_empty() { "Measures noise" } else { "Separates" }
-      for term in offer.freed key term.letters() { " " <TermLetters term={term} plan={plan}/> }
+      for term in offer.freed key term { " " <TermLetters term={term} plan={plan}/> }
     </p>
     <button class="primary" on.click={add_runs(offer.runs)}>
       "Add {offer.runs.size} runs to the sheet"

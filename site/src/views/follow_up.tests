@@ -6,6 +6,7 @@ import ../rules/combination { FactorCount, Trial, in_batch }
 import ../rules/design { Budget }
 import ../rules/experiment { Experiment }
 import ../rules/mixing
+import ../rules/naming
 import ../rules/plan { Plan }
 import ../rules/term { all_terms }
 import ./helpers {
@@ -254,7 +255,7 @@ fn plain_in(tab: BrowserTab, map: Int) -> Set<Text> {
 
 fn separate_in(runs: [Trial]) -> Set<Text> {
   effects = mixing.separate_terms(6, runs).filter(term => term.is_effect())
-  Set.of(effects.map(term => term.letters()))
+  Set.of(effects.map(naming.short))
 }
 
 test "each map is of its own runs, and a proposal names just what it adds to the finished sheet" {

@@ -1,6 +1,7 @@
 // A triangle with each setting and each pair, in which those that are mixed share a color.
 import ../rules/combination { FactorCount, Trial }
 import ../rules/mixing
+import ../rules/naming
 import ../rules/plan { Plan }
 import ../rules/term { Term, all_terms, terms_for }
 
@@ -35,7 +36,7 @@ fn groups_in(factor_count: FactorCount, runs: [Trial]) -> List<List<Term>> {
 
 fn has_shift(group: [Term]) -> Bool { group.any(term => term is :shift(_)) }
 
-fn listed(terms: [Term]) -> Text { terms.map(term => term.letters()).join(", ") }
+fn listed(terms: [Term]) -> Text { terms.map(naming.short).join(", ") }
 
 // Beside a shift, the average is only the first batch's level, so it goes without saying.
 fn mixed_with(others: [Term]) -> Text {
@@ -53,17 +54,17 @@ view Cell(term: Term, groups: [List<Term>], plan: Plan) {
       class="cell mixed"
       class.single={term is :single(_)}
       style.--hue="{300 + 137 * at}"
-      data-tip="{plan.name_of(term)} is mixed with {others}"
+      data-tip="{naming.full(term, plan)} is mixed with {others}"
     >
-      {term.letters()} <span class="sr-only">" in group "</span> <sub>"{at + 1}"</sub>
+      {naming.short(term)} <span class="sr-only">" in group "</span> <sub>"{at + 1}"</sub>
     </span>
   } else {
     <span
       class="cell"
       class.single={term is :single(_)}
-      data-tip="{plan.name_of(term)} is measured on its own"
+      data-tip="{naming.full(term, plan)} is measured on its own"
     >
-      {term.letters()}
+      {naming.short(term)}
     </span>
   }
 }

@@ -2,6 +2,7 @@
 import ../rules/analysis { Analysis }
 import ../rules/averages { Cell }
 import ../rules/combination { Factor }
+import ../rules/naming
 import ../rules/plan { Plan }
 import ../rules/term { Term }
 import ./terms { TermName }
@@ -18,7 +19,11 @@ pub view Plot(term: Term, analysis: Analysis, plan: Plan) {
 
   <figure class="plot">
     <figcaption><TermName term={term} plan={plan}/></figcaption>
-    <svg viewBox="0 0 240 132" role="img" aria-label="{plan.response} against {plan.name_of(term)}">
+    <svg
+      viewBox="0 0 240 132"
+      role="img"
+      aria-label="{plan.response} against {naming.full(term, plan)}"
+    >
       <Gridline value={analysis.highest} analysis={analysis}/>
       <Gridline value={analysis.lowest} analysis={analysis}/>
       if term is :pair(_, other) {

@@ -140,7 +140,7 @@ view Doubts(forecast: Prediction, analysis: Analysis, plan: Plan) {
     if not forecast.assumed_absent.is_empty() {
       <p class="assumed">
         "It assumes that these have no effect:"
-        for term in forecast.assumed_absent key term.letters() {
+        for term in forecast.assumed_absent key term {
           " " <TermLetters term={term} plan={plan}/>
         }
       </p>
@@ -150,7 +150,7 @@ view Doubts(forecast: Prediction, analysis: Analysis, plan: Plan) {
 
 view Readings(doubt: Doubt, analysis: Analysis, plan: Plan) {
   <ul>
-    for reading in doubt.readings key reading.term.letters() {
+    for reading in doubt.readings key reading.term {
       <li>
         <b>{analysis.precision().plain(reading.value)}</b>
         " " <span class="muted">"if it's all"</span> " "

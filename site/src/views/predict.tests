@@ -1,6 +1,7 @@
 import test_tabs { BrowserTab, css, open_tab }
 import ../rules/analysis
 import ../rules/design { Budget }
+import ../rules/naming
 import ../rules/plan { Plan }
 import ../rules/prediction { Predictor }
 import ../rules/term { all_terms }
@@ -195,8 +196,7 @@ test "every twin of every doubt has a reading, even among those with less at sta
   }
 
   tab.click("4 more with less at stake")
-  expect tab.texts(css(".doubts .letters")).sorted()
-    == all_terms(7)[1..].map(term => term.letters()).sorted()
+  expect tab.texts(css(".doubts .letters")).sorted() == all_terms(7)[1..].map(naming.short).sorted()
 
   // If the setting that was changed does nothing, the result is that of the tried run.
   for twin in ["BD Feed × Angle", "CE Depth × Flow", "FG Grit × Load"] {

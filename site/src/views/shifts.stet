@@ -12,7 +12,7 @@ pub view MixedWithShifts(analysis: Analysis, plan: Plan) {
   if not named.is_empty() {
     <p class="mixed-with-shifts">
       "The completed runs can't tell these from a shift between batches:"
-      for term in named key term.letters() { " " <TermLetters term={term} plan={plan}/> }
+      for term in named key term { " " <TermLetters term={term} plan={plan}/> }
     </p>
   }
 }
@@ -23,7 +23,7 @@ pub view Shifts(analysis: Analysis, plan: Plan) {
   <section class="shifts" aria-labelledby="shifts-heading">
     <h3 id="shifts-heading">"Shifts from batch {analysis.first_batch()}"</h3>
     <ul>
-      for shift in analysis.shifts key shift.blend.lead.letters() {
+      for shift in analysis.shifts key shift.blend.lead {
         <li class="shift">
           <BlendName blend={shift.blend} plan={plan}/>
           <span class="figure">

@@ -1,5 +1,6 @@
 // The ways that an effect, or a blend of them, is named on the page.
 import ../rules/mixing { Blend }
+import ../rules/naming
 import ../rules/numbers { weight_text }
 import ../rules/plan { Plan }
 import ../rules/term { Term }
@@ -9,13 +10,13 @@ pub const most_named_parts = 4
 
 pub view TermName(term: Term, plan: Plan) {
   <span class="term">
-    if term.is_effect() { <span class="letters">{term.letters()}</span> " " }
-    <span>{plan.name_of(term)}</span>
+    if term.is_effect() { <span class="letters">{naming.short(term)}</span> " " }
+    <span>{naming.full(term, plan)}</span>
   </span>
 }
 
 pub view TermLetters(term: Term, plan: Plan) {
-  <span class="letters" data-tip={plan.name_of(term)}>{term.letters()}</span>
+  <span class="letters" data-tip={naming.full(term, plan)}>{naming.short(term)}</span>
 }
 
 // Every part is always drawn, so an effect never appears without those that it's mixed with.

@@ -69,9 +69,9 @@ fn expect_rows(tab: BrowserTab, blends: [Blend]) {
   wanted = blends.filter(blend => blend.is_mixed() or blend.lead != :average)
   expect shown.size == wanted.size
   for blend in wanted {
-    lead = ShownPart { name: blend.lead.letters() }
+    lead = ShownPart { name: naming.short(blend.lead) }
     row = shown.first_where(it => it.parts[0] == lead) else panic("{lead.name} leads no row")
-    expect row.names() == blend.parts.map(part => part.term.letters())
+    expect row.names() == blend.parts.map(part => naming.short(part.term))
 
     // A weight is written to two digits, and the lead's is 1.
     weights = [1.0] + row.parts[1..].map(part => weight_of(part))
