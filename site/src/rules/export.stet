@@ -1,4 +1,4 @@
-// The files that an experiment can be saved in.
+// The files that hold an experiment's runs: a spreadsheet, and one that can be opened again.
 import csv
 import json
 import ./experiment { Experiment }
@@ -6,7 +6,7 @@ import ./plan { heading }
 import ./sheet { Run }
 
 // The runs are in the order of their numbers. A missing result is an empty cell.
-pub fn to_csv(experiment: Experiment) -> Text {
+pub fn runs_csv(experiment: Experiment) -> Text {
   plan = experiment.plan
   var out = csv.Writer.for_people(',')
   names = plan.settings.map(setting => heading(setting.name, setting.unit))

@@ -36,7 +36,7 @@ spec fn Line.names_its_mixing(self, found: Analysis) -> Bool {
 }
 
 // Returns none if no run has a result that counts.
-pub fn to_csv(experiment: Experiment) -> Text? {
+pub fn effects_csv(experiment: Experiment) -> Text? {
   claim (result is none) == experiment.sheet.observations().is_empty()
 
   (plan, sheet) = (experiment.plan, experiment.sheet)

@@ -64,7 +64,7 @@ view ExportMenu(experiment: Experiment) {
   fn download_csv(text: Str, name: Str) { Files.download(File(["\u{feff}{text}"], "{name}.csv")) }
 
   fn download_effects() {
-    download_csv(report.to_csv(experiment) else return, "{experiment.title()} effects")
+    download_csv(report.effects_csv(experiment) else return, "{experiment.title()} effects")
   }
 
   fn download_file() {
@@ -74,7 +74,7 @@ view ExportMenu(experiment: Experiment) {
   <menus.Menu class="ghost">
     view label() { <Icon name={icons.download}/>"Export" }
     <menus.MenuItem on.click={Window.print()}>"Print the run sheet"</menus.MenuItem>
-    <menus.MenuItem on.click={download_csv(export.to_csv(experiment), experiment.title())}>
+    <menus.MenuItem on.click={download_csv(export.runs_csv(experiment), experiment.title())}>
       "Download for a spreadsheet"
     </menus.MenuItem>
     <menus.MenuItem
