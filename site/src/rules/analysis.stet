@@ -1,11 +1,10 @@
 // Turns the completed runs into effects, and says which of them stand out from noise.
-import ./combination { FactorCount }
 import ./fit { Fit }
 import ./mixing { Blend }
 import ./noise { NoiseEstimate }
 import ./numbers { Precision }
 import ./rounding
-import ./sheet { Observation, trials }
+import ./sheet { Observation, Results, trials }
 import ./term { Term, terms_for }
 
 // `size` is the change in the result as the blend goes from low to high, and `margin` is the most
@@ -28,9 +27,11 @@ pub fn Effect.verdict(self) -> Verdict {
 }
 
 // The effects are in order of size, with the largest first. The shifts are in run order.
-// `lowest` and `highest` are of the results less their shifts.
+// `lowest` and `highest` are of the results less their shifts. `has_several_batches` is the
+// sheet's, so it's true even while only one batch has results.
 pub data Analysis {
   observations: List<Observation>,
+  has_several_batches: Bool,
   fit: Fit,
   noise: NoiseEstimate,
   shifts: List<Effect>,
@@ -46,7 +47,9 @@ pub spec fn Analysis.rows(self) -> [Blend] {
     + @effects.map(effect => effect.blend)
 }
 
-pub fn analyze(factor_count: FactorCount, observations: [Observation]) -> Analysis? {
+pub fn analyze(results: Results) -> Analysis? {
+  spec factor_count = results.factor_count
+  spec observations = results.observations
   spec runs = trials(observations)
   claim (result is none) == observations.is_empty()
   claim if result is some(found) {
@@ -72,7 +75,7 @@ pub fn analyze(factor_count: FactorCount, observations: [Observation]) -> Analys
     }
   }
 
-  fitted = try fit.fit(factor_count, observations)
+  fitted = try fit.fit(results.factor_count, results.observations)
   estimate = noise.estimate(fitted)
   (shifts, effects) = shifts_and_effects(rows_of(fitted, estimate))
   spec rows =
@@ -82,7 +85,8 @@ pub fn analyze(factor_count: FactorCount, observations: [Observation]) -> Analys
 
   values = fitted.leveled.map(seen => seen.value)
   Analysis {
-    observations,
+    observations: results.observations,
+    has_several_batches: results.has_several_batches,
     fit: fitted,
     noise: estimate,
     shifts,
@@ -119,6 +123,10 @@ fn shifts_and_effects(rows: [Effect]) -> (List<Effect>, List<Effect>) {
   (shifts, effects.sorted_by(effect => -effect.size.abs()))
 }
 
+// It takes results in two batches, so a sheet can have several batches and no shift yet. Wording
+// about what's still to come goes by `has_several_batches`, and wording about the figures by this.
+pub fn Analysis.has_shifts(self) -> Bool { not @shifts.is_empty() }
+
 // The shifts are measured from this batch.
 pub fn Analysis.first_batch(self) -> Int { @observations[0].batch }
 
@@ -133,10 +141,10 @@ pub fn Analysis.is_inconclusive(self) -> Bool {
   found.source is :small_effects and @standing_out().is_empty()
 }
 
-// `has_batches` is true if the sheet has several, even if only one has results so far.
-pub fn Analysis.headline(self, has_batches: Bool) -> Text {
+pub fn Analysis.headline(self) -> Text {
   if @effects.is_empty() {
-    return "It takes two different runs{if has_batches { " in one batch" } else { "" }} to see an effect"
+    place = if @has_several_batches { " in one batch" } else { "" }
+    return "It takes two different runs{place} to see an effect"
   }
 
   if @noise is not :known(_) { return "These effects can't be compared with noise yet" }

@@ -1,5 +1,5 @@
 import random
-import ./combination { Combination }
+import ./combination { Combination, FactorCount }
 import ./helpers { analyzed, filtration, half_of_filtration, in_standard_order, made_up, shifted }
 import ./naming
 import ./term { all_terms }
@@ -12,7 +12,7 @@ fn Analysis.written(self) -> List<Text> {
 
 fn Analysis.margin(self) -> Text { (@effects[0].margin else -1.0).to_fixed(2) }
 
-expect analyze(3, []) is none
+expect analyze(Results { factor_count: 3, observations: [], has_several_batches: false }) is none
 
 test "a full design gives the textbook's effects, and takes its noise from the spare runs" {
   found = analyzed(4, filtration())
@@ -232,7 +232,7 @@ test "with any runs missing, adding to a batch of decimals changes no noise, mar
     with_added(factor_count, in_units, batch, 0),
     with_added(factor_count, in_units, batch, each(amounts_added[1..])),
   )
-  expect after.headline(true) == before.headline(true)
+  expect after.headline() == before.headline()
   expect (after.noise is :exact_fit) == (before.noise is :exact_fit)
   for effect in before.effects {
     now = after.effects.first_where(row => row.blend == effect.blend) else panic("a row is lost")

@@ -59,7 +59,7 @@ test "settings can't change places under the same results" {
 
 fn standouts(example: Example) -> List<Text> {
   sheet = from_example(example).sheet
-  found = analysis.analyze(sheet.factor_count, sheet.observations()) else return []
+  found = analysis.analyze(sheet.results()) else return []
   found.standing_out()
     .map(effect => effect.blend.parts.map(part => naming.short(part.term)).join("+"))
 }

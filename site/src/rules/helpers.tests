@@ -1,7 +1,7 @@
 import ./analysis { Analysis }
 import ./combination { Combination, FactorCount }
 import ./matrix
-import ./sheet { Observation }
+import ./sheet { Observation, Results }
 import ./term { all_terms }
 
 // Pairs results with the runs of a full design in the textbooks' order: (1), a, b, ab, c and so on.
@@ -23,7 +23,9 @@ pub fn half_of_filtration() -> List<Observation> {
 }
 
 pub fn analyzed(factor_count: FactorCount, observations: [Observation]) -> Analysis {
-  analysis.analyze(factor_count, observations) else panic("there are no results")
+  has_several_batches = observations.any(seen => seen.batch > 1)
+  analysis.analyze(Results { factor_count, observations, has_several_batches })
+    else panic("there are no results")
 }
 
 // Results without noise, for effects of these sizes in the order of `all_terms`.

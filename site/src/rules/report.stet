@@ -40,8 +40,8 @@ pub fn effects_csv(experiment: Experiment) -> Text? {
   claim (result is none) == experiment.sheet.observations().is_empty()
 
   (plan, sheet) = (experiment.plan, experiment.sheet)
-  found = try analysis.analyze(sheet.factor_count, sheet.observations())
-  headline = found.headline(sheet.has_several_batches())
+  found = try analysis.analyze(sheet.results())
+  headline = found.headline()
 
   var out = csv.Writer.for_people(',')
   (size, margin) = (heading("Size", plan.unit), heading("Margin", plan.unit))

@@ -148,6 +148,23 @@ pub fn Sheet.observations(self) -> List<Observation> {
   @runs.filter_map(run => run.observation())
 }
 
+// All that the analysis is told of a sheet.
+pub data Results {
+  factor_count: FactorCount,
+  observations: List<Observation>,
+  has_several_batches: Bool,
+}
+
+pub fn Sheet.results(self) -> Results {
+  claim identical(result.observations, @observations()) and result.factor_count == @factor_count
+
+  Results {
+    factor_count: @factor_count,
+    observations: @observations(),
+    has_several_batches: @has_several_batches(),
+  }
+}
+
 pub fn Sheet.has_run(self, number: Int) -> Bool { 1 <= number <= @runs.size }
 
 pub fn Sheet.enter(edit self, number: Int, entry: Str) {

@@ -22,7 +22,7 @@ pub view EffectDetail(effect: Effect, analysis: Analysis, plan: Plan, on.separat
     </div>
     <p class="footnote">
       "Each dot is a result"
-      if not analysis.shifts.is_empty() { " less its batch's shift" }
+      if analysis.has_shifts() { " less its batch's shift" }
       ", and each line joins their plain averages."
     </p>
   </div>

@@ -8,8 +8,7 @@ import ./effect_detail { EffectDetail }
 import ./shifts { MixedWithShifts, Shifts }
 import ./terms { BlendName }
 
-// `has_batches` is true if the sheet has several, even if only one has results so far.
-pub view Effects(analysis: Analysis, plan: Plan, has_batches: Bool, on.follow_up) {
+pub view Effects(analysis: Analysis, plan: Plan, on.follow_up) {
   var opened = first_puzzle(analysis)
 
   live average = analysis.fit.blends[0]
@@ -17,7 +16,7 @@ pub view Effects(analysis: Analysis, plan: Plan, has_batches: Bool, on.follow_up
     analysis.effects.map(effect => max(effect.size.abs(), effect.margin else 0.0)).max() else 0.0
 
   <div class="lead">
-    <h2>{analysis.headline(has_batches)}</h2>
+    <h2>{analysis.headline()}</h2>
     if analysis.is_inconclusive() {
       <p>
         "Either no effect is large, or most of them are. "
@@ -25,7 +24,7 @@ pub view Effects(analysis: Analysis, plan: Plan, has_batches: Bool, on.follow_up
       </p>
     }
     <MixedWithShifts analysis={analysis} plan={plan}/>
-    <p class="noise muted">{noise_sentence(analysis, plan, has_batches)}</p>
+    <p class="noise muted">{noise_sentence(analysis, plan)}</p>
   </div>
   <ol class="effects">
     for effect in analysis.effects key effect.blend.lead {
@@ -56,13 +55,9 @@ pub view Effects(analysis: Analysis, plan: Plan, has_batches: Bool, on.follow_up
       </li>
     }
   </ol>
-  if not analysis.shifts.is_empty() { <Shifts analysis={analysis} plan={plan}/> }
+  if analysis.has_shifts() { <Shifts analysis={analysis} plan={plan}/> }
   if @average.is_mixed() {
-    results = if analysis.shifts.is_empty() {
-      "the results"
-    } else {
-      "batch {analysis.first_batch()}"
-    }
+    results = if analysis.has_shifts() { "batch {analysis.first_batch()}" } else { "the results" }
     <div class="average">
       <p class="muted">"So far, these can't be told from the overall level of {results}:"</p>
       <BlendName blend={@average} plan={plan}/>
@@ -76,9 +71,9 @@ fn first_puzzle(analysis: Analysis) -> Term? {
   analysis.standing_out().first_where(effect => effect.blend.is_mixed())?.blend.lead
 }
 
-fn noise_sentence(analysis: Analysis, plan: Plan, has_batches: Bool) -> Text {
+fn noise_sentence(analysis: Analysis, plan: Plan) -> Text {
   match analysis.noise {
-    :too_few_runs if has_batches =>
+    :too_few_runs if analysis.has_several_batches =>
       "Noise can be judged once seven effects have a figure, or there's a run to spare."
     :too_few_runs => "Noise can be judged once there are eight results, or a run to spare."
     :exact_fit => "The results fit too exactly to show any noise. More digits would help."

@@ -19,9 +19,8 @@ pub view Findings(experiment: Experiment) {
 
   live plan = experiment.plan
   live factor_count = experiment.sheet.factor_count
-  live has_batches = experiment.sheet.has_several_batches()
-  live observations = experiment.sheet.observations()
-  live analysis = analysis.analyze(@factor_count, @observations)
+  live results = experiment.sheet.results()
+  live analysis = analysis.analyze(@results)
 
   <section class="findings panel" aria-label="Findings">
     <tabs.Tabs
@@ -40,14 +39,12 @@ pub view Findings(experiment: Experiment) {
         (:effects, some(found)) => <Effects
           analysis={found}
           plan={@plan}
-          has_batches={@has_batches}
           on.follow_up={@tab = :follow_up}
         />
         (:predict, some(found)) => <Predict
           analysis={found}
           plan={@plan}
           factor_count={@factor_count}
-          has_batches={@has_batches}
           chosen={edit @dial_steps}
         />
       }

@@ -121,7 +121,7 @@ test "no runs are said to be needed just when the sheet mixes nothing, has one s
   var saved = grinding(factor_count, budget)
   for run in 1..=left_out { saved.set_left_out(run, true) }
 
-  finished = analysis.analyze(factor_count, saved.sheet.observations()) else panic("no results")
+  finished = analysis.analyze(saved.sheet.results()) else panic("no results")
   is_enough = finished.fit.spare_runs > 0 and not finished.fit.blends.any(blend => blend.is_mixed())
   (last_entry, all_clear) = each(("5", "No follow-up runs are needed"), ("", "no need to add"))
   saved.enter(budget.runs, last_entry)

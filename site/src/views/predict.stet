@@ -12,7 +12,6 @@ pub view Predict(
   analysis: Analysis,
   plan: Plan,
   factor_count: FactorCount,
-  has_batches: Bool,
   edit chosen: List<Step>?,
 ) {
   live predictor = Predictor(factor_count, analysis)
@@ -40,7 +39,7 @@ pub view Predict(
     <div class="forecast">
       <p class="muted">
         "Predicted {plan.response} "
-        if has_batches { "for batch {analysis.first_batch()} " }
+        if analysis.has_several_batches { "for batch {analysis.first_batch()} " }
         <span class="badge">{badge(@is_tried, @forecast.is_settled())}</span>
       </p>
       <output>{with_unit(analysis.precision().plain(@forecast.value), plan.unit)}</output>
@@ -115,7 +114,7 @@ view Ranges(forecast: Prediction, analysis: Analysis) {
     }
     <li>
       <i class="seen"></i>"Your results so far"
-      if not analysis.shifts.is_empty() { ", each less its batch's shift" }
+      if analysis.has_shifts() { ", each less its batch's shift" }
     </li>
   </ul>
 }

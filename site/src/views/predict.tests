@@ -116,7 +116,7 @@ test "every range for mixed effects says what it assumes, and a tried combinatio
   set_time_limit(2m)
   (factor_count, budget) = each((3, Budget.four), (5, Budget.eight), (6, Budget.sixteen))
   saved = grinding(factor_count, budget)
-  found = analysis.analyze(factor_count, saved.sheet.observations()) else panic("no results")
+  found = analysis.analyze(saved.sheet.results()) else panic("no results")
   tab = open_with(saved)
   tab.click("Predict")
   for row, candidate in Predictor(factor_count, found).ranking(factor_count).reversed()[..8] {
@@ -206,7 +206,7 @@ test "every twin of every doubt has a reading, even among those with less at sta
 
 test "the ranking shows each prediction beside all eight of its own levels" {
   saved = grinding(8, :sixteen)
-  found = analysis.analyze(8, saved.sheet.observations()) else panic("there are no results")
+  found = analysis.analyze(saved.sheet.results()) else panic("there are no results")
   best = Predictor(8, found).ranking(8).reversed()[..8]
   tab = open_with(saved)
   tab.click("Predict")
