@@ -6,7 +6,7 @@
 // themselves, and never from the design's table of aliases.
 import ./combination { FactorCount, Trial }
 import ./elimination { Reduced, Values, total, total_of_first }
-import ./term { Term, terms_for }
+import ./term { Term, all_terms, terms_for }
 
 part proofs/mixing
 
@@ -222,6 +222,12 @@ pub fn separate_terms(factor_count: FactorCount, runs: [Trial]) -> List<Term> {
   }
 
   rows.filter(blend => not blend.is_mixed()).map(blend => blend.lead)
+}
+
+// The effects that are in some shift's row.
+pub fn mixed_with_shifts(factor_count: FactorCount, rows: [Blend]) -> List<Term> {
+  shifts = rows.filter(blend => blend.lead is :shift(_))
+  all_terms(factor_count).filter(term => shifts.any(shift => shift.has(term)))
 }
 
 // The groups are made of `terms`, and none of those is in two.

@@ -1,7 +1,6 @@
 import ./combination { Combination, in_batch }
 import ./design { standard_order }
 import ./naming
-import ./term { all_terms }
 
 fn written(found: [Blend]) -> List<Text> {
   found.map(blend => blend.parts.map(part => "{part.weight} {naming.short(part.term)}").join(", "))
@@ -48,6 +47,7 @@ test "a factor that changes only between batches is in the shift's row, and has 
   runs = batched(runs_of([0b00, 0b01, 0b10, 0b11]), [2])
   expect written(blends(2, runs)) == ["1 average, -1 B", "1 Batch 2, 1 B", "1 A", "1 AB"]
   expect separate_terms(2, runs) == [:single(0), :pair(0, 1)]
+  expect mixed_with_shifts(2, blends(2, runs)) == [:single(1)]
 }
 
 // The rank of the runs' signs, by plain elimination modulo a large prime.

@@ -4,7 +4,6 @@ import ../rules/design { Budget }
 import ../rules/mixing
 import ../rules/plan { Plan }
 import ../rules/splits { Split }
-import ../rules/term { all_terms }
 import ./mixing_map { MapKey, MixingMap }
 
 pub view Budgets(plan: Plan, on.choose: Budget, on.split: Split) {
@@ -96,8 +95,7 @@ fn outlook(factor_count: FactorCount, budget: Budget, split: Split) -> Text {
 fn split_outlook(factor_count: FactorCount, budget: Budget, split: Split) -> Text {
   if split is :one { return "All under the same conditions" }
   runs = splits.preview(factor_count, budget, split) else return "Needs more runs"
-  shifts = mixing.blends(factor_count, runs).filter(blend => blend.lead is :shift(_))
-  mixed = all_terms(factor_count).count(term => shifts.any(shift => shift.has(term)))
+  mixed = mixing.mixed_with_shifts(factor_count, mixing.blends(factor_count, runs)).size
   pairs = if mixed == 0 { "nothing" } else { mixed.with_noun("pair", "pairs") }
   "{budget.runs / split.batches} runs each, and {pairs} mixed with a shift"
 }

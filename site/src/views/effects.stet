@@ -1,10 +1,10 @@
 // The effects, from the largest down, each drawn against the reach of noise.
 import icons { Icon }
 import ../rules/analysis { Analysis, Effect }
-import ../rules/numbers { Precision }
 import ../rules/plan { Plan, heading, with_unit }
 import ../rules/term { Term }
 import ./effect_detail { EffectDetail }
+import ./figure { Figure }
 import ./shifts { MixedWithShifts, Shifts }
 import ./terms { BlendName }
 
@@ -41,7 +41,7 @@ pub view Effects(analysis: Analysis, plan: Plan, on.follow_up) {
         >
           <BlendName blend={effect.blend} plan={plan}/>
           <Bar effect={effect} full_scale={@full_scale}/>
-          <Size effect={effect} precision={analysis.precision()}/>
+          <Figure row={effect} precision={analysis.precision()}/>
           <Icon name={icons.chevron_down}/>
         </button>
         if is_open {
@@ -114,18 +114,6 @@ view Bar(effect: Effect, full_scale: F64) {
     />
     <line x1="50%" x2="50%" y2="100%"/>
   </svg>
-}
-
-view Size(effect: Effect, precision: Precision) {
-  <span class="figure">
-    <b>{precision.signed(effect.size)}</b>
-    if effect.margin is some(margin) {
-      " " <small>"±{precision.plain(margin)}"</small>
-      <span class="sr-only">
-        if effect.verdict() is :stands_out { " stands out" } else { " within noise" }
-      </span>
-    }
-  </span>
 }
 
 view Legend(plan: Plan) {

@@ -1,13 +1,13 @@
 // The shifts between batches, which are listed apart from the effects.
 import ../rules/analysis { Analysis }
+import ../rules/mixing
 import ../rules/plan { Plan }
-import ../rules/term { all_terms }
+import ./figure { Figure }
 import ./terms { BlendName, TermLetters }
 
 // An effect in a shift's row may have no row of its own, so the headline alone could hide it.
 pub view MixedWithShifts(analysis: Analysis, plan: Plan) {
-  named = all_terms(plan.settings.size)
-    .filter(term => { analysis.shifts.any(shift => shift.blend.has(term)) })
+  named = mixing.mixed_with_shifts(plan.settings.size, analysis.fit.blends)
 
   if not named.is_empty() {
     <p class="mixed-with-shifts">
@@ -26,10 +26,7 @@ pub view Shifts(analysis: Analysis, plan: Plan) {
       for shift in analysis.shifts key shift.blend.lead {
         <li class="shift">
           <BlendName blend={shift.blend} plan={plan}/>
-          <span class="figure">
-            <b>{precision.signed(shift.size)}</b>
-            if shift.margin is some(margin) { " " <small>"±{precision.plain(margin)}"</small> }
-          </span>
+          <Figure row={shift} precision={precision}/>
         </li>
       }
     </ul>
