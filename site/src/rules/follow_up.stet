@@ -9,13 +9,8 @@ import ./term { Term, all_terms, terms_for }
 // A fold-over repeats the first round with one factor flipped, or with all of them.
 pub type Approach = standouts | everything | fold_one(Factor) | fold_all | repeat
 
-// `freed` are the effects that the runs would separate, and `still_mixed` are the rest.
-pub data Proposal {
-  approach: Approach,
-  runs: List<Combination>,
-  freed: List<Term>,
-  still_mixed: List<Term>,
-}
+// `freed` are the effects that the runs would separate.
+pub data Proposal { approach: Approach, runs: List<Combination>, freed: List<Term> }
 
 // The runs that have a result, or are still expected to get one, and then `extra` as a new batch.
 pub fn planned_runs(sheet: Sheet, extra: [Combination]) -> List<Trial> {
@@ -53,17 +48,27 @@ pub spec fn Proposal.is_sound_for(self, sheet: Sheet) -> Bool {
     and every term in @freed { is_separate_after(term, sheet, @runs) }
 }
 
-// `standouts` are the effects that seem to matter, and `ended_inconclusive` is true if the sheet is
-// finished and can't tell effects from noise. The proposals with the fewest runs come first.
-pub fn proposals(
-  sheet: Sheet,
-  standouts: [Term],
-  ended_inconclusive: Bool = false,
-) -> List<Proposal> {
+// Why a sheet that mixes nothing still needs more runs, to measure noise directly.
+pub type NoiseNeed = no_spare_run | inconclusive
+
+// Returns none if it needs no more. `ended_inconclusive` is true if the sheet is finished and can't
+// tell effects from noise.
+pub fn noise_need(sheet: Sheet, ended_inconclusive: Bool) -> NoiseNeed? {
+  // With nothing mixed, the average, each shift and each effect use up a run apiece.
+  runs = planned_runs(sheet, [])
+  if runs.size <= terms_for(sheet.factor_count, runs).size { return :no_spare_run }
+  if ended_inconclusive { :inconclusive } else { none }
+}
+
+// `standouts` are the effects that seem to matter. `need` only counts once nothing is mixed. The
+// proposals with the fewest runs come first.
+pub fn proposals(sheet: Sheet, standouts: [Term], need: NoiseNeed?) -> List<Proposal> {
   claim every offer in result { offer.is_sound_for(sheet) }
 
   mixed = mixed_after(sheet, [])
-  if mixed.is_empty() { return repeat_for_noise(sheet, ended_inconclusive) }
+  if mixed.is_empty() {
+    return if need is none { [] } else { repeat_for_noise(sheet) }
+  }
 
   var found = List<Proposal>()
   if separating(sheet, mixed, mixed, :everything) is some(all) { found.push(all) }
@@ -78,18 +83,10 @@ pub fn proposals(
   found.sorted_by(proposal => proposal.runs.size)
 }
 
-// The average and each shift count as effects. Once nothing is mixed, any further run is spare.
-pub fn has_more_runs_than_effects(sheet: Sheet) -> Bool {
-  runs = planned_runs(sheet, [])
-  runs.size > terms_for(sheet.factor_count, runs).size
-}
-
-// If no run is spare, or too few were to tell, repeating some is the way to see noise directly.
-fn repeat_for_noise(sheet: Sheet, ended_inconclusive: Bool) -> List<Proposal> {
+// Repeating some runs is the way to see noise directly.
+fn repeat_for_noise(sheet: Sheet) -> List<Proposal> {
   runs = first_round(sheet)
-  has_enough = has_more_runs_than_effects(sheet) and not ended_inconclusive
-  if has_enough or not can_be_added(sheet, runs) { return [] }
-  [Proposal { approach: :repeat, runs, freed: [], still_mixed: [] }]
+  if can_be_added(sheet, runs) { [Proposal { approach: :repeat, runs, freed: [] }] } else { [] }
 }
 
 fn first_round(sheet: Sheet) -> List<Combination> {
@@ -122,7 +119,7 @@ fn assess(sheet: Sheet, mixed: [Term], approach: Approach, runs: [Combination]) 
   claim every term in result.freed { is_separate_after(term, sheet, runs) }
 
   still_mixed = mixed_after(sheet, runs)
-  Proposal { approach, runs, freed: mixed.filter(term => not still_mixed.has(term)), still_mixed }
+  Proposal { approach, runs, freed: mixed.filter(term => not still_mixed.has(term)) }
 }
 
 // The best frees the most effects that seem to matter, and then the most single factors.

@@ -5,11 +5,23 @@ import ./splits { Split }
 
 fn written(terms: [Term]) -> Text { terms.map(naming.short).join(" ") }
 
-fn summary(sheet: Sheet, standouts: [Term]) -> List<Text> {
-  proposals(sheet, standouts).map(offer => "{offer.runs.size}: {written(offer.freed)}")
+// What's proposed while the results themselves don't call for more runs.
+fn offers_for(sheet: Sheet, standouts: [Term]) -> List<Proposal> {
+  proposals(sheet, standouts, noise_need(sheet, false))
 }
 
-expect proposals(Sheet(4, :sixteen, 1), []).is_empty()
+fn summary(sheet: Sheet, standouts: [Term]) -> List<Text> {
+  offers_for(sheet, standouts).map(offer => "{offer.runs.size}: {written(offer.freed)}")
+}
+
+expect offers_for(Sheet(4, :sixteen, 1), []).is_empty()
+
+test "noise needs more runs if none is spare, and otherwise only if the sheet couldn't tell" {
+  (saturated, one_spare) = (Sheet(2, :four, 1), Sheet(3, :eight, 1))
+  expect noise_need(saturated, each(false, true)) == NoiseNeed.no_spare_run
+  expect noise_need(one_spare, true) == NoiseNeed.inconclusive
+  expect noise_need(one_spare, false) is none
+}
 
 test "a pair that stands out can be separated in fewer runs than a fold-over takes" {
   expect summary(Sheet(4, :eight, 1), [:pair(0, 1), :pair(2, 3)])
@@ -17,7 +29,7 @@ test "a pair that stands out can be separated in fewer runs than a fold-over tak
 }
 
 test "folding all seven factors of eight runs frees each from the pairs" {
-  fold = proposals(Sheet(7, :eight, 1), []).first_where(offer => offer.approach is :fold_all)
+  fold = offers_for(Sheet(7, :eight, 1), []).first_where(offer => offer.approach is :fold_all)
   expect fold.map(offer => written(offer.freed)) == "A B C D E F G"
 }
 
@@ -36,13 +48,15 @@ test "every proposal can be added, avoids what was left out, and frees what it p
   }
 
   terms = all_terms(factor_count)
-  for offer in proposals(sheet, [terms[Int(standout) % terms.size]]) {
+  for offer in offers_for(sheet, [terms[Int(standout) % terms.size]]) {
     var longer = copy sheet
     expect longer.add_round(offer.runs)
     expect sheet.runs.all(run => not (run.is_left_out and offer.runs.has(run.combination)))
     expect offer.freed.is_empty() == (offer.approach is :repeat)
-    expect mixed_after(longer, []) == offer.still_mixed
-    if offer.approach is :everything { expect offer.still_mixed.is_empty() }
+    still_mixed = mixed_after(longer, [])
+    expect still_mixed == mixed_after(sheet, offer.runs)
+    expect offer.freed == mixed_after(sheet, []).filter(term => not still_mixed.has(term))
+    if offer.approach is :everything { expect still_mixed.is_empty() }
   }
 }
 
@@ -50,7 +64,7 @@ test "every design that mixes effects has a way to separate them all" {
   (factor_count, budget, split) = (each(2..=8), each(Budget.all), each(Split.all))
   if not split.suits(factor_count, budget) { return }
   sheet = Sheet(factor_count, budget, 1, split: split)
-  expect proposals(sheet, []).any(offer => offer.approach is :everything)
+  expect offers_for(sheet, []).any(offer => offer.approach is :everything)
     == not mixed_after(sheet, []).is_empty()
 }
 
@@ -70,7 +84,7 @@ test "however a sheet is cut into batches, there's a way to separate every effec
   var sheet = Sheet(factor_count, budget, 1)
   for number in 1 + length..=budget.runs by length { sheet.set_starts_batch(number, true) }
 
-  expect proposals(sheet, []).any(offer => offer.approach is :everything)
+  expect offers_for(sheet, []).any(offer => offer.approach is :everything)
     == not mixed_after(sheet, []).is_empty()
 }
 

@@ -6,9 +6,9 @@ import ../notebook
 import ../rules/analysis { Analysis }
 import ../rules/combination { Combination }
 import ../rules/experiment { Experiment }
-import ../rules/follow_up { Approach, Proposal }
+import ../rules/follow_up { Approach, NoiseNeed, Proposal }
 import ../rules/plan { Plan }
-import ../rules/sheet { Sheet, trials }
+import ../rules/sheet { trials }
 import ../rules/term { Term }
 import ./levels { Level, Levels, factor_of, level_columns }
 import ./mixing_map { MapKey, MixingMap }
@@ -23,13 +23,13 @@ pub view FollowUp(experiment: Experiment, analysis: Analysis?) {
   live to_do = @planned.size - @completed.size
   live mixed = follow_up.mixed_after(@sheet, [])
   live ended_inconclusive = @to_do == 0 and (analysis?.is_inconclusive() else false)
-  live proposals =
-    follow_up.proposals(@sheet, standouts(analysis), ended_inconclusive: @ended_inconclusive)
+  live noise_need = follow_up.noise_need(@sheet, @ended_inconclusive)
+  live proposals = follow_up.proposals(@sheet, standouts(analysis), @noise_need)
   live proposal = @proposals.first_where(offer => offer.approach == @picked) else @proposals.first()
 
   <div class="lead">
     <h2>{headline(@mixed.size, @to_do)}</h2>
-    <p class="muted">{advice(@sheet, @mixed, @proposals, @to_do, @ended_inconclusive)}</p>
+    <p class="muted">{advice(@mixed, @noise_need, @proposals, @to_do)}</p>
   </div>
   if not @proposals.is_empty() {
     <div class="choices" role="radiogroup" aria-label="Follow-up runs">
@@ -86,22 +86,14 @@ fn headline(mixed: Int, to_do: Int) -> Text {
   }
 }
 
-fn advice(
-  sheet: Sheet,
-  mixed: [Term],
-  proposals: [Proposal],
-  to_do: Int,
-  ended_inconclusive: Bool,
-) -> Text {
-  has_spare_run = follow_up.has_more_runs_than_effects(sheet)
-  if mixed.is_empty() and (ended_inconclusive or not has_spare_run) {
-    lack = if has_spare_run {
-      "These runs can't tell effects from noise"
-    } else {
-      "No run is spare"
-    }
+table lack(need: NoiseNeed) -> Str {
+  :no_spare_run => "No run is spare"
+  :inconclusive => "These runs can't tell effects from noise"
+}
 
-    need = "{lack}, though, so more would be needed to measure noise directly."
+fn advice(mixed: [Term], noise_need: NoiseNeed?, proposals: [Proposal], to_do: Int) -> Text {
+  if mixed.is_empty() and noise_need is some(reason) {
+    need = "{lack(reason)}, though, so more would be needed to measure noise directly."
     if not proposals.is_empty() { return need }
     return "{need} If a run that you left out can be done again, put it back."
   }
