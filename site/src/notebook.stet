@@ -57,39 +57,41 @@ fn save(take experiment: Experiment) {
   })
 }
 
+// Every edit to the open experiment comes through here. `revise` returns whether there's anything
+// to save, and `typed_in` is the run that it types in, if any.
+fn update(revise: fn(edit Experiment) -> Bool, typed_in: Int? = none) {
+  // Another tab may have saved without this one having heard yet. The whole experiment is written
+  // back, so starting from a stale one would erase that work. Finding such a save also clears the
+  // history, before Undo can use it.
+  @store.read_again()
+
+  var experiment = @opened?.experiment else return
+  needs_saving = revise(edit experiment)
+  @typed_run = typed_in
+  if needs_saving { save(experiment) }
+}
+
 // Changes the open experiment, as one step for Undo.
 pub fn change(make_change: fn(edit Experiment)) {
-  @store.read_again()
-  var experiment = @opened?.experiment else return
-  @history.change(edit experiment, make_change)
-  @typed_run = none
-  save(experiment)
+  update(experiment => {
+    @history.change(edit experiment, make_change)
+    true
+  })
 }
 
 pub fn type_result(number: Int, entry: Str) {
-  @store.read_again()
-  var experiment = @opened?.experiment else return
-  if @typed_run != number { @history.record(experiment) }
-  @typed_run = number
-  experiment.enter(number, entry)
-  save(experiment)
+  update(typed_in: number, experiment => {
+    if @typed_run != number { @history.record(experiment) }
+    experiment.enter(number, entry)
+    true
+  })
 }
 
 pub fn finish_typing() { @typed_run = none }
 
-pub fn undo() {
-  @store.read_again()
-  var experiment = @opened?.experiment else return
-  @typed_run = none
-  if @history.undo(edit experiment) { save(experiment) }
-}
+pub fn undo() { update(experiment => @history.undo(edit experiment)) }
 
-pub fn redo() {
-  @store.read_again()
-  var experiment = @opened?.experiment else return
-  @typed_run = none
-  if @history.redo(edit experiment) { save(experiment) }
-}
+pub fn redo() { update(experiment => @history.redo(edit experiment)) }
 
 pub fn open(id: Int) {
   if id != @open_id { forget_history() }

@@ -28,6 +28,12 @@ test "typing after Undo is a new step, even without leaving the field" {
   expect tab.value("Result of run 9") == "" and tab.is_disabled("Undo")
 }
 
+test "with nothing to undo or redo, their keys save nothing" {
+  tab = open_tab("/")
+  tab.press_in("Result of run 9", each("control+z", "control+shift+z"))
+  expect tab.stored(:unsent, "notebook") is none
+}
+
 test "each experiment keeps its own results, and Undo doesn't cross between them" {
   tab = open_with(filtration(:eight))
   tab.type("Result of run 1", "")
