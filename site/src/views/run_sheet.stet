@@ -82,22 +82,18 @@ pub view RunSheet(experiment: Experiment) {
     sort_again()
   }
 
-  // The runs from this one down, as the table is sorted.
-  fn numbers_from(number: Int) -> List<Int> {
+  // The runs as the table is sorted, from `offset` rows below this one to the end. There are none
+  // if that's off the sheet.
+  fn numbers_from(number: Int, offset: Int = 0) -> List<Int> {
     shown = @table.matching_rows().map(keys => keys.number)
-    shown[shown.find(number) else shown.size..].list()
+    start = (shown.find(number) else return []) + offset
+    if 0 <= start < shown.size { shown[start..].list() } else { [] }
   }
 
   fn move(number: Int, rows: Int) {
-    shown = @table.matching_rows().map(keys => keys.number)
-    next = shown.get((shown.find(number) else return) + rows) else return
+    next = numbers_from(number, offset: rows).first() else return
     sort_again()
-
-    // What's typed next replaces the result, as it does after Tab.
-    field = document.get_element_by_id("result-{next}")?.as<HTMLInputElement>()
-      else panic("every run is drawn")
-    field.set_selection_range(0, field.value.utf16_size())
-    Window.focus("result-{next}")
+    select_result(next)
   }
 
   <data_table.Table
@@ -184,6 +180,16 @@ fn fill_down(run_numbers: [Int], rows: [List<Text>]) {
   toasts.show("Pasted into {rows.size} runs, in the order that they were shown.")
 }
 
+fn field_id(number: Int) -> HtmlName { "result-{number}" }
+
+// What's typed next replaces the result, as it does after Tab.
+fn select_result(number: Int) {
+  id = field_id(number)
+  field = document.get_element_by_id(id)?.as<HTMLInputElement>() else panic("every run is drawn")
+  field.set_selection_range(0, field.value.utf16_size())
+  Window.focus(id)
+}
+
 view ResultField(run: Run, on.move: Int, on.fill: List<List<Text>>) {
   live status = run.status()
   live toggle = if run.is_left_out {
@@ -201,7 +207,7 @@ view ResultField(run: Run, on.move: Int, on.fill: List<List<Text>>) {
 
   <div class="result-field" class.left-out={run.is_left_out}>
     <input
-      id="result-{run.number}"
+      id={field_id(run.number)}
       aria-label="Result of run {run.number}"
       aria-invalid={@status is :unreadable}
       autocomplete="off"
