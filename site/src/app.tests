@@ -1,5 +1,5 @@
 import test_tabs { css, open_blank_tab, open_tab }
-import ./views/helpers { results_in }
+import ./views/helpers { effect_rows, results_in }
 
 with test_tabs
 
@@ -7,6 +7,41 @@ test "the first visit opens on the inkjet example" {
   tab = open_tab("/")
   expect tab.texts(css("h1")) == ["Inkjet droplets"]
   expect tab.texts(css(".progress")) == ["8 of 16 results in"]
+}
+
+test "the example in README.md runs as it's shown there" {
+  tab = open_tab("/")
+  expect effect_rows(tab)[..4] == [
+    "B Voltage: +2.48 ±0.51 stands out",
+    "A Pulse length: +1.34 ±0.51 stands out",
+    "AB Pulse length × Voltage + CD Ink temperature × Nozzle size: +0.97 ±0.51 stands out",
+    "C Ink temperature: +0.29 ±0.51 within noise",
+  ]
+  expect tab.has_text(css(".noise"), "Noise is about 0.19 m/s a run.")
+
+  tab.focus("Result of run 9")
+  for result in ["6.3", "5.8", "9.4", "7.2", "6.7", "9.6", "5.3", "5.9"] {
+    for key in result.chars { tab.press("{key}") }
+    tab.press("enter")
+  }
+
+  rows = effect_rows(tab)
+  expect tab.is_visible("4 effects stand out from the noise")
+  expect rows[..4] == [
+    "B Voltage: +2.44 ±0.14 stands out",
+    "A Pulse length: +1.42 ±0.14 stands out",
+    "AB Pulse length × Voltage: +1.01 ±0.14 stands out",
+    "C Ink temperature: +0.37 ±0.14 stands out",
+  ]
+  expect rows.has("D Nozzle size: +0.05 ±0.14 within noise")
+  expect rows.has("CD Ink temperature × Nozzle size: −0.04 ±0.14 within noise")
+  expect rows.count(row => row.ends_with("within noise")) == 6
+
+  tab.click("Predict")
+  expect tab.texts(css(".ranking .level"))[..4] == ["8", "30", "40", "30"]
+  expect tab.texts(css(".predicted"))[0] == "9.56 tried"
+  tab.click("Follow up")
+  expect tab.is_visible("No follow-up runs are needed.")
 }
 
 test "every screen fits a phone, and the results can be reached without scrolling sideways" {
