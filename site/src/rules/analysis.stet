@@ -123,8 +123,8 @@ fn shifts_and_effects(rows: [Effect]) -> (List<Effect>, List<Effect>) {
   (shifts, effects.sorted_by(effect => -effect.size.abs()))
 }
 
-// It takes results in two batches, so a sheet can have several batches and no shift yet. Wording
-// about what's still to come goes by `has_several_batches`, and wording about the figures by this.
+// Whether any shift was fitted. That takes results in two batches, so it can be false while
+// `has_several_batches` is true.
 pub fn Analysis.has_shifts(self) -> Bool { not @shifts.is_empty() }
 
 // The shifts are measured from this batch.
